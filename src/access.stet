@@ -1,0 +1,79 @@
+// Who is calling, and which rows they may reach. A statement takes each table from one of these
+// functions, so a handler can't forget the rule.
+
+import error
+import json { Json }
+import keys
+import sql { Row }
+import server/auth
+import server/http { SignedIn }
+import server/row_ids
+import server/tables
+import server/verbs
+
+// ## Callers
+
+// In order of rank, since the library knows a role by its number.
+pub type Role = custodian | staff | quality | admin
+pub Role is Json, Row
+
+// Returns the caller's account id. A higher rank doesn't stand in for the role.
+fn account_with_role(caller: SignedIn<Text>, role: Role) -> Int {
+  claim succeeds == (caller.role == Int(role))
+
+  if caller.role != Int(role) { fail error.forbidden("This needs the role {role}.") }
+  caller.id.to_int() else panic("sign_in names each caller by their account's id")
+}
+
+fn refused_roles(allowed: Role) -> List<Str> {
+  Role.all.filter(role => role != allowed).map(role => role.name)
+}
+
+pub check Admin { id: Int }
+
+pub Admin is verbs.Caller<Text> {
+  checks = refused_roles(:admin)
+  fn admit(take by: SignedIn<Text>, _given: (), edit _tx: verbs.NoDatabase) -> Admin {
+    Admin { id: account_with_role(by, :admin) }
+  }
+}
+
+// The first migration adds this account.
+const admin_id: Str = "1"
+
+data TokenOwner is Row { id: Int, role: Role }
+
+// The admin's token is a setting. Every other is stored, as its hash.
+pub fn sign_in(request: http.SignInRequest, admin_token: keys.Key) -> auth.SignIn<Text> {
+  proof = auth.verify_key("ADMIN_TOKEN", request.bearer(), admin_token) catch e {
+    return auth.key_unavailable(e)
+  }
+
+  if proof is not none {
+    return auth.by_proof_lookup(proof, _ => :found(copy admin_id, Int(Role.admin)))
+  }
+
+  auth.by_hash(request.bearer(), hash => {
+    owner = Accounts.whole().find_by_token<TokenOwner>("token_hash", hash) else return :unknown
+    :found("{owner.id}", Int(owner.role))
+  })
+}
+
+// ## Accounts
+
+pub type Accounts {}
+
+Accounts is tables.Shared {
+  name = "account"
+  fixed = ["role"]
+}
+
+pub Accounts is row_ids.Table {
+  Key = Int
+  fn column() -> row_ids.Column { Accounts.whole().ids_in("id") }
+}
+
+// This leaves out the admin's own, so that no stored token can outlast a change of ADMIN_TOKEN.
+pub fn managed_accounts(_: Admin) -> sql.Writable<Accounts, sql.Everyone> {
+  Accounts.rows().restrict_to("role <> 'admin'")
+}
