@@ -6,7 +6,7 @@ import json { Json }
 import keys
 import sql { Row }
 import server/auth
-import server/http { SignedIn }
+import server/http { SignedIn, Staff }
 import server/row_ids
 import server/tables
 import server/verbs
@@ -72,6 +72,8 @@ pub Accounts is row_ids.Table {
   Key = Int
   fn column() -> row_ids.Column { Accounts.whole().ids_in("id") }
 }
+
+pub fn accounts(_: Staff<Text>) -> sql.Rows<Accounts> { Accounts.rows().read_only() }
 
 // This leaves out the admin's own, so that no stored token can outlast a change of ADMIN_TOKEN.
 pub fn managed_accounts(_: Admin) -> sql.Writable<Accounts, sql.Everyone> {

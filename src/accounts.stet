@@ -1,23 +1,49 @@
-// The admin adds an account for each custodian and each member of staff.
+// The admin adds an account for each custodian and each member of staff, and hands out tokens.
 import json { Json }
 import sql { Row }
-import server/db { Tx }
-import server/http { Created }
+import server/auth
+import server/db { Page, Tx }
+import server/http { Created, Staff }
+import server/owned
 import server/row
 import server/row_ids { Id }
 import server/verbs { Verbs }
 import ./access { Accounts, Admin, Role }
 
-pub fn add_routes(edit router: http.Router<Text>) { router.change("POST /accounts", add_account) }
+pub fn add_routes(edit router: http.Router<Text>) {
+  router.read("GET /accounts", list_accounts)
+  router.change("POST /accounts", add_account)
+
+  // A token is never stored, so a retry can't be sent the same one. It gets a new one.
+  router.change("POST /accounts/:id/token", replace_token, key: :ignored)
+  router.change("DELETE /accounts/:id/token", revoke_token)
+}
 
 pub type Name = Text where 1 <= it.char_count() <= 100
 
 data NewAccount is Json { name: Name, role: Role }
 data Account is Json, Row { id: Id<Accounts>, name: Text, role: Role }
 
+fn list_accounts(staff: Staff<Text>, paging: owned.Wanted<100>) -> Page<Account> {
+  db.page<Account>(access.accounts(staff), "id", paging.page())
+}
+
 fn add_account(admin: Admin, edit tx: Tx, new: NewAccount) -> Created<Account> {
   Created(row.required(tx.execute_one<Account>("""
     insert into {access.managed_accounts(admin)} (name, role) values ({new.name}, {new.role})
     returning id, name, role
     """)))
+}
+
+// The account's last token stops working.
+fn replace_token(admin: Admin, edit tx: Tx, id: Int) -> http.Response {
+  token = auth.new_token()
+  tx.must_change(
+    "update {access.managed_accounts(admin)} set token_hash = {token.hash} where id = {id}"
+  )
+  http.json_with_token(201, "token", token)
+}
+
+fn revoke_token(admin: Admin, edit tx: Tx, id: Int) {
+  tx.must_change("update {access.managed_accounts(admin)} set token_hash = null where id = {id}")
 }

@@ -1,5 +1,6 @@
 // Steps that the scenes share. A scene runs the real server beside an empty database, on a
 // simulated network and clock.
+import json
 import keys { FakeKeys }
 import server/db { Schema }
 import server/scenarios { TestClient, as_user }
@@ -21,3 +22,14 @@ pub fn with_token(name: Str, token: Str) -> TestClient {
 }
 
 pub fn admin() -> TestClient { with_token("admin", admin_token) }
+
+pub data Account { id: Int, client: TestClient }
+
+pub fn enroll(name: Str, role: Str) -> Account {
+  body = json.object().text("name", name).text("role", role).finish()
+  id = admin().post("/accounts", body).int_at("id")
+  Account {
+    id,
+    client: with_token(name, admin().post("/accounts/{id}/token", "").text_at("token")),
+  }
+}
