@@ -12,6 +12,7 @@ import server/tables
 import server/verbs
 
 // ## Callers
+// The library's `Staff` is anyone but a custodian. Each type below admits exactly one role.
 
 // In order of rank, since the library knows a role by its number.
 pub type Role = custodian | staff | quality | admin
@@ -35,6 +36,15 @@ pub Admin is verbs.Caller<Text> {
   checks = refused_roles(:admin)
   fn admit(take by: SignedIn<Text>, _given: (), edit _tx: verbs.NoDatabase) -> Admin {
     Admin { id: account_with_role(by, :admin) }
+  }
+}
+
+pub check Quality { pub readonly id: Int }
+
+pub Quality is verbs.Caller<Text> {
+  checks = refused_roles(:quality)
+  fn admit(take by: SignedIn<Text>, _given: (), edit _tx: verbs.NoDatabase) -> Quality {
+    Quality { id: account_with_role(by, :quality) }
   }
 }
 
@@ -79,3 +89,17 @@ pub fn accounts(_: Staff<Text>) -> sql.Rows<Accounts> { Accounts.rows().read_onl
 pub fn managed_accounts(_: Admin) -> sql.Writable<Accounts, sql.Everyone> {
   Accounts.rows().restrict_to("role <> 'admin'")
 }
+
+// ## Products
+
+pub type Products {}
+Products is tables.Shared { name = "product" }
+
+pub Products is row_ids.Table {
+  Key = Int
+  fn column() -> row_ids.Column { Products.whole().ids_in("id") }
+}
+
+pub fn products(_: Staff<Text>) -> sql.Rows<Products> { Products.rows().read_only() }
+
+pub fn managed_products(_: Quality) -> sql.Writable<Products, sql.Everyone> { Products.rows() }

@@ -22,5 +22,17 @@ pub Migrations is db.Schema {
         insert into account (name, role) values ('admin', 'admin')
         """,
     ),
+    db.step(
+      "create_product",
+      """
+        create table product (
+          id bigserial primary key,
+          name text not null unique,
+          min_celsius numeric(6, 2) not null,
+          max_celsius numeric(6, 2) not null check (max_celsius >= min_celsius),
+          max_gap_seconds bigint not null check (max_gap_seconds > 0),
+          budget_seconds bigint not null check (budget_seconds >= 0))
+        """,
+    ),
   ]
 }

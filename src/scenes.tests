@@ -33,3 +33,13 @@ pub fn enroll(name: Str, role: Str) -> Account {
     client: with_token(name, admin().post("/accounts/{id}/token", "").text_at("token")),
   }
 }
+
+// 2 to 8 °C, with a reading at least every 15 minutes.
+pub fn chilled(budget_minutes: Int = 60) -> Text {
+  `{"min_celsius":2,"max_celsius":8,"max_gap_seconds":900,"budget_seconds":`
+    + "{budget_minutes * 60}}"
+}
+
+pub fn product_body(name: Str, limits: Str) -> Text {
+  "\{\"name\":{json.quote(name)},\"limits\":{limits}}"
+}

@@ -18,7 +18,7 @@ pub data Limits is Json, Row {
   max_celsius: Celsius,
   max_gap_seconds: Gap,
   budget_seconds: Budget,
-}
+} where min_celsius <= max_celsius, "min_celsius can't be above max_celsius"
 
 // Both ends of the range are safe.
 pub fn Limits.is_safe(self, celsius: Celsius) -> Bool { @min_celsius <= celsius <= @max_celsius }

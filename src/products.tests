@@ -1,0 +1,40 @@
+import keys
+import server/scenarios
+import ./scenes { admin, chilled, enroll, product_body, test_keys, with_server }
+
+with scenarios, Keys, keys.KeyChecks = test_keys()
+
+test "only quality staff set a product's limits" {
+  with_server(() => {
+    quinn = enroll("Quinn", "quality").client
+    body = product_body("Insulin", chilled())
+    path = "/products/{quinn.post("/products", body).int_at("id")}"
+    expect quinn.post("/products", body).text_at("code") == "name_taken"
+
+    for other in [admin(), enroll("Sam", "staff").client, enroll("Polar", "custodian").client] {
+      expect other.post("/products", product_body("Other", chilled())).status() == 403
+      expect other.put("{path}/limits", chilled(999)).status() == 403
+    }
+
+    expect quinn.get(path).int_at("limits.budget_seconds") == 3600
+    expect quinn.put("{path}/limits", chilled(30)).status() == 200
+    expect quinn.get("/products").int_at("items.0.limits.budget_seconds") == 1800
+    expect quinn.put("/products/99/limits", chilled()).status() == 404
+  })
+}
+
+test "limits that make no sense are refused" {
+  with_server(() => {
+    quinn = enroll("Quinn", "quality").client
+    for (good, bad) in [
+      (`"min_celsius":2`, `"min_celsius":8.01`),
+      (`"min_celsius":2`, `"min_celsius":-274`),
+      (`"max_celsius":8`, `"max_celsius":8.001`),
+      (`"max_gap_seconds":900`, `"max_gap_seconds":0`),
+      (`"budget_seconds":3600`, `"budget_seconds":-1`),
+    ] {
+      expect quinn.post("/products", product_body("Insulin", chilled().replace(good, bad))).status()
+        == 400
+    }
+  })
+}
