@@ -6,6 +6,7 @@ import json { Json }
 import keys
 import sql { Row }
 import server/auth
+import server/db { Tx }
 import server/http { SignedIn, Staff }
 import server/row_ids
 import server/tables
@@ -103,3 +104,46 @@ pub Products is row_ids.Table {
 pub fn products(_: Staff<Text>) -> sql.Rows<Products> { Products.rows().read_only() }
 
 pub fn managed_products(_: Quality) -> sql.Writable<Products, sql.Everyone> { Products.rows() }
+
+// ## Shipments
+
+pub type Shipments {}
+
+Shipments is tables.Shared {
+  name = "shipment"
+  fixed = ["product_id"]
+}
+
+pub Shipments is row_ids.Table {
+  Key = Int
+  fn column() -> row_ids.Column { Shipments.whole().ids_in("id") }
+}
+
+pub type Legs {}
+
+Legs is tables.Shared {
+  name = "leg"
+  fixed = ["shipment_id", "custodian_id", "started_at"]
+}
+
+pub fn shipments(_: Staff<Text>) -> sql.Rows<Shipments> { Shipments.rows().read_only() }
+
+// Adding a shipment is the one write that needs no lock.
+pub fn new_shipments(_: Staff<Text>) -> sql.Writable<Shipments, sql.Everyone> { Shipments.rows() }
+
+// ## Changing a shipment
+// The writes to one shipment take turns, so each works out its totals from all that came before.
+// Holding a Locked is the only way to write a shipment's other rows.
+
+pub check Locked { pub readonly shipment_id: Int }
+
+fn lock(edit tx: Tx, id: Int) -> Locked {
+  shipment_id = tx.one<Int>("select id from {Shipments.rows()} where id = {id} for update")
+  Locked { shipment_id: error.found(shipment_id) }
+}
+
+pub fn lock_shipment(_: Staff<Text>, edit tx: Tx, id: Int) -> Locked { lock(edit tx, id) }
+
+pub fn Locked.legs(self) -> sql.Writable<Legs, sql.Everyone> {
+  Legs.rows().restrict_to("shipment_id = {@shipment_id}")
+}

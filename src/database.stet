@@ -34,5 +34,42 @@ pub Migrations is db.Schema {
           budget_seconds bigint not null check (budget_seconds >= 0))
         """,
     ),
+    // A shipment has its own copy of the limits. The totals, here and on each leg, are worked out
+    // afresh from the readings in each transaction that could change them.
+    db.step(
+      "create_shipment",
+      """
+        create table shipment (
+          id bigserial primary key,
+          reference text not null unique,
+          product_id bigint not null references product,
+          delivered_at timestamptz,
+          assessed_until timestamptz not null,
+          min_celsius numeric(6, 2) not null,
+          max_celsius numeric(6, 2) not null,
+          max_gap_seconds bigint not null,
+          budget_seconds bigint not null,
+          verdict text not null default 'incomplete',
+          safe_seconds bigint not null default 0,
+          excursion_seconds bigint not null default 0,
+          unknown_seconds bigint not null default 0,
+          out_of_range_readings bigint not null default 0,
+          constraint safe_only_if_complete
+            check (verdict <> 'within_budget' or (unknown_seconds = 0 and delivered_at is not null)));
+        create index shipment_by_product on shipment (product_id, id);
+        create table leg (
+          id bigserial primary key,
+          shipment_id bigint not null references shipment,
+          custodian_id bigint not null references account,
+          started_at timestamptz not null,
+          ended_at timestamptz check (ended_at > started_at),
+          safe_seconds bigint not null default 0,
+          excursion_seconds bigint not null default 0,
+          unknown_seconds bigint not null default 0,
+          unique (shipment_id, started_at));
+        create unique index one_open_leg on leg (shipment_id) where ended_at is null;
+        create index leg_by_custodian on leg (custodian_id, id)
+        """,
+    ),
   ]
 }

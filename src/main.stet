@@ -12,11 +12,13 @@ import server/http
 import ./access { Role }
 import ./accounts
 import ./database
+import ./shipments
 import ./products
 
 fn add_routes(edit router: http.Router<Text>) {
   accounts.add_routes(edit router)
   products.add_routes(edit router)
+  shipments.add_routes(edit router)
   router.health("/healthz", () => true)
 }
 
@@ -35,9 +37,9 @@ fn main() {
   // Check the settings first, since a migration can't be undone.
   http_config.validate(host)
 
-  // Transactions behave as if they ran one at a time, across all copies of the server. So what a
-  // handler has checked is still true when it commits.
-  var opened = db.open_from_settings(db.all_serializable())
+  // Each write to a shipment locks it first (access.Locked). Serializable transactions would make
+  // uploads to unrelated shipments conflict, since each reads many rows of one table.
+  var opened = db.open_from_settings(db.all_read_committed())
   opened.migrate<database.Migrations>()
 
   // Up to four cores serve requests. They share what's created above, and the database's

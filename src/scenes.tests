@@ -2,8 +2,9 @@
 // simulated network and clock.
 import json
 import keys { FakeKeys }
+import time
 import server/db { Schema }
-import server/scenarios { TestClient, as_user }
+import server/scenarios { Reply, TestClient, as_user }
 import server/test_db
 import ./database
 import ./main
@@ -43,3 +44,46 @@ pub fn chilled(budget_minutes: Int = 60) -> Text {
 pub fn product_body(name: Str, limits: Str) -> Text {
   "\{\"name\":{json.quote(name)},\"limits\":{limits}}"
 }
+
+// Minute 0 is a month before a scene begins, so that all of a journey can be in the past.
+pub fn at(minute: Int) -> Text {
+  time.format((time.parse("2027-02-01T00:00:00Z") else panic("that's a time")) + 1m * minute)
+}
+
+// Quinn is quality staff, Sam is other staff, and the product is `chilled()`.
+pub data Company {
+  quinn: TestClient,
+  sam: TestClient,
+  carrier: Account,
+  warehouse: Account,
+  product_id: Int,
+}
+
+pub fn with_company(scene: fn(Company)) { with_server(() => scene(new_company())) }
+
+pub fn new_company() -> Company {
+  quinn = enroll("Quinn", "quality").client
+  Company {
+    product_id: quinn.post("/products", product_body("Insulin", chilled())).int_at("id"),
+    quinn,
+    sam: enroll("Sam", "staff").client,
+    carrier: enroll("Polar Freight", "custodian"),
+    warehouse: enroll("Harbor Store", "custodian"),
+  }
+}
+
+pub fn shipment_body(reference: Str, product_id: Int, custodian_id: Int, started_at: Str) -> Text {
+  json.object()
+    .text("reference", reference)
+    .int("product_id", product_id)
+    .int("custodian_id", custodian_id)
+    .text("started_at", started_at)
+    .finish()
+}
+
+// Starts a shipment with the carrier at minute 0, and returns its id.
+pub fn Company.ship(self, reference: Str = "S-1") -> Int {
+  @sam.post("/shipments", shipment_body(reference, @product_id, @carrier.id, at(0))).int_at("id")
+}
+
+pub fn Company.shipment(self, id: Int) -> Reply { @sam.get("/shipments/{id}") }

@@ -23,7 +23,7 @@ pub data Limits is Json, Row {
 // Both ends of the range are safe.
 pub fn Limits.is_safe(self, celsius: Celsius) -> Bool { @min_celsius <= celsius <= @max_celsius }
 
-pub data Reading is Row { at: Instant, celsius: Celsius }
+pub data Reading { at: Instant, celsius: Celsius }
 
 // The time to account for. Until the shipment is delivered, `end` is only the latest news of it.
 pub data Period { start: Instant, end: Instant, is_delivered: Bool } where start <= end

@@ -1,0 +1,78 @@
+// Staff register shipments, and look at how each is doing.
+import error
+import json { Json }
+import sql { Row }
+import time { Timestamp }
+import server/db { Page, Tx }
+import server/http { Created, Staff }
+import server/owned
+import server/row_ids { Id }
+import server/verbs { Verbs }
+import ./access { Shipments }
+import ./accounts { Name }
+import ./custody
+import ./exposure { Verdict }
+import ./instants
+import ./products { Product }
+import ./standing { Assessment }
+
+pub fn add_routes(edit router: http.Router<Text>) {
+  router.read("GET /shipments", list_shipments)
+  router.query("GET /shipments/:id", show_shipment)
+  router.change("POST /shipments", add_shipment)
+}
+
+pub data Shipment is Row {
+  id: Id<Shipments>,
+  reference: Text,
+  product_id: Int,
+  delivered_at: Timestamp?,
+  assessed_until: Timestamp,
+  assessment: Assessment,
+}
+
+pub Shipment is Json { writes_null = true }
+
+data Filter is http.Query { product_id: Int? = none, verdict: Verdict? = none }
+
+fn list_shipments(staff: Staff<Text>, filter: Filter, paging: owned.Wanted<100>) -> Page<Shipment> {
+  var rows = access.shipments(staff)
+  if filter.product_id is some(product_id) { rows = rows.where("product_id = {product_id}") }
+  if filter.verdict is some(verdict) { rows = rows.where("verdict = {verdict}") }
+  db.page<Shipment>(rows, "id", paging.page())
+}
+
+pub fn show_shipment(staff: Staff<Text>, edit tx: Tx, id: Int) -> Shipment {
+  error.found(tx.find<Shipment>(access.shipments(staff), id))
+}
+
+// A shipment begins with its first custodian, so that none of its time is unaccounted for.
+data NewShipment is Json {
+  reference: Name,
+  product_id: Int,
+  custodian_id: Int,
+  started_at: Timestamp,
+}
+
+fn add_shipment(staff: Staff<Text>, edit tx: Tx, new: NewShipment) -> Created<Shipment> {
+  start = instants.reported("started_at", new.started_at)
+  product = tx.find<Product>(access.products(staff), new.product_id)
+  limits = error.check_field("product_id", product, "isn't a product").limits
+  id = tx.execute_one<Int>("""
+    insert into {access.new_shipments(staff)}
+      (reference, product_id, assessed_until, min_celsius, max_celsius, max_gap_seconds, budget_seconds)
+    values ({new.reference}, {new.product_id}, {instants.timestamp(start)}, {limits.min_celsius},
+      {limits.max_celsius}, {limits.max_gap_seconds}, {limits.budget_seconds})
+    on conflict (reference) do nothing returning id
+    """)
+    else fail error.conflict("Another shipment has that reference.", code: "reference_taken")
+
+  custody.begin_leg(
+    staff,
+    edit tx,
+    access.lock_shipment(staff, edit tx, id),
+    new.custodian_id,
+    start,
+  )
+  Created(show_shipment(staff, edit tx, id))
+}

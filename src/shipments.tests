@@ -1,0 +1,35 @@
+import keys
+import server/scenarios
+import ./scenes { at, shipment_body, test_keys, with_company }
+
+with scenarios, Keys, keys.KeyChecks = test_keys()
+
+test "a new shipment is incomplete, and only staff see it" {
+  with_company(company => {
+    id = company.ship()
+    expect company.shipment(id).text_at("assessment.verdict") == "incomplete"
+    expect company.shipment(id).text_at("assessed_until") == "2027-02-01T00:00:00Z"
+    expect company.sam.get("/shipments?verdict=incomplete").int_at("items.size") == 1
+    expect company.sam.get("/shipments?verdict=within_budget").int_at("items.size") == 0
+    expect company.sam.get("/shipments?product_id=99").int_at("items.size") == 0
+    expect company.carrier.client.get("/shipments/{id}").status() == 403
+  })
+}
+
+test "a shipment needs a new reference, a product, a custodian and a start in the past" {
+  with_company(company => {
+    _ = company.ship("S-1")
+    (product, carrier) = (company.product_id, company.carrier.id)
+    expect company.sam.post("/shipments", shipment_body("S-1", product, carrier, at(0))).status()
+      == 409
+    for (field, body) in [
+      ("product_id", shipment_body("S-2", 99, carrier, at(0))),
+      ("custodian_id", shipment_body("S-2", product, 1, at(0))),
+      ("started_at", shipment_body("S-2", product, carrier, "2027-03-02T00:00:00Z")),
+    ] {
+      expect company.sam.post("/shipments", body).text_at("field") == field
+    }
+
+    expect company.sam.get("/shipments").int_at("items.size") == 1
+  })
+}
