@@ -7,7 +7,7 @@ import keys
 import sql { Row }
 import server/auth
 import server/db { Tx }
-import server/http { SignedIn, Staff }
+import server/http { MaybeStaff, SignedIn, Staff }
 import server/row_ids
 import server/tables
 import server/verbs
@@ -19,12 +19,16 @@ import server/verbs
 pub type Role = custodian | staff | quality | admin
 pub Role is Json, Row
 
+fn account_id(caller: SignedIn<Text>) -> Int {
+  caller.id.to_int() else panic("sign_in names each caller by their account's id")
+}
+
 // Returns the caller's account id. A higher rank doesn't stand in for the role.
 fn account_with_role(caller: SignedIn<Text>, role: Role) -> Int {
   claim succeeds == (caller.role == Int(role))
 
   if caller.role != Int(role) { fail error.forbidden("This needs the role {role}.") }
-  caller.id.to_int() else panic("sign_in names each caller by their account's id")
+  account_id(caller)
 }
 
 fn refused_roles(allowed: Role) -> List<Str> {
@@ -46,6 +50,15 @@ pub Quality is verbs.Caller<Text> {
   checks = refused_roles(:quality)
   fn admit(take by: SignedIn<Text>, _given: (), edit _tx: verbs.NoDatabase) -> Quality {
     Quality { id: account_with_role(by, :quality) }
+  }
+}
+
+pub check Custodian { id: Int }
+
+pub Custodian is verbs.Caller<Text> {
+  checks = refused_roles(:custodian)
+  fn admit(take by: SignedIn<Text>, _given: (), edit _tx: verbs.NoDatabase) -> Custodian {
+    Custodian { id: account_with_role(by, :custodian) }
   }
 }
 
@@ -126,10 +139,34 @@ Legs is tables.Shared {
   fixed = ["shipment_id", "custodian_id", "started_at"]
 }
 
+pub type Readings {}
+Readings is tables.Shared { name = "reading" }
+
 pub fn shipments(_: Staff<Text>) -> sql.Rows<Shipments> { Shipments.rows().read_only() }
 
 // Adding a shipment is the one write that needs no lock.
 pub fn new_shipments(_: Staff<Text>) -> sql.Writable<Shipments, sql.Everyone> { Shipments.rows() }
+
+// Staff see every leg, and a custodian only their own.
+pub fn visible_legs(user: MaybeStaff<Text>) -> sql.Rows<Legs> {
+  legs = Legs.rows().read_only()
+  if user.staff is not none { return legs }
+  legs.where("custodian_id = {account_id(user.caller)}")
+}
+
+pub fn with_reference(take legs: sql.Rows<Legs>, reference: Str) -> sql.Rows<Legs> {
+  legs.where(
+    "shipment_id in (select shipment.id from {Shipments.rows()} where shipment.reference = {reference})"
+  )
+}
+
+pub fn visible_readings(user: MaybeStaff<Text>) -> sql.Rows<Readings> {
+  readings_on(visible_legs(user))
+}
+
+fn readings_on(legs: sql.Rows<Legs>) -> sql.Rows<Readings> {
+  Readings.rows().read_only().where("leg_id in (select leg.id from {legs})")
+}
 
 // ## Changing a shipment
 // The writes to one shipment take turns, so each works out its totals from all that came before.
@@ -146,4 +183,25 @@ pub fn lock_shipment(_: Staff<Text>, edit tx: Tx, id: Int) -> Locked { lock(edit
 
 pub fn Locked.legs(self) -> sql.Writable<Legs, sql.Everyone> {
   Legs.rows().restrict_to("shipment_id = {@shipment_id}")
+}
+
+pub fn Locked.shipment(self) -> sql.Writable<Shipments, sql.Everyone> {
+  Shipments.rows().restrict_to("id = {@shipment_id}")
+}
+
+pub fn Locked.readings(self) -> sql.Rows<Readings> { readings_on(@legs().read_only()) }
+
+// Holding this is the only way to add a reading.
+pub check OwnLeg { pub readonly locked: Locked, leg_id: Int }
+
+// Another custodian's leg gets 404, as if it didn't exist.
+pub fn lock_own_leg(custodian: Custodian, edit tx: Tx, leg_id: Int) -> OwnLeg {
+  shipment_id = tx.one<Int>(
+    "select shipment_id from {Legs.rows()} where id = {leg_id} and custodian_id = {custodian.id}"
+  )
+  OwnLeg { locked: lock(edit tx, error.found(shipment_id)), leg_id }
+}
+
+pub fn OwnLeg.readings(self) -> sql.Writable<Readings, sql.Everyone> {
+  Readings.rows().restrict_to("leg_id = {@leg_id}")
 }

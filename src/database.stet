@@ -1,5 +1,6 @@
 // The tables. Every statement in the program is checked against them.
 import server/db
+import server/db_rules
 import server/idempotency_sql
 
 pub type Migrations {}
@@ -71,5 +72,20 @@ pub Migrations is db.Schema {
         create index leg_by_custodian on leg (custodian_id, id)
         """,
     ),
+    // A reading's whole content is its key, so a repeat adds nothing, and two that disagree are
+    // both kept.
+    db.step(
+      "create_reading",
+      """
+        create table reading (
+          leg_id bigint not null references leg,
+          at timestamptz not null,
+          celsius numeric(6, 2) not null,
+          received_at timestamptz not null default now(),
+          primary key (leg_id, at, celsius))
+        """,
+    ),
+    db_rules.on_update("reading_is_final", "reading", "false"),
+    db_rules.on_delete("reading_is_kept", "reading", "false"),
   ]
 }

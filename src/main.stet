@@ -11,7 +11,9 @@ import server/db { Db, Tx }
 import server/http
 import ./access { Role }
 import ./accounts
+import ./custody
 import ./database
+import ./readings
 import ./shipments
 import ./products
 
@@ -19,6 +21,8 @@ fn add_routes(edit router: http.Router<Text>) {
   accounts.add_routes(edit router)
   products.add_routes(edit router)
   shipments.add_routes(edit router)
+  custody.add_routes(edit router)
+  readings.add_routes(edit router)
   router.health("/healthz", () => true)
 }
 

@@ -87,3 +87,19 @@ pub fn Company.ship(self, reference: Str = "S-1") -> Int {
 }
 
 pub fn Company.shipment(self, id: Int) -> Reply { @sam.get("/shipments/{id}") }
+
+// Returns the id of a shipment's leg, counting from 0.
+pub fn Company.leg(self, shipment: Int, index: Int = 0) -> Int {
+  @sam.get("/legs?shipment_id={shipment}").int_at("items.{index}.id")
+}
+
+// Each reading is a minute and a temperature.
+pub fn Account.upload(self, leg: Int, readings: [(Int, F64)]) -> Reply {
+  items = readings.map(((minute, celsius)) => "\{\"at\":\"{at(minute)}\",\"celsius\":{celsius}}")
+  @client.post("/legs/{leg}/readings", "\{\"readings\":[{items.join(",")}]}")
+}
+
+// Returns the safe, excursion and unknown minutes at a path in a reply.
+pub fn minutes(reply: Reply, path: Str = "assessment.totals") -> List<F64> {
+  ["safe", "excursion", "unknown"].map(kind => F64(reply.int_at("{path}.{kind}_seconds")) / 60.0)
+}

@@ -1,0 +1,55 @@
+// Keeps the stored totals in step with the readings. They're always worked out from all of a
+// shipment's readings, and never adjusted, so the order of arrival can't matter.
+import sql { Row }
+import time { Timestamp }
+import server/db { Tx }
+import server/row
+import ./access { Legs, Locked, Readings }
+import ./exposure { Custody, Totals }
+import ./instants
+import ./standing { Assessment }
+import ./timeline { Celsius, Reading }
+
+pub data StoredReading is Row { at: Timestamp, celsius: Celsius }
+data LegRow is Row { id: Int, started_at: Timestamp, ended_at: Timestamp?, totals: Totals }
+data ShipmentRow is Row { id: Int, assessed_until: Timestamp, assessment: Assessment }
+
+fn load_readings(edit tx: Tx, readings: sql.Rows<Readings>) -> List<Reading> {
+  stored = tx.all<StoredReading>("select at, celsius from {readings}")
+  stored.map(reading => Reading { at: instants.of(reading.at), celsius: reading.celsius })
+}
+
+fn load_legs(edit tx: Tx, legs: sql.Rows<Legs>) -> List<LegRow> {
+  tx.all<LegRow>("select * from {legs} order by started_at")
+}
+
+fn custody_of(legs: [LegRow]) -> Custody {
+  last = legs.last() else panic("a shipment is made with its first leg")
+  Custody {
+    leg_starts: legs.map(leg => instants.of(leg.started_at)),
+    delivered_at: last.ended_at.map(end => instants.of(end)),
+  }
+}
+
+// Call this after any change to a shipment's readings, legs or limits.
+pub fn reassess(edit tx: Tx, locked: Locked) {
+  before = row.required(tx.find<ShipmentRow>(locked.shipment(), locked.shipment_id))
+  limits = before.assessment.limits
+  legs = load_legs(edit tx, locked.legs().read_only())
+  readings = load_readings(edit tx, locked.readings())
+
+  found = exposure.assess(readings, limits, custody_of(legs))
+  for i, leg in legs {
+    tx.save(locked.legs(), leg, LegRow { ..leg, totals: found.shares[i] })
+  }
+
+  assessment = Assessment {
+    limits,
+    verdict: found.verdict,
+    totals: found.totals,
+    out_of_range_readings: readings.count(reading => not limits.is_safe(reading.celsius)),
+  }
+
+  after = ShipmentRow { id: before.id, assessed_until: instants.timestamp(found.until), assessment }
+  tx.save(locked.shipment(), before, after)
+}
