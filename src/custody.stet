@@ -4,15 +4,21 @@ import json { Json }
 import sql { Row }
 import time { Timestamp }
 import server/db { Page, Tx }
-import server/http { MaybeStaff, Staff }
+import server/http { Created, MaybeStaff, Staff }
 import server/owned
+import server/row
 import server/verbs { Verbs }
 import ./access { Locked }
+import ./assessing
 import ./exposure { Totals }
 import ./instants
 import ./timeline { Instant }
 
-pub fn add_routes(edit router: http.Router<Text>) { router.read("GET /legs", list_legs) }
+pub fn add_routes(edit router: http.Router<Text>) {
+  router.read("GET /legs", list_legs)
+  router.change("POST /shipments/:id/handovers", hand_over)
+  router.change("POST /shipments/:id/delivery", deliver)
+}
 
 pub data Leg is Row {
   id: Int,
@@ -35,19 +41,66 @@ fn list_legs(user: MaybeStaff<Text>, filter: Filter, paging: owned.Wanted<100>) 
   db.page<Leg>(rows, "id", paging.page())
 }
 
+// Returns the new leg's id.
 pub fn begin_leg(
   staff: Staff<Text>,
   edit tx: Tx,
   locked: Locked,
   custodian_id: Int,
   start: Instant,
-) {
+) -> Int {
   custodian = tx.one<Int>(
     "select id from {access.accounts(staff)} where id = {custodian_id} and role = 'custodian'"
   )
   _ = error.check_field("custodian_id", custodian, "isn't a custodian")
-  tx.execute("""
+  row.required(tx.execute_one<Int>("""
     insert into {locked.legs()} (shipment_id, custodian_id, started_at)
-    values ({locked.shipment_id}, {custodian_id}, {instants.timestamp(start)})
-    """)
+    values ({locked.shipment_id}, {custodian_id}, {instants.timestamp(start)}) returning id
+    """))
+}
+
+// Returns the id of the leg that has ended.
+fn end_open_leg(edit tx: Tx, locked: Locked, at: Instant) -> Int {
+  end = instants.timestamp(at)
+  leg = tx.one<Leg>("select * from {locked.legs()} where ended_at is null")
+    else fail error.conflict("The shipment has been delivered.", code: "already_delivered")
+  if end <= leg.started_at {
+    fail error.conflict("The current leg hadn't begun by then.", code: "out_of_order")
+  }
+
+  // Otherwise a handover that's dated back could take an excursion out of this leg.
+  later = tx.one<Int>(
+    "select leg_id from {locked.readings()} where leg_id = {leg.id} and at > {end} limit 1"
+  )
+  if later is not none {
+    fail error.conflict("The current leg has readings after that time.", code: "later_readings")
+  }
+
+  tx.must_change("update {locked.legs()} set ended_at = {end} where id = {leg.id}")
+  leg.id
+}
+
+data Handover is Json { custodian_id: Int, at: Timestamp }
+
+// One leg ends just as the next begins, so legs never overlap or leave a hole.
+fn hand_over(staff: Staff<Text>, edit tx: Tx, id: Int, handover: Handover) -> Created<Leg> {
+  at = instants.reported("at", handover.at)
+  locked = access.lock_shipment(staff, edit tx, id)
+  _ = end_open_leg(edit tx, locked, at)
+  leg_id = begin_leg(staff, edit tx, locked, handover.custodian_id, at)
+  assessing.reassess(edit tx, locked)
+  Created(row.required(tx.find<Leg>(locked.legs(), leg_id)))
+}
+
+data Delivery is Json { at: Timestamp }
+
+fn deliver(staff: Staff<Text>, edit tx: Tx, id: Int, delivery: Delivery) -> Leg {
+  at = instants.reported("at", delivery.at)
+  locked = access.lock_shipment(staff, edit tx, id)
+  leg_id = end_open_leg(edit tx, locked, at)
+  tx.must_change(
+    "update {locked.shipment()} set delivered_at = {instants.timestamp(at)} where id = {id}"
+  )
+  assessing.reassess(edit tx, locked)
+  row.required(tx.find<Leg>(locked.legs(), leg_id))
 }

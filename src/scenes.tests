@@ -103,3 +103,12 @@ pub fn Account.upload(self, leg: Int, readings: [(Int, F64)]) -> Reply {
 pub fn minutes(reply: Reply, path: Str = "assessment.totals") -> List<F64> {
   ["safe", "excursion", "unknown"].map(kind => F64(reply.int_at("{path}.{kind}_seconds")) / 60.0)
 }
+
+pub fn Company.hand_over(self, shipment: Int, to: Account, minute: Int) -> Reply {
+  body = json.object().int("custodian_id", to.id).text("at", at(minute)).finish()
+  @sam.post("/shipments/{shipment}/handovers", body)
+}
+
+pub fn Company.deliver(self, shipment: Int, minute: Int) -> Reply {
+  @sam.post("/shipments/{shipment}/delivery", json.object().text("at", at(minute)).finish())
+}

@@ -67,7 +67,7 @@ fn add_shipment(staff: Staff<Text>, edit tx: Tx, new: NewShipment) -> Created<Sh
     """)
     else fail error.conflict("Another shipment has that reference.", code: "reference_taken")
 
-  custody.begin_leg(
+  _ = custody.begin_leg(
     staff,
     edit tx,
     access.lock_shipment(staff, edit tx, id),
