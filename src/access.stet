@@ -142,6 +142,16 @@ Legs is tables.Shared {
 pub type Readings {}
 Readings is tables.Shared { name = "reading" }
 
+pub type Decisions {}
+Decisions is tables.Shared { name = "decision" }
+
+pub Decisions is row_ids.Table {
+  Key = Int
+  fn column() -> row_ids.Column { Decisions.whole().ids_in("id") }
+}
+
+pub fn decisions(_: Staff<Text>) -> sql.Rows<Decisions> { Decisions.rows().read_only() }
+
 pub fn shipments(_: Staff<Text>) -> sql.Rows<Shipments> { Shipments.rows().read_only() }
 
 // Adding a shipment is the one write that needs no lock.
@@ -180,6 +190,12 @@ fn lock(edit tx: Tx, id: Int) -> Locked {
 }
 
 pub fn lock_shipment(_: Staff<Text>, edit tx: Tx, id: Int) -> Locked { lock(edit tx, id) }
+
+pub fn lock_for_quality(_: Quality, edit tx: Tx, id: Int) -> Locked { lock(edit tx, id) }
+
+pub fn Locked.decisions(self, _: Quality) -> sql.Writable<Decisions, sql.Everyone> {
+  Decisions.rows().restrict_to("shipment_id = {@shipment_id}")
+}
 
 pub fn Locked.legs(self) -> sql.Writable<Legs, sql.Everyone> {
   Legs.rows().restrict_to("shipment_id = {@shipment_id}")

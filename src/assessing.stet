@@ -7,12 +7,18 @@ import server/row
 import ./access { Legs, Locked, Readings }
 import ./exposure { Custody, Totals }
 import ./instants
-import ./standing { Assessment }
+import ./standing { Assessment, Standing }
 import ./timeline { Celsius, Reading }
 
-pub data StoredReading is Row { at: Timestamp, celsius: Celsius }
+data StoredReading is Row { at: Timestamp, celsius: Celsius }
 data LegRow is Row { id: Int, started_at: Timestamp, ended_at: Timestamp?, totals: Totals }
-data ShipmentRow is Row { id: Int, assessed_until: Timestamp, assessment: Assessment }
+
+data ShipmentRow is Row {
+  id: Int,
+  assessed_until: Timestamp,
+  assessment: Assessment,
+  standing: Standing,
+}
 
 fn load_readings(edit tx: Tx, readings: sql.Rows<Readings>) -> List<Reading> {
   stored = tx.all<StoredReading>("select at, celsius from {readings}")
@@ -50,6 +56,12 @@ pub fn reassess(edit tx: Tx, locked: Locked) {
     out_of_range_readings: readings.count(reading => not limits.is_safe(reading.celsius)),
   }
 
-  after = ShipmentRow { id: before.id, assessed_until: instants.timestamp(found.until), assessment }
+  after = ShipmentRow {
+    id: before.id,
+    assessed_until: instants.timestamp(found.until),
+    assessment,
+    standing: before.standing.after_assessment(before.assessment, assessment),
+  }
+
   tx.save(locked.shipment(), before, after)
 }

@@ -87,5 +87,50 @@ pub Migrations is db.Schema {
     ),
     db_rules.on_update("reading_is_final", "reading", "false"),
     db_rules.on_delete("reading_is_kept", "reading", "false"),
+    db.step(
+      "create_decision",
+      """
+        alter table shipment
+          add revision bigint not null default 0,
+          add decision text,
+          add needs_review boolean not null default false;
+        create index shipment_to_review on shipment (id) where needs_review;
+        create table decision (
+          id bigserial primary key,
+          shipment_id bigint not null references shipment,
+          outcome text not null,
+          note text not null,
+          decided_by bigint not null references account,
+          decided_at timestamptz not null default now(),
+          revision bigint not null,
+          min_celsius numeric(6, 2) not null,
+          max_celsius numeric(6, 2) not null,
+          max_gap_seconds bigint not null,
+          budget_seconds bigint not null,
+          verdict text not null,
+          safe_seconds bigint not null,
+          excursion_seconds bigint not null,
+          unknown_seconds bigint not null,
+          out_of_range_readings bigint not null);
+        create index decision_by_shipment on decision (shipment_id, id)
+        """,
+    ),
+    db_rules.on_insert(
+      "only_quality_decides",
+      "decision",
+      "exists (select 1 from account where account.id = new.decided_by and account.role = 'quality')",
+    ),
+    db_rules.on_update("decision_is_final", "decision", "false"),
+    db_rules.on_delete("decision_is_kept", "decision", "false"),
+    db_rules.always(
+      "standing_follows_decisions",
+      "shipment",
+      """
+        coalesce(shipment.decision, '') = coalesce(
+          (select d.outcome from decision d where d.shipment_id = shipment.id order by d.id desc limit 1), '')
+        and needs_review = coalesce(
+          revision > (select max(d.revision) from decision d where d.shipment_id = shipment.id), false)
+        """,
+    ),
   ]
 }

@@ -13,6 +13,7 @@ import ./access { Role }
 import ./accounts
 import ./custody
 import ./database
+import ./decisions
 import ./readings
 import ./shipments
 import ./products
@@ -23,6 +24,7 @@ fn add_routes(edit router: http.Router<Text>) {
   shipments.add_routes(edit router)
   custody.add_routes(edit router)
   readings.add_routes(edit router)
+  decisions.add_routes(edit router)
   router.health("/healthz", () => true)
 }
 

@@ -112,3 +112,23 @@ pub fn Company.hand_over(self, shipment: Int, to: Account, minute: Int) -> Reply
 pub fn Company.deliver(self, shipment: Int, minute: Int) -> Reply {
   @sam.post("/shipments/{shipment}/delivery", json.object().text("at", at(minute)).finish())
 }
+
+pub fn Company.revision(self, shipment: Int) -> Int {
+  @shipment(shipment).int_at("standing.revision")
+}
+
+pub fn Company.needs_review(self, shipment: Int) -> Bool {
+  @shipment(shipment).json_at("standing.needs_review") == "true"
+}
+
+pub fn decide(client: TestClient, shipment: Int, outcome: Str, revision: Int) -> Reply {
+  body = json.object().text("outcome", outcome).int("revision", revision).finish()
+  client.post("/shipments/{shipment}/decisions", body)
+}
+
+// Returns a shipment that the carrier delivered at minute 60, with these readings.
+pub fn Company.delivered(self, readings: [(Int, F64)], reference: Str = "S-1") -> Int {
+  id = @ship(reference)
+  expect @carrier.upload(@leg(id), readings).status() == 200 and @deliver(id, 60).status() == 200
+  id
+}

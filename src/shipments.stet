@@ -14,7 +14,7 @@ import ./custody
 import ./exposure { Verdict }
 import ./instants
 import ./products { Product }
-import ./standing { Assessment }
+import ./standing { Assessment, Standing }
 
 pub fn add_routes(edit router: http.Router<Text>) {
   router.read("GET /shipments", list_shipments)
@@ -29,20 +29,26 @@ pub data Shipment is Row {
   delivered_at: Timestamp?,
   assessed_until: Timestamp,
   assessment: Assessment,
+  standing: Standing,
 }
 
 pub Shipment is Json { writes_null = true }
 
-data Filter is http.Query { product_id: Int? = none, verdict: Verdict? = none }
+data Filter is http.Query {
+  product_id: Int? = none,
+  verdict: Verdict? = none,
+  needs_review: Bool? = none,
+}
 
 fn list_shipments(staff: Staff<Text>, filter: Filter, paging: owned.Wanted<100>) -> Page<Shipment> {
   var rows = access.shipments(staff)
   if filter.product_id is some(product_id) { rows = rows.where("product_id = {product_id}") }
   if filter.verdict is some(verdict) { rows = rows.where("verdict = {verdict}") }
+  if filter.needs_review is some(is_wanted) { rows = rows.where("needs_review = {is_wanted}") }
   db.page<Shipment>(rows, "id", paging.page())
 }
 
-pub fn show_shipment(staff: Staff<Text>, edit tx: Tx, id: Int) -> Shipment {
+fn show_shipment(staff: Staff<Text>, edit tx: Tx, id: Int) -> Shipment {
   error.found(tx.find<Shipment>(access.shipments(staff), id))
 }
 

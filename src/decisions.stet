@@ -1,0 +1,76 @@
+// Quality staff release or reject a shipment. To review a decision, they make another.
+import error
+import json { Json }
+import sql { Row }
+import time { Timestamp }
+import server/db { Page, Tx }
+import server/http { Created, Staff }
+import server/owned
+import server/row
+import server/row_ids { Id }
+import server/verbs { Verbs }
+import ./access { Decisions, Quality }
+import ./shipments { Shipment }
+import ./standing { Assessment, Outcome, Standing }
+
+pub fn add_routes(edit router: http.Router<Text>) {
+  router.query("GET /shipments/:id/decisions", list_decisions)
+  router.change("POST /shipments/:id/decisions", decide)
+}
+
+// `assessment` is as it was when they decided.
+data Decision is Json, Row {
+  id: Id<Decisions>,
+  outcome: Outcome,
+  note: Text,
+  decided_by: Int,
+  decided_at: Timestamp,
+  revision: Int,
+  assessment: Assessment,
+}
+
+fn list_decisions(
+  staff: Staff<Text>,
+  edit tx: Tx,
+  id: Int,
+  paging: owned.Wanted<100>,
+) -> Page<Decision> {
+  _ = error.found(tx.find<Shipment>(access.shipments(staff), id))
+  tx.page<Decision>(access.decisions(staff).where("shipment_id = {id}"), "id", paging.page())
+}
+
+type Note = Text where it.char_count() <= 4000
+data NewDecision is Json { outcome: Outcome, revision: Int, note: Note = "" }
+data ShipmentRow is Row { id: Int, assessment: Assessment, standing: Standing }
+
+data DecisionRow is Row {
+  shipment_id: Int,
+  outcome: Outcome,
+  note: Text,
+  decided_by: Int,
+  revision: Int,
+  assessment: Assessment,
+}
+
+fn decide(quality: Quality, edit tx: Tx, id: Int, new: NewDecision) -> Created<Decision> {
+  locked = access.lock_for_quality(quality, edit tx, id)
+  before = row.required(tx.find<ShipmentRow>(locked.shipment(), id))
+  decided = before.standing.after_decision(new.outcome, seen_revision: new.revision)
+    else fail error.conflict(
+      "The shipment is at another revision, so look at it again.",
+      code: "stale_revision",
+    )
+
+  decisions = locked.decisions(quality)
+  tx.insert(decisions, DecisionRow {
+    shipment_id: id,
+    outcome: new.outcome,
+    note: new.note,
+    decided_by: quality.id,
+    revision: decided.revision,
+    assessment: before.assessment,
+  })
+
+  tx.save(locked.shipment(), before, ShipmentRow { ..before, standing: decided })
+  Created(row.required(tx.one<Decision>("select * from {decisions} order by id desc limit 1")))
+}

@@ -1,0 +1,96 @@
+import keys
+import tasks
+import server/scenarios
+import ./scenes { Company, admin, minutes, test_keys, with_company }
+
+with scenarios, Keys, keys.KeyChecks = test_keys()
+
+const all_safe: List<(Int, F64)> = [(0, 5), (15, 5), (30, 5), (45, 5), (60, 5)]
+
+fn release(company: Company, id: Int) {
+  expect scenes.decide(company.quinn, id, "released", company.revision(id)).status() == 201
+}
+
+test "only quality staff release or reject" {
+  with_company(company => {
+    id = company.delivered(all_safe)
+    for other in [admin(), company.sam, company.carrier.client] {
+      for outcome in ["released", "rejected"] {
+        expect scenes.decide(other, id, outcome, company.revision(id)).status() == 403
+      }
+    }
+
+    expect company.shipment(id).json_at("standing.decision") == "null"
+    release(company, id)
+    expect company.shipment(id).text_at("standing.decision") == "released"
+  })
+}
+
+test "a late excursion marks a release for review, until quality staff decide again" {
+  with_company(company => {
+    id = company.delivered(all_safe)
+    release(company, id)
+    _ = company.carrier.upload(company.leg(id), [(20, 12)])
+    expect company.needs_review(id)
+      and company.shipment(id).text_at("standing.decision") == "released"
+    expect company.sam.get("/shipments?needs_review=true").int_at("items.0.id") == id
+
+    expect scenes.decide(company.quinn, id, "rejected", company.revision(id)).status() == 201
+    expect company.sam.get("/shipments?needs_review=true").int_at("items.size") == 0
+    history = company.sam.get("/shipments/{id}/decisions")
+    expect minutes(history, "items.0.assessment.totals") == [60, 0, 0]
+    expect minutes(history, "items.1.assessment.totals") == [45, 15, 0]
+  })
+}
+
+test "late data that changes nothing leaves the decision alone" {
+  with_company(company => {
+    id = company.delivered(all_safe)
+    release(company, id)
+    expect company.carrier.upload(company.leg(id), all_safe + [(20, 6)]).int_at("added") == 1
+    expect not company.needs_review(id)
+  })
+}
+
+test "a hot reading in the middle of a gap moves no total, but is still reviewed" {
+  with_company(company => {
+    id = company.delivered([(0, 5), (60, 5)])
+    release(company, id)
+    _ = company.carrier.upload(company.leg(id), [(30, 40)])
+    expect minutes(company.shipment(id)) == [0, 0, 60] and company.needs_review(id)
+  })
+}
+
+test "good news marks a rejection for review too" {
+  with_company(company => {
+    id = company.delivered([])
+    _ = scenes.decide(company.quinn, id, "rejected", company.revision(id))
+    _ = company.carrier.upload(company.leg(id), all_safe)
+    expect company.needs_review(id)
+  })
+}
+
+test "a decision on figures that have since changed is refused" {
+  with_company(company => {
+    id = company.delivered(all_safe)
+    seen = company.revision(id)
+    _ = company.carrier.upload(company.leg(id), [(20, 12)])
+    expect scenes.decide(company.quinn, id, "released", seen).text_at("code") == "stale_revision"
+    expect not company.needs_review(id)
+  })
+}
+
+test "a release that races a late excursion is refused or marked for review" {
+  with_company(company => {
+    id = company.delivered(all_safe)
+    (seen, leg) = (company.revision(id), company.leg(id))
+    (decided, uploaded) = simulate(
+      only: [],
+      () => tasks.all(
+        () => scenes.decide(company.quinn, id, "released", seen).status(),
+        () => company.carrier.upload(leg, [(20, 12)]).status(),
+      ),
+    )
+    expect uploaded == 200 and decided == if company.needs_review(id) { 201 } else { 409 }
+  })
+}
