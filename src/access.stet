@@ -44,12 +44,12 @@ pub Admin is verbs.Caller<Text> {
   }
 }
 
-pub check Quality { pub readonly id: Int }
+pub check Quality { pub readonly id: Int, pub readonly staff: Staff<Text> }
 
 pub Quality is verbs.Caller<Text> {
   checks = refused_roles(:quality)
-  fn admit(take by: SignedIn<Text>, _given: (), edit _tx: verbs.NoDatabase) -> Quality {
-    Quality { id: account_with_role(by, :quality) }
+  fn admit(take by: Staff<Text>, _given: (), edit _tx: verbs.NoDatabase) -> Quality {
+    Quality { id: account_with_role(http.caller_of_staff(by), :quality), staff: by }
   }
 }
 
@@ -190,8 +190,6 @@ fn lock(edit tx: Tx, id: Int) -> Locked {
 }
 
 pub fn lock_shipment(_: Staff<Text>, edit tx: Tx, id: Int) -> Locked { lock(edit tx, id) }
-
-pub fn lock_for_quality(_: Quality, edit tx: Tx, id: Int) -> Locked { lock(edit tx, id) }
 
 pub fn Locked.decisions(self, _: Quality) -> sql.Writable<Decisions, sql.Everyone> {
   Decisions.rows().restrict_to("shipment_id = {@shipment_id}")

@@ -8,7 +8,7 @@ import ./access { Legs, Locked, Readings }
 import ./exposure { Custody, Totals }
 import ./instants
 import ./standing { Assessment, Standing }
-import ./timeline { Celsius, Reading }
+import ./timeline { Celsius, Limits, Reading }
 
 data StoredReading is Row { at: Timestamp, celsius: Celsius }
 data LegRow is Row { id: Int, started_at: Timestamp, ended_at: Timestamp?, totals: Totals }
@@ -37,10 +37,10 @@ fn custody_of(legs: [LegRow]) -> Custody {
   }
 }
 
-// Call this after any change to a shipment's readings, legs or limits.
-pub fn reassess(edit tx: Tx, locked: Locked) {
+// Call this after any change to a shipment's readings or legs, or to give it new limits.
+pub fn reassess(edit tx: Tx, locked: Locked, new_limits: Limits? = none) {
   before = row.required(tx.find<ShipmentRow>(locked.shipment(), locked.shipment_id))
-  limits = before.assessment.limits
+  limits = new_limits else before.assessment.limits
   legs = load_legs(edit tx, locked.legs().read_only())
   readings = load_readings(edit tx, locked.readings())
 

@@ -10,7 +10,6 @@ import server/row
 import server/row_ids { Id }
 import server/verbs { Verbs }
 import ./access { Decisions, Quality }
-import ./shipments { Shipment }
 import ./standing { Assessment, Outcome, Standing }
 
 pub fn add_routes(edit router: http.Router<Text>) {
@@ -35,7 +34,7 @@ fn list_decisions(
   id: Int,
   paging: owned.Wanted<100>,
 ) -> Page<Decision> {
-  _ = error.found(tx.find<Shipment>(access.shipments(staff), id))
+  _ = error.found(tx.find<ShipmentRow>(access.shipments(staff), id))
   tx.page<Decision>(access.decisions(staff).where("shipment_id = {id}"), "id", paging.page())
 }
 
@@ -53,7 +52,7 @@ data DecisionRow is Row {
 }
 
 fn decide(quality: Quality, edit tx: Tx, id: Int, new: NewDecision) -> Created<Decision> {
-  locked = access.lock_for_quality(quality, edit tx, id)
+  locked = access.lock_shipment(quality.staff, edit tx, id)
   before = row.required(tx.find<ShipmentRow>(locked.shipment(), id))
   decided = before.standing.after_decision(new.outcome, seen_revision: new.revision)
     else fail error.conflict(

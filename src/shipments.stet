@@ -6,10 +6,12 @@ import time { Timestamp }
 import server/db { Page, Tx }
 import server/http { Created, Staff }
 import server/owned
+import server/row
 import server/row_ids { Id }
 import server/verbs { Verbs }
-import ./access { Shipments }
+import ./access { Quality, Shipments }
 import ./accounts { Name }
+import ./assessing
 import ./custody
 import ./exposure { Verdict }
 import ./instants
@@ -20,36 +22,50 @@ pub fn add_routes(edit router: http.Router<Text>) {
   router.read("GET /shipments", list_shipments)
   router.query("GET /shipments/:id", show_shipment)
   router.change("POST /shipments", add_shipment)
+  router.change("POST /shipments/:id/adopt-limits", adopt_limits)
 }
 
-pub data Shipment is Row {
+data Shipment is Row {
   id: Id<Shipments>,
   reference: Text,
   product_id: Int,
   delivered_at: Timestamp?,
   assessed_until: Timestamp,
+  has_old_limits: Bool,  // The product's limits are no longer those in the assessment.
   assessment: Assessment,
   standing: Standing,
 }
 
-pub Shipment is Json { writes_null = true }
+Shipment is Json { writes_null = true }
+
+fn shipments_for(staff: Staff<Text>) -> sql.Rows<Shipment> {
+  """
+    select shipment.*,
+      (shipment.min_celsius, shipment.max_celsius, shipment.max_gap_seconds, shipment.budget_seconds)
+        <> (product.min_celsius, product.max_celsius, product.max_gap_seconds, product.budget_seconds)
+        as has_old_limits
+    from {access.shipments(staff)} join {access.products(staff)} on product.id = shipment.product_id
+    """
+}
 
 data Filter is http.Query {
   product_id: Int? = none,
   verdict: Verdict? = none,
   needs_review: Bool? = none,
+  has_old_limits: Bool? = none,
 }
 
 fn list_shipments(staff: Staff<Text>, filter: Filter, paging: owned.Wanted<100>) -> Page<Shipment> {
-  var rows = access.shipments(staff)
+  var rows = shipments_for(staff)
   if filter.product_id is some(product_id) { rows = rows.where("product_id = {product_id}") }
   if filter.verdict is some(verdict) { rows = rows.where("verdict = {verdict}") }
   if filter.needs_review is some(is_wanted) { rows = rows.where("needs_review = {is_wanted}") }
+  if filter.has_old_limits is some(is_wanted) { rows = rows.where("has_old_limits = {is_wanted}") }
   db.page<Shipment>(rows, "id", paging.page())
 }
 
 fn show_shipment(staff: Staff<Text>, edit tx: Tx, id: Int) -> Shipment {
-  error.found(tx.find<Shipment>(access.shipments(staff), id))
+  error.found(tx.find<Shipment>(shipments_for(staff), id))
 }
 
 // A shipment begins with its first custodian, so that none of its time is unaccounted for.
@@ -81,4 +97,13 @@ fn add_shipment(staff: Staff<Text>, edit tx: Tx, new: NewShipment) -> Created<Sh
     start,
   )
   Created(show_shipment(staff, edit tx, id))
+}
+
+// Assesses the whole journey again, by the product's limits as they are now.
+fn adopt_limits(quality: Quality, edit tx: Tx, id: Int) -> Shipment {
+  locked = access.lock_shipment(quality.staff, edit tx, id)
+  product_id = show_shipment(quality.staff, edit tx, id).product_id
+  product = row.required(tx.find<Product>(access.products(quality.staff), product_id))
+  assessing.reassess(edit tx, locked, new_limits: product.limits)
+  show_shipment(quality.staff, edit tx, id)
 }

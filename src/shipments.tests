@@ -1,6 +1,6 @@
 import keys
 import server/scenarios
-import ./scenes { at, shipment_body, test_keys, with_company }
+import ./scenes { at, chilled, shipment_body, test_keys, with_company }
 
 with scenarios, Keys, keys.KeyChecks = test_keys()
 
@@ -31,5 +31,26 @@ test "a shipment needs a new reference, a product, a custodian and a start in th
     }
 
     expect company.sam.get("/shipments").int_at("items.size") == 1
+  })
+}
+
+test "a shipment keeps its limits until quality staff adopt the new ones" {
+  with_company(company => {
+    id = company.delivered([(0, 5), (15, 9), (30, 5), (45, 5), (60, 5)])
+    _ = scenes.decide(company.quinn, id, "released", company.revision(id))
+    expect company.sam.get("/shipments?has_old_limits=true").int_at("items.size") == 0
+
+    _ = company.quinn.put("/products/{company.product_id}/limits", chilled(budget_minutes: 29))
+    expect company.shipment(company.ship("S-2")).int_at("assessment.limits.budget_seconds")
+      == 29 * 60
+    outdated = company.sam.get("/shipments?has_old_limits=true")
+    expect outdated.int_at("items.size") == 1 and outdated.int_at("items.0.id") == id
+    expect outdated.text_at("items.0.assessment.verdict") == "within_budget"
+      and not company.needs_review(id)
+
+    expect company.sam.post("/shipments/{id}/adopt-limits", "").status() == 403
+    adopted = company.quinn.post("/shipments/{id}/adopt-limits", "")
+    expect adopted.text_at("assessment.verdict") == "over_budget" and company.needs_review(id)
+    expect adopted.json_at("has_old_limits") == "false"
   })
 }
