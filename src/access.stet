@@ -157,11 +157,12 @@ pub fn shipments(_: Staff<Text>) -> sql.Rows<Shipments> { Shipments.rows().read_
 // Adding a shipment is the one write that needs no lock.
 pub fn new_shipments(_: Staff<Text>) -> sql.Writable<Shipments, sql.Everyone> { Shipments.rows() }
 
+pub fn all_legs(_: Staff<Text>) -> sql.Rows<Legs> { Legs.rows().read_only() }
+
 // Staff see every leg, and a custodian only their own.
 pub fn visible_legs(user: MaybeStaff<Text>) -> sql.Rows<Legs> {
-  legs = Legs.rows().read_only()
-  if user.staff is not none { return legs }
-  legs.where("custodian_id = {account_id(user.caller)}")
+  if user.staff is some(staff) { return all_legs(staff) }
+  Legs.rows().read_only().where("custodian_id = {account_id(user.caller)}")
 }
 
 pub fn with_reference(take legs: sql.Rows<Legs>, reference: Str) -> sql.Rows<Legs> {
@@ -170,11 +171,7 @@ pub fn with_reference(take legs: sql.Rows<Legs>, reference: Str) -> sql.Rows<Leg
   )
 }
 
-pub fn visible_readings(user: MaybeStaff<Text>) -> sql.Rows<Readings> {
-  readings_on(visible_legs(user))
-}
-
-fn readings_on(legs: sql.Rows<Legs>) -> sql.Rows<Readings> {
+pub fn readings_on(legs: sql.Rows<Legs>) -> sql.Rows<Readings> {
   Readings.rows().read_only().where("leg_id in (select leg.id from {legs})")
 }
 

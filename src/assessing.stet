@@ -3,12 +3,13 @@
 import sql { Row }
 import time { Timestamp }
 import server/db { Tx }
+import server/http { Staff }
 import server/row
 import ./access { Legs, Locked, Readings }
 import ./exposure { Custody, Totals }
 import ./instants
 import ./standing { Assessment, Standing }
-import ./timeline { Celsius, Limits, Reading }
+import ./timeline { Celsius, Limits, Reading, Span }
 
 data StoredReading is Row { at: Timestamp, celsius: Celsius }
 data LegRow is Row { id: Int, started_at: Timestamp, ended_at: Timestamp?, totals: Totals }
@@ -35,6 +36,21 @@ fn custody_of(legs: [LegRow]) -> Custody {
     leg_starts: legs.map(leg => instants.of(leg.started_at)),
     delivered_at: last.ended_at.map(end => instants.of(end)),
   }
+}
+
+pub fn timeline_of(
+  staff: Staff<Text>,
+  edit tx: Tx,
+  shipment_id: Int,
+  limits: Limits,
+) -> List<Span> {
+  legs = access.all_legs(staff).where("shipment_id = {shipment_id}")
+  readings = load_readings(edit tx, access.readings_on(legs))
+  timeline.spans_of(
+    readings,
+    limits,
+    exposure.period_of(readings, custody_of(load_legs(edit tx, legs))),
+  )
 }
 
 // Call this after any change to a shipment's readings or legs, or to give it new limits.

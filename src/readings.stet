@@ -29,12 +29,9 @@ fn list_readings(
   id: Int,
   paging: owned.Wanted<1000>,
 ) -> Page<Reading> {
-  _ = error.found(tx.find<Leg>(access.visible_legs(user), id))
-  tx.page<Reading>(
-    access.visible_readings(user).where("leg_id = {id}"),
-    "at, celsius",
-    paging.page(),
-  )
+  legs = access.visible_legs(user)
+  _ = error.found(tx.find<Leg>(legs, id))
+  tx.page<Reading>(access.readings_on(legs).where("leg_id = {id}"), "at, celsius", paging.page())
 }
 
 data Upload is Json { readings: List<Reading> }

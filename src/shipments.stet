@@ -17,10 +17,12 @@ import ./exposure { Verdict }
 import ./instants
 import ./products { Product }
 import ./standing { Assessment, Standing }
+import ./timeline { Condition, Span }
 
 pub fn add_routes(edit router: http.Router<Text>) {
   router.read("GET /shipments", list_shipments)
   router.query("GET /shipments/:id", show_shipment)
+  router.query("GET /shipments/:id/timeline", show_timeline)
   router.change("POST /shipments", add_shipment)
   router.change("POST /shipments/:id/adopt-limits", adopt_limits)
 }
@@ -66,6 +68,23 @@ fn list_shipments(staff: Staff<Text>, filter: Filter, paging: owned.Wanted<100>)
 
 fn show_shipment(staff: Staff<Text>, edit tx: Tx, id: Int) -> Shipment {
   error.found(tx.find<Shipment>(shipments_for(staff), id))
+}
+
+data Spell is Json { started_at: Timestamp, ended_at: Timestamp, seconds: Int }
+data Timeline is Json { excursions: List<Spell>, gaps: List<Spell> }
+
+fn spells_in(spans: [Span], condition: Condition) -> List<Spell> {
+  timeline.spells(spans, condition).map(span => Spell {
+    started_at: instants.timestamp(span.start),
+    ended_at: instants.timestamp(span.end),
+    seconds: span.end - span.start,
+  })
+}
+
+fn show_timeline(staff: Staff<Text>, edit tx: Tx, id: Int) -> Timeline {
+  limits = show_shipment(staff, edit tx, id).assessment.limits
+  spans = assessing.timeline_of(staff, edit tx, id, limits)
+  Timeline { excursions: spells_in(spans, :excursion), gaps: spells_in(spans, :unknown) }
 }
 
 // A shipment begins with its first custodian, so that none of its time is unaccounted for.

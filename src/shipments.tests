@@ -54,3 +54,19 @@ test "a shipment keeps its limits until quality staff adopt the new ones" {
     expect adopted.json_at("has_old_limits") == "false"
   })
 }
+
+test "the timeline lists each excursion once, even across a handover, and each gap" {
+  with_company(company => {
+    id = company.ship()
+    _ = company.carrier.upload(company.leg(id), [(0, 5), (10, 5), (20, 9)])
+    second = company.hand_over(id, company.warehouse, 25).int_at("id")
+    _ = company.warehouse.upload(second, [(30, 9), (40, 5), (60, 5), (80, 5), (85, 0)])
+
+    shown = company.sam.get("/shipments/{id}/timeline")
+    expect shown.json_at("excursions.0")
+      == `{"started_at":"2027-02-01T00:10:00Z","ended_at":"2027-02-01T00:40:00Z","seconds":1800}`
+    expect shown.int_at("excursions.size") == 2 and shown.int_at("excursions.1.seconds") == 300
+    expect shown.int_at("gaps.size") == 1 and shown.int_at("gaps.0.seconds") == 2400
+    expect company.sam.get("/shipments/99/timeline").status() == 404
+  })
+}

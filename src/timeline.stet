@@ -82,3 +82,18 @@ pub fn spans_of(readings: [Reading], limits: Limits, period: Period) -> List<Spa
     span_between(points.get(i - 1), points.get(i), period, limits.max_gap_seconds)
   })
 }
+
+// Returns each unbroken spell in one condition, in order.
+pub fn spells(spans: [Span], condition: Condition) -> List<Span> {
+  var found = List<Span>()
+  for span in spans {
+    if span.condition != condition or span.start == span.end { continue }
+    if edit found.last() is some(last) and last.end == span.start {
+      last.end = span.end
+    } else {
+      found.push(span)
+    }
+  }
+
+  found
+}
