@@ -13,6 +13,7 @@ import ./access { Role }
 import ./accounts
 import ./custody
 import ./database
+import ./reports
 import ./decisions
 import ./readings
 import ./shipments
@@ -25,6 +26,7 @@ fn add_routes(edit router: http.Router<Text>) {
   custody.add_routes(edit router)
   readings.add_routes(edit router)
   decisions.add_routes(edit router)
+  reports.add_routes(edit router)
   router.health("/healthz", () => true)
 }
 

@@ -1,0 +1,44 @@
+import keys
+import server/scenarios { Reply }
+import ./scenes { Company, chilled, product_body, test_keys, with_company }
+
+with scenarios, Keys, keys.KeyChecks = test_keys()
+
+fn lines(report: Reply) -> List<Text> {
+  fields = [
+    "product_name", "rank", "custodian_name", "shipments", "excursion_seconds", "unknown_seconds",
+  ]
+  List.filled_by(report.int_at("items.size"), i => {
+    fields.map(field => report.text_at("items.{i}.{field}")).join(", ")
+  })
+}
+
+test "custodians are ranked within each product, over all of its shipments" {
+  with_company(company => {
+    // The carrier has two legs of the first shipment, with 5 minutes of excursion in each.
+    first = company.ship("S-1")
+    stored = company.hand_over(first, company.warehouse, 10).int_at("id")
+    last = company.hand_over(first, company.carrier, 40).int_at("id")
+    _ = company.carrier.upload(company.leg(first), [(0, 5), (5, 5)])
+    _ = company.warehouse.upload(stored, [(10, 9), (25, 9), (40, 9)])
+    _ = company.carrier.upload(last, [(45, 5)])
+    second = company.delivered([(0, 9), (15, 5)], "S-2")
+
+    vaccine = company.quinn.post("/products", product_body("Vaccine", chilled())).int_at("id")
+    _ = Company { ..copy company, product_id: vaccine }.delivered([], "S-3")
+
+    expect lines(company.sam.get("/reports/budget-use")) == [
+      "Insulin, 1, Harbor Store, 1, 1800, 0",
+      "Insulin, 2, Polar Freight, 2, 1500, 2700",
+      "Vaccine, 1, Polar Freight, 1, 0, 3600",
+    ]
+    expect lines(company.sam.get("/reports/budget-use?product_id={vaccine}")).size == 1
+    expect company.carrier.client.get("/reports/budget-use").status() == 403
+
+    // A late reading changes the order, and the rank carries on to the next page.
+    _ = company.carrier.upload(company.leg(second), [(30, 9)])
+    next = company.sam.get("/reports/budget-use?limit=1").text_at("next")
+    expect lines(company.sam.get("/reports/budget-use?limit=1&after={next}"))
+      == ["Insulin, 2, Harbor Store, 1, 1800, 0"]
+  })
+}
