@@ -11,7 +11,10 @@ import ./instants
 import ./standing { Assessment, Standing }
 import ./timeline { Celsius, Limits, Reading, Span }
 
-data StoredReading is Row { at: Timestamp, celsius: Celsius }
+// For routes that go through all of a shipment's readings, which can take longer than the default.
+pub const route_options = http.Options { cpu: 5s, time_limit: 30s }
+
+data StoredReading is Row { at: Moment, celsius: Celsius }
 data LegRow is Row { id: Int, started_at: Timestamp, ended_at: Timestamp?, totals: Totals }
 
 data ShipmentRow is Row {
@@ -23,7 +26,7 @@ data ShipmentRow is Row {
 
 fn load_readings(edit tx: Tx, readings: sql.Rows<Readings>) -> List<Reading> {
   stored = tx.all<StoredReading>("select at, celsius from {readings}")
-  stored.map(reading => Reading { at: instants.of(reading.at), celsius: reading.celsius })
+  stored.map(reading => Reading { at: reading.at.seconds(), celsius: reading.celsius })
 }
 
 fn load_legs(edit tx: Tx, legs: sql.Rows<Legs>) -> List<LegRow> {

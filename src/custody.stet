@@ -16,8 +16,10 @@ import ./timeline { Instant }
 
 pub fn add_routes(edit router: http.Router<Text>) {
   router.read("GET /legs", list_legs)
-  router.change("POST /shipments/:id/handovers", hand_over)
-  router.change("POST /shipments/:id/delivery", deliver)
+  router.with(assessing.route_options, group => {
+    group.change("POST /shipments/:id/handovers", hand_over)
+    group.change("POST /shipments/:id/delivery", deliver)
+  })
 }
 
 pub data Leg is Row {
@@ -80,6 +82,8 @@ fn end_open_leg(edit tx: Tx, locked: Locked, at: Instant) -> Int {
   leg.id
 }
 
+const max_legs = 100
+
 data Handover is Json { custodian_id: Int, at: Timestamp }
 
 // One leg ends just as the next begins, so legs never overlap or leave a hole.
@@ -87,6 +91,10 @@ fn hand_over(staff: Staff<Text>, edit tx: Tx, id: Int, handover: Handover) -> Cr
   at = instants.reported("at", handover.at)
   locked = access.lock_shipment(staff, edit tx, id)
   _ = end_open_leg(edit tx, locked, at)
+  if row.required(tx.one<Int>("select count(*) from {locked.legs()}")) >= max_legs {
+    fail error.conflict("A shipment can have {max_legs} legs.", code: "too_many_legs")
+  }
+
   leg_id = begin_leg(staff, edit tx, locked, handover.custodian_id, at)
   assessing.reassess(edit tx, locked)
   Created(row.required(tx.find<Leg>(locked.legs(), leg_id)))

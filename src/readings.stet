@@ -8,7 +8,7 @@ import server/http { MaybeStaff }
 import server/owned
 import server/row
 import server/verbs { Verbs }
-import ./access { Custodian }
+import ./access { Custodian, Locked }
 import ./assessing
 import ./custody { Leg }
 import ./instants
@@ -16,7 +16,7 @@ import ./timeline { Celsius }
 
 pub fn add_routes(edit router: http.Router<Text>) {
   router.query("GET /legs/:id/readings", list_readings)
-  router.with(http.Options { max_body: 2_000_000 }, uploads => {
+  router.with(http.Options { ..assessing.route_options, max_body: 2_000_000 }, uploads => {
     uploads.change("POST /legs/:id/readings", upload)
   })
 }
@@ -46,6 +46,26 @@ fn admit_reading(leg: Leg, field: Str, reading: Reading) -> NewReading {
   error.check_field(field, if is_inside { new } else { none }, "is outside this leg")
 }
 
+// Each change reads all of a shipment's readings, so there has to be a limit. The smaller one keeps
+// a single leg from using it all.
+const max_per_shipment = 250_000
+const max_per_leg = 100_000
+
+data Counts is Row { in_shipment: Int, in_leg: Int }
+
+fn check_quotas(edit tx: Tx, locked: Locked, leg_id: Int) {
+  counts = row.required(tx.one<Counts>("""
+    select count(*) as in_shipment, count(*) filter (where leg_id = {leg_id}) as in_leg
+    from {locked.readings()}
+    """))
+  if counts.in_leg > max_per_leg or counts.in_shipment > max_per_shipment {
+    fail error.conflict(
+      "A leg can have {max_per_leg} readings, and a shipment {max_per_shipment}.",
+      code: "too_many_readings",
+    )
+  }
+}
+
 fn upload(custodian: Custodian, edit tx: Tx, id: Int, batch: Upload) -> Uploaded {
   own = access.lock_own_leg(custodian, edit tx, id)
 
@@ -55,6 +75,10 @@ fn upload(custodian: Custodian, edit tx: Tx, id: Int, batch: Upload) -> Uploaded
   for i, reading in batch.readings { new.push(admit_reading(leg, "readings[{i}].at", reading)) }
 
   added = tx.insert_all_new_and_count(own.readings(), "leg_id, at, celsius", new)
-  if added > 0 { assessing.reassess(edit tx, own.locked) }
+  if added > 0 {
+    check_quotas(edit tx, own.locked, id)
+    assessing.reassess(edit tx, own.locked)
+  }
+
   Uploaded { added, repeated: new.size - added }
 }

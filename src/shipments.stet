@@ -22,9 +22,11 @@ import ./timeline { Condition, Span }
 pub fn add_routes(edit router: http.Router<Text>) {
   router.read("GET /shipments", list_shipments)
   router.query("GET /shipments/:id", show_shipment)
-  router.query("GET /shipments/:id/timeline", show_timeline)
   router.change("POST /shipments", add_shipment)
-  router.change("POST /shipments/:id/adopt-limits", adopt_limits)
+  router.with(assessing.route_options, group => {
+    group.query("GET /shipments/:id/timeline", show_timeline)
+    group.change("POST /shipments/:id/adopt-limits", adopt_limits)
+  })
 }
 
 data Shipment is Row {

@@ -1,0 +1,117 @@
+#!/usr/bin/env python3
+"""Takes the largest allowed shipment through two copies of the built server on one database."""
+import json
+import os
+import subprocess
+import time
+import urllib.error
+import urllib.request
+from concurrent.futures import ThreadPoolExecutor
+from datetime import datetime, timedelta
+
+ADMIN = "the admin's token for this script"
+PORTS = [int(os.environ["PORT"]), int(os.environ["PORT"]) + 1]
+slowest = {}
+
+
+def call(token, path, body=None, status=200, copy=0):
+    request = urllib.request.Request(
+        f"http://127.0.0.1:{PORTS[copy]}{path}",
+        data=None if body is None else json.dumps(body, separators=(",", ":")).encode(),
+        headers={"authorization": f"Bearer {token}", "content-type": "application/json"},
+    )
+    began = time.monotonic()
+    try:
+        reply = urllib.request.urlopen(request, timeout=60)
+    except urllib.error.HTTPError as refusal:
+        reply = refusal
+    text = reply.read()
+    route = path.split("?")[0].split("/")[-1]
+    slowest[route] = max(slowest.get(route, 0), round(time.monotonic() - began, 2))
+    assert reply.status == status, (path, reply.status, text[:500])
+    return json.loads(text)
+
+
+def wait_until_up(port):
+    for _ in range(300):
+        try:
+            return urllib.request.urlopen(f"http://127.0.0.1:{port}/healthz", timeout=5)
+        except OSError:
+            time.sleep(0.1)
+    raise SystemExit("the server didn't start")
+
+
+def enroll(name, role):
+    id = call(ADMIN, "/accounts", {"name": name, "role": role}, 201)["id"]
+    return id, call(ADMIN, f"/accounts/{id}/token", {}, 201)["token"]
+
+
+def at(minute):
+    return (datetime(2020, 1, 1) + timedelta(minutes=minute)).isoformat() + "Z"
+
+
+def batch(minutes):
+    """Every fourth reading is hot, so half of the time is an excursion, in the most spells."""
+    return {"readings": [{"at": at(m), "celsius": 9 if m % 4 == 2 else 5} for m in minutes]}
+
+
+def check():
+    _, quality = enroll("Quinn", "quality")
+    carrier_id, carrier = enroll("Polar Freight", "custodian")
+    limits = {"min_celsius": 2, "max_celsius": 8, "max_gap_seconds": 60, "budget_seconds": 3600}
+    product = call(quality, "/products", {"name": "Insulin", "limits": limits}, 201)["id"]
+    new = {"reference": "S-1", "product_id": product, "custodian_id": carrier_id}
+    shipment = f"/shipments/{call(quality, '/shipments', {**new, 'started_at': at(0)}, 201)['id']}"
+
+    def hand_over(minute, status=201):
+        body = {"custodian_id": carrier_id, "at": at(minute)}
+        return call(quality, f"{shipment}/handovers", body, status)
+
+    def upload(leg, minutes, status=200, copy=0):
+        return call(carrier, f"/legs/{leg}/readings", batch(minutes), status, copy)
+
+    # Three long legs, and 96 short ones. The hundredth comes once all the readings are in.
+    legs = [call(carrier, "/legs")["items"][0]["id"]]
+    legs += [hand_over(minute)["id"] for minute in [100_000, 200_000, *range(250_000, 250_096)]]
+
+    # Bodies that are just under the size limit, sent to both copies at once, and each sent twice.
+    def upload_part(turn):
+        start = turn // 2 * 50_000
+        return upload(legs[start // 100_000], range(start, start + 40_000), copy=turn % 2)["added"]
+
+    with ThreadPoolExecutor(2) as pool:
+        assert sum(pool.map(upload_part, range(10))) == 200_000
+    for start in [40_000, 90_000]:
+        upload(legs[0], range(start, start + 10_000))
+    assert upload(legs[0], [100_000], 409)["code"] == "too_many_readings"
+    for start in [140_000, 190_000, 240_000]:
+        upload(legs[start // 100_000], range(start, start + 10_000))
+    assert upload(legs[2], [250_000], 409)["code"] == "too_many_readings"
+    assert upload(legs[2], [249_999]) == {"added": 0, "repeated": 1}
+
+    hand_over(250_096)
+    assert hand_over(250_097, 409)["code"] == "too_many_legs"
+    call(quality, f"{shipment}/delivery", {"at": at(250_100)})
+
+    found = call(quality, f"{shipment}/adopt-limits", {})
+    minutes = {kind: seconds / 60 for kind, seconds in found["assessment"]["totals"].items()}
+    assert minutes == {"safe_seconds": 124_999, "excursion_seconds": 125_000, "unknown_seconds": 101}
+    assert len(call(quality, f"{shipment}/timeline")["excursions"]) == 62_500
+    assert len(call(carrier, f"/legs/{legs[0]}/readings?limit=1000")["items"]) == 1000
+    assert call(quality, "/reports/budget-use")["items"][0]["excursion_seconds"] == 125_000 * 60
+    decision = {"outcome": "rejected", "revision": found["standing"]["revision"], "note": "é" * 4000}
+    call(quality, f"{shipment}/decisions", decision, 201)
+
+
+servers = []
+try:
+    for port in PORTS:
+        settings = {**os.environ, "PORT": str(port), "ADMIN_TOKEN": ADMIN}
+        servers.append(subprocess.Popen([os.environ["PROGRAM"]], env=settings))
+        wait_until_up(port)
+    check()
+finally:
+    print("The slowest calls, in seconds:", slowest)
+    for server in servers:
+        server.terminate()
+        server.wait()
