@@ -33,15 +33,101 @@ pub type Condition = safe | excursion | unknown
 // The seconds from `start` up to, but not including, `end`.
 pub data Span { start: Instant, end: Instant, condition: Condition }
 
+// ## The rule, for one second
+// These only ask whether there's a reading of some kind, so order and repeats can't matter.
+
+pub spec fn is_out_of_range(reading: Reading, limits: Limits) -> Bool {
+  reading.celsius < limits.min_celsius or reading.celsius > limits.max_celsius
+}
+
+// The second lies between two readings that are close enough together. The start of the journey or
+// its delivery may stand in for one of them.
+pub spec fn is_monitored(readings: [Reading], max_gap: Int, period: Period, second: Int) -> Bool {
+  (any a in readings {
+    any b in readings { a.at <= second < b.at and b.at - a.at <= max_gap }
+  })
+    or (any b in readings { second < b.at and b.at - period.start <= max_gap })
+    or (period.is_delivered
+      and any a in readings { a.at <= second and period.end - a.at <= max_gap })
+}
+
+// No reading comes between this time and the second.
+pub spec fn is_next_to(readings: [Reading], at: Int, second: Int) -> Bool {
+  every other in readings {
+    not (at < other.at <= second) and not (second < other.at < at)
+  }
+}
+
+pub spec fn condition_at(
+  readings: [Reading],
+  limits: Limits,
+  period: Period,
+  second: Int,
+) -> Condition {
+  if not is_monitored(readings, limits.max_gap_seconds, period, second) { return :unknown }
+  is_beside_breach = any reading in readings {
+    is_out_of_range(reading, limits) and is_next_to(readings, reading.at, second)
+  }
+
+  if is_beside_breach { :excursion } else { :safe }
+}
+
+// The spans follow one another from the period's start to its end, and agree with the rule.
+pub spec fn is_timeline(
+  spans: [Span],
+  readings: [Reading],
+  limits: Limits,
+  period: Period,
+) -> Bool {
+  spans.size > 0
+    and spans[0].start == period.start
+    and spans[spans.size - 1].end == period.end
+    and (every i in 1..spans.size { spans[i - 1].end == spans[i].start })
+    and every span in spans {
+      span.start <= span.end and follows_rule(span, readings, limits, period)
+    }
+}
+
+pub spec fn follows_rule(span: Span, readings: [Reading], limits: Limits, period: Period) -> Bool {
+  every second in span.start..span.end {
+    condition_at(readings, limits, period, second) == span.condition
+  }
+}
+
+// ## Working it out, a span at a time
+
 // All the readings of one instant. It's out of range if any of them is.
 data Point { at: Instant, is_out: Bool }
 
+spec fn summarizes(points: [Point], readings: [Reading], limits: Limits) -> Bool {
+  (every j in 0..points.size {
+    every i in 0..j { points[i].at < points[j].at }
+  })
+    and (every reading in readings {
+      any point in points {
+        point.at == reading.at and (point.is_out or not is_out_of_range(reading, limits))
+      }
+    })
+    and every point in points {
+      any reading in readings {
+        reading.at == point.at and is_out_of_range(reading, limits) == point.is_out
+      }
+    }
+}
+
 fn points_of(readings: [Reading], limits: Limits) -> List<Point> {
+  claim summarizes(result, readings, limits)
+
   var in_order = copy readings
   in_order.sort_by_int(reading => reading.at)
 
   var points = List<Point>()
-  for reading in in_order {
+  for i, reading in in_order {
+    invariant summarizes(points, in_order[..i], limits)
+    invariant if i > 0 {
+      points.size > 0 and points[points.size - 1].at == in_order[i - 1].at
+    }
+
     is_out = not limits.is_safe(reading.celsius)
     if points.last() is some(last) and last.at == reading.at {
       points[points.size - 1] = Point { at: reading.at, is_out: is_out or last.is_out }
@@ -76,11 +162,73 @@ fn span_between(before: Point?, after: Point?, period: Period, max_gap: Gap) -> 
 // Returns spans that cover the period, in order. Some may be empty.
 pub fn spans_of(readings: [Reading], limits: Limits, period: Period) -> List<Span> {
   require readings.all(reading => period.start <= reading.at <= period.end)
+  claim is_timeline(result, readings, limits, period)
 
   points = points_of(readings, limits)
-  List.filled_by(points.size + 1, i => {
-    span_between(points.get(i - 1), points.get(i), period, limits.max_gap_seconds)
-  })
+  var spans = List<Span>()
+  for i in 0..points.size + 1 {
+    invariant spans.size == i
+    invariant if i > 0 {
+      spans[0].start == period.start and spans[i - 1].end == (points.get(i - 1)?.at else period.end)
+    }
+
+    invariant every k in 1..spans.size { spans[k - 1].end == spans[k].start }
+    invariant every span in spans {
+      span.start <= span.end and follows_rule(span, readings, limits, period)
+    }
+
+    span = span_between(points.get(i - 1), points.get(i), period, limits.max_gap_seconds)
+    prove every second in span.start..span.end {
+      condition_at(readings, limits, period, second) == span.condition
+    } by {
+      span_is_right(points, readings, limits, period, i, second)
+    }
+
+    spans.push(span)
+  }
+
+  spans
+}
+
+proof fn span_is_right(
+  points: [Point],
+  readings: [Reading],
+  limits: Limits,
+  period: Period,
+  i: Int,
+  second: Int,
+) {
+  require summarizes(points, readings, limits), 0 <= i <= points.size
+  require every reading in readings { period.start <= reading.at <= period.end }
+
+  spec span = span_between(points.get(i - 1), points.get(i), period, limits.max_gap_seconds)
+
+  require span.start <= second < span.end
+
+  claim condition_at(readings, limits, period, second) == span.condition
+
+  prove every r in readings {
+    (i > 0 and r.at <= span.start) or (i < points.size and r.at >= span.end)
+  }
+
+  prove if i > 0 {
+    any r in readings {
+      r.at == span.start and is_out_of_range(r, limits) == points[i - 1].is_out
+    }
+  }
+
+  prove if i < points.size {
+    any r in readings {
+      r.at == span.end and is_out_of_range(r, limits) == points[i].is_out
+    }
+  }
+
+  prove is_monitored(readings, limits.max_gap_seconds, period, second)
+    == (span.condition != :unknown)
+  prove every r in readings {
+    is_next_to(readings, r.at, second)
+      == (r.at == span.start or (i < points.size and r.at == span.end))
+  }
 }
 
 // Returns each unbroken spell in one condition, in order.
