@@ -1,11 +1,17 @@
 // Adds up a shipment's timeline, shares it among the legs, and compares it with the budget.
+part exposure_proofs
+
 import json { Json }
 import sql { Row }
-import ./timeline { Budget, Condition, Instant, Limits, Period, Reading, Span }
+import ./timeline {
+  Budget, Condition, Instant, Limits, Period, Reading, Span, condition_at, is_timeline,
+}
 
 // When each custodian took the shipment. A leg ends as the next begins, and the last on delivery.
 pub data Custody { leg_starts: List<Instant>, delivered_at: Instant? }
-  where not leg_starts.is_empty() and leg_starts.is_sorted()
+  where not leg_starts.is_empty()
+    and leg_starts.is_sorted()
+    and leg_starts[leg_starts.size - 1] <= (delivered_at else leg_starts[leg_starts.size - 1])
 
 pub data Totals is Json, Row { safe_seconds: Int, excursion_seconds: Int, unknown_seconds: Int }
 
@@ -18,6 +24,17 @@ pub data Exposure { verdict: Verdict, totals: Totals, shares: List<Totals>, unti
 // In transit, the period ends at the latest handover or reading. It doesn't follow the clock, so
 // that the figures only change when there's news.
 pub fn period_of(readings: [Reading], custody: Custody) -> Period {
+  claim result.start == custody.leg_starts[0]
+    and result.is_delivered == (custody.delivered_at is not none)
+  claim if custody.delivered_at is some(end) {
+    result.end == end
+  } else {
+    spec last_start = custody.leg_starts[custody.leg_starts.size - 1]
+    last_start <= result.end
+      and (every reading in readings { reading.at <= result.end })
+      and (result.end == last_start or any reading in readings { reading.at == result.end })
+  }
+
   start = custody.leg_starts[0]
   if custody.delivered_at is some(end) { return Period { start, end, is_delivered: true } }
 
@@ -26,11 +43,18 @@ pub fn period_of(readings: [Reading], custody: Custody) -> Period {
   Period { start, end, is_delivered: false }
 }
 
+spec fn overlap(span: Span, condition: Condition, start: Int, end: Int) -> Int {
+  if span.condition == condition { max(min(span.end, end) - max(span.start, start), 0) } else { 0 }
+}
+
 fn seconds_between(spans: [Span], condition: Condition, start: Instant, end: Instant) -> Int {
+  require start <= end
+  claim result == spans.sum(span => overlap(span, condition, start, end))
+
   var seconds = 0
   for span in spans {
-    if span.condition == condition and span.start < end and start < span.end {
-      seconds += min(span.end, end) - max(span.start, start)
+    if span.condition == condition {
+      seconds += max(min(span.end, end) - max(span.start, start), 0)
     }
   }
 
@@ -53,13 +77,72 @@ fn verdict_on(totals: Totals, budget: Budget, is_delivered: Bool) -> Verdict {
 }
 
 pub fn assess(readings: [Reading], limits: Limits, custody: Custody) -> Exposure {
+  spec whole = period_of(readings, custody)
+  spec starts = custody.leg_starts
+
+  // The totals count the seconds of the whole journey, and each share counts those of its leg.
+  claim result.until == whole.end
+  claim counts_seconds(result.totals, readings, limits, whole, whole.start, whole.end)
+  claim result.shares.size == starts.size
+  claim every i in 0..starts.size {
+    counts_seconds(
+      result.shares[i],
+      readings,
+      limits,
+      whole,
+      starts[i],
+      starts.get(i + 1) else whole.end,
+    )
+  }
+
+  // The shares add up to the totals.
+  claim result.shares.sum(share => share.excursion_seconds) == result.totals.excursion_seconds
+  claim result.shares.sum(share => share.unknown_seconds) == result.totals.unknown_seconds
+  claim result.shares.sum(share => share.safe_seconds) == result.totals.safe_seconds
+
+  claim (result.verdict == :over_budget)
+    == (result.totals.excursion_seconds > limits.budget_seconds)
+  claim (result.verdict == :within_budget)
+    == (custody.delivered_at is not none
+      and result.totals.unknown_seconds == 0
+      and result.totals.excursion_seconds <= limits.budget_seconds)
+
   period = period_of(readings, custody)
   spans = timeline.spans_of(readings, limits, period)
   totals = totals_between(spans, period.start, period.end)
+  proof totals_are_right(spans, readings, limits, period, period.start, period.end)
 
   var shares = List<Totals>()
   for i, start in custody.leg_starts {
-    shares.push(totals_between(spans, start, custody.leg_starts.get(i + 1) else period.end))
+    invariant shares.size == i
+    invariant every k in 0..i {
+      counts_seconds(
+        shares[k],
+        readings,
+        limits,
+        period,
+        starts[k],
+        starts.get(k + 1) else period.end,
+      )
+    }
+
+    invariant shares.sum(share => share.excursion_seconds) == seconds_in(
+      :excursion,
+      readings,
+      limits,
+      period,
+      period.start,
+      starts.get(i) else period.end,
+    )
+    invariant shares.sum(share => share.unknown_seconds)
+      == seconds_in(:unknown, readings, limits, period, period.start, starts.get(i) else period.end)
+    invariant shares.sum(share => share.safe_seconds)
+      == seconds_in(:safe, readings, limits, period, period.start, starts.get(i) else period.end)
+
+    end = custody.leg_starts.get(i + 1) else period.end
+    proof totals_are_right(spans, readings, limits, period, start, end)
+    proof seconds_add_up(readings, limits, period, period.start, start, end)
+    shares.push(totals_between(spans, start, end))
   }
 
   verdict = verdict_on(totals, limits.budget_seconds, period.is_delivered)

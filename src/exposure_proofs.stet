@@ -1,0 +1,112 @@
+// What the totals mean, and what follows from that.
+part of exposure
+
+spec fn seconds_in(
+  condition: Condition,
+  readings: [Reading],
+  limits: Limits,
+  period: Period,
+  start: Int,
+  end: Int,
+) -> Int {
+  range_list(start, end)
+    .count(second => condition_at(readings, limits, period, second) == condition)
+}
+
+spec fn counts_seconds(
+  totals: Totals,
+  readings: [Reading],
+  limits: Limits,
+  period: Period,
+  start: Int,
+  end: Int,
+) -> Bool {
+  totals.safe_seconds == seconds_in(:safe, readings, limits, period, start, end)
+    and totals.excursion_seconds == seconds_in(:excursion, readings, limits, period, start, end)
+    and totals.unknown_seconds == seconds_in(:unknown, readings, limits, period, start, end)
+}
+
+proof fn seconds_add_up(
+  readings: [Reading],
+  limits: Limits,
+  period: Period,
+  start: Int,
+  middle: Int,
+  end: Int,
+) {
+  require start <= middle <= end
+  claim every condition: Condition {
+    seconds_in(condition, readings, limits, period, start, end)
+      == seconds_in(condition, readings, limits, period, start, middle)
+        + seconds_in(condition, readings, limits, period, middle, end)
+  } by {
+    range_list_join(start, middle, end)
+    count_join(
+      range_list(start, middle),
+      range_list(middle, end),
+      second => condition_at(readings, limits, period, second) == condition,
+    )
+  }
+}
+
+proof fn steady_seconds(
+  condition: Condition,
+  actual: Condition,
+  readings: [Reading],
+  limits: Limits,
+  period: Period,
+  start: Int,
+  end: Int,
+) {
+  require start <= end,
+    every second in start..end { condition_at(readings, limits, period, second) == actual }
+  claim seconds_in(condition, readings, limits, period, start, end)
+    == if condition == actual { end - start } else { 0 }
+}
+
+// The first `n` spans account for the seconds up to where they end.
+proof fn spans_count_seconds(
+  condition: Condition,
+  spans: [Span],
+  n: Int,
+  readings: [Reading],
+  limits: Limits,
+  period: Period,
+  start: Int,
+  end: Int,
+) {
+  require is_timeline(spans, readings, limits, period),
+    0 <= n <= spans.size,
+    period.start <= start <= end
+
+  spec reached = if n == 0 { period.start } else { spans[n - 1].end }
+  claim spans[..n].sum(span => overlap(span, condition, start, end))
+    == seconds_in(condition, readings, limits, period, start, min(max(reached, start), end))
+
+  if n > 0 {
+    spans_count_seconds(condition, spans, n - 1, readings, limits, period, start, end)
+    span = spans[n - 1]
+    from = min(max(span.start, start), end)
+    to = min(max(span.end, start), end)
+    prove timeline.follows_rule(span, readings, limits, period)
+    steady_seconds(condition, span.condition, readings, limits, period, from, to)
+    seconds_add_up(readings, limits, period, start, from, to)
+  }
+}
+
+proof fn totals_are_right(
+  spans: [Span],
+  readings: [Reading],
+  limits: Limits,
+  period: Period,
+  start: Int,
+  end: Int,
+) {
+  require is_timeline(spans, readings, limits, period), period.start <= start <= end <= period.end
+  claim every condition: Condition {
+    spans.sum(span => overlap(span, condition, start, end))
+      == seconds_in(condition, readings, limits, period, start, end)
+  } by {
+    spans_count_seconds(condition, spans, spans.size, readings, limits, period, start, end)
+  }
+}
