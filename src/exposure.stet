@@ -1,5 +1,5 @@
 // Adds up a shipment's timeline, shares it among the legs, and compares it with the budget.
-part exposure_proofs
+part exposure_proofs, promises
 
 import json { Json }
 import sql { Row }
@@ -12,6 +12,10 @@ pub data Custody { leg_starts: List<Instant>, delivered_at: Instant? }
   where not leg_starts.is_empty()
     and leg_starts.is_sorted()
     and leg_starts[leg_starts.size - 1] <= (delivered_at else leg_starts[leg_starts.size - 1])
+
+pub fn Custody.covers(self, readings: [Reading]) -> Bool {
+  readings.all(reading => @leg_starts[0] <= reading.at <= (@delivered_at else reading.at))
+}
 
 pub data Totals is Json, Row { safe_seconds: Int, excursion_seconds: Int, unknown_seconds: Int }
 
@@ -48,11 +52,13 @@ spec fn overlap(span: Span, condition: Condition, start: Int, end: Int) -> Int {
 }
 
 fn seconds_between(spans: [Span], condition: Condition, start: Instant, end: Instant) -> Int {
-  require start <= end
+  proved require timeline.is_unbroken(spans)
   claim result == spans.sum(span => overlap(span, condition, start, end))
 
   var seconds = 0
-  for span in spans {
+  for i, span in spans {
+    invariant 0 <= seconds <= if i == 0 { 0 } else { spans[i - 1].end - spans[0].start }
+
     if span.condition == condition {
       seconds += max(min(span.end, end) - max(span.start, start), 0)
     }
@@ -62,6 +68,8 @@ fn seconds_between(spans: [Span], condition: Condition, start: Instant, end: Ins
 }
 
 fn totals_between(spans: [Span], start: Instant, end: Instant) -> Totals {
+  proved require timeline.is_unbroken(spans)
+
   Totals {
     safe_seconds: seconds_between(spans, :safe, start, end),
     excursion_seconds: seconds_between(spans, :excursion, start, end),
@@ -77,6 +85,8 @@ fn verdict_on(totals: Totals, budget: Budget, is_delivered: Bool) -> Verdict {
 }
 
 pub fn assess(readings: [Reading], limits: Limits, custody: Custody) -> Exposure {
+  require custody.covers(readings)
+  claim never panics
   spec whole = period_of(readings, custody)
   spec starts = custody.leg_starts
 

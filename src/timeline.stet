@@ -82,10 +82,13 @@ pub spec fn is_timeline(
   spans.size > 0
     and spans[0].start == period.start
     and spans[spans.size - 1].end == period.end
-    and (every i in 1..spans.size { spans[i - 1].end == spans[i].start })
-    and every span in spans {
-      span.start <= span.end and follows_rule(span, readings, limits, period)
-    }
+    and is_unbroken(spans)
+    and every span in spans { follows_rule(span, readings, limits, period) }
+}
+
+pub spec fn is_unbroken(spans: [Span]) -> Bool {
+  (every span in spans { span.start <= span.end })
+    and every i in 1..spans.size { spans[i - 1].end == spans[i].start }
 }
 
 pub spec fn follows_rule(span: Span, readings: [Reading], limits: Limits, period: Period) -> Bool {
