@@ -6,7 +6,7 @@ import ./timeline { Instant }
 
 // Takes a time that a caller says something happened, and drops any fraction of a second.
 pub fn reported(field: Str, time: Timestamp) -> Instant {
-  at = of(time)
+  at = error.check_field(field, Instant.of(time.to_parts().0), "can't be before 1970")
   error.check_field(
     field,
     if at <= Clock.now().seconds() { at } else { none },
@@ -14,6 +14,7 @@ pub fn reported(field: Str, time: Timestamp) -> Instant {
   )
 }
 
+// For a time that's stored, which was checked on its way in.
 pub fn of(time: Timestamp) -> Instant { time.to_parts().0 }
 
 pub fn timestamp(at: Instant) -> Timestamp { Timestamp.of(Moment.from_seconds(at)) }

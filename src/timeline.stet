@@ -3,8 +3,8 @@
 import json { Json }
 import sql { Row }
 
-// A time, in whole seconds since 1970. The range is that of RFC 3339, years 0 to 9999.
-pub type Instant = Int where -62_167_219_200 <= it <= 253_402_300_799
+// A time, in whole seconds since 1970, up to the end of the year 9999.
+pub type Instant = Int where 0 <= it <= 253_402_300_799
 
 pub type Degrees = Decimal(2)
 pub type Celsius = Degrees where -273.15 <= it <= 1000

@@ -1,0 +1,123 @@
+// Checks that cover the whole server.
+import keys
+import sql
+import server/access_test { Customer }
+import server/db
+import server/scenarios { kill, start }
+import server/test_db
+import ./scenes {
+  admin, chilled, enroll, minutes, product_body, shipment_body, test_keys, with_company,
+  with_server,
+}
+
+with scenarios, Keys, keys.KeyChecks = test_keys()
+
+test "an upload that's retried through any fault is counted once, and marks the decision" {
+  set_time_limit(5m)
+  with_company(company => {
+    id = company.delivered([(0, 5), (15, 5), (30, 5), (45, 5), (60, 5)])
+    _ = scenes.decide(company.quinn, id, "released", company.revision(id))
+    (leg, revision) = (company.leg(id), company.revision(id))
+
+    _ = simulate(() => company.carrier.upload(leg, [(20, 12), (50, 12)]))
+    expect company.carrier.upload(leg, [(20, 12), (50, 12)]).status() == 200
+    expect minutes(company.shipment(id)) == [30, 30, 0]
+    expect company.needs_review(id) and company.revision(id) == revision + 1
+  })
+}
+
+test "a decision that's retried under its key is recorded once, and outlasts a restart" {
+  with_company(company => {
+    id = company.delivered([])
+    (quinn, revision) = (company.quinn.with_header("idempotency-key", "k"), company.revision(id))
+    _ = simulate(only: [:lost_reply], () => scenes.decide(quinn, id, "rejected", revision))
+    kill()
+    start([])
+    expect scenes.decide(quinn, id, "rejected", revision).status() == 201
+    expect company.sam.get("/shipments/{id}/decisions").int_at("items.size") == 1
+  })
+}
+
+// Returns why the database refused the statement.
+fn refusal(statement: sql.Statement) -> Text {
+  with db.Pool = db.new_pool(), db.Db = test_db.of_scene() {
+    _ = db.execute(statement) catch e { return "{e.detail()}" }
+  }
+
+  "it was accepted"
+}
+
+test "the database refuses what no route should ever do" {
+  with_company(company => {
+    id = company.delivered([(0, 5)])
+    _ = scenes.decide(company.quinn, id, "released", company.revision(id))
+
+    expect refusal("update reading set celsius = 6").contains("reading_is_final")
+    expect refusal("delete from reading").contains("reading_is_kept")
+    expect refusal("update decision set note = 'x'").contains("decision_is_final")
+    expect refusal("delete from decision").contains("decision_is_kept")
+    expect refusal("update shipment set verdict = 'within_budget'")
+      .contains("safe_only_if_complete")
+    expect refusal("update shipment set decision = 'rejected'")
+      .contains("standing_follows_decisions")
+    expect refusal("update shipment set revision = revision + 1")
+      .contains("standing_follows_decisions")
+    expect refusal("""
+      insert into decision
+      select 99, shipment_id, outcome, note, 1, decided_at, revision, min_celsius, max_celsius,
+        max_gap_seconds, budget_seconds, verdict, safe_seconds, excursion_seconds, unknown_seconds,
+        out_of_range_readings
+      from decision
+      """)
+      .contains("only_quality_decides")
+  })
+}
+
+test "a time has to be real, and between 1970 and now" {
+  with_company(company => {
+    (product, carrier) = (company.product_id, company.carrier.id)
+    for time in [
+      "9999-12-31T23:59:59Z", "0000-01-01T00:00:00Z", "0000-01-01T00:00:00+23:00",
+      "2027-02-30T00:00:00Z",
+    ] {
+      expect company.sam.post("/shipments", shipment_body("S", product, carrier, time))
+          .text_at("field")
+        == "started_at"
+    }
+
+    id = company.sam.post(
+      "/shipments",
+      shipment_body("S", product, carrier, "1970-01-01T00:00:00Z"),
+    ).int_at("id")
+    expect company.deliver(id, 0).int_at("totals.unknown_seconds") == 1_801_440_000
+  })
+}
+
+fn set_up_custodian(name: Str) -> Customer {
+  quinn = enroll("quality for {name}", "quality").client
+  sam = enroll("staff for {name}", "staff").client
+  carrier = enroll(name, "custodian")
+  product_id = quinn.post("/products", product_body(name, chilled())).int_at("id")
+  company = scenes.Company { quinn, sam, carrier, warehouse: carrier, product_id }
+  id = company.ship(name)
+  leg = company.leg(id)
+  _ = carrier.upload(leg, [(0, 5), (10, 9)])
+  _ = company.hand_over(id, carrier, 20)
+  _ = scenes.decide(quinn, id, "rejected", company.revision(id))
+  for path in ["/legs", "/legs/{leg}/readings"] {
+    _ = carrier.client.get("{path}?after={carrier.client.get("{path}?limit=1").text_at("next")}")
+  }
+
+  Customer {
+    people: [carrier.client],
+    staff: [admin(), quinn, sam],
+    staff_only: ["/accounts/*", "/products/*", "/shipments/*", "/reports/*"],
+  }
+}
+
+// This finds each route by itself, including any that are added later, and fails if one custodian
+// can see or change another's data, or use a route that's for staff.
+test "each route keeps custodians apart" {
+  set_time_limit(5m)
+  access_test.run(with_server, set_up_custodian)
+}
