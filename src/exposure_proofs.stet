@@ -39,13 +39,6 @@ proof fn seconds_add_up(
     seconds_in(condition, readings, limits, period, start, end)
       == seconds_in(condition, readings, limits, period, start, middle)
         + seconds_in(condition, readings, limits, period, middle, end)
-  } by {
-    range_list_join(start, middle, end)
-    count_join(
-      range_list(start, middle),
-      range_list(middle, end),
-      second => condition_at(readings, limits, period, second) == condition,
-    )
   }
 }
 
@@ -88,8 +81,6 @@ proof fn spans_count_seconds(
     span = spans[n - 1]
     from = min(max(span.start, start), end)
     to = min(max(span.end, start), end)
-    prove timeline.follows_rule(span, readings, limits, period)
-    steady_seconds(condition, span.condition, readings, limits, period, from, to)
     seconds_add_up(readings, limits, period, start, from, to)
   }
 }

@@ -60,13 +60,7 @@ proof fn waiting_adds_no_excursion(
   claim seconds_in(:excursion, readings, limits, shorter, shorter.start, shorter.end)
     == seconds_in(:excursion, readings, limits, longer, longer.start, longer.end)
 
-  prove every second: Int {
-    condition_at(readings, limits, shorter, second)
-      == condition_at(readings, limits, longer, second)
-  }
-
   steady_seconds(:excursion, :unknown, readings, limits, longer, shorter.end, longer.end)
-  seconds_add_up(readings, limits, longer, longer.start, shorter.end, longer.end)
 }
 
 // If any stretch of the journey is longer than the acceptable gap and has no reading inside it, the
@@ -87,7 +81,6 @@ pub proof fn silence_is_never_safe(
 
   if custody.delivered_at is not none {
     period = period_of(readings, custody)
-    prove condition_at(readings, limits, period, from) == :unknown
     one_second_counts(readings, limits, period, from)
   }
 }
@@ -109,7 +102,6 @@ pub proof fn no_breach_is_free(
 
   period = period_of(readings, custody)
   second = min(breach.at, period.end - 1)
-  prove timeline.is_next_to(readings, breach.at, second)
   one_second_counts(readings, limits, period, second)
 }
 

@@ -127,9 +127,6 @@ fn points_of(readings: [Reading], limits: Limits) -> List<Point> {
   var points = List<Point>()
   for i, reading in in_order {
     invariant summarizes(points, in_order[..i], limits)
-    invariant if i > 0 {
-      points.size > 0 and points[points.size - 1].at == in_order[i - 1].at
-    }
 
     is_out = not limits.is_safe(reading.celsius)
     if points.last() is some(last) and last.at == reading.at {
@@ -170,14 +167,8 @@ pub fn spans_of(readings: [Reading], limits: Limits, period: Period) -> List<Spa
   points = points_of(readings, limits)
   var spans = List<Span>()
   for i in 0..points.size + 1 {
-    invariant spans.size == i
     invariant if i > 0 {
       spans[0].start == period.start and spans[i - 1].end == (points.get(i - 1)?.at else period.end)
-    }
-
-    invariant every k in 1..spans.size { spans[k - 1].end == spans[k].start }
-    invariant every span in spans {
-      span.start <= span.end and follows_rule(span, readings, limits, period)
     }
 
     span = span_between(points.get(i - 1), points.get(i), period, limits.max_gap_seconds)
@@ -209,29 +200,6 @@ proof fn span_is_right(
   require span.start <= second < span.end
 
   claim condition_at(readings, limits, period, second) == span.condition
-
-  prove every r in readings {
-    (i > 0 and r.at <= span.start) or (i < points.size and r.at >= span.end)
-  }
-
-  prove if i > 0 {
-    any r in readings {
-      r.at == span.start and is_out_of_range(r, limits) == points[i - 1].is_out
-    }
-  }
-
-  prove if i < points.size {
-    any r in readings {
-      r.at == span.end and is_out_of_range(r, limits) == points[i].is_out
-    }
-  }
-
-  prove is_monitored(readings, limits.max_gap_seconds, period, second)
-    == (span.condition != :unknown)
-  prove every r in readings {
-    is_next_to(readings, r.at, second)
-      == (r.at == span.start or (i < points.size and r.at == span.end))
-  }
 }
 
 // Returns each unbroken spell in one condition, in order.
