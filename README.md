@@ -1,3 +1,89 @@
 # Excursion Budget Monitor
 
-An HTTP service on Postgres that totals the time a shipment of chilled medicine spends outside its safe temperatures, across all of its custodians. SPEC.md is the brief, and NOTES.md has the rules.
+An HTTP service on Postgres that totals the time a shipment of chilled medicine spends outside its safe temperatures, across all of its custodians. Readings may arrive late, repeated or out of order. Quality staff release or reject each shipment, and their decision is marked for review if the figures change afterward. NOTES.md has the open questions and the smaller rules.
+
+## Running it
+
+Build it with `stet build`, which writes tmp/main. It needs Postgres 14 or later, and creates its own tables. Several copies can share one database. It listens on 127.0.0.1:8080, unless you set `HOST` or `PORT`, and `HOSTS` lists the names that it answers to.
+
+    export ADMIN_TOKEN=$(openssl rand -hex 16)
+    DATABASE_URL=postgres://app@localhost/excursions tmp/main
+
+To try it on a development database, run `kit/bin/with-database tmp/main` instead. Then, with the same `ADMIN_TOKEN`:
+
+```sh
+post() { curl -s "127.0.0.1:8080$2" -H "Authorization: Bearer $1" --json "$3"; echo; }
+get() { curl -s "127.0.0.1:8080$2" -H "Authorization: Bearer $1"; echo; }
+
+post "$ADMIN_TOKEN" /accounts '{"name": "Quinn", "role": "quality"}'
+post "$ADMIN_TOKEN" /accounts '{"name": "Polar Freight", "role": "custodian"}'
+QUINN=$(post "$ADMIN_TOKEN" /accounts/2/token '{}' | cut -d'"' -f4)
+POLAR=$(post "$ADMIN_TOKEN" /accounts/3/token '{}' | cut -d'"' -f4)
+
+post "$QUINN" /products '{"name": "Insulin", "limits":
+  {"min_celsius": 2, "max_celsius": 8, "max_gap_seconds": 900, "budget_seconds": 600}}'
+post "$QUINN" /shipments '{"reference": "S-1", "product_id": 1, "custodian_id": 3,
+  "started_at": "2026-05-01T08:00:00Z"}'
+post "$POLAR" /legs/1/readings '{"readings": [{"at": "2026-05-01T08:15:00Z", "celsius": 5}]}'
+post "$QUINN" /shipments/1/delivery '{"at": "2026-05-01T08:30:00Z"}'
+get "$QUINN" /shipments/1   # within_budget, at revision 2
+post "$QUINN" /shipments/1/decisions '{"outcome": "released", "revision": 2}'
+
+post "$POLAR" /legs/1/readings '{"readings": [{"at": "2026-05-01T08:20:00Z", "celsius": 11.5}]}'
+get "$QUINN" '/shipments?needs_review=true'   # over_budget, with 900 seconds of excursion
+get "$QUINN" /reports/budget-use
+```
+
+## How time is counted
+
+A shipment's readings form one series, whoever sent them. The time between two neighboring readings is:
+
+- **unknown,** all of it, if they're more than `max_gap_seconds` apart
+- otherwise an **excursion,** if either is out of range, since we can't tell when the limit was crossed
+- otherwise **safe.** Both ends of the range are safe.
+
+The time from the start to the first reading, and from the last reading to delivery, is judged the same way by that one reading. If readings of one instant disagree, one that's out of range counts. Each second is charged to the custodian who held the shipment then. In transit, time is counted up to the latest reading or handover (`assessed_until`), and any of it after the last reading is unknown.
+
+The verdict is `over_budget` once the excursions add up to more than the budget. It's `within_budget` if they don't, the shipment is delivered, and none of its time is unknown. Otherwise it's `incomplete`.
+
+## Routes
+
+Send `Authorization: Bearer TOKEN`. An account's role is `custodian`, `staff` or `quality`, and `ADMIN_TOKEN` is the admin. "Staff" below means anyone but a custodian. Times are RFC 3339. A list takes `limit` and `after`, and returns `items` and `next`. A write may carry an `Idempotency-Key`.
+
+| Route | Who | Body or query |
+|-|-|-|
+| `POST /accounts` | Admin | `name`, `role` |
+| `POST`, `DELETE /accounts/:id/token` | Admin | Replaces or revokes the account's one token |
+| `GET /accounts`, `/products`, `/products/:id` | Staff | |
+| `POST /products` | Quality | `name`, `limits` |
+| `PUT /products/:id/limits` | Quality | `min_celsius`, `max_celsius`, `max_gap_seconds`, `budget_seconds` |
+| `POST /shipments` | Staff | `reference`, `product_id`, `custodian_id`, `started_at` |
+| `POST /shipments/:id/handovers` | Staff | `custodian_id`, `at`. Returns the new leg |
+| `POST /shipments/:id/delivery` | Staff | `at`. Returns the last leg |
+| `GET /shipments` | Staff | `?product_id`, `verdict`, `needs_review`, `has_old_limits` |
+| `GET /shipments/:id` | Staff | Its `assessment`, and its `standing` with quality staff |
+| `GET /shipments/:id/timeline` | Staff | Each excursion and each gap |
+| `POST /shipments/:id/adopt-limits` | Quality | Assesses it again by the product's current limits |
+| `POST /shipments/:id/decisions` | Quality | `outcome` (`released` or `rejected`), the `revision` that they saw, and an optional `note` |
+| `GET /shipments/:id/decisions` | Staff | Each decision, with the assessment that it was made on |
+| `GET /legs` | Staff, or a custodian for their own | `?shipment_id`, `reference` |
+| `GET /legs/:id/readings` | Staff, or its custodian | |
+| `POST /legs/:id/readings` | Its custodian | `readings`, each with `at` and `celsius` |
+| `GET /reports/budget-use` | Staff | `?product_id`. Ranks each product's custodians by excursion time, and then by unknown time |
+| `GET /healthz` | Anyone | |
+
+## What's proved, and what's only tested
+
+**Proved** of the calculation, for any readings that fall within the journey (src/timeline.stet, src/exposure.stet, src/promises.stet):
+
+- The totals, and each leg's share, count exactly the seconds described above. The shares add up to the totals, and the verdict follows from them.
+- The order of the readings and their repeats make no difference to the totals, the shares or the verdict.
+- Handovers make no difference to the excursion total or the verdict.
+- A shipment that went longer than the acceptable gap without a reading is never within budget.
+- A delivered shipment that has a reading out of range always has some excursion or unknown time.
+
+**Proved** of the rules for review (src/standing.stet): a changed assessment marks a decision for review, no later assessment clears the mark, and a decision is refused unless it names the current revision.
+
+**Checked by the database on every write:** readings and decisions are never changed or deleted, a decision's author is quality staff, the review mark agrees with the latest decision, and a shipment that's undelivered or has unknown time isn't stored as within budget.
+
+**Only tested:** loading the readings and legs, saving the results after each change, and the replies. So are sign-in and who may use each route, keeping readings inside their legs, the count of out-of-range readings, the timeline's lists, the report, and races, retries and crashes. test/largest.py takes the largest allowed shipment through two copies of the built server.
