@@ -35,12 +35,13 @@ fn refused_roles(allowed: Role) -> List<Str> {
   Role.all.filter(role => role != allowed).map(role => role.name)
 }
 
-pub check Admin { id: Int }
+pub check Admin {}
 
 pub Admin is verbs.Caller<Text> {
   checks = refused_roles(:admin)
   fn admit(take by: SignedIn<Text>, _given: (), edit _tx: verbs.NoDatabase) -> Admin {
-    Admin { id: account_with_role(by, :admin) }
+    _ = account_with_role(by, :admin)
+    Admin {}
   }
 }
 
