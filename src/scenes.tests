@@ -46,9 +46,11 @@ pub fn product_body(name: Str, limits: Str) -> Text {
 }
 
 // Minute 0 is a month before a scene begins, so that all of a journey can be in the past.
-pub fn at(minute: Int) -> Text {
-  time.format((time.parse("2027-02-01T00:00:00Z") else panic("that's a time")) + 1m * minute)
+pub fn moment(minute: Int) -> Moment {
+  (time.parse("2027-02-01T00:00:00Z") else panic("that's a time")) + 1m * minute
 }
+
+pub fn at(minute: Int) -> Text { time.format(moment(minute)) }
 
 // Quinn is quality staff, Sam is other staff, and the product is `chilled()`.
 pub data Company {

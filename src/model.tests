@@ -1,0 +1,281 @@
+// A slow, plain model of the whole service, written from README.md and NOTES.md. It keeps only what
+// was sent, and works out each figure a minute at a time when it's asked. It must share no code
+// with the server, or one slip would change both.
+import json { Json }
+import ./scenes { moment }
+
+// ## What the service shows, with the names that its replies use
+
+pub data Limits is Json {
+  min_celsius: F64,
+  max_celsius: F64,
+  max_gap_seconds: Int,
+  budget_seconds: Int,
+}
+
+pub data Totals is Json { safe_seconds: Int, excursion_seconds: Int, unknown_seconds: Int }
+
+pub data Assessment is Json {
+  limits: Limits,
+  verdict: Text,
+  totals: Totals,
+  out_of_range_readings: Int,
+}
+
+pub data Standing is Json { revision: Int, decision: Text?, needs_review: Bool }
+
+pub data Summary is Json {
+  id: Int,
+  delivered_at: Moment?,
+  assessed_until: Moment,
+  has_old_limits: Bool,
+  assessment: Assessment,
+  standing: Standing,
+}
+
+pub data Share is Json { custodian_id: Int, started_at: Moment, ended_at: Moment?, totals: Totals }
+pub data Reading is Json { at: Moment, celsius: F64 }
+pub data Spell is Json { started_at: Moment, ended_at: Moment, seconds: Int }
+pub data Timeline is Json { excursions: List<Spell>, gaps: List<Spell> }
+pub data Decision is Json { outcome: Text, revision: Int, assessment: Assessment }
+
+pub data ReportLine is Json {
+  product_id: Int,
+  rank: Int,
+  custodian_id: Int,
+  shipments: Int,
+  excursion_seconds: Int,
+  unknown_seconds: Int,
+}
+
+// ## One shipment
+// Times are in minutes, and a reading is a minute and a temperature.
+
+pub data Leg { custodian_id: Int, start: Int, end: Int? = none, readings: List<(Int, F64)> = [] }
+
+pub data Shipment {
+  product_id: Int,
+  limits: Limits,
+  legs: List<Leg>,
+  decisions: List<Decision> = [],
+  revision: Int = 0,
+  has_changed_since_decision: Bool = false,
+}
+
+type Condition = safe | excursion | unknown
+
+pub fn Shipment.last_leg(self) -> Leg { @legs[@legs.size - 1] }
+
+fn Shipment.readings(self) -> List<(Int, F64)> { @legs.flat_map(leg => leg.readings) }
+
+fn Shipment.is_out(self, celsius: F64) -> Bool {
+  celsius < @limits.min_celsius or celsius > @limits.max_celsius
+}
+
+pub fn Shipment.until(self) -> Int {
+  last = @last_leg()
+  last.end else max(last.start, @readings().map(reading => reading.0).max() else 0)
+}
+
+fn Shipment.condition(self, minute: Int) -> Condition {
+  readings = @readings()
+  before = readings.map(reading => reading.0).filter(time => time <= minute).max()
+  after = readings.map(reading => reading.0).filter(time => time > minute).min()
+  if readings.is_empty() { return :unknown }
+  end = after else @last_leg().end else return :unknown
+  if (end - (before else @legs[0].start)) * 60 > @limits.max_gap_seconds { return :unknown }
+
+  neighbors = readings.filter(reading => some(reading.0) == before or some(reading.0) == after)
+  if neighbors.any(reading => @is_out(reading.1)) { :excursion } else { :safe }
+}
+
+fn Shipment.totals(self, start: Int, end: Int) -> Totals {
+  minutes = List.filled_by(end - start, i => @condition(start + i))
+  Totals {
+    safe_seconds: 60 * minutes.count(condition => condition == :safe),
+    excursion_seconds: 60 * minutes.count(condition => condition == :excursion),
+    unknown_seconds: 60 * minutes.count(condition => condition == :unknown),
+  }
+}
+
+pub fn Shipment.assessment(self) -> Assessment {
+  totals = @totals(@legs[0].start, @until())
+  verdict = if totals.excursion_seconds > @limits.budget_seconds {
+    "over_budget"
+  } else if @last_leg().end is not none and totals.unknown_seconds == 0 {
+    "within_budget"
+  } else {
+    "incomplete"
+  }
+
+  out_of_range_readings = @readings().count(reading => @is_out(reading.1))
+  Assessment { limits: @limits, verdict, totals, out_of_range_readings }
+}
+
+pub fn Shipment.shares(self) -> List<Share> {
+  @legs.map(leg => Share {
+    custodian_id: leg.custodian_id,
+    started_at: moment(leg.start),
+    ended_at: leg.end.map(end => moment(end)),
+    totals: @totals(leg.start, leg.end else @until()),
+  })
+}
+
+pub fn Leg.listed_readings(self) -> List<Reading> {
+  @readings
+    .sorted_by(reading => reading)
+    .map(((minute, celsius)) => Reading { at: moment(minute), celsius })
+}
+
+fn Shipment.spells(self, condition: Condition) -> List<Spell> {
+  var spells = List<Spell>(), length = 0
+  for minute in @legs[0].start..=@until() {
+    if minute < @until() and @condition(minute) == condition {
+      length += 1
+    } else if length > 0 {
+      spells.push(Spell {
+        started_at: moment(minute - length),
+        ended_at: moment(minute),
+        seconds: 60 * length,
+      })
+
+      length = 0
+    }
+  }
+
+  spells
+}
+
+pub fn Shipment.timeline(self) -> Timeline {
+  Timeline { excursions: @spells(:excursion), gaps: @spells(:unknown) }
+}
+
+// ## Changing a shipment
+// Each of these returns the status that the server should reply with.
+
+pub type Change =
+  | upload(custodian_id: Int, leg_index: Int, readings: List<(Int, F64)>)
+  | hand_over(custodian_id: Int, minute: Int)
+  | deliver(minute: Int)
+  | adopt_limits
+  | decide(outcome: Text, seen_revision: Int)
+
+fn Leg.upload(edit self, custodian_id: Int, readings: [(Int, F64)]) -> Int {
+  if custodian_id != @custodian_id { return 404 }
+  if readings.any(((minute, _)) => minute < @start or minute > (@end else minute)) { return 400 }
+  for reading in readings { @readings.push_unique(reading) }
+  200
+}
+
+fn Shipment.end_leg(edit self, minute: Int) -> Bool {
+  edit leg = @legs[@legs.size - 1]
+  if leg.end is not none or minute <= leg.start { return false }
+  if leg.readings.any(reading => reading.0 > minute) { return false }
+  leg.end = minute
+  true
+}
+
+fn Shipment.apply(edit self, change: Change, product_limits: Limits) -> Int {
+  match change {
+    :upload(custodian_id, leg_index, readings) => @legs[leg_index].upload(custodian_id, readings)
+    :hand_over(custodian_id, minute) => {
+      if not @end_leg(minute) { return 409 }
+      @legs.push(Leg { custodian_id, start: minute })
+      201
+    }
+    :deliver(minute) => if @end_leg(minute) { 200 } else { 409 }
+    :adopt_limits => {
+      @limits = product_limits
+      200
+    }
+    :decide(outcome, seen_revision) => {
+      if seen_revision != @revision { return 409 }
+      @decisions.push(Decision { outcome, revision: @revision, assessment: @assessment() })
+      @has_changed_since_decision = false
+      201
+    }
+  }
+}
+
+// ## The whole service
+// A product's id, or a shipment's, is its position counting from 1.
+
+pub data Model { product_limits: List<Limits>, shipments: List<Shipment> = [] }
+
+pub type Step =
+  | ship(product_id: Int, custodian_id: Int, minute: Int)
+  | set_limits(product_id: Int, limits: Limits)
+  | change(shipment_id: Int, change: Change)
+
+// Returns the status that the server should reply with.
+pub fn Model.apply(edit self, step: Step) -> Int {
+  match step {
+    :ship(product_id, custodian_id, start) => {
+      limits = @product_limits[product_id - 1]
+      @shipments.push(Shipment { product_id, limits, legs: [Leg { custodian_id, start }] })
+      201
+    }
+    :set_limits(product_id, limits) => {
+      @product_limits[product_id - 1] = limits
+      200
+    }
+    :change(id, change) => {
+      edit shipment = @shipments[id - 1]
+      before = shipment.assessment()
+      status = shipment.apply(change, @product_limits[shipment.product_id - 1])
+      if shipment.assessment() != before {
+        shipment.revision += 1
+        shipment.has_changed_since_decision = true
+      }
+
+      status
+    }
+  }
+}
+
+pub fn Model.summaries(self) -> List<Summary> {
+  List.filled_by(@shipments.size, i => {
+    shipment = @shipments[i]
+    decision = shipment.decisions.last()?.outcome
+    needs_review = decision is not none and shipment.has_changed_since_decision
+    Summary {
+      id: i + 1,
+      delivered_at: shipment.last_leg().end.map(end => moment(end)),
+      assessed_until: moment(shipment.until()),
+      has_old_limits: shipment.limits != @product_limits[shipment.product_id - 1],
+      assessment: shipment.assessment(),
+      standing: Standing { revision: shipment.revision, decision, needs_review },
+    }
+  })
+}
+
+// A custodian's rank is one more than the number who did worse with that product.
+pub fn Model.report(self) -> List<ReportLine> {
+  var held = List<(Int, Int, Share)>()  // a product's id, a shipment's position and one of its legs
+  for i, shipment in @shipments {
+    for share in shipment.shares() { held.push((shipment.product_id, i, share)) }
+  }
+
+  var lines = List<ReportLine>()
+  for (product_id, custodian_id), legs in held.group_by(leg => (leg.0, leg.2.custodian_id)) {
+    lines.push(ReportLine {
+      product_id,
+      rank: 0,
+      custodian_id,
+      shipments: Set.of(legs.map(leg => leg.1)).size,
+      excursion_seconds: legs.sum(leg => leg.2.totals.excursion_seconds),
+      unknown_seconds: legs.sum(leg => leg.2.totals.unknown_seconds),
+    })
+  }
+
+  ranked = lines.map(line => ReportLine {
+    ..line,
+    rank: 1 + lines.count(other => {
+      other.product_id == line.product_id
+        and (other.excursion_seconds, other.unknown_seconds)
+          > (line.excursion_seconds, line.unknown_seconds)
+    }),
+  })
+
+  ranked.sorted_by(line => (line.product_id, line.rank, line.custodian_id))
+}
