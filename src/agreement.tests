@@ -2,6 +2,7 @@
 import json { Json }
 import keys
 import random { Rng }
+import tasks
 import server/scenarios { Reply, TestClient }
 import ./model {
   Change, Decision, Limits, Model, Reading, ReportLine, Share, Shipment, Step, Summary, Timeline,
@@ -137,5 +138,53 @@ test "after any mix of steps, the server shows what the model does" (seed: u64) 
     }
 
     company.expect_everything(model)
+  })
+}
+
+// ## Two steps at once
+
+// In each pair, one changes what the other should do, or a figure that the other saves too.
+fn races(carrier: Int, warehouse: Int, revision: Int) -> List<(Change, Change)> {
+  hot_reading: Change = :upload(carrier, 0, [(5, 12)])
+  release: Change = :decide("released", revision)
+  [
+    (hot_reading, :upload(warehouse, 1, [(25, 12)])),
+    (hot_reading, :adopt_limits),
+    (:upload(warehouse, 1, [(35, 12)]), :deliver(30)),
+    (:hand_over(carrier, 30), :hand_over(warehouse, 40)),
+    (:hand_over(carrier, 30), :deliver(40)),
+    (:deliver(30), release),
+    (:adopt_limits, release),
+    (:decide("rejected", revision), release),
+  ]
+}
+
+test "two changes at once end as if one had come first" {
+  race = each(0..races(0, 0, 0).size)
+  with_company(company => {
+    (carrier, warehouse) = (company.carrier.id, company.warehouse.id)
+    var model = company.new_model()
+    set_up: List<Step> = [
+      :ship(1, carrier, 0),
+      :change(1, :upload(carrier, 0, [(0, 5), (15, 5)])),
+      :change(1, :hand_over(warehouse, 20)),
+      :set_limits(1, strict),
+    ]
+    for step in set_up { expect company.send(step).status() == model.apply(step) }
+
+    (first, second) = races(carrier, warehouse, model.shipments[0].revision)[race]
+    (a, b): (Step, Step) = (:change(1, first), :change(1, second))
+    statuses = simulate(
+      only: [],
+      () => tasks.all(() => company.send(a).status(), () => company.send(b).status()),
+    )
+
+    var a_first = copy model, b_first = copy model
+    fits_a_first = statuses == (a_first.apply(a), a_first.apply(b))
+      and items<Summary>(company.sam, "/shipments") == a_first.summaries()
+    if fits_a_first { return company.expect_everything(a_first) }
+
+    expect (statuses.1, statuses.0) == (b_first.apply(b), b_first.apply(a))
+    company.expect_everything(b_first)
   })
 }
