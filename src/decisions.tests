@@ -61,6 +61,66 @@ test "a hot reading in the middle of a gap moves no total, but is still reviewed
   })
 }
 
+test "a hot reading inside a known excursion is reviewed, but its repeat isn't" {
+  with_company(company => {
+    id = company.delivered([(0, 9), (15, 9), (30, 5), (45, 5), (60, 5)])
+    release(company, id)
+    _ = company.carrier.upload(company.leg(id), [(5, 40)])
+    expect minutes(company.shipment(id)) == [30, 30, 0] and company.needs_review(id)
+
+    release(company, id)
+    expect company.carrier.upload(company.leg(id), [(5, 40), (40, 5)]).int_at("added") == 1
+    expect company.shipment(id).int_at("assessment.out_of_range_readings") == 3
+    expect not company.needs_review(id)
+  })
+}
+
+test "a handover after a decision marks it only if it adds time" {
+  with_company(company => {
+    id = company.ship()
+    _ = company.carrier.upload(company.leg(id), all_safe)
+    release(company, id)
+    expect company.hand_over(id, company.warehouse, 60).status() == 201
+    expect not company.needs_review(id)
+
+    expect company.hand_over(id, company.carrier, 70).status() == 201
+    expect minutes(company.shipment(id)) == [60, 0, 10] and company.needs_review(id)
+    expect company.shipment(id).text_at("standing.decision") == "released"
+  })
+}
+
+test "a delivery after a decision marks it if it changes the verdict or a total" {
+  with_company(company => {
+    cases: List<(Str, List<(Int, F64)>, Str, Bool)> = [
+      ("only the verdict", all_safe, "within_budget", true),
+      ("only a total", [(30, 5)], "incomplete", true),
+      ("neither", [(60, 5)], "incomplete", false),
+    ]
+    for (reference, readings, verdict, is_marked) in cases {
+      id = company.ship(reference)
+      _ = company.carrier.upload(company.leg(id), readings)
+      release(company, id)
+      expect company.deliver(id, 60).status() == 200
+      expect company.shipment(id).text_at("assessment.verdict") == verdict
+      expect company.needs_review(id) == is_marked
+    }
+  })
+}
+
+test "the mark stays when later changes put the figures back as they were" {
+  with_company(company => {
+    id = company.delivered(all_safe)
+    release(company, id)
+    decided_on = company.shipment(id).json_at("assessment")
+    for limits in [scenes.chilled(budget_minutes: 1), scenes.chilled()] {
+      _ = company.quinn.put("/products/{company.product_id}/limits", limits)
+      _ = company.quinn.post("/shipments/{id}/adopt-limits", "")
+    }
+
+    expect company.shipment(id).json_at("assessment") == decided_on and company.needs_review(id)
+  })
+}
+
 test "good news marks a rejection for review too" {
   with_company(company => {
     id = company.delivered([])
