@@ -42,3 +42,33 @@ test "custodians are ranked within each product, over all of its shipments" {
       == ["Insulin, 2, Harbor Store, 1, 1800, 0"]
   })
 }
+
+test "unknown time breaks a tie in excursion time, and custodians who tie in both share a rank" {
+  with_company(company => {
+    journeys: List<(Str, List<(Int, F64)>)> = [
+      ("Careful", [(15, 5), (30, 5), (45, 5)]),
+      ("Silent", []),
+      ("Warm", [(0, 9), (15, 5), (30, 5), (45, 5)]),
+      ("Also warm", [(15, 5), (30, 5), (45, 5), (60, 9)]),
+      ("Warm and patchy", [(0, 9), (15, 5), (30, 5)]),
+    ]
+    for (name, readings) in journeys {
+      carrier = scenes.enroll(name, "custodian")
+      _ = Company { ..copy company, carrier }.delivered(readings, name)
+    }
+
+    expected: List<Text> = [
+      "Insulin, 1, Warm and patchy, 1, 900, 1800",
+      "Insulin, 2, Warm, 1, 900, 0",
+      "Insulin, 2, Also warm, 1, 900, 0",
+      "Insulin, 4, Silent, 1, 0, 3600",
+      "Insulin, 5, Careful, 1, 0, 0",
+    ]
+    expect lines(company.sam.get("/reports/budget-use")) == expected
+
+    // A page that ends between two of equal rank loses neither.
+    page = company.sam.get("/reports/budget-use?limit=2")
+    rest = company.sam.get("/reports/budget-use?after={page.text_at("next")}")
+    expect lines(page) + lines(rest) == expected
+  })
+}
