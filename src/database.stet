@@ -132,5 +132,52 @@ pub Migrations is db.Schema {
           revision > (select max(d.revision) from decision d where d.shipment_id = shipment.id), false)
         """,
     ),
+    // The calculation relies on these two. The last leg ends on delivery, and is open until then.
+    db_rules.always(
+      "legs_follow_one_another",
+      "shipment",
+      """
+        exists (select 1 from leg where leg.shipment_id = shipment.id)
+        and not exists (
+          select 1 from leg
+          where leg.shipment_id = shipment.id and leg.ended_at is distinct from coalesce(
+            (select min(later.started_at) from leg later
+              where later.shipment_id = shipment.id and later.started_at > leg.started_at),
+            shipment.delivered_at))
+        """,
+    ).ignorable(),
+    // A db_rules step that reads this table runs a trigger for each new reading, which made a large
+    // upload three times as slow. So new readings are checked once for each statement, and a leg is
+    // checked when its times change. The update that changes nothing makes those two take turns.
+    db.step(
+      "readings_lie_within_their_leg",
+      """
+        create function check_new_readings() returns trigger language plpgsql as $$
+        begin
+          update leg set safe_seconds = safe_seconds where id in (select distinct leg_id from added);
+          if exists (
+            select from (select leg_id, min(at), max(at) from added group by leg_id) times
+              join leg on leg.id = times.leg_id
+            where times.min < leg.started_at or times.max > leg.ended_at)
+          then
+            raise check_violation using constraint = tg_name, message = tg_name;
+          end if;
+          return null;
+        end $$;
+        create trigger readings_lie_within_their_leg after insert on reading
+          referencing new table as added for each statement execute function check_new_readings();
+
+        create function check_leg_times() returns trigger language plpgsql as $$
+        begin
+          if (select min(at) < new.started_at or max(at) > new.ended_at from reading where leg_id = new.id)
+          then
+            raise check_violation using constraint = tg_name, message = tg_name;
+          end if;
+          return null;
+        end $$;
+        create trigger readings_lie_within_their_leg after update of started_at, ended_at on leg
+          for each row execute function check_leg_times()
+        """,
+    ).ignorable(),
   ]
 }

@@ -1,10 +1,7 @@
 // Checks that cover the whole server.
 import keys
-import sql
 import server/access_test { Customer }
-import server/db
 import server/scenarios { kill, start }
-import server/test_db
 import ./scenes {
   admin, chilled, enroll, minutes, product_body, shipment_body, test_keys, with_company,
   with_server,
@@ -35,41 +32,6 @@ test "a decision that's retried under its key is recorded once, and outlasts a r
     start([])
     expect scenes.decide(quinn, id, "rejected", revision).status() == 201
     expect company.sam.get("/shipments/{id}/decisions").int_at("items.size") == 1
-  })
-}
-
-// Returns why the database refused the statement.
-fn refusal(statement: sql.Statement) -> Text {
-  with db.Pool = db.new_pool(), db.Db = test_db.of_scene() {
-    _ = db.execute(statement) catch e { return "{e.detail()}" }
-  }
-
-  "it was accepted"
-}
-
-test "the database refuses what no route should ever do" {
-  with_company(company => {
-    id = company.delivered([(0, 5)])
-    _ = scenes.decide(company.quinn, id, "released", company.revision(id))
-
-    expect refusal("update reading set celsius = 6").contains("reading_is_final")
-    expect refusal("delete from reading").contains("reading_is_kept")
-    expect refusal("update decision set note = 'x'").contains("decision_is_final")
-    expect refusal("delete from decision").contains("decision_is_kept")
-    expect refusal("update shipment set verdict = 'within_budget'")
-      .contains("safe_only_if_complete")
-    expect refusal("update shipment set decision = 'rejected'")
-      .contains("standing_follows_decisions")
-    expect refusal("update shipment set revision = revision + 1")
-      .contains("standing_follows_decisions")
-    expect refusal("""
-      insert into decision
-      select 99, shipment_id, outcome, note, 1, decided_at, revision, min_celsius, max_celsius,
-        max_gap_seconds, budget_seconds, verdict, safe_seconds, excursion_seconds, unknown_seconds,
-        out_of_range_readings
-      from decision
-      """)
-      .contains("only_quality_decides")
   })
 }
 

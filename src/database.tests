@@ -1,0 +1,116 @@
+// Sends the database statements that no route does, to see that it keeps its rules by itself.
+import keys
+import sql
+import tasks
+import server/scenarios
+import server/test_db
+import ./scenes { Company, test_keys, with_company }
+
+with scenarios, Keys, keys.KeyChecks = test_keys()
+
+// Returns why the database refused these statements, in a transaction at the server's level.
+fn refusal_of_all(statements: [sql.Statement]) -> Text {
+  with db.Pool = db.new_pool(), db.Db = test_db.of_scene() {
+    db.read_committed(tx => {
+      for statement in statements { tx.execute(statement) }
+      _ = tx.one<Int>("select 1")  // This sends the writes, so another can come before the commit.
+    }) catch e {
+      return "{e.detail()}"
+    }
+  }
+
+  "it was accepted"
+}
+
+fn refusal(statement: sql.Statement) -> Text { refusal_of_all([statement]) }
+
+test "the database refuses what no route should ever do" {
+  with_company(company => {
+    id = company.delivered([(0, 5)])
+    _ = scenes.decide(company.quinn, id, "released", company.revision(id))
+
+    expect refusal("update reading set celsius = 6").contains("reading_is_final")
+    expect refusal("delete from reading").contains("reading_is_kept")
+    expect refusal("update decision set note = 'x'").contains("decision_is_final")
+    expect refusal("delete from decision").contains("decision_is_kept")
+    expect refusal("update shipment set verdict = 'within_budget'")
+      .contains("safe_only_if_complete")
+    expect refusal("update shipment set decision = 'rejected'")
+      .contains("standing_follows_decisions")
+    expect refusal("update shipment set revision = revision + 1")
+      .contains("standing_follows_decisions")
+    expect refusal("""
+      insert into decision
+      select 99, shipment_id, outcome, note, 1, decided_at, revision, min_celsius, max_celsius,
+        max_gap_seconds, budget_seconds, verdict, safe_seconds, excursion_seconds, unknown_seconds,
+        out_of_range_readings
+      from decision
+      """)
+      .contains("only_quality_decides")
+  })
+}
+
+// Leg 1 runs from minute 0 to 20, with readings at both ends, and leg 2 is open.
+fn Company.handed_over(self) -> Int {
+  id = @ship()
+  expect @carrier.upload(@leg(id), [(0, 5), (10, 9), (20, 5)]).status() == 200
+  expect @hand_over(id, @warehouse, 20).int_at("id") == 2
+  id
+}
+
+test "the database keeps each reading within its leg" {
+  with_company(company => {
+    _ = company.handed_over()
+    statements: List<sql.Statement> = [
+      "insert into reading values (1, '2027-01-31 23:59:59Z', 5)",
+      "insert into reading values (1, '2027-02-01 00:20:01Z', 5), (1, '2027-02-01 00:05Z', 5)",
+      "insert into reading values (1, '2027-02-01 00:05Z', 5), (2, '2027-02-01 00:19:59Z', 5)",
+      "update leg set started_at = started_at + interval '1 second' where id = 1",
+      "update leg set ended_at = ended_at - interval '1 second' where id = 1",
+    ]
+    for statement in statements {
+      expect refusal(statement).contains("readings_lie_within_their_leg")
+    }
+  })
+}
+
+test "a delivery and a reading from after it can't both be saved, even with no lock" {
+  with_company(company => {
+    _ = company.handed_over()
+    reading: List<sql.Statement> = ["insert into reading values (2, '2027-02-01 00:40Z', 5)"]
+    delivery: List<sql.Statement> = [
+      "update leg set ended_at = '2027-02-01 00:30Z', safe_seconds = 600 where id = 2",
+      """
+        update shipment set delivered_at = '2027-02-01 00:30Z', assessed_until = '2027-02-01 00:30Z',
+          safe_seconds = 600, verdict = 'within_budget', revision = revision + 1
+        """,
+    ]
+    (first, second) = simulate(
+      only: [],
+      () => tasks.all(() => refusal_of_all(reading), () => refusal_of_all(delivery)),
+    )
+    expect [first, second].count(outcome => outcome == "it was accepted") == 1
+    expect (first + second).contains("readings_lie_within_their_leg")
+  })
+}
+
+test "the database keeps the legs following one another, from the start to the delivery" {
+  with_company(company => {
+    _ = company.handed_over()
+    statements: List<sql.Statement> = [
+      "update leg set started_at = started_at + interval '1 second' where id = 2",
+      "update leg set started_at = started_at - interval '1 second' where id = 2",
+      "update leg set ended_at = '2027-02-01 00:30Z' where id = 2",
+      "update shipment set delivered_at = '2027-02-01 00:30Z'",
+      "delete from leg where id = 2",
+      """
+        insert into shipment
+          (reference, product_id, assessed_until, min_celsius, max_celsius, max_gap_seconds, budget_seconds)
+        values ('with no leg', 1, now(), 2, 8, 900, 0)
+        """,
+    ]
+    for statement in statements {
+      expect refusal(statement).contains("legs_follow_one_another")
+    }
+  })
+}
