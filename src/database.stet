@@ -179,5 +179,39 @@ pub Migrations is db.Schema {
           for each row execute function check_leg_times()
         """,
     ).ignorable(),
+    db_rules.always(
+      "shares_add_up",
+      "shipment",
+      """
+        safe_seconds = (select sum(leg.safe_seconds) from leg where leg.shipment_id = shipment.id)
+        and excursion_seconds = (select sum(leg.excursion_seconds) from leg where leg.shipment_id = shipment.id)
+        and unknown_seconds = (select sum(leg.unknown_seconds) from leg where leg.shipment_id = shipment.id)
+        """,
+    ).ignorable(),
+    // So a change of custody can't be saved without the totals that follow from it.
+    db_rules.always(
+      "every_second_is_counted",
+      "shipment",
+      """
+        assessed_until = coalesce(delivered_at, assessed_until)
+        and not exists (
+          select 1 from leg
+          where leg.shipment_id = shipment.id and (
+            least(leg.safe_seconds, leg.excursion_seconds, leg.unknown_seconds) < 0
+            or leg.safe_seconds + leg.excursion_seconds + leg.unknown_seconds
+              <> extract(epoch from coalesce(leg.ended_at, shipment.assessed_until) - leg.started_at)))
+        """,
+    ).ignorable(),
+    // This waits for the commit, since a delivery is saved before the verdict that it leads to.
+    db_rules.always(
+      "verdict_follows_totals",
+      "shipment",
+      """
+        verdict = case
+          when excursion_seconds > budget_seconds then 'over_budget'
+          when unknown_seconds > 0 or delivered_at is null then 'incomplete'
+          else 'within_budget' end
+        """,
+    ).ignorable(),
   ]
 }

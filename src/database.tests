@@ -114,3 +114,43 @@ test "the database keeps the legs following one another, from the start to the d
     }
   })
 }
+
+test "the database keeps the shares adding up to the totals" {
+  with_company(company => {
+    _ = company.handed_over()
+    statements: List<sql.Statement> = [
+      "update shipment set safe_seconds = safe_seconds + 1",
+      "update shipment set excursion_seconds = 0",
+      "update shipment set unknown_seconds = unknown_seconds + 1",
+      "update leg set safe_seconds = excursion_seconds, excursion_seconds = 0 where id = 1",
+    ]
+    for statement in statements { expect refusal(statement).contains("shares_add_up") }
+  })
+}
+
+test "the database keeps each second counted once, and the verdict in step" {
+  with_company(company => {
+    _ = company.handed_over()
+    transactions: List<List<sql.Statement>> = [
+      // One custodian's excursion is charged to the next.
+      ["update leg set excursion_seconds = 600"],
+      // The sums are right, but a share is negative.
+      [
+        "update leg set safe_seconds = 1, excursion_seconds = 1199 where id = 1",
+        "update leg set safe_seconds = -1, excursion_seconds = 1 where id = 2",
+      ],
+      // A delivery is saved with no new totals.
+      [
+        "update leg set ended_at = '2027-02-01 00:30Z' where id = 2",
+        "update shipment set delivered_at = '2027-02-01 00:30Z', assessed_until = '2027-02-01 00:30Z'",
+      ],
+      ["update shipment set assessed_until = '2027-02-01 00:30Z'"],
+    ]
+    for statements in transactions {
+      expect refusal_of_all(statements).contains("every_second_is_counted")
+    }
+
+    expect refusal("update shipment set verdict = 'over_budget'").contains("verdict_follows_totals")
+    expect refusal("update shipment set budget_seconds = 1199").contains("verdict_follows_totals")
+  })
+}
