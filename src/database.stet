@@ -213,5 +213,34 @@ pub Migrations is db.Schema {
           else 'within_budget' end
         """,
     ).ignorable(),
+    // standing_follows_decisions goes by revisions. These two tie a revision to its figures.
+    db_rules.on_update(
+      "new_figures_raise_the_revision",
+      "shipment",
+      """
+        new.revision > old.revision or (
+          (new.revision, new.min_celsius, new.max_celsius, new.max_gap_seconds, new.budget_seconds,
+            new.verdict, new.safe_seconds, new.excursion_seconds, new.unknown_seconds,
+            new.out_of_range_readings)
+          = (old.revision, old.min_celsius, old.max_celsius, old.max_gap_seconds, old.budget_seconds,
+            old.verdict, old.safe_seconds, old.excursion_seconds, old.unknown_seconds,
+            old.out_of_range_readings))
+        """,
+    ).ignorable(),
+    db_rules.on_insert(
+      "decision_is_on_current_figures",
+      "decision",
+      """
+        exists (
+          select 1 from shipment s
+          where s.id = new.shipment_id
+            and (s.revision, s.min_celsius, s.max_celsius, s.max_gap_seconds, s.budget_seconds,
+              s.verdict, s.safe_seconds, s.excursion_seconds, s.unknown_seconds,
+              s.out_of_range_readings)
+            = (new.revision, new.min_celsius, new.max_celsius, new.max_gap_seconds, new.budget_seconds,
+              new.verdict, new.safe_seconds, new.excursion_seconds, new.unknown_seconds,
+              new.out_of_range_readings))
+        """,
+    ).ignorable(),
   ]
 }

@@ -154,3 +154,36 @@ test "the database keeps each second counted once, and the verdict in step" {
     expect refusal("update shipment set budget_seconds = 1199").contains("verdict_follows_totals")
   })
 }
+
+test "the database lets no figure change behind a decision" {
+  with_company(company => {
+    id = company.handed_over()
+    _ = scenes.decide(company.quinn, id, "released", company.revision(id))
+    transactions: List<List<sql.Statement>> = [
+      ["update shipment set out_of_range_readings = 2"],
+      ["update shipment set max_celsius = 9"],
+      ["update shipment set revision = revision - 1"],
+      [
+        "update leg set safe_seconds = 1200, excursion_seconds = 0 where id = 1",
+        "update shipment set safe_seconds = 1200, excursion_seconds = 0",
+      ],
+    ]
+    for statements in transactions {
+      expect refusal_of_all(statements).contains("new_figures_raise_the_revision")
+    }
+
+    // A late reading marks the decision. Then it's made again, under the new revision but on the
+    // old count, to clear the mark.
+    _ = company.carrier.upload(company.leg(id), [(5, 9), (15, 9)])
+    expect refusal_of_all([
+      """
+        insert into decision
+        select 99, shipment_id, outcome, note, decided_by, decided_at, revision + 1, min_celsius,
+          max_celsius, max_gap_seconds, budget_seconds, verdict, safe_seconds, excursion_seconds,
+          unknown_seconds, out_of_range_readings
+        from decision
+        """,
+      "update shipment set needs_review = false",
+    ]).contains("decision_is_on_current_figures")
+  })
+}
