@@ -68,13 +68,7 @@ pub fn reassess(edit tx: Tx, locked: Locked, new_limits: Limits? = none) {
     tx.save(locked.legs(), leg, LegRow { ..leg, totals: found.shares[i] })
   }
 
-  assessment = Assessment {
-    limits,
-    verdict: found.verdict,
-    totals: found.totals,
-    out_of_range_readings: readings.count(reading => not limits.is_safe(reading.celsius)),
-  }
-
+  assessment = Assessment.of(readings, limits, found)
   after = ShipmentRow {
     id: before.id,
     assessed_until: instants.timestamp(found.until),

@@ -1,8 +1,8 @@
 // Where a shipment stands with quality staff: what they decided, and whether that still holds.
 import json { Json }
 import sql { Row }
-import ./exposure { Totals, Verdict }
-import ./timeline { Limits }
+import ./exposure { Custody, Exposure, Totals, Verdict }
+import ./timeline { Limits, Reading, is_out_of_range }
 
 // What quality staff go by. It counts the readings that are out of range, since one that falls in a
 // gap or in a known excursion is news even though it moves no total.
@@ -11,6 +11,21 @@ pub data Assessment is Json, Row {
   verdict: Verdict,
   totals: Totals,
   out_of_range_readings: Int,
+}
+
+// `found` is the exposure that these readings and limits give.
+pub fn Assessment.of(readings: [Reading], limits: Limits, found: Exposure) -> Assessment {
+  claim result.limits == limits
+    and result.verdict == found.verdict
+    and result.totals == found.totals
+  claim result.out_of_range_readings == readings.count(reading => is_out_of_range(reading, limits))
+
+  Assessment {
+    limits,
+    verdict: found.verdict,
+    totals: found.totals,
+    out_of_range_readings: readings.count(reading => not limits.is_safe(reading.celsius)),
+  }
 }
 
 pub type Outcome = released | rejected
@@ -40,4 +55,46 @@ pub fn Standing.after_decision(self, outcome: Outcome, seen_revision: Int) -> St
 
   if seen_revision != @revision { return none }
   Standing { ..self, decision: outcome, needs_review: false }
+}
+
+// ## What quality staff can rely on
+
+// If an upload adds a reading that's out of range, then wherever it falls and whatever comes with
+// it, a decision is marked for review, and nobody can decide on what they saw before it.
+pub proof fn late_breach_is_always_reviewed(
+  standing: Standing,
+  stored: [Reading],
+  late: [Reading],
+  reloaded: [Reading],
+  limits: Limits,
+  custody: Custody,
+) {
+  require custody.covers(stored), custody.covers(reloaded), is_permutation(reloaded, stored + late)
+  require any reading in late {
+    reading.celsius < limits.min_celsius or reading.celsius > limits.max_celsius
+  }
+
+  spec next = standing.after_assessment(
+    Assessment.of(stored, limits, exposure.assess(stored, limits, custody)),
+    Assessment.of(reloaded, limits, exposure.assess(reloaded, limits, custody)),
+  )
+  claim if standing.decision is not none { next.needs_review }
+  claim every outcome: Outcome { next.after_decision(outcome, standing.revision) is none }
+}
+
+// The database returns the readings in any order, and that alone never marks a decision.
+pub proof fn order_never_marks_a_decision(
+  standing: Standing,
+  stored: [Reading],
+  reloaded: [Reading],
+  limits: Limits,
+  custody: Custody,
+) {
+  require custody.covers(stored), is_permutation(reloaded, stored)
+  claim standing.after_assessment(
+    Assessment.of(stored, limits, exposure.assess(stored, limits, custody)),
+    Assessment.of(reloaded, limits, exposure.assess(reloaded, limits, custody)),
+  ) == standing
+
+  exposure.order_and_repeats_are_ignored(stored, reloaded, limits, custody)
 }
