@@ -6,10 +6,10 @@ import server/db { Tx }
 import server/http { Staff }
 import server/row
 import ./access { Legs, Locked, Readings }
-import ./exposure { Custody, Totals }
+import ./exposure { Custody, Spells, Totals }
 import ./instants
 import ./standing { Assessment, Standing }
-import ./timeline { Celsius, Limits, Reading, Span }
+import ./timeline { Celsius, Limits, Reading }
 
 // For routes that go through all of a shipment's readings, which can take longer than the default.
 pub const route_options = http.Options { cpu: 5s, time_limit: 30s }
@@ -41,19 +41,10 @@ fn custody_of(legs: [LegRow]) -> Custody {
   }
 }
 
-pub fn timeline_of(
-  staff: Staff<Text>,
-  edit tx: Tx,
-  shipment_id: Int,
-  limits: Limits,
-) -> List<Span> {
+pub fn timeline_of(staff: Staff<Text>, edit tx: Tx, shipment_id: Int, limits: Limits) -> Spells {
   legs = access.all_legs(staff).where("shipment_id = {shipment_id}")
   readings = load_readings(edit tx, access.readings_on(legs))
-  timeline.spans_of(
-    readings,
-    limits,
-    exposure.period_of(readings, custody_of(load_legs(edit tx, legs))),
-  )
+  exposure.spells_of(readings, limits, custody_of(load_legs(edit tx, legs)))
 }
 
 // Call this after any change to a shipment's readings or legs, or to give it new limits.

@@ -158,3 +158,22 @@ pub fn assess(readings: [Reading], limits: Limits, custody: Custody) -> Exposure
   verdict = verdict_on(totals, limits.budget_seconds, period.is_delivered)
   Exposure { verdict, totals, shares, until: period.end }
 }
+
+pub data Spells { excursions: List<Span>, gaps: List<Span> }
+
+pub fn spells_of(readings: [Reading], limits: Limits, custody: Custody) -> Spells {
+  require custody.covers(readings)
+  spec whole = period_of(readings, custody)
+  claim lists_seconds(result.excursions, :excursion, readings, limits, whole)
+  claim lists_seconds(result.gaps, :unknown, readings, limits, whole)
+
+  // The excursions and the gaps add up to the totals.
+  spec totals = assess(readings, limits, custody).totals
+  claim result.excursions.sum(spell => spell.end - spell.start) == totals.excursion_seconds
+  claim result.gaps.sum(spell => spell.end - spell.start) == totals.unknown_seconds
+
+  period = period_of(readings, custody)
+  spans = timeline.spans_of(readings, limits, period)
+  proof spans_list_seconds(spans, readings, limits, period)
+  Spells { excursions: timeline.spells(spans, :excursion), gaps: timeline.spells(spans, :unknown) }
+}

@@ -26,6 +26,23 @@ spec fn counts_seconds(
     and totals.unknown_seconds == seconds_in(:unknown, readings, limits, period, start, end)
 }
 
+// The spells are in order, and hold just the seconds of the period that are in this condition.
+spec fn lists_seconds(
+  spells: [Span],
+  condition: Condition,
+  readings: [Reading],
+  limits: Limits,
+  period: Period,
+) -> Bool {
+  timeline.are_apart(spells)
+    and (every spell in spells { spell.condition == condition })
+    and every second: Int {
+      timeline.has_second(spells, condition, second)
+        == (period.start <= second < period.end
+          and condition_at(readings, limits, period, second) == condition)
+    }
+}
+
 proof fn seconds_add_up(
   readings: [Reading],
   limits: Limits,
@@ -100,4 +117,37 @@ proof fn totals_are_right(
   } by {
     spans_count_seconds(condition, spans, spans.size, readings, limits, period, start, end)
   }
+}
+
+// The first `n` spans hold each second up to where they end, and no other.
+proof fn spans_hold_seconds(spans: [Span], n: Int) {
+  require timeline.is_unbroken(spans), 1 <= n <= spans.size
+  claim every span in spans[..n] {
+    spans[0].start <= span.start and span.end <= spans[n - 1].end
+  }
+
+  claim every second in spans[0].start..spans[n - 1].end {
+    any span in spans[..n] { span.start <= second < span.end }
+  }
+
+  if n > 1 { spans_hold_seconds(spans, n - 1) }
+}
+
+proof fn spans_list_seconds(spans: [Span], readings: [Reading], limits: Limits, period: Period) {
+  require is_timeline(spans, readings, limits, period)
+  claim every condition: Condition {
+    every second: Int {
+      timeline.has_second(spans, condition, second)
+        == (period.start <= second < period.end
+          and condition_at(readings, limits, period, second) == condition)
+    }
+  }
+
+  claim every condition: Condition {
+    timeline.seconds_of(spans, condition)
+      == seconds_in(condition, readings, limits, period, period.start, period.end)
+  }
+
+  spans_hold_seconds(spans, spans.size)
+  totals_are_right(spans, readings, limits, period, period.start, period.end)
 }

@@ -17,7 +17,7 @@ import ./exposure { Verdict }
 import ./instants
 import ./products { Product }
 import ./standing { Assessment, Standing }
-import ./timeline { Condition, Span }
+import ./timeline { Span }
 
 pub fn add_routes(edit router: http.Router<Text>) {
   router.read("GET /shipments", list_shipments)
@@ -75,8 +75,8 @@ fn show_shipment(staff: Staff<Text>, edit tx: Tx, id: Int) -> Shipment {
 data Spell is Json { started_at: Timestamp, ended_at: Timestamp, seconds: Int }
 data Timeline is Json { excursions: List<Spell>, gaps: List<Spell> }
 
-fn spells_in(spans: [Span], condition: Condition) -> List<Spell> {
-  timeline.spells(spans, condition).map(span => Spell {
+fn listed(spells: [Span]) -> List<Spell> {
+  spells.map(span => Spell {
     started_at: instants.timestamp(span.start),
     ended_at: instants.timestamp(span.end),
     seconds: span.end - span.start,
@@ -85,8 +85,8 @@ fn spells_in(spans: [Span], condition: Condition) -> List<Spell> {
 
 fn show_timeline(staff: Staff<Text>, edit tx: Tx, id: Int) -> Timeline {
   limits = show_shipment(staff, edit tx, id).assessment.limits
-  spans = assessing.timeline_of(staff, edit tx, id, limits)
-  Timeline { excursions: spells_in(spans, :excursion), gaps: spells_in(spans, :unknown) }
+  spells = assessing.timeline_of(staff, edit tx, id, limits)
+  Timeline { excursions: listed(spells.excursions), gaps: listed(spells.gaps) }
 }
 
 // A shipment begins with its first custodian, so that none of its time is unaccounted for.

@@ -202,10 +202,44 @@ proof fn span_is_right(
   claim condition_at(readings, limits, period, second) == span.condition
 }
 
+// ## Spells
+
+// None is empty, and each ends before the next begins, so one spell is never listed as two.
+pub spec fn are_apart(spells: [Span]) -> Bool {
+  (every spell in spells { spell.start < spell.end })
+    and every i in 1..spells.size { spells[i - 1].end < spells[i].start }
+}
+
+pub spec fn has_second(spans: [Span], condition: Condition, second: Int) -> Bool {
+  any span in spans {
+    span.condition == condition and span.start <= second < span.end
+  }
+}
+
+pub spec fn seconds_of(spans: [Span], condition: Condition) -> Int {
+  spans.sum(span => if span.condition == condition { span.end - span.start } else { 0 })
+}
+
 // Returns each unbroken spell in one condition, in order.
 pub fn spells(spans: [Span], condition: Condition) -> List<Span> {
+  proved require is_unbroken(spans)
+  claim are_apart(result) and every spell in result { spell.condition == condition }
+  claim every second: Int {
+    has_second(result, condition, second) == has_second(spans, condition, second)
+  }
+
+  claim result.sum(spell => spell.end - spell.start) == seconds_of(spans, condition)
+
   var found = List<Span>()
-  for span in spans {
+  for i, span in spans {
+    invariant are_apart(found) and every spell in found { spell.condition == condition }
+    invariant if found.size > 0 { i > 0 and found[found.size - 1].end <= spans[i - 1].end }
+    invariant every second: Int {
+      has_second(found, condition, second) == has_second(spans[..i], condition, second)
+    }
+
+    invariant found.sum(spell => spell.end - spell.start) == seconds_of(spans[..i], condition)
+
     if span.condition != condition or span.start == span.end { continue }
     if edit found.last() is some(last) and last.end == span.start {
       last.end = span.end
