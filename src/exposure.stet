@@ -1,10 +1,11 @@
 // Adds up a shipment's timeline, shares it among the legs, and compares it with the budget.
-part exposure_proofs, promises
+part exposure_proofs, privacy, promises
 
 import json { Json }
 import sql { Row }
 import ./timeline {
-  Budget, Condition, Instant, Limits, Period, Reading, Span, condition_at, is_timeline,
+  Budget, Condition, Instant, Limits, Period, Reading, Span, condition_at, is_monitored, is_next_to,
+  is_out_of_range, is_timeline,
 }
 
 // When each custodian took the shipment. A leg ends as the next begins, and the last on delivery.
