@@ -33,6 +33,11 @@ test "the database refuses what no route should ever do" {
     expect refusal("delete from reading").contains("reading_is_kept")
     expect refusal("update decision set note = 'x'").contains("decision_is_final")
     expect refusal("delete from decision").contains("decision_is_kept")
+
+    // The library refuses these without naming a rule.
+    expect refusal("truncate reading") == "it failed"
+      and refusal("truncate decision") == "it failed"
+
     expect refusal("update shipment set verdict = 'within_budget'")
       .contains("safe_only_if_complete")
     expect refusal("update shipment set decision = 'rejected'")

@@ -83,10 +83,12 @@ def check():
         assert sum(pool.map(upload_part, range(10))) == 200_000
     for start in [40_000, 90_000]:
         upload(legs[0], range(start, start + 10_000))
-    assert upload(legs[0], [100_000], 409)["code"] == "too_many_readings"
+    leg_is_full = upload(legs[0], [100_000], 409)
+    assert leg_is_full["code"] == "too_many_readings"
     for start in [140_000, 190_000, 240_000]:
         upload(legs[start // 100_000], range(start, start + 10_000))
-    assert upload(legs[2], [250_000], 409)["code"] == "too_many_readings"
+    # The refusal is the same, so it doesn't say how many readings the other legs have.
+    assert upload(legs[2], [250_000], 409) == leg_is_full
     assert upload(legs[2], [249_999]) == {"added": 0, "repeated": 1}
 
     hand_over(250_096)
