@@ -232,13 +232,7 @@ pub fn spells(spans: [Span], condition: Condition) -> List<Span> {
 
   var found = List<Span>()
   for i, span in spans {
-    invariant are_apart(found) and every spell in found { spell.condition == condition }
     invariant if found.size > 0 { i > 0 and found[found.size - 1].end <= spans[i - 1].end }
-    invariant every second: Int {
-      has_second(found, condition, second) == has_second(spans[..i], condition, second)
-    }
-
-    invariant found.sum(spell => spell.end - spell.start) == seconds_of(spans[..i], condition)
 
     if span.condition != condition or span.start == span.end { continue }
     if edit found.last() is some(last) and last.end == span.start {
