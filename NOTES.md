@@ -5,6 +5,7 @@
 - **Do new limits apply to shipments that already exist?** Not by themselves, since that would rewrite the basis of past decisions. A shipment keeps the limits that it started with, and says so once they're out of date. Quality staff can move it to the current ones.
 - **What if a handover or a delivery is dated before a reading that the outgoing custodian has already sent?** It's refused, since it would either discard that reading or charge it to someone else. So custody should be recorded before the readings that follow it.
 - **Can a wrong reading or handover be corrected?** Not yet. Nothing is ever deleted, and quality staff can explain it in their decision's note.
+- **May a shipment's quota tell a custodian how many readings the others sent?** It can. If they've sent enough that the shipment fills before the custodian's own leg does, which takes over 150,000 for a custodian with one leg, the point at which uploads are refused gives away their number. It's left, since hiding it means a much smaller quota for each leg, or no limit on the work that a change takes.
 
 ## Rules that must always hold
 1. The same readings give the same exposure, whatever order they arrive in and however often they're repeated.
@@ -12,8 +13,10 @@
 3. A shipment with missing data is never shown as within budget.
 4. Only quality staff release or reject a shipment, or set a product's limits.
 5. Late data that changes the picture marks the decision for review, and nobody decides on figures that changed after they looked.
-6. A custodian uploads and sees readings only for their own legs.
+6. A custodian uploads and sees readings only for their own legs. Of anyone else's they learn only what their own leg's totals tell: when the nearest reading on each side of the leg was taken, and whether it was in range, if it's within the longest gap of the leg. The quota, above, is the one exception.
 7. A reading or a decision, once accepted, is never changed or lost.
+8. A shipment's legs follow one another from its start to its delivery, and each reading lies within its leg.
+9. The totals, the shares, the timeline and the report all agree with the stored readings, and the timeline's excursions and gaps add up to the totals.
 
 ## Other rules
 - Times are kept in whole seconds, and a fraction is dropped. A time in the future or before 1970 is refused.
@@ -22,8 +25,10 @@
 - An upload is accepted or refused whole. Each reading has to fall within its leg, counting both ends. Readings are still accepted after delivery and after a decision.
 - A repeat is a reading with the same leg, second and temperature.
 - A late reading can lower the excursion total, if it shows that a spell began later or ended sooner than was assumed.
+- A leg's totals can change with another custodian's reading. Take a range of 2 to 8 °C, a longest gap of 15 minutes, readings of 5 °C at minutes 0 and 5, and a handover at minute 10. If the next custodian's reading at minute 15 is 5 °C, the first has no excursion, and if it's 12 °C they have 300 seconds.
+- In the report, custodians with the same excursion time and unknown time share a rank, and the ranks that they'd have taken are skipped, as in 1, 2, 2, 4.
 - Handovers are recorded in order, each after the start of the leg that it ends, and none after delivery.
-- "The picture" is a shipment's `assessment`: its limits, verdict, totals and number of out-of-range readings. Any change to it, for better or worse, raises the revision and marks a decision for review.
+- "The picture" is a shipment's `assessment`: its limits, verdict, totals and number of out-of-range readings. Any change to it, for better or worse, raises the revision and marks a decision for review. That goes for a handover or a delivery too, and one that changes none of those marks nothing.
 - A decision that's marked for review still stands. Only a new decision clears the mark, and it may have the same outcome.
 - Product names and shipment references are unique, compared exactly. A name or a reference has up to 100 characters, and a note up to 4,000.
 - A shipment has at most 100 legs and 250,000 readings, and a leg at most 100,000. An upload's body is at most 2 MB.

@@ -74,16 +74,36 @@ Send `Authorization: Bearer TOKEN`. An account's role is `custodian`, `staff` or
 
 ## What's proved, and what's only tested
 
-**Proved** of the calculation, for any readings that fall within the journey (src/timeline.stet, src/exposure.stet, src/promises.stet):
+**Proved** of the calculation, for any readings that fall within the journey (src/timeline.stet, src/exposure.stet, src/promises.stet, src/privacy.stet):
 
 - The totals, and each leg's share, count exactly the seconds described above. The shares add up to the totals, and the verdict follows from them.
 - The order of the readings and their repeats make no difference to the totals, the shares or the verdict.
 - Handovers make no difference to the excursion total or the verdict.
 - A shipment that went longer than the acceptable gap without a reading is never within budget.
 - A delivered shipment that has a reading out of range always has some excursion or unknown time.
+- The timeline lists just the seconds of excursion and the unknown ones, in order and with no spell split in two, and they add up to the totals.
+- For given limits and custody, a leg's totals depend only on the readings during it and the nearest on each side within the longest gap, and only on when those were taken and whether they were in range.
 
-**Proved** of the rules for review (src/standing.stet): a changed assessment marks a decision for review, no later assessment clears the mark, and a decision is refused unless it names the current revision.
+**Proved** of the rules for review (src/standing.stet):
 
-**Checked by the database on every write:** readings and decisions are never changed or deleted, a decision's author is quality staff, the review mark agrees with the latest decision, and a shipment that's undelivered or has unknown time isn't stored as within budget.
+- A changed assessment marks a decision for review, no later assessment clears the mark, and a decision is refused unless it names the current revision.
+- The assessment counts exactly the readings that are out of range. Adding one always marks a decision, even if it moves no total.
+- The same readings in another order never mark a decision.
 
-**Only tested:** loading the readings and legs, saving the results after each change, and the replies. So are sign-in and who may use each route, keeping readings inside their legs, the count of out-of-range readings, the timeline's lists, the report, and races, retries and crashes. test/largest.py takes the largest allowed shipment through two copies of the built server.
+The proofs stop at those functions. They don't cover loading their inputs, dropping repeated readings before they're counted, saving the results or writing the replies.
+
+**Checked by the database on every write** (src/database.stet):
+
+- Readings and decisions are never changed or deleted.
+- Each shipment has legs that follow one another up to its delivery. A new reading lies within its leg, and a leg's times can't change so as to leave one out.
+- Each leg's totals add up to its length, the legs' shares add up to the shipment's totals, and the verdict follows from those. So a shipment that's undelivered or has unknown time isn't stored as within budget.
+- A decision is by quality staff, on the shipment's current figures. Any change to those raises the revision, and the review mark agrees with the latest decision.
+
+The database doesn't check that the totals or the out-of-range count are the ones that the readings give.
+
+**Only tested:**
+
+- That what's stored and shown agrees with the readings. src/agreement.tests takes random mixes of uploads, handovers, deliveries, new limits and decisions through the server. After each step it compares the totals, shares, timeline, decisions, review marks and report with a plain model's (src/model.tests). It also races eight pairs of changes, each in a few orders.
+- That no reply tells a custodian more of another's readings than their leg's totals do. src/secrets.tests compares what they're sent by each route, for two pairs of uploads. It doesn't cover how long a reply takes, or the quota (NOTES.md).
+- Sign-in, who may use each route, the report's ranking, retries and crashes.
+- The largest allowed shipment, which test/largest.py takes through two copies of the built server.
