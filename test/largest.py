@@ -6,7 +6,7 @@ import subprocess
 import time
 import urllib.error
 import urllib.request
-from concurrent.futures import ThreadPoolExecutor
+from concurrent.futures import FIRST_COMPLETED, ThreadPoolExecutor, wait
 from datetime import datetime, timedelta
 
 ADMIN = "the admin's token for this script"
@@ -15,6 +15,7 @@ slowest = {}
 
 
 def call(token, path, body=None, status=200, copy=0):
+    """Returns the reply's JSON, or if no status is expected, its status."""
     request = urllib.request.Request(
         f"http://127.0.0.1:{PORTS[copy]}{path}",
         data=None if body is None else json.dumps(body, separators=(",", ":")).encode(),
@@ -28,8 +29,8 @@ def call(token, path, body=None, status=200, copy=0):
     text = reply.read()
     route = path.split("?")[0].split("/")[-1]
     slowest[route] = max(slowest.get(route, 0), round(time.monotonic() - began, 2))
-    assert reply.status == status, (path, reply.status, text[:500])
-    return json.loads(text)
+    assert status in (None, reply.status), (path, reply.status, text[:500])
+    return json.loads(text) if status else reply.status
 
 
 def wait_until_up(port):
@@ -85,8 +86,21 @@ def check():
         upload(legs[0], range(start, start + 10_000))
     leg_is_full = upload(legs[0], [100_000], 409)
     assert leg_is_full["code"] == "too_many_readings"
-    for start in [140_000, 190_000, 240_000]:
-        upload(legs[start // 100_000], range(start, start + 10_000))
+    for start in [140_000, 190_000]:
+        upload(legs[1], range(start, start + 10_000))
+
+    # Uploads queue for a shipment this large. None is saved once their token has been replaced.
+    with ThreadPoolExecutor(20) as pool:
+        queued = [pool.submit(upload, legs[2], [240_000 + i], None, i % 2) for i in range(20)]
+        wait(queued, return_when=FIRST_COMPLETED)
+        new_token = call(ADMIN, f"/accounts/{carrier_id}/token", {}, 201)["token"]
+        at_the_ending = call(quality, shipment)
+    assert call(quality, shipment) == at_the_ending
+    statuses = [sent.result() for sent in queued]
+    carrier = new_token
+    unsaved = upload(legs[2], range(240_000, 250_000))["added"] - (10_000 - 20)
+    assert sorted(statuses) == [200] * (20 - unsaved) + [401] * unsaved, statuses
+
     # The refusal is the same, so it doesn't say how many readings the other legs have.
     assert upload(legs[2], [250_000], 409) == leg_is_full
     assert upload(legs[2], [249_999]) == {"added": 0, "repeated": 1}
