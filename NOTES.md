@@ -17,6 +17,7 @@
 7. A reading or a decision, once accepted, is never changed or lost.
 8. A shipment's legs follow one another from its start to its delivery, and each reading lies within its leg.
 9. The totals, the shares, the timeline and the report all agree with the stored readings, and the timeline's excursions and gaps add up to the totals.
+10. Once the admin is told that a token has been revoked or replaced, nothing more is saved with it.
 
 ## Other rules
 - Times are kept in whole seconds, and a fraction is dropped. A time in the future or before 1970 is refused.
@@ -32,4 +33,5 @@
 - A decision that's marked for review still stands. Only a new decision clears the mark, and it may have the same outcome.
 - Product names and shipment references are unique, compared exactly. A name or a reference has up to 100 characters, and a note up to 4,000.
 - A shipment has at most 100 legs and 250,000 readings, and a leg at most 100,000. An upload's body is at most 2 MB.
+- A write whose token ends before its turn comes gets 401, however long ago it was sent. Ending a token waits for the writes that are being saved with it. A read that had already begun is still answered.
 - An account's role never changes, and there's only one admin.

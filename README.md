@@ -105,5 +105,6 @@ The database doesn't check that the totals or the out-of-range count are the one
 
 - That what's stored and shown agrees with the readings. src/agreement.tests takes random mixes of uploads, handovers, deliveries, new limits and decisions through the server. After each step it compares the totals, shares, timeline, decisions, review marks and report with a plain model's (src/model.tests). It also races eight pairs of changes, each in a few orders.
 - That no reply tells a custodian more of another's readings than their leg's totals do. src/secrets.tests compares what they're sent by each route, for two pairs of uploads. It doesn't cover how long a reply takes, or the quota (NOTES.md).
+- That nothing is saved with a token after it has ended. src/revoking.tests tries each route that writes, with a slow body and in a race.
 - Sign-in, who may use each route, the report's ranking, retries and crashes.
 - The largest allowed shipment, which test/largest.py takes through two copies of the built server.

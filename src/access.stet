@@ -19,16 +19,14 @@ import server/verbs
 pub type Role = custodian | staff | quality | admin
 pub Role is Json, Row
 
-fn account_id(caller: SignedIn<Text>) -> Int {
-  caller.id.to_int() else panic("sign_in names each caller by their account's id")
-}
+// Who signed in, and with which stored token. The admin has none.
+pub type Bearer { pub readonly account_id: Int, token_hash: [u8; 32]? }
 
-// Returns the caller's account id. A higher rank doesn't stand in for the role.
-fn account_with_role(caller: SignedIn<Text>, role: Role) -> Int {
+// A higher rank doesn't stand in for the role.
+fn check_role(caller: SignedIn<Bearer>, role: Role) {
   claim succeeds == (caller.role == Int(role))
 
   if caller.role != Int(role) { fail error.forbidden("This needs the role {role}.") }
-  account_id(caller)
 }
 
 fn refused_roles(allowed: Role) -> List<Str> {
@@ -37,51 +35,78 @@ fn refused_roles(allowed: Role) -> List<Str> {
 
 pub check Admin {}
 
-pub Admin is verbs.Caller<Text> {
+pub Admin is verbs.Caller<Bearer> {
   checks = refused_roles(:admin)
-  fn admit(take by: SignedIn<Text>, _given: (), edit _tx: verbs.NoDatabase) -> Admin {
-    _ = account_with_role(by, :admin)
+  fn admit(take by: SignedIn<Bearer>, _given: (), edit _tx: verbs.NoDatabase) -> Admin {
+    check_role(by, :admin)
     Admin {}
   }
 }
 
-pub check Quality { pub readonly id: Int, pub readonly staff: Staff<Text> }
+pub check Quality { pub readonly staff: Staff<Bearer> }
 
-pub Quality is verbs.Caller<Text> {
+pub Quality is verbs.Caller<Bearer> {
   checks = refused_roles(:quality)
-  fn admit(take by: Staff<Text>, _given: (), edit _tx: verbs.NoDatabase) -> Quality {
-    Quality { id: account_with_role(http.caller_of_staff(by), :quality), staff: by }
+  fn admit(take by: Staff<Bearer>, _given: (), edit _tx: verbs.NoDatabase) -> Quality {
+    check_role(http.caller_of_staff(by), :quality)
+    Quality { staff: by }
   }
 }
 
-pub check Custodian { id: Int }
+pub check Custodian { bearer: Bearer }
 
-pub Custodian is verbs.Caller<Text> {
+pub Custodian is verbs.Caller<Bearer> {
   checks = refused_roles(:custodian)
-  fn admit(take by: SignedIn<Text>, _given: (), edit _tx: verbs.NoDatabase) -> Custodian {
-    Custodian { id: account_with_role(by, :custodian) }
+  fn admit(take by: SignedIn<Bearer>, _given: (), edit _tx: verbs.NoDatabase) -> Custodian {
+    check_role(by, :custodian)
+    Custodian { bearer: by.id }
   }
 }
 
 // The first migration adds this account.
-const admin_id: Str = "1"
+const admin_id = 1
 
 data TokenOwner is Row { id: Int, role: Role }
 
+fn find_bearer(hash: [u8; 32]) -> auth.LookupResult<Bearer> {
+  owner = Accounts.whole().find_by_token<TokenOwner>("token_hash", hash) else return :unknown
+  :found(Bearer { account_id: owner.id, token_hash: hash }, Int(owner.role))
+}
+
+// The library files a caller's idempotency keys under this.
+fn account_name(bearer: Bearer) -> Text { "{bearer.account_id}" }
+
 // The admin's token is a setting. Every other is stored, as its hash.
-pub fn sign_in(request: http.SignInRequest, admin_token: keys.Key) -> auth.SignIn<Text> {
+pub fn sign_in(request: http.SignInRequest, admin_token: keys.Key) -> auth.SignIn<Bearer> {
   proof = auth.verify_key("ADMIN_TOKEN", request.bearer(), admin_token) catch e {
     return auth.key_unavailable(e)
   }
 
   if proof is not none {
-    return auth.by_proof_lookup(proof, _ => :found(copy admin_id, Int(Role.admin)))
+    admin = Bearer { account_id: admin_id, token_hash: none }
+    return auth.by_proof_lookup_with_id(proof, _ => :found(admin, Int(Role.admin)), account_name)
   }
 
-  auth.by_hash(request.bearer(), hash => {
-    owner = Accounts.whole().find_by_token<TokenOwner>("token_hash", hash) else return :unknown
-    :found("{owner.id}", Int(owner.role))
-  })
+  auth.by_hash_with_id(request.bearer(), hash => find_bearer(hash), account_name)
+}
+
+// ## Ending a token
+// A write may be saved long after its sign-in, so each function below that returns rows to write
+// first holds the caller's token. Ending a token waits for the writes that hold it. The lock is an
+// advisory one because those are granted in turn, while a stream of writes that share a row's lock
+// could keep it for good.
+
+fn token_lock(account_id: Int) -> sql.Fragment<Accounts> {
+  "hashtextextended(current_schema() || ' token', {account_id})"
+}
+
+// Fails if the token has ended, and otherwise keeps it from ending until the transaction does.
+fn hold_token(edit tx: Tx, bearer: Bearer) {
+  hash = bearer.token_hash else return
+  _ = tx.one<Text>("select pg_advisory_xact_lock_shared({token_lock(bearer.account_id)})")
+  if tx.one<Int>("select id from {Accounts.rows()} where token_hash = {hash}") is none {
+    fail error.new(401, "That token has been revoked or replaced.", code: "token_revoked")
+  }
 }
 
 // ## Accounts
@@ -98,11 +123,17 @@ pub Accounts is row_ids.Table {
   fn column() -> row_ids.Column { Accounts.whole().ids_in("id") }
 }
 
-pub fn accounts(_: Staff<Text>) -> sql.Rows<Accounts> { Accounts.rows().read_only() }
+pub fn accounts(_: Staff<Bearer>) -> sql.Rows<Accounts> { Accounts.rows().read_only() }
 
 // This leaves out the admin's own, so that no stored token can outlast a change of ADMIN_TOKEN.
 pub fn managed_accounts(_: Admin) -> sql.Writable<Accounts, sql.Everyone> {
   Accounts.rows().restrict_to("role <> 'admin'")
+}
+
+// Once this commits, nothing more is saved with the account's last token.
+pub fn set_token(admin: Admin, edit tx: Tx, id: Int, hash: [u8; 32]?) {
+  _ = tx.one<Text>("select pg_advisory_xact_lock({token_lock(id)})")
+  tx.must_change("update {managed_accounts(admin)} set token_hash = {hash} where id = {id}")
 }
 
 // ## Products
@@ -115,9 +146,12 @@ pub Products is row_ids.Table {
   fn column() -> row_ids.Column { Products.whole().ids_in("id") }
 }
 
-pub fn products(_: Staff<Text>) -> sql.Rows<Products> { Products.rows().read_only() }
+pub fn products(_: Staff<Bearer>) -> sql.Rows<Products> { Products.rows().read_only() }
 
-pub fn managed_products(_: Quality) -> sql.Writable<Products, sql.Everyone> { Products.rows() }
+pub fn managed_products(quality: Quality, edit tx: Tx) -> sql.Writable<Products, sql.Everyone> {
+  hold_token(edit tx, quality.staff.id)
+  Products.rows()
+}
 
 // ## Shipments
 
@@ -151,19 +185,22 @@ pub Decisions is row_ids.Table {
   fn column() -> row_ids.Column { Decisions.whole().ids_in("id") }
 }
 
-pub fn decisions(_: Staff<Text>) -> sql.Rows<Decisions> { Decisions.rows().read_only() }
+pub fn decisions(_: Staff<Bearer>) -> sql.Rows<Decisions> { Decisions.rows().read_only() }
 
-pub fn shipments(_: Staff<Text>) -> sql.Rows<Shipments> { Shipments.rows().read_only() }
+pub fn shipments(_: Staff<Bearer>) -> sql.Rows<Shipments> { Shipments.rows().read_only() }
 
 // Adding a shipment is the one write that needs no lock.
-pub fn new_shipments(_: Staff<Text>) -> sql.Writable<Shipments, sql.Everyone> { Shipments.rows() }
+pub fn new_shipments(staff: Staff<Bearer>, edit tx: Tx) -> sql.Writable<Shipments, sql.Everyone> {
+  hold_token(edit tx, staff.id)
+  Shipments.rows()
+}
 
-pub fn all_legs(_: Staff<Text>) -> sql.Rows<Legs> { Legs.rows().read_only() }
+pub fn all_legs(_: Staff<Bearer>) -> sql.Rows<Legs> { Legs.rows().read_only() }
 
 // Staff see every leg, and a custodian only their own.
-pub fn visible_legs(user: MaybeStaff<Text>) -> sql.Rows<Legs> {
+pub fn visible_legs(user: MaybeStaff<Bearer>) -> sql.Rows<Legs> {
   if user.staff is some(staff) { return all_legs(staff) }
-  Legs.rows().read_only().where("custodian_id = {account_id(user.caller)}")
+  Legs.rows().read_only().where("custodian_id = {user.caller.id.account_id}")
 }
 
 pub fn with_reference(take legs: sql.Rows<Legs>, reference: Str) -> sql.Rows<Legs> {
@@ -182,12 +219,17 @@ pub fn readings_on(legs: sql.Rows<Legs>) -> sql.Rows<Readings> {
 
 pub check Locked { pub readonly shipment_id: Int }
 
-fn lock(edit tx: Tx, id: Int) -> Locked {
+fn lock(bearer: Bearer, edit tx: Tx, id: Int) -> Locked {
   shipment_id = tx.one<Int>("select id from {Shipments.rows()} where id = {id} for update")
+
+  // This comes second, so that ending a token doesn't have to wait for the writes in the queue.
+  hold_token(edit tx, bearer)
   Locked { shipment_id: error.found(shipment_id) }
 }
 
-pub fn lock_shipment(_: Staff<Text>, edit tx: Tx, id: Int) -> Locked { lock(edit tx, id) }
+pub fn lock_shipment(staff: Staff<Bearer>, edit tx: Tx, id: Int) -> Locked {
+  lock(staff.id, edit tx, id)
+}
 
 pub fn Locked.decisions(self, _: Quality) -> sql.Writable<Decisions, sql.Everyone> {
   Decisions.rows().restrict_to("shipment_id = {@shipment_id}")
@@ -208,10 +250,11 @@ pub check OwnLeg { pub readonly locked: Locked, leg_id: Int }
 
 // Another custodian's leg gets 404, as if it didn't exist.
 pub fn lock_own_leg(custodian: Custodian, edit tx: Tx, leg_id: Int) -> OwnLeg {
+  bearer = custodian.bearer
   shipment_id = tx.one<Int>(
-    "select shipment_id from {Legs.rows()} where id = {leg_id} and custodian_id = {custodian.id}"
+    "select shipment_id from {Legs.rows()} where id = {leg_id} and custodian_id = {bearer.account_id}"
   )
-  OwnLeg { locked: lock(edit tx, error.found(shipment_id)), leg_id }
+  OwnLeg { locked: lock(bearer, edit tx, error.found(shipment_id)), leg_id }
 }
 
 pub fn OwnLeg.readings(self) -> sql.Writable<Readings, sql.Everyone> {

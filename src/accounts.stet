@@ -8,9 +8,9 @@ import server/owned
 import server/row
 import server/row_ids { Id }
 import server/verbs { Verbs }
-import ./access { Accounts, Admin, Role }
+import ./access { Accounts, Admin, Bearer, Role }
 
-pub fn add_routes(edit router: http.Router<Text>) {
+pub fn add_routes(edit router: http.Router<Bearer>) {
   router.read("GET /accounts", list_accounts)
   router.change("POST /accounts", add_account)
 
@@ -24,7 +24,7 @@ pub type Name = Text where 1 <= it.char_count() <= 100
 data NewAccount is Json { name: Name, role: Role }
 data Account is Json, Row { id: Id<Accounts>, name: Text, role: Role }
 
-fn list_accounts(staff: Staff<Text>, paging: owned.Wanted<100>) -> Page<Account> {
+fn list_accounts(staff: Staff<Bearer>, paging: owned.Wanted<100>) -> Page<Account> {
   db.page<Account>(access.accounts(staff), "id", paging.page())
 }
 
@@ -38,12 +38,8 @@ fn add_account(admin: Admin, edit tx: Tx, new: NewAccount) -> Created<Account> {
 // The account's last token stops working.
 fn replace_token(admin: Admin, edit tx: Tx, id: Int) -> http.Response {
   token = auth.new_token()
-  tx.must_change(
-    "update {access.managed_accounts(admin)} set token_hash = {token.hash} where id = {id}"
-  )
+  access.set_token(admin, edit tx, id, token.hash)
   http.json_with_token(201, "token", token)
 }
 
-fn revoke_token(admin: Admin, edit tx: Tx, id: Int) {
-  tx.must_change("update {access.managed_accounts(admin)} set token_hash = null where id = {id}")
-}
+fn revoke_token(admin: Admin, edit tx: Tx, id: Int) { access.set_token(admin, edit tx, id, none) }

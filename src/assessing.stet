@@ -5,7 +5,7 @@ import time { Timestamp }
 import server/db { Tx }
 import server/http { Staff }
 import server/row
-import ./access { Legs, Locked, Readings }
+import ./access { Bearer, Legs, Locked, Readings }
 import ./exposure { Custody, Spells, Totals }
 import ./instants
 import ./standing { Assessment, Standing }
@@ -41,7 +41,7 @@ fn custody_of(legs: [LegRow]) -> Custody {
   }
 }
 
-pub fn timeline_of(staff: Staff<Text>, edit tx: Tx, shipment_id: Int, limits: Limits) -> Spells {
+pub fn timeline_of(staff: Staff<Bearer>, edit tx: Tx, shipment_id: Int, limits: Limits) -> Spells {
   legs = access.all_legs(staff).where("shipment_id = {shipment_id}")
   readings = load_readings(edit tx, access.readings_on(legs))
   exposure.spells_of(readings, limits, custody_of(load_legs(edit tx, legs)))

@@ -8,13 +8,13 @@ import server/http { Created, MaybeStaff, Staff }
 import server/owned
 import server/row
 import server/verbs { Verbs }
-import ./access { Locked }
+import ./access { Bearer, Locked }
 import ./assessing
 import ./exposure { Totals }
 import ./instants
 import ./timeline { Instant }
 
-pub fn add_routes(edit router: http.Router<Text>) {
+pub fn add_routes(edit router: http.Router<Bearer>) {
   router.read("GET /legs", list_legs)
   router.with(assessing.route_options, group => {
     group.change("POST /shipments/:id/handovers", hand_over)
@@ -36,7 +36,7 @@ pub Leg is Json { writes_null = true }
 // A custodian can't list shipments, so they find a leg by the reference on its paperwork.
 data Filter is http.Query { shipment_id: Int? = none, reference: Text? = none }
 
-fn list_legs(user: MaybeStaff<Text>, filter: Filter, paging: owned.Wanted<100>) -> Page<Leg> {
+fn list_legs(user: MaybeStaff<Bearer>, filter: Filter, paging: owned.Wanted<100>) -> Page<Leg> {
   var rows = access.visible_legs(user)
   if filter.shipment_id is some(id) { rows = rows.where("shipment_id = {id}") }
   if filter.reference is some(reference) { rows = access.with_reference(rows, reference) }
@@ -45,7 +45,7 @@ fn list_legs(user: MaybeStaff<Text>, filter: Filter, paging: owned.Wanted<100>) 
 
 // Returns the new leg's id.
 pub fn begin_leg(
-  staff: Staff<Text>,
+  staff: Staff<Bearer>,
   edit tx: Tx,
   locked: Locked,
   custodian_id: Int,
@@ -87,7 +87,7 @@ const max_legs = 100
 data Handover is Json { custodian_id: Int, at: Timestamp }
 
 // One leg ends just as the next begins, so legs never overlap or leave a hole.
-fn hand_over(staff: Staff<Text>, edit tx: Tx, id: Int, handover: Handover) -> Created<Leg> {
+fn hand_over(staff: Staff<Bearer>, edit tx: Tx, id: Int, handover: Handover) -> Created<Leg> {
   at = instants.reported("at", handover.at)
   locked = access.lock_shipment(staff, edit tx, id)
   _ = end_open_leg(edit tx, locked, at)
@@ -102,7 +102,7 @@ fn hand_over(staff: Staff<Text>, edit tx: Tx, id: Int, handover: Handover) -> Cr
 
 data Delivery is Json { at: Timestamp }
 
-fn deliver(staff: Staff<Text>, edit tx: Tx, id: Int, delivery: Delivery) -> Leg {
+fn deliver(staff: Staff<Bearer>, edit tx: Tx, id: Int, delivery: Delivery) -> Leg {
   at = instants.reported("at", delivery.at)
   locked = access.lock_shipment(staff, edit tx, id)
   leg_id = end_open_leg(edit tx, locked, at)

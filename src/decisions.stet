@@ -9,10 +9,10 @@ import server/owned
 import server/row
 import server/row_ids { Id }
 import server/verbs { Verbs }
-import ./access { Decisions, Quality }
+import ./access { Bearer, Decisions, Quality }
 import ./standing { Assessment, Outcome, Standing }
 
-pub fn add_routes(edit router: http.Router<Text>) {
+pub fn add_routes(edit router: http.Router<Bearer>) {
   router.query("GET /shipments/:id/decisions", list_decisions)
   router.change("POST /shipments/:id/decisions", decide)
 }
@@ -29,7 +29,7 @@ data Decision is Json, Row {
 }
 
 fn list_decisions(
-  staff: Staff<Text>,
+  staff: Staff<Bearer>,
   edit tx: Tx,
   id: Int,
   paging: owned.Wanted<100>,
@@ -65,7 +65,7 @@ fn decide(quality: Quality, edit tx: Tx, id: Int, new: NewDecision) -> Created<D
     shipment_id: id,
     outcome: new.outcome,
     note: new.note,
-    decided_by: quality.id,
+    decided_by: quality.staff.id.account_id,
     revision: decided.revision,
     assessment: before.assessment,
   })

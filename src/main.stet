@@ -9,7 +9,7 @@ import system
 import server/config
 import server/db { Db, Tx }
 import server/http
-import ./access { Role }
+import ./access { Bearer, Role }
 import ./accounts
 import ./custody
 import ./database
@@ -19,7 +19,7 @@ import ./readings
 import ./shipments
 import ./products
 
-fn add_routes(edit router: http.Router<Text>) {
+fn add_routes(edit router: http.Router<Bearer>) {
   accounts.add_routes(edit router)
   products.add_routes(edit router)
   shipments.add_routes(edit router)

@@ -8,13 +8,13 @@ import server/http { MaybeStaff }
 import server/owned
 import server/row
 import server/verbs { Verbs }
-import ./access { Custodian, Locked }
+import ./access { Bearer, Custodian, Locked }
 import ./assessing
 import ./custody { Leg }
 import ./instants
 import ./timeline { Celsius }
 
-pub fn add_routes(edit router: http.Router<Text>) {
+pub fn add_routes(edit router: http.Router<Bearer>) {
   router.query("GET /legs/:id/readings", list_readings)
   router.with(http.Options { ..assessing.route_options, max_body: 2_000_000 }, uploads => {
     uploads.change("POST /legs/:id/readings", upload)
@@ -24,7 +24,7 @@ pub fn add_routes(edit router: http.Router<Text>) {
 data Reading is Json, Row { at: Timestamp, celsius: Celsius }
 
 fn list_readings(
-  user: MaybeStaff<Text>,
+  user: MaybeStaff<Bearer>,
   edit tx: Tx,
   id: Int,
   paging: owned.Wanted<1000>,

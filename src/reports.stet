@@ -5,9 +5,9 @@ import server/db { Page }
 import server/http { Staff }
 import server/owned
 import server/verbs { Verbs }
-import ./access
+import ./access { Bearer }
 
-pub fn add_routes(edit router: http.Router<Text>) {
+pub fn add_routes(edit router: http.Router<Bearer>) {
   router.read("GET /reports/budget-use", budget_use)
 }
 
@@ -25,7 +25,7 @@ data BudgetUse is Json, Row {
 
 data Filter is http.Query { product_id: Int? = none }
 
-fn budget_use(staff: Staff<Text>, filter: Filter, paging: owned.Wanted<100>) -> Page<BudgetUse> {
+fn budget_use(staff: Staff<Bearer>, filter: Filter, paging: owned.Wanted<100>) -> Page<BudgetUse> {
   var rows: sql.Rows<BudgetUse> = """
     select product.id as product_id, product.name as product_name,
       account.id as custodian_id, account.name as custodian_name,

@@ -9,7 +9,7 @@ import server/owned
 import server/row
 import server/row_ids { Id }
 import server/verbs { Verbs }
-import ./access { Quality, Shipments }
+import ./access { Bearer, Quality, Shipments }
 import ./accounts { Name }
 import ./assessing
 import ./custody
@@ -19,7 +19,7 @@ import ./products { Product }
 import ./standing { Assessment, Standing }
 import ./timeline { Span }
 
-pub fn add_routes(edit router: http.Router<Text>) {
+pub fn add_routes(edit router: http.Router<Bearer>) {
   router.read("GET /shipments", list_shipments)
   router.query("GET /shipments/:id", show_shipment)
   router.change("POST /shipments", add_shipment)
@@ -42,7 +42,7 @@ data Shipment is Row {
 
 Shipment is Json { writes_null = true }
 
-fn shipments_for(staff: Staff<Text>) -> sql.Rows<Shipment> {
+fn shipments_for(staff: Staff<Bearer>) -> sql.Rows<Shipment> {
   """
     select shipment.*,
       (shipment.min_celsius, shipment.max_celsius, shipment.max_gap_seconds, shipment.budget_seconds)
@@ -59,7 +59,11 @@ data Filter is http.Query {
   has_old_limits: Bool? = none,
 }
 
-fn list_shipments(staff: Staff<Text>, filter: Filter, paging: owned.Wanted<100>) -> Page<Shipment> {
+fn list_shipments(
+  staff: Staff<Bearer>,
+  filter: Filter,
+  paging: owned.Wanted<100>,
+) -> Page<Shipment> {
   var rows = shipments_for(staff)
   if filter.product_id is some(product_id) { rows = rows.where("product_id = {product_id}") }
   if filter.verdict is some(verdict) { rows = rows.where("verdict = {verdict}") }
@@ -68,7 +72,7 @@ fn list_shipments(staff: Staff<Text>, filter: Filter, paging: owned.Wanted<100>)
   db.page<Shipment>(rows, "id", paging.page())
 }
 
-fn show_shipment(staff: Staff<Text>, edit tx: Tx, id: Int) -> Shipment {
+fn show_shipment(staff: Staff<Bearer>, edit tx: Tx, id: Int) -> Shipment {
   error.found(tx.find<Shipment>(shipments_for(staff), id))
 }
 
@@ -83,7 +87,7 @@ fn listed(spells: [Span]) -> List<Spell> {
   })
 }
 
-fn show_timeline(staff: Staff<Text>, edit tx: Tx, id: Int) -> Timeline {
+fn show_timeline(staff: Staff<Bearer>, edit tx: Tx, id: Int) -> Timeline {
   limits = show_shipment(staff, edit tx, id).assessment.limits
   spells = assessing.timeline_of(staff, edit tx, id, limits)
   Timeline { excursions: listed(spells.excursions), gaps: listed(spells.gaps) }
@@ -97,12 +101,13 @@ data NewShipment is Json {
   started_at: Timestamp,
 }
 
-fn add_shipment(staff: Staff<Text>, edit tx: Tx, new: NewShipment) -> Created<Shipment> {
+fn add_shipment(staff: Staff<Bearer>, edit tx: Tx, new: NewShipment) -> Created<Shipment> {
   start = instants.reported("started_at", new.started_at)
   product = tx.find<Product>(access.products(staff), new.product_id)
   limits = error.check_field("product_id", product, "isn't a product").limits
+  shipments = access.new_shipments(staff, edit tx)
   id = tx.execute_one<Int>("""
-    insert into {access.new_shipments(staff)}
+    insert into {shipments}
       (reference, product_id, assessed_until, min_celsius, max_celsius, max_gap_seconds, budget_seconds)
     values ({new.reference}, {new.product_id}, {instants.timestamp(start)}, {limits.min_celsius},
       {limits.max_celsius}, {limits.max_gap_seconds}, {limits.budget_seconds})
