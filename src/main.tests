@@ -2,6 +2,7 @@
 import keys
 import server/access_test { Customer }
 import server/scenarios { kill, start }
+import server/test_db
 import ./scenes {
   admin, chilled, enroll, minutes, product_body, shipment_body, test_keys, with_company,
   with_server,
@@ -70,16 +71,33 @@ fn set_up_custodian(name: Str) -> Customer {
     _ = carrier.client.get("{path}?after={carrier.client.get("{path}?limit=1").text_at("next")}")
   }
 
+  spare = enroll("spare for {name}", "quality")
   Customer {
     people: [carrier.client],
     staff: [admin(), quinn, sam],
     staff_only: ["/accounts/*", "/products/*", "/shipments/*", "/reports/*"],
+    never_changes: [
+      // Only quality staff set limits and decide.
+      ([admin(), sam, carrier.client], "select * from product order by id"),
+      ([admin(), sam, carrier.client], "select * from decision order by id"),
+      (
+        [admin(), sam, carrier.client],
+        "select decision, min_celsius, max_celsius, max_gap_seconds, budget_seconds from shipment where id = {id}",
+      ),
+      // Only custodians add readings, only staff record custody, and only the admin has the
+      // accounts.
+      ([admin(), quinn, sam], "select * from reading order by leg_id, at, celsius"),
+      ([carrier.client], "select id, custodian_id, started_at, ended_at from leg order by id"),
+      ([quinn, sam, carrier.client], "select account::text from account order by id"),
+    ],
+    leavers: [(spare.client, admin().new_request("DELETE", "/accounts/{spare.id}/token", ""))],
   }
 }
 
 // This finds each route by itself, including any that are added later, and fails if one custodian
-// can see or change another's data, or use a route that's for staff.
-test "each route keeps custodians apart" {
+// can see or change another's data, or use a route that's for staff, or if any role can
+// change what isn't theirs to.
+test "each route keeps custodians apart, and each role to its own job" {
   set_time_limit(5m)
-  access_test.run(with_server, set_up_custodian)
+  access_test.run(with_server, set_up_custodian, read_rows: test_db.rows)
 }

@@ -83,8 +83,9 @@ test "a write that races its token's ending is saved before that's answered, or 
 
 test "those tests have every write but the admin's own" {
   with_server(() => {
-    served = scenarios.served_routes()
-      .filter(((method, pattern)) => method != "GET" and not pattern.starts_with("/accounts"))
+    served = scenarios.served_routes().filter(
+      ((method, pattern)) => method != "GET" and pattern is not "/accounts" | "/accounts/:id/token"
+    )
     expect Set.of(served) == Set.of(writes(0).map(((method, pattern, _)) => (method, pattern)))
   })
 }
