@@ -1,3 +1,4 @@
+import json
 import keys
 import tasks
 import server/scenarios
@@ -152,5 +153,23 @@ test "a release that races a late excursion is refused or marked for review" {
       ),
     )
     expect uploaded == 200 and decided == if company.needs_review(id) { 201 } else { 409 }
+  })
+}
+
+test "a decision keeps who made it, when and why" {
+  with_company(company => {
+    id = company.delivered(all_safe)
+    lee = scenes.enroll("Lee", "quality")
+    body = json.object()
+      .text("outcome", "rejected")
+      .int("revision", company.revision(id))
+      .text("note", "The seal was broken.")
+      .finish()
+    expect lee.client.post("/shipments/{id}/decisions", body).status() == 201
+
+    history = company.sam.get("/shipments/{id}/decisions")
+    expect history.int_at("items.0.decided_by") == lee.id
+    expect history.is_time_near("items.0.decided_at", 0s)
+    expect history.text_at("items.0.note") == "The seal was broken."
   })
 }

@@ -83,3 +83,29 @@ test "one instant is the same reading, however it's written" {
     expect reply.body == `{"added":1,"repeated":2}`
   })
 }
+
+test "each second counts, on the way in and on the way out" {
+  with_company(company => {
+    id = company.ship()
+
+    // The second and third are just the longest gap apart, and the last two a second more.
+    reply = company.carrier.client.post(
+      "/legs/{company.leg(id)}/readings",
+      """
+        \{"readings":[
+          \{"at":"2027-02-01T00:00:07Z","celsius":9},
+          \{"at":"2027-02-01T00:00:20Z","celsius":5},
+          \{"at":"2027-02-01T00:15:20Z","celsius":5},
+          \{"at":"2027-02-01T00:30:21Z","celsius":5}]}
+        """,
+    )
+    expect reply.status() == 200
+    expect company.sam.post("/shipments/{id}/delivery", `{"at":"2027-02-01T00:30:24Z"}`).status()
+      == 200
+
+    expect company.shipment(id).json_at("assessment.totals")
+      == `{"safe_seconds":903,"excursion_seconds":20,"unknown_seconds":901}`
+    expect company.sam.get("/shipments/{id}/timeline").json_at("gaps")
+      == `[{"started_at":"2027-02-01T00:15:20Z","ended_at":"2027-02-01T00:30:21Z","seconds":901}]`
+  })
+}
