@@ -1,14 +1,18 @@
 # Notes
 
 ## Open questions
+- **What if a handover or a delivery is dated before a reading that the outgoing custodian has already sent?** It's refused, so custody has to be recorded before the readings that follow it, and the verdict can depend on which came first. Say the carrier's logger runs on to minute 30 after a handover at minute 10, and the warehouse reads 30 °C at minutes 15 and 25. If the handover is recorded first, the shipment is over budget. If the carrier uploads first, the handover can't be dated before minute 30, the warehouse's hot readings are refused, and the shipment can end within budget. The alternative is to accept the handover, and keep the readings after it without counting them. Then a handover that's dated back could take an excursion out of the total.
+- **Should a full leg or shipment refuse a late reading, even one that's out of range?** It does, and only the custodian is told. So the shipment can stay within budget, and its release unmarked. A leg fills after 69 days at a reading a minute, and a custodian with three legs can fill the shipment for everyone. The alternatives are higher quotas, which slow each change to a large shipment, or having such a refusal mark the decision.
+- **May one member of quality staff overrule another's decision without having seen it?** They may, since a revision only counts changes to the figures. If two look at once, and one rejects, the other's release still goes through and stands. Both are in the history. The alternative is to have a decision name the one that it replaces.
+- **Should silence in transit count as unknown time before there's further news?** It doesn't, so the report shows none for a custodian who still holds a shipment and has sent nothing. The verdict is `incomplete` meanwhile. The alternative is to count up to the present in the report.
 - **May quality staff release a shipment that's over budget, has gaps or is still in transit?** The spec only says who decides, so they may. The decision keeps the figures that it was made on, and the verdict isn't changed by it.
 - **Do new limits apply to shipments that already exist?** Not by themselves, since that would rewrite the basis of past decisions. A shipment keeps the limits that it started with, and says so once they're out of date. Quality staff can move it to the current ones.
-- **What if a handover or a delivery is dated before a reading that the outgoing custodian has already sent?** It's refused, since it would either discard that reading or charge it to someone else. So custody should be recorded before the readings that follow it.
 - **Can a wrong reading or handover be corrected?** Not yet. Nothing is ever deleted, and quality staff can explain it in their decision's note.
+- **Is the admin trusted not to act as quality staff?** Yes. The admin can't decide, but can issue any account's token, and a decision that's made with it is recorded as that account's.
 - **May a shipment's quota tell a custodian how many readings the others sent?** It can. If they've sent enough that the shipment fills before the custodian's own leg does, which takes over 150,000 for a custodian with one leg, the point at which uploads are refused gives away their number. It's left, since hiding it means a much smaller quota for each leg, or no limit on the work that a change takes.
 
 ## Rules that must always hold
-1. The same readings give the same exposure, whatever order they arrive in and however often they're repeated.
+1. The same readings give the same exposure, whatever order they arrive in and however often they're repeated. That's of the readings that are accepted, which the first two questions above bear on.
 2. A handover never resets the total, and the custodians' shares add up to it.
 3. A shipment with missing data is never shown as within budget.
 4. Only quality staff release or reject a shipment, or set a product's limits.

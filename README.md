@@ -90,7 +90,7 @@ Send `Authorization: Bearer TOKEN`. An account's role is `custodian`, `staff` or
 - The assessment counts exactly the readings that are out of range. Adding one always marks a decision, even if it moves no total.
 - The same readings in another order never mark a decision.
 
-The proofs stop at those functions. They don't cover loading their inputs, dropping repeated readings before they're counted, saving the results or writing the replies.
+The proofs stop at those functions, so they say nothing of a reading that was refused (NOTES.md). They don't cover loading their inputs, dropping repeated readings before they're counted, saving the results or writing the replies.
 
 **Checked by the database on every write** (src/database.stet):
 
@@ -106,5 +106,5 @@ The database doesn't check that the totals or the out-of-range count are the one
 - That what's stored and shown agrees with the readings. src/agreement.tests takes random mixes of uploads, handovers, deliveries, new limits and decisions through the server. After each step it compares the totals, shares, timeline, decisions, review marks and report with a plain model's (src/model.tests). It also races eight pairs of changes, each in a few orders.
 - That no reply tells a custodian more of another's readings than their leg's totals do. src/secrets.tests compares what they're sent by each route, for two pairs of uploads. It doesn't cover how long a reply takes, or the quota (NOTES.md).
 - That nothing is saved with a token after it has ended. src/revoking.tests tries each route that writes, with a slow body and in a race.
-- Sign-in, who may use each route, the report's ranking, retries and crashes.
+- Sign-in, who may use each route and what each role may change, the report's ranking, retries and crashes.
 - The largest allowed shipment, which test/largest.py takes through two copies of the built server.
