@@ -74,6 +74,12 @@ pub fn new_company() -> Company {
   }
 }
 
+// Shipments that start after this have the new budget.
+pub fn Company.set_budget(self, minutes: Int) {
+  expect @quinn.put("/products/{@product_id}/limits", chilled(budget_minutes: minutes)).status()
+    == 200
+}
+
 pub fn shipment_body(reference: Str, product_id: Int, custodian_id: Int, started_at: Str) -> Text {
   json.object()
     .text("reference", reference)
