@@ -5,7 +5,8 @@ import random { Rng }
 import tasks
 import server/scenarios { Reply, TestClient }
 import ./model {
-  Change, Decision, Limits, Model, Reading, ReportLine, Share, Shipment, Step, Summary, Timeline,
+  Change, Decision, Limits, Model, Reading, Recorder, ReportLine, Share, Shipment, Step, Summary,
+  Timeline,
 }
 import ./scenes { Account, Company, at, product_body, shipment_body, test_keys, with_company }
 
@@ -30,6 +31,14 @@ fn Company.custodian(self, id: Int) -> Account {
   if id == @carrier.id { @carrier } else { @warehouse }
 }
 
+fn Company.client(self, recorder: Recorder) -> TestClient {
+  match recorder {
+    :staff => @sam
+    :quality => @quinn
+    :admin => scenes.admin()
+  }
+}
+
 fn Company.send(self, step: Step) -> Reply {
   match step {
     :ship(product_id, custodian_id, minute) => {
@@ -38,10 +47,23 @@ fn Company.send(self, step: Step) -> Reply {
     }
     :set_limits(id, limits) => @quinn.put("/products/{id}/limits", json.encode(limits))
     :change(id, :upload(by, index, readings)) => @custodian(by).upload(@leg(id, index), readings)
-    :change(id, :hand_over(to, minute)) => @hand_over(id, @custodian(to), minute)
-    :change(id, :deliver(minute)) => @deliver(id, minute)
+    :change(id, :hand_over(by, to, minute)) =>
+      scenes.hand_over(@client(by), id, @custodian(to), minute)
+    :change(id, :deliver(by, minute)) => scenes.deliver(@client(by), id, minute)
     :change(id, :adopt_limits) => @quinn.post("/shipments/{id}/adopt-limits", "")
     :change(id, :decide(outcome, revision)) => scenes.decide(@quinn, id, outcome, revision)
+  }
+}
+
+// Takes a step on both, and compares the replies.
+fn Company.take_step(self, edit model: Model, step: Step) {
+  before = copy model
+  reply = @send(step)
+  expect reply.status() == model.apply(step)
+  if step is :change(id, :upload(_, index, _)) and reply.status() == 200 {
+    (was, leg) = (before.shipments[id - 1].legs[index], model.shipments[id - 1].legs[index])
+    expect reply.int_at("added") == leg.readings.size - was.readings.size
+    expect reply.int_at("set_aside") == leg.set_aside().size - was.set_aside().size
   }
 }
 
@@ -84,7 +106,12 @@ fn draw_upload(edit rng: Rng, shipment: Shipment, custodians: [Int]) -> Change {
   ticks = ((leg.end else shipment.until() + 15) - leg.start) / 5 + 1
   var readings = List<(Int, F64)>()
   for _ in 0..=rng.below(3) {
-    tick = if rng.below(20) == 0 { pick(edit rng, [-1, ticks]) } else { rng.below(ticks) }
+    tick = match rng.below(40) {
+      0 => -1
+      1..=6 => ticks + rng.below(3)
+      else => rng.below(ticks)
+    }
+
     readings.push(
       (leg.start + 5 * tick, pick(edit rng, [-20.0, 1.99, 2.0, 5.0, 5.0, 5.0, 8.0, 8.01]))
     )
@@ -105,11 +132,12 @@ fn draw_step(edit rng: Rng, model: Model, custodians: [Int]) -> Step {
 
   id = 1 + rng.below(count)
   shipment = model.shipments[id - 1]
-  minute = shipment.until() + pick(edit rng, [-5, 0, 0, 5, 5, 10, 20])
+  minute = shipment.until() + pick(edit rng, [-15, -10, -5, -5, 0, 0, 5, 5, 10, 20])
+  recorder = pick(edit rng, Recorder.all)
   match rng.below(16) {
     0..=6 => :change(id, draw_upload(edit rng, shipment, custodians))
-    7..=9 => :change(id, :hand_over(pick(edit rng, custodians), minute))
-    10 => :change(id, :deliver(minute))
+    7..=9 => :change(id, :hand_over(recorder, pick(edit rng, custodians), minute))
+    10 => :change(id, :deliver(recorder, minute))
     11..=13 => {
       outcome = if rng.below(2) == 0 { "released" } else { "rejected" }
       :change(id, :decide(outcome, shipment.revision + pick(edit rng, [-1, 0, 0, 0, 0, 1])))
@@ -132,12 +160,76 @@ test "after any mix of steps, the server shows what the model does" (seed: u64) 
     var model = company.new_model(), rng = random.new(seed)
     for _ in 0..40 {
       step = draw_step(edit rng, model, [company.carrier.id, company.warehouse.id])
-      expect company.send(step).status() == model.apply(step)
+      company.take_step(edit model, step)
       company.expect_overview(model)
       if step is :change(id, _) { company.expect_shipment(id, model.shipments[id - 1]) }
     }
 
     company.expect_everything(model)
+  })
+}
+
+// ## One journey, in any order
+// This asks nothing of the model, so it doesn't share the model's idea of what may be refused.
+
+// Returns what happened on a journey: each change of custody, and each leg's readings in a list of
+// their own. A logger may run on for 20 minutes after its leg.
+fn draw_journey(edit rng: Rng, custodians: [Int]) -> (List<Change>, List<List<Change>>) {
+  var custody = List<Change>(), uploads = List<List<Change>>(), start = 0
+  last = rng.below(3)
+  for index in 0..=last {
+    end = start + 5 * (1 + rng.below(4))
+    uploads.push(List.filled_by(1 + rng.below(4), _ => {
+      minute = start + 5 * rng.below((end - start) / 5 + 5)
+      :upload(custodians[index % 2], index, [(minute, pick(edit rng, [5.0, 5.0, 30.0]))])
+    }))
+
+    if index < last {
+      custody.push(:hand_over(:quality, custodians[(index + 1) % 2], end))
+    } else if rng.below(4) > 0 {
+      custody.push(:deliver(:quality, end))
+    }
+
+    start = end
+  }
+
+  (custody, uploads)
+}
+
+// Custody is recorded in order, and a leg has to exist before its readings are sent.
+fn draw_order(edit rng: Rng, custody: [Change], uploads: [List<Change>]) -> List<Change> {
+  var order = List<Change>(), unsent = List<Change>()
+  for index, readings in uploads {
+    unsent.extend(readings)
+    rng.shuffle(edit unsent)
+    order.append(unsent.split_off(rng.below(unsent.size + 1)))
+    if custody.get(index) is some(change) { order.push(change) }
+  }
+
+  order + unsent
+}
+
+// Records a new shipment's journey, none of which may be refused, and returns its figures.
+fn Company.figures_after(self, reference: Str, changes: [Change]) -> List<Text> {
+  id = @ship(reference)
+  for change in changes { expect @send(:change(id, change)).status() is 200 | 201 }
+
+  shipment = @shipment(id)
+  [
+    shipment.json_at("assessment"),
+    shipment.json_at("assessed_until"),
+    json.encode(items<Share>(@sam, "/legs?shipment_id={id}")),
+    @sam.get("/shipments/{id}/timeline").body,
+  ]
+}
+
+test "a journey has the same figures, whether custody or readings are recorded first" (seed: u64) {
+  set_time_limit(5m)
+  with_company(company => {
+    var rng = random.new(seed)
+    (custody, uploads) = draw_journey(edit rng, [company.carrier.id, company.warehouse.id])
+    expect company.figures_after("mixed", draw_order(edit rng, custody, uploads))
+      == company.figures_after("custody first", custody + uploads.flat_map(leg => leg))
   })
 }
 
@@ -150,10 +242,11 @@ fn races(carrier: Int, warehouse: Int, revision: Int) -> List<(Change, Change)> 
   [
     (hot_reading, :upload(warehouse, 1, [(25, 12)])),
     (hot_reading, :adopt_limits),
-    (:upload(warehouse, 1, [(35, 12)]), :deliver(30)),
-    (:hand_over(carrier, 30), :hand_over(warehouse, 40)),
-    (:hand_over(carrier, 30), :deliver(40)),
-    (:deliver(30), release),
+    (:upload(warehouse, 1, [(35, 12)]), :deliver(:staff, 30)),
+    (:upload(warehouse, 1, [(35, 12)]), :hand_over(:quality, carrier, 30)),
+    (:hand_over(:staff, carrier, 30), :hand_over(:staff, warehouse, 40)),
+    (:hand_over(:staff, carrier, 30), :deliver(:staff, 40)),
+    (:deliver(:staff, 30), release),
     (:adopt_limits, release),
     (:decide("rejected", revision), release),
   ]
@@ -167,10 +260,10 @@ test "two changes at once end as if one had come first" {
     set_up: List<Step> = [
       :ship(1, carrier, 0),
       :change(1, :upload(carrier, 0, [(0, 5), (15, 5)])),
-      :change(1, :hand_over(warehouse, 20)),
+      :change(1, :hand_over(:staff, warehouse, 20)),
       :set_limits(1, strict),
     ]
-    for step in set_up { expect company.send(step).status() == model.apply(step) }
+    for step in set_up { company.take_step(edit model, step) }
 
     (first, second) = races(carrier, warehouse, model.shipments[0].revision)[race]
     (a, b): (Step, Step) = (:change(1, first), :change(1, second))

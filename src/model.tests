@@ -20,6 +20,7 @@ pub data Assessment is Json {
   verdict: Text,
   totals: Totals,
   out_of_range_readings: Int,
+  set_aside_out_of_range: Int,
 }
 
 pub data Standing is Json { revision: Int, decision: Text?, needs_review: Bool }
@@ -34,7 +35,7 @@ pub data Summary is Json {
 }
 
 pub data Share is Json { custodian_id: Int, started_at: Moment, ended_at: Moment?, totals: Totals }
-pub data Reading is Json { at: Moment, celsius: F64 }
+pub data Reading is Json { at: Moment, celsius: F64, set_aside: Bool }
 pub data Spell is Json { started_at: Moment, ended_at: Moment, seconds: Int }
 pub data Timeline is Json { excursions: List<Spell>, gaps: List<Spell> }
 pub data Decision is Json { outcome: Text, revision: Int, assessment: Assessment }
@@ -66,7 +67,16 @@ type Condition = safe | excursion | unknown
 
 pub fn Shipment.last_leg(self) -> Leg { @legs[@legs.size - 1] }
 
-fn Shipment.readings(self) -> List<(Int, F64)> { @legs.flat_map(leg => leg.readings) }
+fn Leg.has_ended_before(self, minute: Int) -> Bool { (@end else minute) < minute }
+
+pub fn Leg.set_aside(self) -> List<(Int, F64)> {
+  @readings.filter(reading => @has_ended_before(reading.0))
+}
+
+// The ones that count.
+fn Shipment.readings(self) -> List<(Int, F64)> {
+  @legs.flat_map(leg => leg.readings.filter(reading => not leg.has_ended_before(reading.0)))
+}
 
 fn Shipment.is_out(self, celsius: F64) -> Bool {
   celsius < @limits.min_celsius or celsius > @limits.max_celsius
@@ -108,8 +118,14 @@ pub fn Shipment.assessment(self) -> Assessment {
     "incomplete"
   }
 
-  out_of_range_readings = @readings().count(reading => @is_out(reading.1))
-  Assessment { limits: @limits, verdict, totals, out_of_range_readings }
+  set_aside = @legs.flat_map(leg => leg.set_aside())
+  Assessment {
+    limits: @limits,
+    verdict,
+    totals,
+    out_of_range_readings: @readings().count(reading => @is_out(reading.1)),
+    set_aside_out_of_range: set_aside.count(reading => @is_out(reading.1)),
+  }
 }
 
 pub fn Shipment.shares(self) -> List<Share> {
@@ -122,9 +138,11 @@ pub fn Shipment.shares(self) -> List<Share> {
 }
 
 pub fn Leg.listed_readings(self) -> List<Reading> {
-  @readings
-    .sorted_by(reading => reading)
-    .map(((minute, celsius)) => Reading { at: moment(minute), celsius })
+  @readings.sorted_by(reading => reading).map(((minute, celsius)) => Reading {
+    at: moment(minute),
+    celsius,
+    set_aside: @has_ended_before(minute),
+  })
 }
 
 fn Shipment.spells(self, condition: Condition) -> List<Spell> {
@@ -153,37 +171,44 @@ pub fn Shipment.timeline(self) -> Timeline {
 // ## Changing a shipment
 // Each of these returns the status that the server should reply with.
 
+pub type Recorder = staff | quality | admin
+
 pub type Change =
   | upload(custodian_id: Int, leg_index: Int, readings: List<(Int, F64)>)
-  | hand_over(custodian_id: Int, minute: Int)
-  | deliver(minute: Int)
+  | hand_over(recorder: Recorder, custodian_id: Int, minute: Int)
+  | deliver(recorder: Recorder, minute: Int)
   | adopt_limits
   | decide(outcome: Text, seen_revision: Int)
 
 fn Leg.upload(edit self, custodian_id: Int, readings: [(Int, F64)]) -> Int {
   if custodian_id != @custodian_id { return 404 }
-  if readings.any(((minute, _)) => minute < @start or minute > (@end else minute)) { return 400 }
+  if readings.any(((minute, _)) => minute < @start) { return 400 }
   for reading in readings { @readings.push_unique(reading) }
   200
 }
 
-fn Shipment.end_leg(edit self, minute: Int) -> Bool {
-  edit leg = @legs[@legs.size - 1]
-  if leg.end is not none or minute <= leg.start { return false }
-  if leg.readings.any(reading => reading.0 > minute) { return false }
-  leg.end = minute
-  true
+// With no next custodian, it's a delivery.
+fn Shipment.end_leg(edit self, recorder: Recorder, minute: Int, next_custodian: Int?) -> Int {
+  if @last_leg().end is not none or minute <= @last_leg().start { return 409 }
+
+  var ended = copy self
+  ended.legs[@legs.size - 1].end = minute
+  if next_custodian is some(custodian_id) { ended.legs.push(Leg { custodian_id, start: minute }) }
+
+  (was, would_be) = (@assessment(), ended.assessment())
+  is_lower = would_be.totals.excursion_seconds < was.totals.excursion_seconds
+    or would_be.out_of_range_readings < was.out_of_range_readings
+  if is_lower and recorder != :quality { return 403 }
+
+  @legs = ended.legs
+  if next_custodian is none { 200 } else { 201 }
 }
 
 fn Shipment.apply(edit self, change: Change, product_limits: Limits) -> Int {
   match change {
     :upload(custodian_id, leg_index, readings) => @legs[leg_index].upload(custodian_id, readings)
-    :hand_over(custodian_id, minute) => {
-      if not @end_leg(minute) { return 409 }
-      @legs.push(Leg { custodian_id, start: minute })
-      201
-    }
-    :deliver(minute) => if @end_leg(minute) { 200 } else { 409 }
+    :hand_over(recorder, custodian_id, minute) => @end_leg(recorder, minute, custodian_id)
+    :deliver(recorder, minute) => @end_leg(recorder, minute, none)
     :adopt_limits => {
       @limits = product_limits
       200

@@ -112,13 +112,21 @@ pub fn minutes(reply: Reply, path: Str = "assessment.totals") -> List<F64> {
   ["safe", "excursion", "unknown"].map(kind => F64(reply.int_at("{path}.{kind}_seconds")) / 60.0)
 }
 
-pub fn Company.hand_over(self, shipment: Int, to: Account, minute: Int) -> Reply {
+pub fn hand_over(client: TestClient, shipment: Int, to: Account, minute: Int) -> Reply {
   body = json.object().int("custodian_id", to.id).text("at", at(minute)).finish()
-  @sam.post("/shipments/{shipment}/handovers", body)
+  client.post("/shipments/{shipment}/handovers", body)
+}
+
+pub fn deliver(client: TestClient, shipment: Int, minute: Int) -> Reply {
+  client.post("/shipments/{shipment}/delivery", json.object().text("at", at(minute)).finish())
+}
+
+pub fn Company.hand_over(self, shipment: Int, to: Account, minute: Int) -> Reply {
+  hand_over(@sam, shipment, to, minute)
 }
 
 pub fn Company.deliver(self, shipment: Int, minute: Int) -> Reply {
-  @sam.post("/shipments/{shipment}/delivery", json.object().text("at", at(minute)).finish())
+  deliver(@sam, shipment, minute)
 }
 
 pub fn Company.revision(self, shipment: Int) -> Int {
