@@ -1,7 +1,6 @@
 # Notes
 
 ## Open questions
-- **What if a handover or a delivery is dated before a reading that the outgoing custodian has already sent?** It's refused, so custody has to be recorded before the readings that follow it, and the verdict can depend on which came first. Say the carrier's logger runs on to minute 30 after a handover at minute 10, and the warehouse reads 30 °C at minutes 15 and 25. If the handover is recorded first, the shipment is over budget. If the carrier uploads first, the handover can't be dated before minute 30, the warehouse's hot readings are refused, and the shipment can end within budget. The alternative is to accept the handover, and keep the readings after it without counting them. Then a handover that's dated back could take an excursion out of the total.
 - **Should a full leg or shipment refuse a late reading, even one that's out of range?** It does, and only the custodian is told. So the shipment can stay within budget, and its release unmarked. A leg fills after 69 days at a reading a minute, and a custodian with three legs can fill the shipment for everyone. The alternatives are higher quotas, which slow each change to a large shipment, or having such a refusal mark the decision.
 - **May one member of quality staff overrule another's decision without having seen it?** They may, since a revision only counts changes to the figures. If two look at once, and one rejects, the other's release still goes through and stands. Both are in the history. The alternative is to have a decision name the one that it replaces.
 - **Should silence in transit count as unknown time before there's further news?** It doesn't, so the report shows none for a custodian who still holds a shipment and has sent nothing. The verdict is `incomplete` meanwhile. The alternative is to count up to the present in the report.
@@ -12,30 +11,30 @@
 - **May a shipment's quota tell a custodian how many readings the others sent?** It can. If they've sent enough that the shipment fills before the custodian's own leg does, which takes over 150,000 for a custodian with one leg, the point at which uploads are refused gives away their number. It's left, since hiding it means a much smaller quota for each leg, or no limit on the work that a change takes.
 
 ## Rules that must always hold
-1. The same readings give the same exposure, whatever order they arrive in and however often they're repeated. That's of the readings that are accepted, which the first two questions above bear on.
-2. A handover never resets the total, and the custodians' shares add up to it.
+1. The same custody and the same accepted readings give the same totals, shares and out-of-range counts, whatever order they're recorded in and however often a reading is repeated.
+2. A handover never resets the total, and the custodians' shares add up to it. Only quality staff can take excursion time away by recording custody.
 3. A shipment with missing data is never shown as within budget.
 4. Only quality staff release or reject a shipment, or set a product's limits.
 5. Late data that changes the picture marks the decision for review, and nobody decides on figures that changed after they looked.
 6. A custodian uploads and sees readings only for their own legs. Of anyone else's they learn only what their own leg's totals tell: when the nearest reading on each side of the leg was taken, and whether it was in range, if it's within the longest gap of the leg. The quota, above, is the one exception.
 7. A reading or a decision, once accepted, is never changed or lost.
-8. A shipment's legs follow one another from its start to its delivery, and each reading lies within its leg.
-9. The totals, the shares, the timeline and the report all agree with the stored readings, and the timeline's excursions and gaps add up to the totals.
+8. A shipment's legs follow one another from its start to its delivery, and no reading comes before its leg's start. One from after its leg's end is set aside, and has no bearing on any figure but `set_aside_out_of_range`.
+9. The totals, the shares, the timeline and the report all agree with the readings that count, and the timeline's excursions and gaps add up to the totals.
 10. Once the admin is told that a token has been revoked or replaced, nothing more is saved with it.
 
 ## Other rules
 - Times are kept in whole seconds, and a fraction is dropped. A time in the future or before 1970 is refused.
 - A temperature is from -273.15 to 1000 °C, with at most two decimal places. One with more is refused, since rounding could bring it into range.
 - A budget or a longest gap is at most ten years. The budget may be zero.
-- An upload is accepted or refused whole. Each reading has to fall within its leg, counting both ends. Readings are still accepted after delivery and after a decision.
-- A repeat is a reading with the same leg, second and temperature.
+- An upload is accepted or refused whole. A reading from before its leg's start is refused. Readings are still accepted after delivery and after a decision.
+- A repeat is a reading with the same leg, second and temperature. A reading that's set aside never moves to the next leg, even if that has the same custodian, who may upload it there too.
 - A late reading can lower the excursion total, if it shows that a spell began later or ended sooner than was assumed.
 - A leg's totals can change with another custodian's reading. Take a range of 2 to 8 °C, a longest gap of 15 minutes, readings of 5 °C at minutes 0 and 5, and a handover at minute 10. If the next custodian's reading at minute 15 is 5 °C, the first has no excursion, and if it's 12 °C they have 300 seconds.
 - In the report, custodians with the same excursion time and unknown time share a rank, and the ranks that they'd have taken are skipped, as in 1, 2, 2, 4.
-- Handovers are recorded in order, each after the start of the leg that it ends, and none after delivery.
-- "The picture" is a shipment's `assessment`: its limits, verdict, totals and number of out-of-range readings. Any change to it, for better or worse, raises the revision and marks a decision for review. That goes for a handover or a delivery too, and one that changes none of those marks nothing.
+- Handovers are recorded in order, each after the start of the leg that it ends, and none after delivery. The 403 for lowering a figure comes after every other refusal of a handover or a delivery.
+- "The picture" is a shipment's `assessment`: its limits, verdict, totals and two counts of out-of-range readings. Any change to it, for better or worse, raises the revision and marks a decision for review. That goes for a handover or a delivery too, and one that changes none of those marks nothing.
 - A decision that's marked for review still stands. Only a new decision clears the mark, and it may have the same outcome.
 - Product names and shipment references are unique, compared exactly. A name or a reference has up to 100 characters, and a note up to 4,000.
-- A shipment has at most 100 legs and 250,000 readings, and a leg at most 100,000. An upload's body is at most 2 MB.
+- A shipment has at most 100 legs and 250,000 readings, and a leg at most 100,000, counting those that are set aside. An upload's body is at most 2 MB.
 - A write whose token ends before its turn comes gets 401, however long ago it was sent. Ending a token waits for the writes that are being saved with it. A read that had already begun is still answered.
 - An account's role never changes, and there's only one admin.

@@ -36,7 +36,9 @@ get "$QUINN" /reports/budget-use
 
 ## How time is counted
 
-A shipment's readings form one series, whoever sent them. The time between two neighboring readings is:
+Loggers run on, so a reading from after its leg's end is **set aside**, whichever of the two was recorded first. It's kept, and listed with `set_aside` true. If it's out of range it adds to the assessment's `set_aside_out_of_range`, and it has no bearing on any other figure. A handover or a delivery that would lower `excursion_seconds` or `out_of_range_readings` gets 403 unless it's from quality staff.
+
+A shipment's other readings form one series, whoever sent them. The time between two neighboring readings is:
 
 - **unknown,** all of it, if they're more than `max_gap_seconds` apart
 - otherwise an **excursion,** if either is out of range, since we can't tell when the limit was crossed
@@ -68,7 +70,7 @@ Send `Authorization: Bearer TOKEN`. An account's role is `custodian`, `staff` or
 | `GET /shipments/:id/decisions` | Staff | Each decision, with the assessment that it was made on |
 | `GET /legs` | Staff, or a custodian for their own | `?shipment_id`, `reference` |
 | `GET /legs/:id/readings` | Staff, or its custodian | |
-| `POST /legs/:id/readings` | Its custodian | `readings`, each with `at` and `celsius` |
+| `POST /legs/:id/readings` | Its custodian | `readings`, each with `at` and `celsius`. Returns how many were `added` and `repeated`, and how many of those added are `set_aside` |
 | `GET /reports/budget-use` | Staff | `?product_id`. Ranks each product's custodians by excursion time, and then by unknown time |
 | `GET /healthz` | Anyone | |
 
@@ -95,11 +97,11 @@ The proofs stop at those functions, so they say nothing of a reading that was re
 **Checked by the database on every write** (src/database.stet):
 
 - Readings and decisions are never changed or deleted.
-- Each shipment has legs that follow one another up to its delivery. A new reading lies within its leg, and a leg's times can't change so as to leave one out.
+- Each shipment has legs that follow one another up to its delivery. No reading comes before its leg's start, and a leg's start can't move past one.
 - Each leg's totals add up to its length, the legs' shares add up to the shipment's totals, and the verdict follows from those. So a shipment that's undelivered or has unknown time isn't stored as within budget.
 - A decision is by quality staff, on the shipment's current figures. Any change to those raises the revision, and the review mark agrees with the latest decision.
 
-The database doesn't check that the totals or the out-of-range count are the ones that the readings give.
+The database doesn't check that the totals or the out-of-range counts are the ones that the readings give.
 
 **Only tested:**
 

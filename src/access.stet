@@ -53,6 +53,11 @@ pub Quality is verbs.Caller<Bearer> {
   }
 }
 
+// For a route that any staff may call, but where quality staff may do more. The admin isn't one.
+pub fn is_quality(staff: Staff<Bearer>) -> Bool {
+  http.caller_of_staff(staff).role == Int(Role.quality)
+}
+
 pub check Custodian { bearer: Bearer }
 
 pub Custodian is verbs.Caller<Bearer> {

@@ -8,13 +8,14 @@ import server/row
 import ./access { Bearer, Legs, Locked, Readings }
 import ./exposure { Custody, Spells, Totals }
 import ./instants
+import ./setting_aside { LegReading, counted }
 import ./standing { Assessment, Standing }
 import ./timeline { Celsius, Limits, Reading }
 
 // For routes that go through all of a shipment's readings, which can take longer than the default.
 pub const route_options = http.Options { cpu: 5s, time_limit: 30s }
 
-data StoredReading is Row { at: Moment, celsius: Celsius }
+data StoredReading is Row { leg_id: Int, at: Moment, celsius: Celsius }
 data LegRow is Row { id: Int, started_at: Timestamp, ended_at: Timestamp?, totals: Totals }
 
 data ShipmentRow is Row {
@@ -24,9 +25,12 @@ data ShipmentRow is Row {
   standing: Standing,
 }
 
-fn load_readings(edit tx: Tx, readings: sql.Rows<Readings>) -> List<Reading> {
-  stored = tx.all<StoredReading>("select at, celsius from {readings}")
-  stored.map(reading => Reading { at: reading.at.seconds(), celsius: reading.celsius })
+fn load_readings(edit tx: Tx, readings: sql.Rows<Readings>, legs: [LegRow]) -> List<LegReading> {
+  ends = Map.of(legs, leg => (leg.id, leg.ended_at.map(end => instants.of(end))))
+  tx.all<StoredReading>("select leg_id, at, celsius from {readings}").map(stored => LegReading {
+    reading: Reading { at: stored.at.seconds(), celsius: stored.celsius },
+    leg_end: ends.get(stored.leg_id) else panic("the readings are those of these legs"),
+  })
 }
 
 fn load_legs(edit tx: Tx, legs: sql.Rows<Legs>) -> List<LegRow> {
@@ -42,19 +46,22 @@ fn custody_of(legs: [LegRow]) -> Custody {
 }
 
 pub fn timeline_of(staff: Staff<Bearer>, edit tx: Tx, shipment_id: Int, limits: Limits) -> Spells {
-  legs = access.all_legs(staff).where("shipment_id = {shipment_id}")
-  readings = load_readings(edit tx, access.readings_on(legs))
-  exposure.spells_of(readings, limits, custody_of(load_legs(edit tx, legs)))
+  rows = access.all_legs(staff).where("shipment_id = {shipment_id}")
+  legs = load_legs(edit tx, rows)
+  readings = load_readings(edit tx, access.readings_on(rows), legs)
+  exposure.spells_of(counted(readings), limits, custody_of(legs))
 }
 
+pub data Reassessed { before: Assessment, after: Assessment }
+
 // Call this after any change to a shipment's readings or legs, or to give it new limits.
-pub fn reassess(edit tx: Tx, locked: Locked, new_limits: Limits? = none) {
+pub fn reassess(edit tx: Tx, locked: Locked, new_limits: Limits? = none) -> Reassessed {
   before = row.required(tx.find<ShipmentRow>(locked.shipment(), locked.shipment_id))
   limits = new_limits else before.assessment.limits
   legs = load_legs(edit tx, locked.legs().read_only())
-  readings = load_readings(edit tx, locked.readings())
+  readings = load_readings(edit tx, locked.readings(), legs)
 
-  found = exposure.assess(readings, limits, custody_of(legs))
+  found = exposure.assess(counted(readings), limits, custody_of(legs))
   for i, leg in legs {
     tx.save(locked.legs(), leg, LegRow { ..leg, totals: found.shares[i] })
   }
@@ -68,4 +75,5 @@ pub fn reassess(edit tx: Tx, locked: Locked, new_limits: Limits? = none) {
   }
 
   tx.save(locked.shipment(), before, after)
+  Reassessed { before: before.assessment, after: assessment }
 }

@@ -12,6 +12,7 @@ import ./access { Bearer, Locked }
 import ./assessing
 import ./exposure { Totals }
 import ./instants
+import ./setting_aside
 import ./timeline { Instant }
 
 pub fn add_routes(edit router: http.Router<Bearer>) {
@@ -32,6 +33,10 @@ pub data Leg is Row {
 }
 
 pub Leg is Json { writes_null = true }
+
+pub fn Leg.sets_aside(self, at: Timestamp) -> Bool {
+  setting_aside.is_set_aside(instants.of(at), @ended_at.map(end => instants.of(end)))
+}
 
 // A custodian can't list shipments, so they find a leg by the reference on its paperwork.
 data Filter is http.Query { shipment_id: Int? = none, reference: Text? = none }
@@ -70,16 +75,19 @@ fn end_open_leg(edit tx: Tx, locked: Locked, at: Instant) -> Int {
     fail error.conflict("The current leg hadn't begun by then.", code: "out_of_order")
   }
 
-  // Otherwise a handover that's dated back could take an excursion out of this leg.
-  later = tx.one<Int>(
-    "select leg_id from {locked.readings()} where leg_id = {leg.id} and at > {end} limit 1"
-  )
-  if later is not none {
-    fail error.conflict("The current leg has readings after that time.", code: "later_readings")
-  }
-
   tx.must_change("update {locked.legs()} set ended_at = {end} where id = {leg.id}")
   leg.id
+}
+
+// Ending a leg sets aside its later readings, which can take an excursion away. Call this last,
+// since the other refusals come first. Failing undoes the whole change.
+fn reassess_custody(staff: Staff<Bearer>, edit tx: Tx, locked: Locked) {
+  change = assessing.reassess(edit tx, locked)
+  if change.after.has_less_excursion_than(change.before) and not access.is_quality(staff) {
+    fail error.forbidden(
+      "That would lower the excursion time or the out-of-range count, so it needs the role quality."
+    )
+  }
 }
 
 const max_legs = 100
@@ -96,7 +104,7 @@ fn hand_over(staff: Staff<Bearer>, edit tx: Tx, id: Int, handover: Handover) -> 
   }
 
   leg_id = begin_leg(staff, edit tx, locked, handover.custodian_id, at)
-  assessing.reassess(edit tx, locked)
+  reassess_custody(staff, edit tx, locked)
   Created(row.required(tx.find<Leg>(locked.legs(), leg_id)))
 }
 
@@ -109,6 +117,6 @@ fn deliver(staff: Staff<Bearer>, edit tx: Tx, id: Int, delivery: Delivery) -> Le
   tx.must_change(
     "update {locked.shipment()} set delivered_at = {instants.timestamp(at)} where id = {id}"
   )
-  assessing.reassess(edit tx, locked)
+  reassess_custody(staff, edit tx, locked)
   row.required(tx.find<Leg>(locked.legs(), leg_id))
 }

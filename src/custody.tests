@@ -32,13 +32,14 @@ test "a shipment is only within budget once a silent custodian's readings arrive
     expect company.shipment(id).text_at("assessment.verdict") == "incomplete"
 
     // The carrier can fill its own time, but not the warehouse's.
-    expect company.carrier.upload(company.leg(id), [(31, 5)]).status() == 400
+    expect company.carrier.upload(company.leg(id), [(31, 5)]).int_at("set_aside") == 1
+    expect minutes(company.shipment(id)) == [15, 0, 30]
     expect company.carrier.upload(company.leg(id), [(15, 5), (30, 5)]).status() == 200
     expect company.shipment(id).text_at("assessment.verdict") == "within_budget"
   })
 }
 
-test "custody only moves forward, and never back past a reading" {
+test "custody only moves forward, and other staff can't date it back past an excursion" {
   with_company(company => {
     id = company.ship()
     expect company.hand_over(id, company.warehouse, 0).text_at("code") == "out_of_order"
@@ -46,8 +47,14 @@ test "custody only moves forward, and never back past a reading" {
     expect company.hand_over(99, company.warehouse, 10).status() == 404
 
     _ = company.carrier.upload(company.leg(id), [(10, 5), (20, 30)])
-    expect company.hand_over(id, company.warehouse, 19).text_at("code") == "later_readings"
-    expect company.deliver(id, 19).text_at("code") == "later_readings"
+    expect company.hand_over(id, company.warehouse, 19).status() == 403
+    expect company.deliver(id, 19).status() == 403
+
+    // The other refusals come first.
+    expect company.hand_over(id, company.warehouse, 0).text_at("code") == "out_of_order"
+    expect company.deliver(id, 0).text_at("code") == "out_of_order"
+    not_a_custodian = scenes.Account { id: 1, client: company.sam }
+    expect company.hand_over(id, not_a_custodian, 19).text_at("field") == "custodian_id"
 
     expect company.deliver(id, 20).status() == 200
     expect company.deliver(id, 30).text_at("code") == "already_delivered"
@@ -55,7 +62,7 @@ test "custody only moves forward, and never back past a reading" {
   })
 }
 
-test "when a handover races a reading from after it, only one is accepted" {
+test "when a handover races a hot reading from after it, it's refused or the reading is set aside" {
   with_company(company => {
     id = company.ship()
     leg = company.leg(id)
@@ -66,6 +73,10 @@ test "when a handover races a reading from after it, only one is accepted" {
         () => company.carrier.upload(leg, [(20, 9)]).status(),
       ),
     )
-    expect statuses == (201, 400) or statuses == (409, 200)
+    counts = ["out_of_range_readings", "set_aside_out_of_range"].map(
+      count => company.shipment(id).int_at("assessment.{count}")
+    )
+    expect (statuses == (201, 200) and counts == [0, 1])
+      or (statuses == (403, 200) and counts == [1, 0])
   })
 }

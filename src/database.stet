@@ -242,5 +242,55 @@ pub Migrations is db.Schema {
               new.out_of_range_readings))
         """,
     ).ignorable(),
+    // An older build would count the readings that are set aside, so it must not start.
+    db.step(
+      "add_set_aside_out_of_range",
+      """
+        alter table shipment add set_aside_out_of_range bigint not null default 0;
+        alter table decision add set_aside_out_of_range bigint not null default 0
+        """,
+    ).block_rollback(),
+    // This replaces readings_lie_within_their_leg, and works in the same way. A reading may now
+    // come after its leg's end.
+    db.step(
+      "no_reading_precedes_its_leg",
+      """
+        create or replace function check_new_readings() returns trigger language plpgsql as $$
+        begin
+          update leg set safe_seconds = safe_seconds where id in (select distinct leg_id from added);
+          if exists (
+            select from (select leg_id, min(at) from added group by leg_id) times
+              join leg on leg.id = times.leg_id
+            where times.min < leg.started_at)
+          then
+            raise check_violation using constraint = tg_name, message = tg_name;
+          end if;
+          return null;
+        end $$;
+        alter trigger readings_lie_within_their_leg on reading rename to no_reading_precedes_its_leg;
+
+        create or replace function check_leg_times() returns trigger language plpgsql as $$
+        begin
+          if (select min(at) < new.started_at from reading where leg_id = new.id) then
+            raise check_violation using constraint = tg_name, message = tg_name;
+          end if;
+          return null;
+        end $$;
+        drop trigger readings_lie_within_their_leg on leg;
+        create trigger no_reading_precedes_its_leg after update of started_at on leg
+          for each row execute function check_leg_times()
+        """,
+    ),
+    // These two tie the new count to a revision, as the other figures are above.
+    db_rules.on_update(
+      "set_aside_raises_the_revision",
+      "shipment",
+      "new.revision > old.revision or new.set_aside_out_of_range = old.set_aside_out_of_range",
+    ),
+    db_rules.on_insert(
+      "decision_is_on_current_set_aside",
+      "decision",
+      "new.set_aside_out_of_range = (select s.set_aside_out_of_range from shipment s where s.id = new.shipment_id)",
+    ),
   ]
 }

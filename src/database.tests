@@ -63,39 +63,34 @@ fn Company.handed_over(self) -> Int {
   id
 }
 
-test "the database keeps each reading within its leg" {
+test "the database keeps each reading from coming before its leg" {
   with_company(company => {
     _ = company.handed_over()
     statements: List<sql.Statement> = [
       "insert into reading values (1, '2027-01-31 23:59:59Z', 5)",
-      "insert into reading values (1, '2027-02-01 00:20:01Z', 5), (1, '2027-02-01 00:05Z', 5)",
       "insert into reading values (1, '2027-02-01 00:05Z', 5), (2, '2027-02-01 00:19:59Z', 5)",
       "update leg set started_at = started_at + interval '1 second' where id = 1",
-      "update leg set ended_at = ended_at - interval '1 second' where id = 1",
     ]
     for statement in statements {
-      expect refusal(statement).contains("readings_lie_within_their_leg")
+      expect refusal(statement).contains("no_reading_precedes_its_leg")
     }
   })
 }
 
-test "a delivery and a reading from after it can't both be saved, even with no lock" {
+test "a later start and a reading from before it can't both be saved, even with no lock" {
   with_company(company => {
-    _ = company.handed_over()
-    reading: List<sql.Statement> = ["insert into reading values (2, '2027-02-01 00:40Z', 5)"]
-    delivery: List<sql.Statement> = [
-      "update leg set ended_at = '2027-02-01 00:30Z', safe_seconds = 600 where id = 2",
-      """
-        update shipment set delivered_at = '2027-02-01 00:30Z', assessed_until = '2027-02-01 00:30Z',
-          safe_seconds = 600, verdict = 'within_budget', revision = revision + 1
-        """,
+    _ = company.ship()
+    reading: List<sql.Statement> = ["insert into reading values (1, '2027-02-01 00:05Z', 5)"]
+    later_start: List<sql.Statement> = [
+      "update leg set started_at = '2027-02-01 00:10Z'",
+      "update shipment set assessed_until = '2027-02-01 00:10Z'",
     ]
     (first, second) = simulate(
       only: [],
-      () => tasks.all(() => refusal_of_all(reading), () => refusal_of_all(delivery)),
+      () => tasks.all(() => refusal_of_all(reading), () => refusal_of_all(later_start)),
     )
     expect [first, second].count(outcome => outcome == "it was accepted") == 1
-    expect (first + second).contains("readings_lie_within_their_leg")
+    expect (first + second).contains("no_reading_precedes_its_leg")
   })
 }
 
@@ -105,6 +100,7 @@ test "the database keeps the legs following one another, from the start to the d
     statements: List<sql.Statement> = [
       "update leg set started_at = started_at + interval '1 second' where id = 2",
       "update leg set started_at = started_at - interval '1 second' where id = 2",
+      "update leg set ended_at = ended_at - interval '1 second' where id = 1",
       "update leg set ended_at = '2027-02-01 00:30Z' where id = 2",
       "update shipment set delivered_at = '2027-02-01 00:30Z'",
       "delete from leg where id = 2",
@@ -160,6 +156,20 @@ test "the database keeps each second counted once, and the verdict in step" {
   })
 }
 
+// Makes a marked decision again, under the next revision but on the old figures, to clear the mark.
+fn decided_again() -> List<sql.Statement> {
+  [
+    """
+      insert into decision
+      select 99, shipment_id, outcome, note, decided_by, decided_at, revision + 1, min_celsius,
+        max_celsius, max_gap_seconds, budget_seconds, verdict, safe_seconds, excursion_seconds,
+        unknown_seconds, out_of_range_readings
+      from decision
+      """,
+    "update shipment set needs_review = false",
+  ]
+}
+
 test "the database lets no figure change behind a decision" {
   with_company(company => {
     id = company.handed_over()
@@ -177,18 +187,19 @@ test "the database lets no figure change behind a decision" {
       expect refusal_of_all(statements).contains("new_figures_raise_the_revision")
     }
 
-    // A late reading marks the decision. Then it's made again, under the new revision but on the
-    // old count, to clear the mark.
     _ = company.carrier.upload(company.leg(id), [(5, 9), (15, 9)])
-    expect refusal_of_all([
-      """
-        insert into decision
-        select 99, shipment_id, outcome, note, decided_by, decided_at, revision + 1, min_celsius,
-          max_celsius, max_gap_seconds, budget_seconds, verdict, safe_seconds, excursion_seconds,
-          unknown_seconds, out_of_range_readings
-        from decision
-        """,
-      "update shipment set needs_review = false",
-    ]).contains("decision_is_on_current_figures")
+    expect refusal_of_all(decided_again()).contains("decision_is_on_current_figures")
+  })
+}
+
+test "the database ties the set-aside count to a revision, and a decision to that count" {
+  with_company(company => {
+    id = company.handed_over()
+    expect refusal("update shipment set set_aside_out_of_range = 1")
+      .contains("set_aside_raises_the_revision")
+
+    _ = scenes.decide(company.quinn, id, "released", company.revision(id))
+    _ = company.carrier.upload(company.leg(id), [(25, 30)])
+    expect refusal_of_all(decided_again()).contains("decision_is_on_current_set_aside")
   })
 }

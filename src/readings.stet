@@ -8,7 +8,7 @@ import server/http { MaybeStaff }
 import server/owned
 import server/row
 import server/verbs { Verbs }
-import ./access { Bearer, Custodian, Locked }
+import ./access { Bearer, Custodian, Locked, OwnLeg }
 import ./assessing
 import ./custody { Leg }
 import ./instants
@@ -22,28 +22,35 @@ pub fn add_routes(edit router: http.Router<Bearer>) {
 }
 
 data Reading is Json, Row { at: Timestamp, celsius: Celsius }
+data Listed is Json { at: Timestamp, celsius: Celsius, set_aside: Bool }
 
 fn list_readings(
   user: MaybeStaff<Bearer>,
   edit tx: Tx,
   id: Int,
   paging: owned.Wanted<1000>,
-) -> Page<Reading> {
+) -> Page<Listed> {
   legs = access.visible_legs(user)
-  _ = error.found(tx.find<Leg>(legs, id))
-  tx.page<Reading>(access.readings_on(legs).where("leg_id = {id}"), "at, celsius", paging.page())
+  leg = error.found(tx.find<Leg>(legs, id))
+  rows = access.readings_on(legs).where("leg_id = {id}")
+  page = tx.page<Reading>(rows, "at, celsius", paging.page())
+  items = page.items.map(reading => Listed {
+    at: reading.at,
+    celsius: reading.celsius,
+    set_aside: leg.sets_aside(reading.at),
+  })
+
+  Page { items, next: page.next }
 }
 
 data Upload is Json { readings: List<Reading> }
-data Uploaded is Json { added: Int, repeated: Int }
+data Uploaded is Json { added: Int, repeated: Int, set_aside: Int }
 data NewReading is Row { leg_id: Int, at: Timestamp, celsius: Celsius }
 
-// Both ends count, so the two custodians may each have a reading at the moment of a handover.
 fn admit_reading(leg: Leg, field: Str, reading: Reading) -> NewReading {
   at = instants.timestamp(instants.reported(field, reading.at))
-  is_inside = leg.started_at <= at <= (leg.ended_at else at)
   new = NewReading { leg_id: leg.id, at, celsius: reading.celsius }
-  error.check_field(field, if is_inside { new } else { none }, "is outside this leg")
+  error.check_field(field, if leg.started_at <= at { new } else { none }, "is outside this leg")
 }
 
 // Each change reads all of a shipment's readings, so there has to be a limit. The smaller one keeps
@@ -66,6 +73,11 @@ fn check_quotas(edit tx: Tx, locked: Locked, leg_id: Int) {
   }
 }
 
+// Returns how many of them weren't repeats.
+fn insert_new(edit tx: Tx, own: OwnLeg, readings: [NewReading]) -> Int {
+  tx.insert_all_new_and_count(own.readings(), "leg_id, at, celsius", readings)
+}
+
 fn upload(custodian: Custodian, edit tx: Tx, id: Int, batch: Upload) -> Uploaded {
   own = access.lock_own_leg(custodian, edit tx, id)
 
@@ -74,11 +86,13 @@ fn upload(custodian: Custodian, edit tx: Tx, id: Int, batch: Upload) -> Uploaded
   var new = List<NewReading>()
   for i, reading in batch.readings { new.push(admit_reading(leg, "readings[{i}].at", reading)) }
 
-  added = tx.insert_all_new_and_count(own.readings(), "leg_id, at, celsius", new)
+  set_aside = insert_new(edit tx, own, new.filter(reading => leg.sets_aside(reading.at)))
+  added =
+    set_aside + insert_new(edit tx, own, new.filter(reading => not leg.sets_aside(reading.at)))
   if added > 0 {
     check_quotas(edit tx, own.locked, id)
-    assessing.reassess(edit tx, own.locked)
+    _ = assessing.reassess(edit tx, own.locked)
   }
 
-  Uploaded { added, repeated: new.size - added }
+  Uploaded { added, repeated: new.size - added, set_aside }
 }

@@ -10,15 +10,17 @@ const journey: List<(Int, F64)> = [(0, 5), (10, 5), (20, 9), (20, 5), (30, 5), (
 test "the same readings give the same assessment, whatever their order and repeats" {
   with_company(company => {
     (at_once, piecemeal) = (company.ship("S-1"), company.ship("S-2"))
-    expect company.carrier.upload(company.leg(at_once), journey).body == `{"added":6,"repeated":0}`
+    expect company.carrier.upload(company.leg(at_once), journey).body
+      == `{"added":6,"repeated":0,"set_aside":0}`
     expect minutes(company.shipment(at_once)) == [10, 20, 30]
 
     leg = company.leg(piecemeal)
     for reading in journey.reversed() {
-      expect company.carrier.upload(leg, [reading, reading]).body == `{"added":1,"repeated":1}`
+      expect company.carrier.upload(leg, [reading, reading]).body
+        == `{"added":1,"repeated":1,"set_aside":0}`
     }
 
-    expect company.carrier.upload(leg, journey).body == `{"added":0,"repeated":6}`
+    expect company.carrier.upload(leg, journey).body == `{"added":0,"repeated":6,"set_aside":0}`
     expect company.shipment(piecemeal).json_at("assessment")
       == company.shipment(at_once).json_at("assessment")
   })
@@ -80,7 +82,7 @@ test "one instant is the same reading, however it's written" {
         \{"at":"2027-02-01T01:10:00+01:00","celsius":5.0},
         \{"at":"2027-02-01T00:10:00.900Z","celsius":5.00}]}
       """)
-    expect reply.body == `{"added":1,"repeated":2}`
+    expect reply.body == `{"added":1,"repeated":2,"set_aside":0}`
   })
 }
 

@@ -2,7 +2,7 @@
 // recorded.
 import keys
 import server/scenarios
-import ./scenes { Company, at, minutes, test_keys, with_company }
+import ./scenes { Company, admin, minutes, test_keys, with_company }
 
 with scenarios, Keys, keys.KeyChecks = test_keys()
 
@@ -24,7 +24,7 @@ fn Company.finish_in_hot_warehouse(self, id: Int) {
   expect minutes(legs, "items.0.totals") == [10, 0, 0]
     and minutes(legs, "items.1.totals") == [5, 25, 0]
   expect @sam.get("/shipments/{id}/timeline").json_at("excursions")
-    == "[\{\"started_at\":\"{at(10)}\",\"ended_at\":\"{at(35)}\",\"seconds\":1500}]"
+    == `[{"started_at":"2027-02-01T00:10:00Z","ended_at":"2027-02-01T00:35:00Z","seconds":1500}]`
 
   listed = @carrier.client.get("/legs/{@leg(id)}/readings")
   expect List.filled_by(listed.int_at("items.size"), i => listed.json_at("items.{i}.set_aside"))
@@ -54,5 +54,103 @@ test "a hot warehouse is over budget if the handover is recorded before the carr
     }
 
     company.finish_in_hot_warehouse(id)
+  })
+}
+
+// Returns how many out-of-range readings count, and how many are set aside.
+fn Company.out_of_range(self, id: Int) -> (Int, Int) {
+  shipment = @shipment(id)
+  (
+    shipment.int_at("assessment.out_of_range_readings"),
+    shipment.int_at("assessment.set_aside_out_of_range"),
+  )
+}
+
+test "only quality staff can date a delivery back past an excursion" {
+  with_company(company => {
+    company.set_budget(10)
+    id = company.ship()
+    _ = company.carrier.upload(company.leg(id), [(0, 5), (10, 5), (20, 5), (30, 22), (40, 22)])
+    expect scenes.decide(company.quinn, id, "rejected", company.revision(id)).status() == 201
+    (before, legs) = (company.shipment(id), company.sam.get("/legs").body)
+    expect before.text_at("assessment.verdict") == "over_budget" and minutes(before) == [20, 20, 0]
+
+    for other in [company.sam, admin()] {
+      expect scenes.deliver(other, id, 20).status() == 403
+      expect company.shipment(id).body == before.body and company.sam.get("/legs").body == legs
+    }
+
+    expect scenes.deliver(company.quinn, id, 20).status() == 200
+    expect company.shipment(id).text_at("assessment.verdict") == "within_budget"
+    expect minutes(company.shipment(id)) == [20, 0, 0] and company.out_of_range(id) == (0, 2)
+    expect company.needs_review(id)
+  })
+}
+
+test "a handover that only shortens an excursion is for quality staff" {
+  with_company(company => {
+    company.set_budget(10)
+    id = company.ship()
+    _ = company.carrier.upload(company.leg(id), [(0, 5), (8, 12), (15, 5)])
+    expect minutes(company.shipment(id)) == [0, 15, 0]
+    expect company.hand_over(id, company.warehouse, 10).status() == 403
+    expect scenes.hand_over(company.quinn, id, company.warehouse, 10).status() == 201
+
+    shipment = company.shipment(id)
+    expect shipment.text_at("assessment.verdict") == "incomplete" and minutes(shipment) == [0, 8, 2]
+    expect shipment.text_at("assessed_until") == "2027-02-01T00:10:00Z"
+      and company.out_of_range(id) == (1, 0)
+  })
+}
+
+test "a delivery that only sets aside a hot reading in a gap is for quality staff" {
+  with_company(company => {
+    id = company.ship()
+    _ = company.carrier.upload(company.leg(id), [(0, 5), (30, 22)])
+    expect minutes(company.shipment(id)) == [0, 0, 30]
+    expect company.deliver(id, 10).status() == 403
+  })
+}
+
+test "a reading that's set aside marks a release only if it's out of range" {
+  with_company(company => {
+    company.set_budget(10)
+    id = company.ship()
+    leg = company.leg(id)
+    _ = company.carrier.upload(leg, [(0, 5), (10, 5), (20, 5)])
+    _ = company.deliver(id, 20)
+    revision = company.revision(id)
+    expect scenes.decide(company.quinn, id, "released", revision).status() == 201
+    released = company.shipment(id).body
+
+    expect company.carrier.upload(leg, [(25, 5)]).int_at("set_aside") == 1
+    for bad_minute in [-1, 99_999] {
+      expect company.carrier.upload(leg, [(bad_minute, 22), (30, 22)]).status() == 400
+    }
+
+    expect company.sam.get("/legs/{leg}/readings").int_at("items.size") == 4
+    expect company.shipment(id).body == released
+
+    expect company.carrier.upload(leg, [(30, 22)]).int_at("set_aside") == 1
+    expect company.shipment(id).text_at("assessment.verdict") == "within_budget"
+    expect minutes(company.shipment(id)) == [20, 0, 0] and company.out_of_range(id) == (0, 1)
+    expect company.revision(id) == revision + 1 and company.needs_review(id)
+  })
+}
+
+test "a reading at the leg's end counts, and one a second later is set aside" {
+  with_company(company => {
+    id = company.delivered([])
+    reply = company.carrier.client.post(
+      "/legs/{company.leg(id)}/readings",
+      """
+        \{"readings":[
+          \{"at":"2027-02-01T01:00:00.900Z","celsius":9},
+          \{"at":"2027-02-01T01:00:01Z","celsius":9},
+          \{"at":"2027-02-01T01:00:01Z","celsius":9}]}
+        """,
+    )
+    expect reply.body == `{"added":2,"repeated":1,"set_aside":1}`
+    expect company.out_of_range(id) == (1, 1)
   })
 }

@@ -2,30 +2,46 @@
 import json { Json }
 import sql { Row }
 import ./exposure { Custody, Exposure, Totals, Verdict }
-import ./timeline { Limits, Reading, is_out_of_range }
+import ./setting_aside { LegReading, counted }
+import ./timeline { Limits, is_out_of_range }
 
 // What quality staff go by. It counts the readings that are out of range, since one that falls in a
-// gap or in a known excursion is news even though it moves no total.
+// gap or in a known excursion, or is set aside, is news even though it moves no total.
 pub data Assessment is Json, Row {
   limits: Limits,
   verdict: Verdict,
   totals: Totals,
   out_of_range_readings: Int,
+  set_aside_out_of_range: Int,
 }
 
-// `found` is the exposure that these readings and limits give.
-pub fn Assessment.of(readings: [Reading], limits: Limits, found: Exposure) -> Assessment {
+// `found` is the exposure that these limits give, with those of the readings that count.
+pub fn Assessment.of(stored: [LegReading], limits: Limits, found: Exposure) -> Assessment {
   claim result.limits == limits
     and result.verdict == found.verdict
     and result.totals == found.totals
-  claim result.out_of_range_readings == readings.count(reading => is_out_of_range(reading, limits))
+  claim result.out_of_range_readings
+    == stored.count(one => one.counts() and is_out_of_range(one.reading, limits))
+  claim result.set_aside_out_of_range
+    == stored.count(one => not one.counts() and is_out_of_range(one.reading, limits))
 
   Assessment {
     limits,
     verdict: found.verdict,
     totals: found.totals,
-    out_of_range_readings: readings.count(reading => not limits.is_safe(reading.celsius)),
+    out_of_range_readings: stored.count(
+      one => one.counts() and not limits.is_safe(one.reading.celsius)
+    ),
+    set_aside_out_of_range: stored.count(
+      one => not one.counts() and not limits.is_safe(one.reading.celsius)
+    ),
   }
+}
+
+// Only quality staff may record custody that does this.
+pub fn Assessment.has_less_excursion_than(self, before: Assessment) -> Bool {
+  @totals.excursion_seconds < before.totals.excursion_seconds
+    or @out_of_range_readings < before.out_of_range_readings
 }
 
 pub type Outcome = released | rejected
@@ -63,20 +79,21 @@ pub fn Standing.after_decision(self, outcome: Outcome, seen_revision: Int) -> St
 // it, a decision is marked for review, and nobody can decide on what they saw before it.
 pub proof fn late_breach_is_always_reviewed(
   standing: Standing,
-  stored: [Reading],
-  late: [Reading],
-  reloaded: [Reading],
+  stored: [LegReading],
+  late: [LegReading],
+  reloaded: [LegReading],
   limits: Limits,
   custody: Custody,
 ) {
-  require custody.covers(stored), custody.covers(reloaded), is_permutation(reloaded, stored + late)
-  require any reading in late {
-    reading.celsius < limits.min_celsius or reading.celsius > limits.max_celsius
+  require custody.covers(counted(stored)), custody.covers(counted(reloaded))
+  require is_permutation(reloaded, stored + late)
+  require any one in late {
+    one.reading.celsius < limits.min_celsius or one.reading.celsius > limits.max_celsius
   }
 
   spec next = standing.after_assessment(
-    Assessment.of(stored, limits, exposure.assess(stored, limits, custody)),
-    Assessment.of(reloaded, limits, exposure.assess(reloaded, limits, custody)),
+    Assessment.of(stored, limits, exposure.assess(counted(stored), limits, custody)),
+    Assessment.of(reloaded, limits, exposure.assess(counted(reloaded), limits, custody)),
   )
   claim if standing.decision is not none { next.needs_review }
   claim every outcome: Outcome { next.after_decision(outcome, standing.revision) is none }
@@ -85,16 +102,16 @@ pub proof fn late_breach_is_always_reviewed(
 // The database returns the readings in any order, and that alone never marks a decision.
 pub proof fn order_never_marks_a_decision(
   standing: Standing,
-  stored: [Reading],
-  reloaded: [Reading],
+  stored: [LegReading],
+  reloaded: [LegReading],
   limits: Limits,
   custody: Custody,
 ) {
-  require custody.covers(stored), is_permutation(reloaded, stored)
+  require custody.covers(counted(stored)), is_permutation(reloaded, stored)
   claim standing.after_assessment(
-    Assessment.of(stored, limits, exposure.assess(stored, limits, custody)),
-    Assessment.of(reloaded, limits, exposure.assess(reloaded, limits, custody)),
+    Assessment.of(stored, limits, exposure.assess(counted(stored), limits, custody)),
+    Assessment.of(reloaded, limits, exposure.assess(counted(reloaded), limits, custody)),
   ) == standing
 
-  exposure.order_and_repeats_are_ignored(stored, reloaded, limits, custody)
+  exposure.order_and_repeats_are_ignored(counted(stored), counted(reloaded), limits, custody)
 }

@@ -103,7 +103,7 @@ def check():
 
     # The refusal is the same, so it doesn't say how many readings the other legs have.
     assert upload(legs[2], [250_000], 409) == leg_is_full
-    assert upload(legs[2], [249_999]) == {"added": 0, "repeated": 1}
+    assert upload(legs[2], [249_999]) == {"added": 0, "repeated": 1, "set_aside": 0}
 
     hand_over(250_096)
     assert hand_over(250_097, 409)["code"] == "too_many_legs"
