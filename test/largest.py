@@ -14,12 +14,13 @@ PORTS = [int(os.environ["PORT"]), int(os.environ["PORT"]) + 1]
 slowest = {}
 
 
-def call(token, path, body=None, status=200, copy=0):
+def call(token, path, body=None, status=200, copy=0, method=None):
     """Returns the reply's JSON, or if no status is expected, its status."""
     request = urllib.request.Request(
         f"http://127.0.0.1:{PORTS[copy]}{path}",
         data=None if body is None else json.dumps(body, separators=(",", ":")).encode(),
         headers={"authorization": f"Bearer {token}", "content-type": "application/json"},
+        method=method,
     )
     began = time.monotonic()
     try:
@@ -119,6 +120,51 @@ def check():
     call(quality, f"{shipment}/decisions", decision, 201)
 
 
+def check_full_leg():
+    """A released shipment turns a hot reading away, because its leg is full."""
+    _, quality = enroll("Lee", "quality")
+    carrier_id, carrier = enroll("Slow Boat", "custodian")
+    limits = {"min_celsius": 2, "max_celsius": 8, "max_gap_seconds": 900, "budget_seconds": 600}
+    product = call(quality, "/products", {"name": "Vaccine", "limits": limits}, 201)["id"]
+    new = {"reference": "S-2", "product_id": product, "custodian_id": carrier_id}
+    shipment = f"/shipments/{call(quality, '/shipments', {**new, 'started_at': at(0)}, 201)['id']}"
+    readings = f"/legs/{call(carrier, '/legs')['items'][0]['id']}/readings"
+
+    def upload(minutes, celsius, status=200):
+        body = {"readings": [{"at": at(m), "celsius": celsius} for m in minutes]}
+        return call(carrier, readings, body, status)
+
+    def release():
+        standing = call(quality, shipment)["standing"]
+        decision = {"outcome": "released", "revision": standing["revision"]}
+        call(quality, f"{shipment}/decisions", decision, 201)
+        return call(quality, shipment)
+
+    for start in range(0, 100_000, 25_000):
+        upload(range(start, start + 25_000), 5)
+    call(quality, f"{shipment}/delivery", {"at": at(99_999)})
+    released = release()
+    assert released["assessment"]["verdict"] == "within_budget"
+    assert upload([5], 5)["repeated"] == 1 and call(quality, shipment) == released
+
+    assert upload([5], 30, 409)["code"] == "too_many_readings"
+    assert [item["celsius"] for item in call(carrier, f"{readings}?limit=9")["items"]] == [5] * 9
+    found = call(quality, shipment)
+    assert found["assessment"]["verdict"] == "incomplete", found
+    assert found["assessment"]["readings_refused"] is True
+    assert list(found["assessment"]["totals"].values()) == [5_999_940, 0, 0]
+    assert found["standing"]["revision"] == released["standing"]["revision"] + 1
+    assert found["standing"]["needs_review"]
+
+    released = release()
+    upload([5], 30, 409)
+    assert call(quality, shipment) == released and not released["standing"]["needs_review"]
+
+    call(quality, f"/products/{product}/limits", {**limits, "budget_seconds": 6000}, method="PUT")
+    adopted = call(quality, f"{shipment}/adopt-limits", {})["assessment"]
+    assert adopted["limits"]["budget_seconds"] == 6000 and adopted["verdict"] == "incomplete"
+
+
 servers = []
 try:
     for port in PORTS:
@@ -126,6 +172,7 @@ try:
         servers.append(subprocess.Popen([os.environ["PROGRAM"]], env=settings))
         wait_until_up(port)
     check()
+    check_full_leg()
 finally:
     print("The slowest calls, in seconds:", slowest)
     for server in servers:
