@@ -5,10 +5,12 @@ import random { Rng }
 import tasks
 import server/scenarios { Reply, TestClient }
 import ./model {
-  Change, Decision, Limits, Model, Reading, Recorder, ReportLine, Share, Shipment, Step, Summary,
-  Timeline,
+  Change, Decision, Limits, Model, Reading, Recorder, ReportLine, Room, Share, Shipment, Step,
+  Summary, Timeline,
 }
-import ./scenes { Account, Company, at, product_body, shipment_body, test_keys, with_company }
+import ./scenes {
+  Account, Company, at, product_body, shipment_body, test_keys, with_company, with_little_room,
+}
 
 with scenarios, Keys, keys.KeyChecks = test_keys()
 
@@ -22,9 +24,9 @@ const chilled = Limits {
 const strict = Limits { min_celsius: 2, max_celsius: 8, max_gap_seconds: 600, budget_seconds: 300 }
 
 // Adds a second product to the company's, and returns the model of both.
-fn Company.new_model(self) -> Model {
+fn Company.new_model(self, room: Room = Room {}) -> Model {
   expect @quinn.post("/products", product_body("Vaccine", json.encode(strict))).int_at("id") == 2
-  Model { product_limits: [chilled, strict] }
+  Model { product_limits: [chilled, strict], room }
 }
 
 fn Company.custodian(self, id: Int) -> Account {
@@ -154,18 +156,42 @@ fn draw_step(edit rng: Rng, model: Model, custodians: [Int]) -> Step {
   }
 }
 
+fn Company.take_random_steps(self, edit model: Model, seed: u64, count: Int) {
+  var rng = random.new(seed)
+  for _ in 0..count {
+    step = draw_step(edit rng, model, [@carrier.id, @warehouse.id])
+    @take_step(edit model, step)
+    @expect_overview(model)
+    if step is :change(id, _) { @expect_shipment(id, model.shipments[id - 1]) }
+  }
+
+  @expect_everything(model)
+}
+
 test "after any mix of steps, the server shows what the model does" (seed: u64) {
   set_time_limit(5m)
   with_company(company => {
-    var model = company.new_model(), rng = random.new(seed)
-    for _ in 0..40 {
-      step = draw_step(edit rng, model, [company.carrier.id, company.warehouse.id])
-      company.take_step(edit model, step)
-      company.expect_overview(model)
-      if step is :change(id, _) { company.expect_shipment(id, model.shipments[id - 1]) }
-    }
+    var model = company.new_model()
+    company.take_random_steps(edit model, seed, 40)
+  })
+}
 
-    company.expect_everything(model)
+test "it does so too when legs and shipments fill up" (seed: u64) {
+  set_time_limit(5m)
+  with_little_room(company => {
+    (carrier, warehouse) = (company.carrier.id, company.warehouse.id)
+    var model = company.new_model(Room { in_leg: 5, in_shipment: 7 })
+
+    // This shipment is within budget and nearly full, so that a refusal has a verdict to change.
+    set_up: List<Step> = [
+      :ship(1, carrier, 0),
+      :change(1, :upload(carrier, 0, [(0, 5), (10, 5), (20, 5), (30, 5)])),
+      :change(1, :hand_over(:staff, warehouse, 20)),
+      :change(1, :upload(warehouse, 1, [(30, 5)])),
+      :change(1, :deliver(:staff, 40)),
+    ]
+    for step in set_up { company.take_step(edit model, step) }
+    company.take_random_steps(edit model, seed, 20)
   })
 }
 

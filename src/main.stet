@@ -15,7 +15,7 @@ import ./custody
 import ./database
 import ./reports
 import ./decisions
-import ./readings
+import ./readings { Quotas }
 import ./shipments
 import ./products
 
@@ -30,8 +30,11 @@ fn add_routes(edit router: http.Router<Bearer>) {
   router.health("/healthz", () => true)
 }
 
-// HOSTS lists the names that the server answers to, and DATABASE_URL names the database.
-fn main() {
+fn main() { serve(Quotas {}) }
+
+// HOSTS lists the names that the server answers to, and DATABASE_URL names the database. Only tests
+// pass other quotas.
+pub fn serve(quotas: Quotas) {
   system.private_file_modes()  // so that this machine's other users can't read what it saves
   host = settings.host("HOST") else "127.0.0.1"
   port = settings.port("PORT") else 8080
@@ -54,7 +57,7 @@ fn main() {
   // connections. Each has its own copy of anything that's created inside this call
   // (`stet doc SERVICE.cores`).
   cores.each(config.core_count(port), _ => {
-    with Db = opened {
+    with Db = opened, settings.Given = settings.give(quotas) {
       http.serve(
         host,
         port,

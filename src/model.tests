@@ -21,6 +21,7 @@ pub data Assessment is Json {
   totals: Totals,
   out_of_range_readings: Int,
   set_aside_out_of_range: Int,
+  readings_refused: Bool,
 }
 
 pub data Standing is Json { revision: Int, decision: Text?, needs_review: Bool }
@@ -61,6 +62,7 @@ pub data Shipment {
   decisions: List<Decision> = [],
   revision: Int = 0,
   has_changed_since_decision: Bool = false,
+  has_run_out_of_room: Bool = false,
 }
 
 type Condition = safe | excursion | unknown
@@ -112,7 +114,9 @@ pub fn Shipment.assessment(self) -> Assessment {
   totals = @totals(@legs[0].start, @until())
   verdict = if totals.excursion_seconds > @limits.budget_seconds {
     "over_budget"
-  } else if @last_leg().end is not none and totals.unknown_seconds == 0 {
+  } else if @last_leg().end is not none
+      and totals.unknown_seconds == 0
+      and not @has_run_out_of_room {
     "within_budget"
   } else {
     "incomplete"
@@ -125,6 +129,7 @@ pub fn Shipment.assessment(self) -> Assessment {
     totals,
     out_of_range_readings: @readings().count(reading => @is_out(reading.1)),
     set_aside_out_of_range: set_aside.count(reading => @is_out(reading.1)),
+    readings_refused: @has_run_out_of_room,
   }
 }
 
@@ -180,10 +185,27 @@ pub type Change =
   | adopt_limits
   | decide(outcome: Text, seen_revision: Int)
 
-fn Leg.upload(edit self, custodian_id: Int, readings: [(Int, F64)]) -> Int {
-  if custodian_id != @custodian_id { return 404 }
-  if readings.any(((minute, _)) => minute < @start) { return 400 }
-  for reading in readings { @readings.push_unique(reading) }
+pub data Room { in_leg: Int = 100_000, in_shipment: Int = 250_000 }
+
+fn Shipment.upload(
+  edit self,
+  custodian_id: Int,
+  index: Int,
+  readings: [(Int, F64)],
+  room: Room,
+) -> Int {
+  if custodian_id != @legs[index].custodian_id { return 404 }
+  if readings.any(((minute, _)) => minute < @legs[index].start) { return 400 }
+
+  var legs = copy @legs
+  for reading in readings { legs[index].readings.push_unique(reading) }
+  if legs[index].readings.size > room.in_leg
+      or legs.sum(leg => leg.readings.size) > room.in_shipment {
+    @has_run_out_of_room = true
+    return 409
+  }
+
+  @legs = legs
   200
 }
 
@@ -204,9 +226,9 @@ fn Shipment.end_leg(edit self, recorder: Recorder, minute: Int, next_custodian: 
   if next_custodian is none { 200 } else { 201 }
 }
 
-fn Shipment.apply(edit self, change: Change, product_limits: Limits) -> Int {
+fn Shipment.apply(edit self, change: Change, product_limits: Limits, room: Room) -> Int {
   match change {
-    :upload(custodian_id, leg_index, readings) => @legs[leg_index].upload(custodian_id, readings)
+    :upload(custodian_id, leg_index, readings) => @upload(custodian_id, leg_index, readings, room)
     :hand_over(recorder, custodian_id, minute) => @end_leg(recorder, minute, custodian_id)
     :deliver(recorder, minute) => @end_leg(recorder, minute, none)
     :adopt_limits => {
@@ -225,7 +247,7 @@ fn Shipment.apply(edit self, change: Change, product_limits: Limits) -> Int {
 // ## The whole service
 // A product's id, or a shipment's, is its position counting from 1.
 
-pub data Model { product_limits: List<Limits>, shipments: List<Shipment> = [] }
+pub data Model { product_limits: List<Limits>, room: Room, shipments: List<Shipment> = [] }
 
 pub type Step =
   | ship(product_id: Int, custodian_id: Int, minute: Int)
@@ -247,7 +269,7 @@ pub fn Model.apply(edit self, step: Step) -> Int {
     :change(id, change) => {
       edit shipment = @shipments[id - 1]
       before = shipment.assessment()
-      status = shipment.apply(change, @product_limits[shipment.product_id - 1])
+      status = shipment.apply(change, @product_limits[shipment.product_id - 1], @room)
       if shipment.assessment() != before {
         shipment.revision += 1
         shipment.has_changed_since_decision = true

@@ -1,6 +1,7 @@
 // Custodians upload the readings of their own legs, in any order and as late as they like.
 import error
 import json { Json }
+import settings
 import sql { Row }
 import time { Timestamp }
 import server/db { Page, Tx }
@@ -55,8 +56,7 @@ fn admit_reading(leg: Leg, field: Str, reading: Reading) -> NewReading {
 
 // Each change reads all of a shipment's readings, so there has to be a limit. The smaller one keeps
 // a single leg from using it all.
-const max_per_shipment = 250_000
-const max_per_leg = 100_000
+pub data Quotas { per_shipment: Int = 250_000, per_leg: Int = 100_000 }
 
 data Counts is Row { in_shipment: Int, in_leg: Int }
 
@@ -65,9 +65,10 @@ fn check_quotas(edit tx: Tx, locked: Locked, leg_id: Int) {
     select count(*) as in_shipment, count(*) filter (where leg_id = {leg_id}) as in_leg
     from {locked.readings()}
     """))
-  if counts.in_leg > max_per_leg or counts.in_shipment > max_per_shipment {
+  quotas = settings.Given<Quotas>.get()
+  if counts.in_leg > quotas.per_leg or counts.in_shipment > quotas.per_shipment {
     fail error.conflict(
-      "A leg can have {max_per_leg} readings, and a shipment {max_per_shipment}.",
+      "A leg can have {quotas.per_leg} readings, and a shipment {quotas.per_shipment}.",
       code: "too_many_readings",
     )
   }

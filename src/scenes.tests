@@ -8,6 +8,7 @@ import server/scenarios { Reply, TestClient, as_user }
 import server/test_db
 import ./database
 import ./main
+import ./readings { Quotas }
 
 const admin_token: Str = "the admin's token for tests"
 
@@ -62,6 +63,20 @@ pub data Company {
 }
 
 pub fn with_company(scene: fn(Company)) { with_server(() => scene(new_company())) }
+
+fn main_with_little_room() -> u8 {
+  main.serve(Quotas { per_shipment: 7, per_leg: 5 }) catch e {
+    Log.line("{e}")
+    return 1
+  }
+
+  0
+}
+
+// A leg has room for five readings, and a shipment for seven.
+pub fn with_little_room(scene: fn(Company)) {
+  test_db.run(main_with_little_room, database.Migrations.steps, () => scene(new_company()))
+}
 
 pub fn new_company() -> Company {
   quinn = enroll("Quinn", "quality").client

@@ -1,0 +1,79 @@
+// A shipment that has turned readings away for want of room is never within budget. These scenes
+// have small quotas, and test/largest.py tries the real ones.
+import keys
+import tasks
+import server/scenarios
+import ./scenes { Company, test_keys, with_little_room }
+
+with scenarios, Keys, keys.KeyChecks = test_keys()
+
+// Returns a shipment that's within budget, and whose one leg has room for one more reading.
+fn Company.nearly_full(self) -> Int {
+  id = @delivered([(15, 5), (30, 5), (45, 5), (60, 5)])
+  expect @shipment(id).text_at("assessment.verdict") == "within_budget"
+  id
+}
+
+fn Company.expect_refusal_is_shown(self, id: Int) {
+  expect @shipment(id).text_at("assessment.verdict") == "incomplete"
+  expect @shipment(id).json_at("assessment.readings_refused") == "true"
+}
+
+test "through any fault, a custodian is only refused once the release is marked" {
+  set_time_limit(5m)
+  with_little_room(company => {
+    id = company.nearly_full()
+    _ = scenes.decide(company.quinn, id, "released", company.revision(id))
+    (leg, revision) = (company.leg(id), company.revision(id))
+
+    reply = simulate(() => company.carrier.upload(leg, [(5, 30), (10, 30)]))
+    if reply.end is :status(409) { company.expect_refusal_is_shown(id) }
+
+    expect company.carrier.upload(leg, [(5, 30), (10, 30)]).text_at("code") == "too_many_readings"
+    company.expect_refusal_is_shown(id)
+    expect company.needs_review(id) and company.revision(id) == revision + 1
+    expect company.sam.get("/legs/{leg}/readings").int_at("items.size") == 4
+  })
+}
+
+test "when two uploads race for the last place, a release that races them is refused or marked" {
+  with_little_room(company => {
+    id = company.nearly_full()
+    (leg, seen) = (company.leg(id), company.revision(id))
+    (uploaded, decided) = simulate(
+      only: [],
+      () => tasks.all(
+        () => tasks.map_index(2, i => company.carrier.upload(leg, [(i, 5)]).status()),
+        () => scenes.decide(company.quinn, id, "released", seen).status(),
+      ),
+    )
+    expect uploaded.sorted() == [200, 409]
+    company.expect_refusal_is_shown(id)
+    expect decided == if company.needs_review(id) { 201 } else { 409 }
+  })
+}
+
+test "an upload under an idempotency key is refused alike each time, and leaves the key free" {
+  with_little_room(company => {
+    id = company.nearly_full()
+    client = company.carrier.client.with_header("idempotency-key", "k")
+    (carrier, leg) = (scenes.Account { id: company.carrier.id, client }, company.leg(id))
+    for _ in 0..2 {
+      expect carrier.upload(leg, [(5, 30), (10, 30)]).text_at("code") == "too_many_readings"
+      company.expect_refusal_is_shown(id)
+    }
+
+    expect carrier.upload(leg, [(5, 5)]).int_at("added") == 1
+    company.expect_refusal_is_shown(id)
+  })
+}
+
+test "an upload that's refused for another reason changes nothing, even if it wouldn't fit" {
+  with_little_room(company => {
+    id = company.nearly_full()
+    (leg, before) = (company.leg(id), company.shipment(id).body)
+    expect company.carrier.upload(leg, [(5, 30), (10, 30), (-1, 30)]).status() == 400
+    expect company.warehouse.upload(leg, [(5, 30), (10, 30)]).status() == 404
+    expect company.shipment(id).body == before
+  })
+}
