@@ -1,7 +1,6 @@
 # Notes
 
 ## Open questions
-- **Should a full leg or shipment refuse a late reading, even one that's out of range?** It does, and only the custodian is told. So the shipment can stay within budget, and its release unmarked. A leg fills after 69 days at a reading a minute, and a custodian with three legs can fill the shipment for everyone. The alternatives are higher quotas, which slow each change to a large shipment, or having such a refusal mark the decision.
 - **May one member of quality staff overrule another's decision without having seen it?** They may, since a revision only counts changes to the figures. If two look at once, and one rejects, the other's release still goes through and stands. Both are in the history. The alternative is to have a decision name the one that it replaces.
 - **Should silence in transit count as unknown time before there's further news?** It doesn't, so the report shows none for a custodian who still holds a shipment and has sent nothing. The verdict is `incomplete` meanwhile. The alternative is to count up to the present in the report.
 - **May quality staff release a shipment that's over budget, has gaps or is still in transit?** The spec only says who decides, so they may. The decision keeps the figures that it was made on, and the verdict isn't changed by it.
@@ -13,7 +12,7 @@
 ## Rules that must always hold
 1. The same custody and the same accepted readings give the same totals, shares and out-of-range counts, whatever order they're recorded in and however often a reading is repeated.
 2. A handover never resets the total, and the custodians' shares add up to it. Only quality staff can take excursion time away by recording custody.
-3. A shipment with missing data is never shown as within budget.
+3. A shipment with missing data is never shown as within budget, and nor is one that has turned readings away for want of room.
 4. Only quality staff release or reject a shipment, or set a product's limits.
 5. Late data that changes the picture marks the decision for review, and nobody decides on figures that changed after they looked.
 6. A custodian uploads and sees readings only for their own legs. Of anyone else's they learn only what their own leg's totals tell: when the nearest reading on each side of the leg was taken, and whether it was in range, if it's within the longest gap of the leg. The quota, above, is the one exception.
@@ -32,9 +31,10 @@
 - A leg's totals can change with another custodian's reading. Take a range of 2 to 8 °C, a longest gap of 15 minutes, readings of 5 °C at minutes 0 and 5, and a handover at minute 10. If the next custodian's reading at minute 15 is 5 °C, the first has no excursion, and if it's 12 °C they have 300 seconds.
 - In the report, custodians with the same excursion time and unknown time share a rank, and the ranks that they'd have taken are skipped, as in 1, 2, 2, 4.
 - Handovers are recorded in order, each after the start of the leg that it ends, and none after delivery. The 403 for lowering a figure comes after every other refusal of a handover or a delivery.
-- "The picture" is a shipment's `assessment`: its limits, verdict, totals and two counts of out-of-range readings. Any change to it, for better or worse, raises the revision and marks a decision for review. That goes for a handover or a delivery too, and one that changes none of those marks nothing.
+- "The picture" is a shipment's `assessment`: its limits, verdict, totals, two counts of out-of-range readings, and `readings_refused`. Any change to it, for better or worse, raises the revision and marks a decision for review. That goes for a handover or a delivery too, and one that changes none of those marks nothing.
 - A decision that's marked for review still stands. Only a new decision clears the mark, and it may have the same outcome.
 - Product names and shipment references are unique, compared exactly. A name or a reference has up to 100 characters, and a note up to 4,000.
-- A shipment has at most 100 legs and 250,000 readings, and a leg at most 100,000, counting those that are set aside. An upload's body is at most 2 MB.
+- A shipment has at most 100 legs. An upload's body is at most 2 MB.
+- An upload that doesn't fit sets `readings_refused` whatever it holds, even if its readings are in range or would be set aside, and even if a smaller one would still fit. One that also has a bad reading gets 400, and changes nothing.
 - A write whose token ends before its turn comes gets 401, however long ago it was sent. Ending a token waits for the writes that are being saved with it. A read that had already begun is still answered.
 - An account's role never changes, and there's only one admin.

@@ -46,7 +46,9 @@ A shipment's other readings form one series, whoever sent them. The time between
 
 The time from the start to the first reading, and from the last reading to delivery, is judged the same way by that one reading. If readings of one instant disagree, one that's out of range counts. Each second is charged to the custodian who held the shipment then. In transit, time is counted up to the latest reading or handover (`assessed_until`), and any of it after the last reading is unknown.
 
-The verdict is `over_budget` once the excursions add up to more than the budget. It's `within_budget` if they don't, the shipment is delivered, and none of its time is unknown. Otherwise it's `incomplete`.
+The verdict is `over_budget` once the excursions add up to more than the budget. It's `within_budget` if they don't, the shipment is delivered, none of its time is unknown, and it has never run out of room. Otherwise it's `incomplete`.
+
+**A leg has room for 100,000 readings, and a shipment for 250,000,** counting those that are set aside. At a reading a minute, a leg fills in 69 days. An upload that doesn't fit gets 409 `too_many_readings`, and none of it is stored. From then on the assessment has `readings_refused` true, so the shipment can never be `within_budget`. The first such refusal raises the revision, and marks a decision for review.
 
 ## Routes
 
@@ -98,7 +100,7 @@ The proofs stop at those functions, so they say nothing of a reading that was re
 
 - Readings and decisions are never changed or deleted.
 - Each shipment has legs that follow one another up to its delivery. No reading comes before its leg's start, and a leg's start can't move past one.
-- Each leg's totals add up to its length, the legs' shares add up to the shipment's totals, and the verdict follows from those. So a shipment that's undelivered or has unknown time isn't stored as within budget.
+- Each leg's totals add up to its length, the legs' shares add up to the shipment's totals, and the verdict follows from those. So a shipment that's undelivered, has unknown time or has `readings_refused` isn't stored as within budget. That flag is never cleared.
 - A decision is by quality staff, on the shipment's current figures. Any change to those raises the revision, and the review mark agrees with the latest decision.
 
 The database doesn't check that the totals or the out-of-range counts are the ones that the readings give.

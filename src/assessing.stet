@@ -54,8 +54,14 @@ pub fn timeline_of(staff: Staff<Bearer>, edit tx: Tx, shipment_id: Int, limits: 
 
 pub data Reassessed { before: Assessment, after: Assessment }
 
-// Call this after any change to a shipment's readings or legs, or to give it new limits.
-pub fn reassess(edit tx: Tx, locked: Locked, new_limits: Limits? = none) -> Reassessed {
+// Call this after any change to a shipment's readings or legs, to give it new limits, or when it
+// has had no room for an upload.
+pub fn reassess(
+  edit tx: Tx,
+  locked: Locked,
+  new_limits: Limits? = none,
+  had_no_room: Bool = false,
+) -> Reassessed {
   before = row.required(tx.find<ShipmentRow>(locked.shipment(), locked.shipment_id))
   limits = new_limits else before.assessment.limits
   legs = load_legs(edit tx, locked.legs().read_only())
@@ -66,7 +72,8 @@ pub fn reassess(edit tx: Tx, locked: Locked, new_limits: Limits? = none) -> Reas
     tx.save(locked.legs(), leg, LegRow { ..leg, totals: found.shares[i] })
   }
 
-  assessment = Assessment.of(readings, limits, found)
+  readings_refused = before.assessment.readings_refused or had_no_room
+  assessment = Assessment.of(readings, limits, found, readings_refused)
   after = ShipmentRow {
     id: before.id,
     assessed_until: instants.timestamp(found.until),

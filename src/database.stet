@@ -292,5 +292,34 @@ pub Migrations is db.Schema {
       "decision",
       "new.set_aside_out_of_range = (select s.set_aside_out_of_range from shipment s where s.id = new.shipment_id)",
     ),
+    // An older build would refuse an upload and leave no trace of it.
+    db.step(
+      "add_readings_refused",
+      """
+        alter table shipment add readings_refused boolean not null default false;
+        alter table decision add readings_refused boolean not null default false
+        """,
+    ).block_rollback(),
+    db_rules.always(
+      "verdict_follows_figures",
+      "shipment",
+      """
+        verdict = case
+          when excursion_seconds > budget_seconds then 'over_budget'
+          when unknown_seconds > 0 or delivered_at is null or readings_refused then 'incomplete'
+          else 'within_budget' end
+        """,
+    ),
+    db_rules.drop("verdict_follows_totals"),
+    db_rules.on_update(
+      "refusal_stays_and_raises_the_revision",
+      "shipment",
+      "new.readings_refused = old.readings_refused or (new.readings_refused and new.revision > old.revision)",
+    ),
+    db_rules.on_insert(
+      "decision_is_on_current_refusal",
+      "decision",
+      "new.readings_refused = (select s.readings_refused from shipment s where s.id = new.shipment_id)",
+    ),
   ]
 }

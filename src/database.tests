@@ -4,7 +4,7 @@ import sql
 import tasks
 import server/scenarios
 import server/test_db
-import ./scenes { Company, test_keys, with_company }
+import ./scenes { Company, test_keys, with_company, with_little_room }
 
 with scenarios, Keys, keys.KeyChecks = test_keys()
 
@@ -151,8 +151,10 @@ test "the database keeps each second counted once, and the verdict in step" {
       expect refusal_of_all(statements).contains("every_second_is_counted")
     }
 
-    expect refusal("update shipment set verdict = 'over_budget'").contains("verdict_follows_totals")
-    expect refusal("update shipment set budget_seconds = 1199").contains("verdict_follows_totals")
+    expect refusal("update shipment set verdict = 'over_budget', revision = revision + 1")
+      .contains("verdict_follows_figures")
+    expect refusal("update shipment set budget_seconds = 1199, revision = revision + 1")
+      .contains("verdict_follows_figures")
   })
 }
 
@@ -201,5 +203,25 @@ test "the database ties the set-aside count to a revision, and a decision to tha
     _ = scenes.decide(company.quinn, id, "released", company.revision(id))
     _ = company.carrier.upload(company.leg(id), [(25, 30)])
     expect refusal_of_all(decided_again()).contains("decision_is_on_current_set_aside")
+  })
+}
+
+test "the database keeps a refusal for good, and never beside a verdict of within budget" {
+  with_little_room(company => {
+    id = company.delivered([(0, 5), (15, 5), (30, 5), (45, 5), (60, 5)])
+    expect refusal("update shipment set readings_refused = true, revision = revision + 1")
+      .contains("verdict_follows_figures")
+
+    // This leaves it incomplete, so that only the flag is left to change.
+    _ = company.quinn.put("/products/1/limits", scenes.chilled().replace("900", "600"))
+    _ = company.quinn.post("/shipments/{id}/adopt-limits", "")
+    expect refusal("update shipment set readings_refused = true")
+      .contains("refusal_stays_and_raises_the_revision")
+
+    _ = scenes.decide(company.quinn, id, "released", company.revision(id))
+    expect company.carrier.upload(company.leg(id), [(5, 30)]).status() == 409
+    expect refusal("update shipment set readings_refused = false, revision = revision + 1")
+      .contains("refusal_stays_and_raises_the_revision")
+    expect refusal_of_all(decided_again()).contains("decision_is_on_current_refusal")
   })
 }

@@ -60,18 +60,14 @@ pub data Quotas { per_shipment: Int = 250_000, per_leg: Int = 100_000 }
 
 data Counts is Row { in_shipment: Int, in_leg: Int }
 
-fn check_quotas(edit tx: Tx, locked: Locked, leg_id: Int) {
+type NoRoom {}
+
+fn check_quotas(edit tx: Tx, locked: Locked, leg_id: Int, quotas: Quotas) {
   counts = row.required(tx.one<Counts>("""
     select count(*) as in_shipment, count(*) filter (where leg_id = {leg_id}) as in_leg
     from {locked.readings()}
     """))
-  quotas = settings.Given<Quotas>.get()
-  if counts.in_leg > quotas.per_leg or counts.in_shipment > quotas.per_shipment {
-    fail error.conflict(
-      "A leg can have {quotas.per_leg} readings, and a shipment {quotas.per_shipment}.",
-      code: "too_many_readings",
-    )
-  }
+  if counts.in_leg > quotas.per_leg or counts.in_shipment > quotas.per_shipment { fail NoRoom {} }
 }
 
 // Returns how many of them weren't repeats.
@@ -79,7 +75,16 @@ fn insert_new(edit tx: Tx, own: OwnLeg, readings: [NewReading]) -> Int {
   tx.insert_all_new_and_count(own.readings(), "leg_id, at, celsius", readings)
 }
 
-fn upload(custodian: Custodian, edit tx: Tx, id: Int, batch: Upload) -> Uploaded {
+// Repeats take no room, so the quotas can only be checked once the readings are in.
+fn store(edit tx: Tx, own: OwnLeg, leg: Leg, new: [NewReading], quotas: Quotas) -> Uploaded {
+  set_aside = insert_new(edit tx, own, new.filter(reading => leg.sets_aside(reading.at)))
+  added =
+    set_aside + insert_new(edit tx, own, new.filter(reading => not leg.sets_aside(reading.at)))
+  if added > 0 { check_quotas(edit tx, own.locked, leg.id, quotas) }
+  Uploaded { added, repeated: new.size - added, set_aside }
+}
+
+fn upload(custodian: Custodian, edit tx: Tx, id: Int, batch: Upload) -> http.Attempt<Uploaded> {
   own = access.lock_own_leg(custodian, edit tx, id)
 
   // This is read under the lock, since a handover may have just ended the leg.
@@ -87,13 +92,18 @@ fn upload(custodian: Custodian, edit tx: Tx, id: Int, batch: Upload) -> Uploaded
   var new = List<NewReading>()
   for i, reading in batch.readings { new.push(admit_reading(leg, "readings[{i}].at", reading)) }
 
-  set_aside = insert_new(edit tx, own, new.filter(reading => leg.sets_aside(reading.at)))
-  added =
-    set_aside + insert_new(edit tx, own, new.filter(reading => not leg.sets_aside(reading.at)))
-  if added > 0 {
-    check_quotas(edit tx, own.locked, id)
-    _ = assessing.reassess(edit tx, own.locked)
+  quotas = settings.Given<Quotas>.get()
+  uploaded = tx.savepoint(nested => store(edit nested, own, leg, new, quotas)) catch NoRoom(_) {
+    // The readings are undone. This refusal is returned, since a failure would undo its mark too.
+    _ = assessing.reassess(edit tx, own.locked, had_no_room: true)
+    return :refused(
+      error.conflict(
+        "A leg can have {quotas.per_leg} readings, and a shipment {quotas.per_shipment}.",
+        code: "too_many_readings",
+      )
+    )
   }
 
-  Uploaded { added, repeated: new.size - added, set_aside }
+  if uploaded.added > 0 { _ = assessing.reassess(edit tx, own.locked) }
+  :passed(uploaded)
 }

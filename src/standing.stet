@@ -13,13 +13,22 @@ pub data Assessment is Json, Row {
   totals: Totals,
   out_of_range_readings: Int,
   set_aside_out_of_range: Int,
-}
+  readings_refused: Bool,  // An upload was turned away for want of room, so data is missing.
+} where not (readings_refused and verdict == :within_budget)
 
 // `found` is the exposure that these limits give, with those of the readings that count.
-pub fn Assessment.of(stored: [LegReading], limits: Limits, found: Exposure) -> Assessment {
+pub fn Assessment.of(
+  stored: [LegReading],
+  limits: Limits,
+  found: Exposure,
+  readings_refused: Bool,
+) -> Assessment {
   claim result.limits == limits
-    and result.verdict == found.verdict
     and result.totals == found.totals
+    and result.readings_refused == readings_refused
+  claim (result.verdict == :over_budget) == (found.verdict == :over_budget)
+  claim (result.verdict == :within_budget)
+    == (found.verdict == :within_budget and not readings_refused)
   claim result.out_of_range_readings
     == stored.count(one => one.counts() and is_out_of_range(one.reading, limits))
   claim result.set_aside_out_of_range
@@ -27,7 +36,11 @@ pub fn Assessment.of(stored: [LegReading], limits: Limits, found: Exposure) -> A
 
   Assessment {
     limits,
-    verdict: found.verdict,
+    verdict: if readings_refused and found.verdict == :within_budget {
+      :incomplete
+    } else {
+      found.verdict
+    },
     totals: found.totals,
     out_of_range_readings: stored.count(
       one => one.counts() and not limits.is_safe(one.reading.celsius)
@@ -35,6 +48,7 @@ pub fn Assessment.of(stored: [LegReading], limits: Limits, found: Exposure) -> A
     set_aside_out_of_range: stored.count(
       one => not one.counts() and not limits.is_safe(one.reading.celsius)
     ),
+    readings_refused,
   }
 }
 
@@ -84,6 +98,7 @@ pub proof fn late_breach_is_always_reviewed(
   reloaded: [LegReading],
   limits: Limits,
   custody: Custody,
+  readings_refused: Bool,
 ) {
   require custody.covers(counted(stored)), custody.covers(counted(reloaded))
   require is_permutation(reloaded, stored + late)
@@ -92,8 +107,18 @@ pub proof fn late_breach_is_always_reviewed(
   }
 
   spec next = standing.after_assessment(
-    Assessment.of(stored, limits, exposure.assess(counted(stored), limits, custody)),
-    Assessment.of(reloaded, limits, exposure.assess(counted(reloaded), limits, custody)),
+    Assessment.of(
+      stored,
+      limits,
+      exposure.assess(counted(stored), limits, custody),
+      readings_refused,
+    ),
+    Assessment.of(
+      reloaded,
+      limits,
+      exposure.assess(counted(reloaded), limits, custody),
+      readings_refused,
+    ),
   )
   claim if standing.decision is not none { next.needs_review }
   claim every outcome: Outcome { next.after_decision(outcome, standing.revision) is none }
@@ -106,11 +131,22 @@ pub proof fn order_never_marks_a_decision(
   reloaded: [LegReading],
   limits: Limits,
   custody: Custody,
+  readings_refused: Bool,
 ) {
   require custody.covers(counted(stored)), is_permutation(reloaded, stored)
   claim standing.after_assessment(
-    Assessment.of(stored, limits, exposure.assess(counted(stored), limits, custody)),
-    Assessment.of(reloaded, limits, exposure.assess(counted(reloaded), limits, custody)),
+    Assessment.of(
+      stored,
+      limits,
+      exposure.assess(counted(stored), limits, custody),
+      readings_refused,
+    ),
+    Assessment.of(
+      reloaded,
+      limits,
+      exposure.assess(counted(reloaded), limits, custody),
+      readings_refused,
+    ),
   ) == standing
 
   exposure.order_and_repeats_are_ignored(counted(stored), counted(reloaded), limits, custody)
