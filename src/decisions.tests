@@ -173,3 +173,50 @@ test "a decision keeps who made it, when and why" {
     expect history.text_at("items.0.note") == "The seal was broken."
   })
 }
+
+test "a release can't overrule a rejection that its author never saw" {
+  with_company(company => {
+    id = company.delivered(all_safe)
+    (lee, seen) = (scenes.enroll("Lee", "quality").client, company.revision(id))
+    expect scenes.decide(company.quinn, id, "rejected", seen).status() == 201
+    expect scenes.decide(lee, id, "released", seen).status() == 409
+    expect company.shipment(id).text_at("standing.decision") == "rejected"
+  })
+}
+
+test "each decision names the one that it replaces" {
+  with_company(company => {
+    id = company.delivered(all_safe)
+    (quinn, seen) = (company.quinn, company.revision(id))
+    expect company.shipment(id).json_at("standing.decision_id") == "null"
+    expect scenes.decide(quinn, id, "released", seen, replaces: 1).text_at("code")
+      == "stale_decision"
+
+    rejection = scenes.decide(quinn, id, "rejected", seen).int_at("id")
+    expect company.shipment(id).int_at("standing.decision_id") == rejection
+    expect scenes.decide(quinn, id, "released", seen).text_at("code") == "stale_decision"
+    expect scenes.decide(quinn, id, "released", seen - 1).text_at("code") == "stale_revision"
+    expect quinn.get("/shipments/{id}/decisions").int_at("items.size") == 1
+
+    released = scenes.decide(quinn, id, "released", seen, replaces: rejection).int_at("id")
+    expect scenes.decide(quinn, id, "rejected", seen, replaces: rejection).text_at("code")
+      == "stale_decision"
+
+    statuses = simulate(only: [], () => {
+      tasks.map_index(
+        2,
+        _ => scenes.decide(quinn, id, "rejected", seen, replaces: released).status(),
+      )
+    })
+
+    expect statuses.sorted() == [201, 409] and company.revision(id) == seen
+    expect quinn.get("/shipments/{id}/decisions").int_at("items.size") == 3
+  })
+}
+
+test "a first decision may give null for the one that it replaces" {
+  with_company(company => {
+    body = `{"outcome":"released","revision":0,"replaces":null}`
+    expect company.quinn.post("/shipments/{company.ship()}/decisions", body).status() == 201
+  })
+}

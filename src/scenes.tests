@@ -1,6 +1,6 @@
 // Steps that the scenes share. A scene runs the real server beside an empty database, on a
 // simulated network and clock.
-import json
+import json { Json }
 import keys { FakeKeys }
 import time
 import server/db { Schema }
@@ -152,8 +152,16 @@ pub fn Company.needs_review(self, shipment: Int) -> Bool {
   @shipment(shipment).json_at("standing.needs_review") == "true"
 }
 
-pub fn decide(client: TestClient, shipment: Int, outcome: Str, revision: Int) -> Reply {
-  body = json.object().text("outcome", outcome).int("revision", revision).finish()
+data NewDecision is Json { outcome: Text, revision: Int, replaces: Int? }
+
+pub fn decide(
+  client: TestClient,
+  shipment: Int,
+  outcome: Str,
+  revision: Int,
+  replaces: Int? = none,
+) -> Reply {
+  body = json.encode(NewDecision { outcome, revision, replaces })
   client.post("/shipments/{shipment}/decisions", body)
 }
 
