@@ -53,7 +53,8 @@ fn Company.send(self, step: Step) -> Reply {
       scenes.hand_over(@client(by), id, @custodian(to), minute)
     :change(id, :deliver(by, minute)) => scenes.deliver(@client(by), id, minute)
     :change(id, :adopt_limits) => @quinn.post("/shipments/{id}/adopt-limits", "")
-    :change(id, :decide(outcome, revision)) => scenes.decide(@quinn, id, outcome, revision)
+    :change(id, :decide(outcome, revision, replaces)) =>
+      scenes.decide(@quinn, id, outcome, revision, replaces)
   }
 }
 
@@ -142,7 +143,17 @@ fn draw_step(edit rng: Rng, model: Model, custodians: [Int]) -> Step {
     10 => :change(id, :deliver(recorder, minute))
     11..=13 => {
       outcome = if rng.below(2) == 0 { "released" } else { "rejected" }
-      :change(id, :decide(outcome, shipment.revision + pick(edit rng, [-1, 0, 0, 0, 0, 1])))
+      revision = shipment.revision + pick(edit rng, [-1, 0, 0, 0, 0, 1])
+
+      // Most name the latest decision. The rest name none, or any shipment's, or one that isn't
+      // there.
+      replaces: Int? = match rng.below(8) {
+        0 => none
+        1 => rng.below(4)
+        else => shipment.decisions.last()?.id
+      }
+
+      :change(id, :decide(outcome, revision, replaces))
     }
     14 => :change(id, :adopt_limits)
     else => :set_limits(shipment.product_id, pick(edit rng, [
@@ -264,7 +275,7 @@ test "a journey has the same figures, whether custody or readings are recorded f
 // In each pair, one changes what the other should do, or a figure that the other saves too.
 fn races(carrier: Int, warehouse: Int, revision: Int) -> List<(Change, Change)> {
   hot_reading: Change = :upload(carrier, 0, [(5, 12)])
-  release: Change = :decide("released", revision)
+  release: Change = :decide("released", revision, none)
   [
     (hot_reading, :upload(warehouse, 1, [(25, 12)])),
     (hot_reading, :adopt_limits),
@@ -274,7 +285,7 @@ fn races(carrier: Int, warehouse: Int, revision: Int) -> List<(Change, Change)> 
     (:hand_over(:staff, carrier, 30), :deliver(:staff, 40)),
     (:deliver(:staff, 30), release),
     (:adopt_limits, release),
-    (:decide("rejected", revision), release),
+    (:decide("rejected", revision, none), release),
   ]
 }
 

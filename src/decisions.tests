@@ -1,7 +1,7 @@
 import json
 import keys
 import tasks
-import server/scenarios
+import server/scenarios { TestClient }
 import ./scenes { Company, admin, minutes, test_keys, with_company }
 
 with scenarios, Keys, keys.KeyChecks = test_keys()
@@ -218,5 +218,40 @@ test "a first decision may give null for the one that it replaces" {
   with_company(company => {
     body = `{"outcome":"released","revision":0,"replaces":null}`
     expect company.quinn.post("/shipments/{company.ship()}/decisions", body).status() == 201
+  })
+}
+
+// Looks at the history, and then decides. Returns the ids that they saw, and their own if it's
+// saved.
+fn look_and_decide(client: TestClient, id: Int, revision: Int) -> List<Int>? {
+  seen = history_ids(client, id)
+  reply = scenes.decide(client, id, "released", revision, replaces: seen.last())
+  if reply.status() == 201 { return seen + [reply.int_at("id")] }
+  expect reply.text_at("code") == "stale_decision"
+  none
+}
+
+fn history_ids(client: TestClient, id: Int) -> List<Int> {
+  history = client.get("/shipments/{id}/decisions")
+  List.filled_by(history.int_at("items.size"), i => history.int_at("items.{i}.id"))
+}
+
+test "however quality staff race, each one whose decision is saved saw all those before it" {
+  set_time_limit(5m)
+  with_company(company => {
+    id = company.delivered(all_safe)
+    revision = company.revision(id)
+    staff = [
+      company.quinn,
+      scenes.enroll("Lee", "quality").client,
+      scenes.enroll("Max", "quality").client,
+    ]
+    tries = simulate(only: [], () => {
+      tasks.map_index(3, i => List.filled_by(2, _ => look_and_decide(staff[i], id, revision)))
+    })
+
+    history = history_ids(company.quinn, id)
+    saved = tries.flat_map(own => own.filter_map(known => known)).sorted_by(known => known.size)
+    expect history.size >= 2 and saved == List.filled_by(history.size, i => copy history[..i + 1])
   })
 }

@@ -24,7 +24,7 @@ pub data Assessment is Json {
   readings_refused: Bool,
 }
 
-pub data Standing is Json { revision: Int, decision: Text?, needs_review: Bool }
+pub data Standing is Json { revision: Int, decision: Text?, decision_id: Int?, needs_review: Bool }
 
 pub data Summary is Json {
   id: Int,
@@ -39,7 +39,7 @@ pub data Share is Json { custodian_id: Int, started_at: Moment, ended_at: Moment
 pub data Reading is Json { at: Moment, celsius: F64, set_aside: Bool }
 pub data Spell is Json { started_at: Moment, ended_at: Moment, seconds: Int }
 pub data Timeline is Json { excursions: List<Spell>, gaps: List<Spell> }
-pub data Decision is Json { outcome: Text, revision: Int, assessment: Assessment }
+pub data Decision is Json { id: Int, outcome: Text, revision: Int, assessment: Assessment }
 
 pub data ReportLine is Json {
   product_id: Int,
@@ -183,7 +183,7 @@ pub type Change =
   | hand_over(recorder: Recorder, custodian_id: Int, minute: Int)
   | deliver(recorder: Recorder, minute: Int)
   | adopt_limits
-  | decide(outcome: Text, seen_revision: Int)
+  | decide(outcome: Text, seen_revision: Int, replaces: Int?)
 
 pub data Room { in_leg: Int = 100_000, in_shipment: Int = 250_000 }
 
@@ -226,7 +226,13 @@ fn Shipment.end_leg(edit self, recorder: Recorder, minute: Int, next_custodian: 
   if next_custodian is none { 200 } else { 201 }
 }
 
-fn Shipment.apply(edit self, change: Change, product_limits: Limits, room: Room) -> Int {
+fn Shipment.apply(
+  edit self,
+  change: Change,
+  product_limits: Limits,
+  room: Room,
+  next_decision_id: Int,
+) -> Int {
   match change {
     :upload(custodian_id, leg_index, readings) => @upload(custodian_id, leg_index, readings, room)
     :hand_over(recorder, custodian_id, minute) => @end_leg(recorder, minute, custodian_id)
@@ -235,9 +241,15 @@ fn Shipment.apply(edit self, change: Change, product_limits: Limits, room: Room)
       @limits = product_limits
       200
     }
-    :decide(outcome, seen_revision) => {
-      if seen_revision != @revision { return 409 }
-      @decisions.push(Decision { outcome, revision: @revision, assessment: @assessment() })
+    :decide(outcome, seen_revision, replaces) => {
+      if seen_revision != @revision or replaces != @decisions.last()?.id { return 409 }
+      @decisions.push(Decision {
+        id: next_decision_id,
+        outcome,
+        revision: @revision,
+        assessment: @assessment(),
+      })
+
       @has_changed_since_decision = false
       201
     }
@@ -245,7 +257,7 @@ fn Shipment.apply(edit self, change: Change, product_limits: Limits, room: Room)
 }
 
 // ## The whole service
-// A product's id, or a shipment's, is its position counting from 1.
+// A product's id, a shipment's or a decision's is its position counting from 1.
 
 pub data Model { product_limits: List<Limits>, room: Room, shipments: List<Shipment> = [] }
 
@@ -267,9 +279,11 @@ pub fn Model.apply(edit self, step: Step) -> Int {
       200
     }
     :change(id, change) => {
+      next_decision_id = 1 + @shipments.sum(other => other.decisions.size)
       edit shipment = @shipments[id - 1]
       before = shipment.assessment()
-      status = shipment.apply(change, @product_limits[shipment.product_id - 1], @room)
+      status =
+        shipment.apply(change, @product_limits[shipment.product_id - 1], @room, next_decision_id)
       if shipment.assessment() != before {
         shipment.revision += 1
         shipment.has_changed_since_decision = true
@@ -291,7 +305,12 @@ pub fn Model.summaries(self) -> List<Summary> {
       assessed_until: moment(shipment.until()),
       has_old_limits: shipment.limits != @product_limits[shipment.product_id - 1],
       assessment: shipment.assessment(),
-      standing: Standing { revision: shipment.revision, decision, needs_review },
+      standing: Standing {
+        revision: shipment.revision,
+        decision,
+        decision_id: shipment.decisions.last()?.id,
+        needs_review,
+      },
     }
   })
 }
