@@ -1,7 +1,6 @@
 # Notes
 
 ## Open questions
-- **May one member of quality staff overrule another's decision without having seen it?** They may, since a revision only counts changes to the figures. If two look at once, and one rejects, the other's release still goes through and stands. Both are in the history. The alternative is to have a decision name the one that it replaces.
 - **Should silence in transit count as unknown time before there's further news?** It doesn't, so the report shows none for a custodian who still holds a shipment and has sent nothing. The verdict is `incomplete` meanwhile. The alternative is to count up to the present in the report.
 - **May quality staff release a shipment that's over budget, has gaps or is still in transit?** The spec only says who decides, so they may. The decision keeps the figures that it was made on, and the verdict isn't changed by it.
 - **Do new limits apply to shipments that already exist?** Not by themselves, since that would rewrite the basis of past decisions. A shipment keeps the limits that it started with, and says so once they're out of date. Quality staff can move it to the current ones.
@@ -20,6 +19,7 @@
 8. A shipment's legs follow one another from its start to its delivery, and no reading comes before its leg's start. One from after its leg's end is set aside, and has no bearing on any figure but `set_aside_out_of_range`.
 9. The totals, the shares, the timeline and the report all agree with the readings that count, and the timeline's excursions and gaps add up to the totals.
 10. Once the admin is told that a token has been revoked or replaced, nothing more is saved with it.
+11. Nobody replaces a decision that they haven't seen, even in a race.
 
 ## Other rules
 - Times are kept in whole seconds, and a fraction is dropped. A time in the future or before 1970 is refused.
@@ -32,7 +32,7 @@
 - In the report, custodians with the same excursion time and unknown time share a rank, and the ranks that they'd have taken are skipped, as in 1, 2, 2, 4.
 - Handovers are recorded in order, each after the start of the leg that it ends, and none after delivery. The 403 for lowering a figure comes after every other refusal of a handover or a delivery.
 - "The picture" is a shipment's `assessment`: its limits, verdict, totals, two counts of out-of-range readings, and `readings_refused`. Any change to it, for better or worse, raises the revision and marks a decision for review. That goes for a handover or a delivery too, and one that changes none of those marks nothing.
-- A decision that's marked for review still stands. Only a new decision clears the mark, and it may have the same outcome.
+- A decision that's marked for review still stands. Only a new decision clears the mark, and it may have the same outcome. Deciding doesn't raise the revision.
 - Product names and shipment references are unique, compared exactly. A name or a reference has up to 100 characters, and a note up to 4,000.
 - A shipment has at most 100 legs. An upload's body is at most 2 MB.
 - An upload that doesn't fit sets `readings_refused` whatever it holds, even if its readings are in range or would be set aside, and even if a smaller one would still fit. One that also has a bad reading gets 400, and changes nothing.

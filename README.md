@@ -68,7 +68,7 @@ Send `Authorization: Bearer TOKEN`. An account's role is `custodian`, `staff` or
 | `GET /shipments/:id` | Staff | Its `assessment`, and its `standing` with quality staff |
 | `GET /shipments/:id/timeline` | Staff | Each excursion and each gap |
 | `POST /shipments/:id/adopt-limits` | Quality | Assesses it again by the product's current limits |
-| `POST /shipments/:id/decisions` | Quality | `outcome` (`released` or `rejected`), the `revision` that they saw, and an optional `note` |
+| `POST /shipments/:id/decisions` | Quality | `outcome` (`released` or `rejected`), the `revision` that they saw, the `standing.decision_id` that they saw as `replaces` (left out or null if there was none), and an optional `note`. It gets 409 `stale_revision`, or else `stale_decision`, if those aren't current |
 | `GET /shipments/:id/decisions` | Staff | Each decision, with the assessment that it was made on |
 | `GET /legs` | Staff, or a custodian for their own | `?shipment_id`, `reference` |
 | `GET /legs/:id/readings` | Staff, or its custodian | |
@@ -90,7 +90,7 @@ Send `Authorization: Bearer TOKEN`. An account's role is `custodian`, `staff` or
 
 **Proved** of the rules for review (src/standing.stet):
 
-- A changed assessment marks a decision for review, no later assessment clears the mark, and a decision is refused unless it names the current revision.
+- A changed assessment marks a decision for review, no later assessment clears the mark, and a decision is refused unless it names the current revision and the latest decision.
 - The assessment counts exactly the readings that are out of range. Adding one always marks a decision, even if it moves no total.
 - The same readings in another order never mark a decision.
 

@@ -10,7 +10,7 @@ import server/row
 import server/row_ids { Id }
 import server/verbs { Verbs }
 import ./access { Bearer, Decisions, Quality }
-import ./standing { Assessment, Outcome, Standing }
+import ./standing { Assessment, Outcome, Seen, Standing }
 
 pub fn add_routes(edit router: http.Router<Bearer>) {
   router.query("GET /shipments/:id/decisions", list_decisions)
@@ -39,7 +39,7 @@ fn list_decisions(
 }
 
 type Note = Text where it.char_count() <= 4000
-data NewDecision is Json { outcome: Outcome, revision: Int, note: Note = "" }
+data NewDecision is Json { outcome: Outcome, revision: Int, replaces: Int? = none, note: Note = "" }
 data ShipmentRow is Row { id: Int, assessment: Assessment, standing: Standing }
 
 data DecisionRow is Row {
@@ -54,13 +54,21 @@ data DecisionRow is Row {
 fn decide(quality: Quality, edit tx: Tx, id: Int, new: NewDecision) -> Created<Decision> {
   locked = access.lock_shipment(quality.staff, edit tx, id)
   before = row.required(tx.find<ShipmentRow>(locked.shipment(), id))
-  decided = before.standing.after_decision(new.outcome, seen_revision: new.revision)
-    else fail error.conflict(
+  decisions = locked.decisions(quality)
+  latest_id = tx.one<Int>("select id from {decisions} order by id desc limit 1")
+  seen = Seen { revision: new.revision, decision_id: new.replaces }
+  decided = match before.standing.after_decision(new.outcome, latest_id, seen) {
+    :accepted(next) => next
+    :stale_revision => fail error.conflict(
       "The shipment is at another revision, so look at it again.",
       code: "stale_revision",
     )
+    :stale_decision => fail error.conflict(
+      "`replaces` isn't the shipment's latest decision, so look at it again.",
+      code: "stale_decision",
+    )
+  }
 
-  decisions = locked.decisions(quality)
   tx.insert(decisions, DecisionRow {
     shipment_id: id,
     outcome: new.outcome,

@@ -9,7 +9,8 @@ with scenarios, Keys, keys.KeyChecks = test_keys()
 const all_safe: List<(Int, F64)> = [(0, 5), (15, 5), (30, 5), (45, 5), (60, 5)]
 
 fn release(company: Company, id: Int) {
-  expect scenes.decide(company.quinn, id, "released", company.revision(id)).status() == 201
+  latest = history_ids(company.quinn, id).last()
+  expect scenes.decide(company.quinn, id, "released", company.revision(id), latest).status() == 201
 }
 
 test "only quality staff release or reject" {
@@ -36,7 +37,9 @@ test "a late excursion marks a release for review, until quality staff decide ag
       and company.shipment(id).text_at("standing.decision") == "released"
     expect company.sam.get("/shipments?needs_review=true").int_at("items.0.id") == id
 
-    expect scenes.decide(company.quinn, id, "rejected", company.revision(id)).status() == 201
+    replaces = company.shipment(id).int_at("standing.decision_id")
+    expect scenes.decide(company.quinn, id, "rejected", company.revision(id), replaces).status()
+      == 201
     expect company.sam.get("/shipments?needs_review=true").int_at("items.size") == 0
     history = company.sam.get("/shipments/{id}/decisions")
     expect minutes(history, "items.0.assessment.totals") == [60, 0, 0]

@@ -16,7 +16,7 @@ import ./custody
 import ./exposure { Verdict }
 import ./instants
 import ./products { Product }
-import ./standing { Assessment, Standing }
+import ./standing { Assessment, Outcome }
 import ./timeline { Span }
 
 pub fn add_routes(edit router: http.Router<Bearer>) {
@@ -29,6 +29,16 @@ pub fn add_routes(edit router: http.Router<Bearer>) {
   })
 }
 
+// `decision_id` is looked up among the decisions, and the rest is the stored Standing.
+data ShownStanding is Row {
+  revision: Int,
+  decision: Outcome?,
+  decision_id: Int?,
+  needs_review: Bool,
+}
+
+ShownStanding is Json { writes_null = true }
+
 data Shipment is Row {
   id: Id<Shipments>,
   reference: Text,
@@ -37,7 +47,7 @@ data Shipment is Row {
   assessed_until: Timestamp,
   has_old_limits: Bool,  // The product's limits are no longer those in the assessment.
   assessment: Assessment,
-  standing: Standing,
+  standing: ShownStanding,
 }
 
 Shipment is Json { writes_null = true }
@@ -47,7 +57,9 @@ fn shipments_for(staff: Staff<Bearer>) -> sql.Rows<Shipment> {
     select shipment.*,
       (shipment.min_celsius, shipment.max_celsius, shipment.max_gap_seconds, shipment.budget_seconds)
         <> (product.min_celsius, product.max_celsius, product.max_gap_seconds, product.budget_seconds)
-        as has_old_limits
+        as has_old_limits,
+      (select max(decision.id) from {access.decisions(staff)} where decision.shipment_id = shipment.id)
+        as decision_id
     from {access.shipments(staff)} join {access.products(staff)} on product.id = shipment.product_id
     """
 }

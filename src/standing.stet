@@ -63,7 +63,6 @@ pub Outcome is Json, Row
 
 // `revision` counts the changes to the assessment, and `decision` is the latest one.
 pub data Standing is Row { revision: Int, decision: Outcome?, needs_review: Bool }
-pub Standing is Json { writes_null = true }
 
 pub fn Standing.after_assessment(self, before: Assessment, after: Assessment) -> Standing {
   // Any change marks a decision for review, and no later change clears the mark.
@@ -76,15 +75,22 @@ pub fn Standing.after_assessment(self, before: Assessment, after: Assessment) ->
   Standing { ..self, revision: @revision + 1, needs_review: @decision is not none }
 }
 
-// Returns none if the assessment has changed since the one who's deciding looked at it.
-pub fn Standing.after_decision(self, outcome: Outcome, seen_revision: Int) -> Standing? {
-  claim (result is none) == (seen_revision != @revision)
-  claim if result is some(next) {
+// What someone saw of a shipment before deciding. `decision_id` is that of its latest decision.
+pub data Seen { revision: Int, decision_id: Int? }
+
+pub type Decided = accepted(Standing) | stale_revision | stale_decision
+
+// Refuses the decision if the assessment has changed since they looked, or someone has decided.
+pub fn Standing.after_decision(self, outcome: Outcome, latest_id: Int?, seen: Seen) -> Decided {
+  claim (result is :accepted(_)) == (seen.revision == @revision and seen.decision_id == latest_id)
+  claim (result is :stale_revision) == (seen.revision != @revision)
+  claim if result is :accepted(next) {
     next.decision == some(outcome) and next.revision == @revision and not next.needs_review
   }
 
-  if seen_revision != @revision { return none }
-  Standing { ..self, decision: outcome, needs_review: false }
+  if seen.revision != @revision { return :stale_revision }
+  if seen.decision_id != latest_id { return :stale_decision }
+  :accepted(Standing { ..self, decision: outcome, needs_review: false })
 }
 
 // ## What quality staff can rely on
@@ -121,7 +127,12 @@ pub proof fn late_breach_is_always_reviewed(
     ),
   )
   claim if standing.decision is not none { next.needs_review }
-  claim every outcome: Outcome { next.after_decision(outcome, standing.revision) is none }
+  claim every outcome: Outcome {
+    every id: Int? {
+      next.after_decision(outcome, id, Seen { revision: standing.revision, decision_id: id })
+        is :stale_revision
+    }
+  }
 }
 
 // The database returns the readings in any order, and that alone never marks a decision.

@@ -137,7 +137,7 @@ def check_full_leg():
     def release():
         standing = call(quality, shipment)["standing"]
         decision = {"outcome": "released", "revision": standing["revision"]}
-        call(quality, f"{shipment}/decisions", decision, 201)
+        call(quality, f"{shipment}/decisions", {**decision, "replaces": standing["decision_id"]}, 201)
         return call(quality, shipment)
 
     for start in range(0, 100_000, 25_000):
