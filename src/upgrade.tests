@@ -1,0 +1,89 @@
+// Starts the server on the tables and rows that an earlier build left.
+import keys
+import sql
+import server/db { Schema }
+import server/scenarios
+import server/test_db
+import ./database
+import ./main
+import ./scenes { minutes, test_keys }
+
+with scenarios, Keys, keys.KeyChecks = test_keys()
+
+// Shipment 1 was rejected and then released. Shipment 2 was released in between, and a late hot
+// reading has marked that. Shipment 3 has only just started. Each block is one transaction, since
+// the database's rules only hold at its end.
+const old_rows: Sql = """
+  do $$ begin
+  insert into account (name, role) values ('Quinn', 'quality'), ('Polar Freight', 'custodian');
+  insert into product values (default, 'Insulin', 2, 8, 900, 600);
+  insert into shipment values
+    (default, 'S-1', 1, '2027-02-01 00:15Z', '2027-02-01 00:15Z', 2, 8, 900, 600, 'within_budget',
+      900, 0, 0, 0, 2, 'released', false),
+    (default, 'S-2', 1, '2027-02-01 00:15Z', '2027-02-01 00:15Z', 2, 8, 900, 600, 'within_budget',
+      900, 0, 0, 0, 2, 'released', false),
+    (default, 'S-3', 1, null, '2027-02-01 00:00Z', 2, 8, 900, 600, 'incomplete',
+      0, 0, 0, 0, 0, null, false);
+  insert into leg values
+    (default, 1, 3, '2027-02-01 00:00Z', '2027-02-01 00:15Z', 900, 0, 0),
+    (default, 2, 3, '2027-02-01 00:00Z', '2027-02-01 00:15Z', 900, 0, 0),
+    (default, 3, 3, '2027-02-01 00:00Z', null, 0, 0, 0);
+  insert into reading values (1, '2027-02-01 00:15Z', 5), (2, '2027-02-01 00:15Z', 5);
+  insert into decision values
+    (default, 1, 'rejected', '', 2, now(), 2, 2, 8, 900, 600, 'within_budget', 900, 0, 0, 0),
+    (default, 2, 'released', '', 2, now(), 2, 2, 8, 900, 600, 'within_budget', 900, 0, 0, 0),
+    (default, 1, 'released', '', 2, now(), 2, 2, 8, 900, 600, 'within_budget', 900, 0, 0, 0);
+  end $$
+  """
+
+const late_reading: Sql = """
+  do $$ begin
+  insert into reading values (2, '2027-02-01 00:15Z', 30);
+  update leg set safe_seconds = 0, excursion_seconds = 900 where id = 2;
+  update shipment set safe_seconds = 0, excursion_seconds = 900, out_of_range_readings = 1,
+    verdict = 'over_budget', revision = 3, needs_review = true
+  where id = 2;
+  end $$
+  """
+
+// How many migrations there were before readings could be set aside.
+const old_steps = 20
+
+test "a database from before readings were set aside opens with the same figures and marks" {
+  steps = database.Migrations.steps[..old_steps]
+  test_db.run(main.main, steps, inserts: [old_rows, late_reading], () => {
+    expected: List<(Str, List<F64>, Str)> = [
+      (
+        "within_budget",
+        [15, 0, 0],
+        `{"revision":2,"decision":"released","decision_id":3,"needs_review":false}`,
+      ),
+      (
+        "over_budget",
+        [0, 15, 0],
+        `{"revision":3,"decision":"released","decision_id":2,"needs_review":true}`,
+      ),
+      (
+        "incomplete",
+        [0, 0, 0],
+        `{"revision":0,"decision":null,"decision_id":null,"needs_review":false}`,
+      ),
+    ]
+    lee = scenes.enroll("Lee", "quality").client
+    for i, (verdict, totals, standing) in expected {
+      shipment = lee.get("/shipments/{i + 1}")
+      expect shipment.text_at("assessment.verdict") == verdict and minutes(shipment) == totals
+      expect shipment.json_at("standing") == standing
+      expect shipment.int_at("assessment.set_aside_out_of_range") == 0
+      expect shipment.json_at("assessment.readings_refused") == "false"
+
+      // Working it all out again finds nothing new.
+      expect lee.post("/shipments/{i + 1}/adopt-limits", "").body == shipment.body
+    }
+
+    past = lee.get("/shipments/2/decisions")
+    expect past.int_at("items.0.assessment.set_aside_out_of_range") == 0
+    expect past.json_at("items.0.assessment.readings_refused") == "false"
+    expect scenes.decide(lee, 1, "rejected", 2, replaces: 3).status() == 201
+  })
+}
