@@ -1,4 +1,4 @@
-// What users can rely on, proved of `assess` for all readings, limits and custody.
+// What users can rely on, proved of `assess` for all readings that count, limits and custody.
 part of exposure
 
 // Two lists have the same readings if they differ only in order and repeats.
@@ -29,7 +29,8 @@ pub proof fn order_and_repeats_are_ignored(
   }
 }
 
-// However many handovers there are, and whenever they fall, the excursion total is the same.
+// However many handovers there are, and whenever they fall, the excursion total is the same. So a
+// handover can only change it by setting readings aside.
 pub proof fn handovers_keep_the_total(readings: [Reading], limits: Limits, a: Custody, b: Custody) {
   require a.covers(readings), a.leg_starts[0] == b.leg_starts[0], a.delivered_at == b.delivered_at
   claim assess(readings, limits, a).totals.excursion_seconds

@@ -133,6 +133,9 @@ pub proof fn late_breach_is_always_reviewed(
         is :stale_revision
     }
   }
+
+  prove late.count(one => one.counts() and is_out_of_range(one.reading, limits)) > 0
+    or late.count(one => not one.counts() and is_out_of_range(one.reading, limits)) > 0
 }
 
 // The database returns the readings in any order, and that alone never marks a decision.
@@ -161,4 +164,45 @@ pub proof fn order_never_marks_a_decision(
   ) == standing
 
   exposure.order_and_repeats_are_ignored(counted(stored), counted(reloaded), limits, custody)
+}
+
+// Readings from after their leg's end change nothing but the count of those that are set aside and
+// out of range. So if they're in range, they mark no decision.
+pub proof fn setting_aside_changes_no_other_figure(
+  stored: [LegReading],
+  late: [LegReading],
+  reloaded: [LegReading],
+  limits: Limits,
+  custody: Custody,
+  readings_refused: Bool,
+) {
+  require custody.covers(counted(stored)), is_permutation(reloaded, stored + late)
+  require every one in late { one.leg_end is some(end) and one.reading.at > end }
+
+  spec found = exposure.assess(counted(stored), limits, custody)
+  claim exposure.assess(counted(reloaded), limits, custody) == found
+
+  spec before = Assessment.of(stored, limits, found, readings_refused)
+  spec after = Assessment.of(reloaded, limits, found, readings_refused)
+  claim after == Assessment { ..before, set_aside_out_of_range: after.set_aside_out_of_range }
+  claim after.set_aside_out_of_range
+    == before.set_aside_out_of_range + late.count(one => is_out_of_range(one.reading, limits))
+
+  exposure.order_and_repeats_are_ignored(counted(stored), counted(reloaded), limits, custody)
+}
+
+// Whatever the readings and the limits, a shipment that has turned readings away isn't within
+// budget, and the first refusal marks a decision.
+pub proof fn refusal_is_never_hidden(
+  standing: Standing,
+  before: Assessment,
+  stored: [LegReading],
+  limits: Limits,
+  found: Exposure,
+) {
+  spec after = Assessment.of(stored, limits, found, readings_refused: true)
+  claim after.verdict != :within_budget
+  claim if not before.readings_refused and standing.decision is not none {
+    standing.after_assessment(before, after).needs_review
+  }
 }
