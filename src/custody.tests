@@ -80,3 +80,17 @@ test "when a handover races a hot reading from after it, it's refused or the rea
       or (statuses == (403, 200) and counts == [1, 0])
   })
 }
+
+test "a handover that would be one leg too many is refused for that, before it's for the role" {
+  set_time_limit(5m)
+  with_company(company => {
+    id = company.ship()
+    for minute in 1..100 {
+      expect company.hand_over(id, company.warehouse, minute).status() == 201
+    }
+
+    _ = company.warehouse.upload(company.leg(id, 99), [(110, 30)])
+    expect company.hand_over(id, company.carrier, 100).text_at("code") == "too_many_legs"
+    expect company.deliver(id, 100).status() == 403
+  })
+}
