@@ -6,6 +6,8 @@ An HTTP service on Postgres that totals the time a shipment of chilled medicine 
 
 Build it with `stet build`, which writes tmp/main. It needs Postgres 14 or later, and creates its own tables. Several copies can share one database. It listens on 127.0.0.1:8080, unless you set `HOST` or `PORT`, and `HOSTS` lists the names that it answers to.
 
+When you upgrade from a build that didn't set readings aside, stop every old copy first. One that's still running would count those readings, and it won't start again once the tables have changed.
+
     export ADMIN_TOKEN=$(openssl rand -hex 16)
     DATABASE_URL=postgres://app@localhost/excursions tmp/main
 
@@ -78,23 +80,25 @@ Send `Authorization: Bearer TOKEN`. An account's role is `custodian`, `staff` or
 
 ## What's proved, and what's only tested
 
-**Proved** of the calculation, for any readings that fall within the journey (src/timeline.stet, src/exposure.stet, src/promises.stet, src/privacy.stet):
+**Proved** of the calculation, for any readings that count and fall within the journey (src/timeline.stet, src/exposure.stet, src/promises.stet, src/privacy.stet):
 
-- The totals, and each leg's share, count exactly the seconds described above. The shares add up to the totals, and the verdict follows from them.
+- The totals, and each leg's share, count exactly the seconds described above. The shares add up to the totals, and the verdict follows from them unless readings were refused.
 - The order of the readings and their repeats make no difference to the totals, the shares or the verdict.
-- Handovers make no difference to the excursion total or the verdict.
+- Given the same readings that count, handovers make no difference to the excursion total or the verdict.
 - A shipment that went longer than the acceptable gap without a reading is never within budget.
-- A delivered shipment that has a reading out of range always has some excursion or unknown time.
+- A delivered shipment that counts a reading out of range always has some excursion or unknown time.
 - The timeline lists just the seconds of excursion and the unknown ones, in order and with no spell split in two, and they add up to the totals.
 - For given limits and custody, a leg's totals depend only on the readings during it and the nearest on each side within the longest gap, and only on when those were taken and whether they were in range.
 
-**Proved** of the rules for review (src/standing.stet):
+**Proved** of the assessment and the rules for review (src/setting_aside.stet, src/standing.stet):
 
-- A changed assessment marks a decision for review, no later assessment clears the mark, and a decision is refused unless it names the current revision and the latest decision.
-- The assessment counts exactly the readings that are out of range. Adding one always marks a decision, even if it moves no total.
+- A changed assessment marks a decision for review, no later assessment clears the mark, and a decision is accepted just if it names the current revision and the latest decision. A stale revision is reported first.
+- A reading counts just if it isn't after its leg's end. Adding ones that are after it changes no total, share or other figure but `set_aside_out_of_range`.
+- The assessment's two counts are exactly the out-of-range readings that count, and those that are set aside. Adding one of either kind always marks a decision, even if it moves no total.
+- An assessment with `readings_refused` is never within budget, and setting that flag marks a decision.
 - The same readings in another order never mark a decision.
 
-The proofs stop at those functions, so they say nothing of a reading that was refused (NOTES.md). They don't cover loading their inputs, dropping repeated readings before they're counted, saving the results or writing the replies.
+The proofs stop at those functions. They don't cover loading their inputs, such as each reading's leg and the latest decision's id, setting `readings_refused` when an upload doesn't fit, dropping repeated readings before they're counted, saving the results or writing the replies.
 
 **Checked by the database on every write** (src/database.stet):
 
@@ -107,8 +111,11 @@ The database doesn't check that the totals or the out-of-range counts are the on
 
 **Only tested:**
 
-- That what's stored and shown agrees with the readings. src/agreement.tests takes random mixes of uploads, handovers, deliveries, new limits and decisions through the server. After each step it compares the totals, shares, timeline, decisions, review marks and report with a plain model's (src/model.tests). It also races eight pairs of changes, each in a few orders.
+- That what's stored and shown agrees with the readings. src/agreement.tests takes random mixes of uploads, handovers, deliveries, new limits and decisions through the server, with the real quotas and with small ones. After each step it compares the totals, shares, timeline, decisions, review marks and report with a plain model's (src/model.tests). It also races nine pairs of changes, each in a few orders.
+- That a journey has the same figures whether its custody or its readings are recorded first, which src/agreement.tests tries on random journeys, and that only quality staff can lower them by recording custody.
+- That each refusal for want of room sets `readings_refused`, even in a race or through a fault (src/quotas.tests), and that quality staff who race never replace a decision unseen (src/decisions.tests).
+- That a database from the earlier build opens with the same figures and marks (src/upgrade.tests).
 - That no reply tells a custodian more of another's readings than their leg's totals do. src/secrets.tests compares what they're sent by each route, for two pairs of uploads. It doesn't cover how long a reply takes, or the quota (NOTES.md).
 - That nothing is saved with a token after it has ended. src/revoking.tests tries each route that writes, with a slow body and in a race.
 - Sign-in, who may use each route and what each role may change, the report's ranking, retries and crashes.
-- The largest allowed shipment, which test/largest.py takes through two copies of the built server.
+- The largest allowed shipment and a full leg, which test/largest.py takes through two copies of the built server.
