@@ -117,7 +117,13 @@ def check():
     assert len(call(carrier, f"/legs/{legs[0]}/readings?limit=1000")["items"]) == 1000
     assert call(quality, "/reports/budget-use")["items"][0]["excursion_seconds"] == 125_000 * 60
     decision = {"outcome": "rejected", "revision": found["standing"]["revision"], "note": "é" * 4000}
-    call(quality, f"{shipment}/decisions", decision, 201)
+    decision["replaces"] = call(quality, f"{shipment}/decisions", decision, 201)["id"]
+
+    # Of the decisions that both copies get at once, and that replace the same one, just one is saved.
+    with ThreadPoolExecutor(20) as pool:
+        sent = pool.map(lambda i: call(quality, f"{shipment}/decisions", decision, None, i % 2), range(20))
+        assert sorted(sent) == [201] + [409] * 19
+    assert len(call(quality, f"{shipment}/decisions")["items"]) == 2
 
 
 def check_full_leg():
