@@ -1,39 +1,45 @@
 # Notes
 
 ## Open questions
-- **Can a wrong reading or handover be corrected?** Not yet. Nothing is ever deleted, and quality staff can explain it in their decision's note. So if a handover or a delivery is dated too early, the readings after it stay set aside. Any staff can do that before those readings arrive, and the shipment can then be within budget with hot readings that only `set_aside_out_of_range` shows.
-- **Should it take quality staff to record a delivery that takes unknown time away?** It doesn't, since only the excursion time and the out-of-range count are guarded. With readings of 5 °C at minutes 0, 10, 20 and 60, other staff can date the delivery at minute 20, which drops the gap and makes the shipment within budget. That marks any decision. The alternative is a 403 there too, which would also meet true deliveries whose logger ran on and skipped.
+- **Should a correction be refused if custody was recorded after its author looked?** It's only checked against the revision, and a handover or a delivery that changes no figure doesn't raise that. So `move_start` or `insert_leg` can be saved on legs that its author didn't see, and `legs_before` then shows them. The alternative is for every handover to raise the revision, which would also mark decisions.
 
 ## Rules that must always hold
-1. The same custody and the same accepted readings give the same totals, shares and out-of-range counts, whatever order they're recorded in and however often a reading is repeated.
+1. The same custody and the same accepted readings, with the same ones voided, give the same totals, shares and out-of-range counts, whatever order they're recorded in and however often a reading is repeated.
 2. A handover never resets the total, and the custodians' shares add up to it. Only quality staff can take excursion time away by recording custody.
 3. A shipment with missing data is never shown as within budget, and nor is one that has turned readings away for want of room.
 4. Only quality staff release or reject a shipment, or set a product's limits.
 5. Late data that changes the picture marks the decision for review, and nobody decides on figures that changed after they looked.
 6. A custodian uploads and sees readings only for their own legs. Of anyone else's they learn only what their own leg's totals tell: when the nearest reading on each side of the leg was taken, and whether it was in range, if it's within the longest gap of the leg. The one exception is the shipment's quota: if it fills before their own leg does, the point at which they're refused tells them how many readings the others sent.
-7. A reading or a decision, once accepted, is never changed or lost.
-8. A shipment's legs follow one another from its start to its delivery, and no reading comes before its leg's start. One from after its leg's end is set aside, and has no bearing on any figure but `set_aside_out_of_range`.
+7. A reading or a decision, once accepted, is never changed or lost. A voided reading is kept, and bears on no figure.
+8. A shipment's legs follow one another from its start to its delivery. A reading from before its leg's start or after its end is set aside, and has no bearing on any figure but `set_aside_out_of_range`.
 9. The totals, the shares, the timeline and the report all agree with the readings that count, and the timeline's excursions and gaps add up to the totals.
 10. Once the admin is told that a token has been revoked or replaced, nothing more is saved with it.
 11. Nobody replaces a decision that they haven't seen, even in a race.
+12. A corrected shipment has the totals, shares, timeline and out-of-range counts of one whose custody was recorded that way from the outset, and whose voided readings were never sent. The report agrees.
+13. Every correction is made by quality staff, marks any decision for review, and stays on record unchanged.
+14. No correction loses a reading or passes it to another custodian, even in a race with an upload.
 
 ## Other rules
 - Times are kept in whole seconds, and a fraction is dropped. A time in the future or before 1970 is refused.
 - A temperature is from -273.15 to 1000 °C, with at most two decimal places. One with more is refused, since rounding could bring it into range.
 - A budget or a longest gap is at most ten years. The budget may be zero.
-- An upload is accepted or refused whole. A reading from before its leg's start is refused. Readings are still accepted after delivery and after a decision.
+- An upload is accepted or refused whole. Readings are still accepted after delivery and after a decision.
 - A repeat is a reading with the same leg, second and temperature. A reading that's set aside never moves to the next leg, even if that has the same custodian, who may upload it there too.
 - Silence in transit isn't unknown time until there's further news, so the report shows none for a custodian who still holds a shipment and has sent nothing.
 - A late reading can lower the excursion total, if it shows that a spell began later or ended sooner than was assumed.
 - A leg's totals can change with another custodian's reading. Take a range of 2 to 8 °C, a longest gap of 15 minutes, readings of 5 °C at minutes 0 and 5, and a handover at minute 10. If the next custodian's reading at minute 15 is 5 °C, the first has no excursion, and if it's 12 °C they have 300 seconds.
 - In the report, custodians with the same excursion time and unknown time share a rank, and the ranks that they'd have taken are skipped, as in 1, 2, 2, 4.
-- Handovers are recorded in order, each after the start of the leg that it ends, and none after delivery. The 403 for lowering a figure comes after every other refusal of a handover or a delivery.
-- "The picture" is a shipment's `assessment`: its limits, verdict, totals, two counts of out-of-range readings, and `readings_refused`. Any change to it, for better or worse, raises the revision and marks a decision for review. That goes for a handover or a delivery too, and one that changes none of those marks nothing.
+- Handovers are recorded in order, each after the start of the leg that it ends, and none after delivery. The 403 for lowering a figure comes after every other refusal of a handover or a delivery. Any staff may record a delivery that drops unknown time.
+- A correction's 400s come before its 409s. The exception is a leg that has been removed since the revision that the correction names, which gets 409 `stale_revision`.
+- A journey in transit has no end, so `insert_leg` may name any time after its start, up to now. The new leg may have the same custodian as the one before it.
+- A reading that's named twice in one `void` or `restore` counts once, and an empty list gets 409 `nothing_to_correct`.
+- `GET /legs` is in order of id, so an inserted leg is listed after those that were recorded before it.
+- "The picture" is a shipment's `assessment`: its limits, verdict, totals, two counts of out-of-range readings, `readings_refused` and `corrections`. Any change to it, for better or worse, raises the revision and marks a decision for review. That goes for a handover or a delivery too, and one that changes none of those marks nothing.
 - Quality staff may release a shipment whatever its verdict, even in transit. The decision keeps the figures that it was made on, and doesn't change the verdict.
 - A shipment keeps the limits that it started with, and has `has_old_limits` once they're out of date, until quality staff move it to the current ones.
 - A decision that's marked for review still stands. Only a new decision clears the mark, and it may have the same outcome. Deciding doesn't raise the revision.
 - Product names and shipment references are unique, compared exactly. A name or a reference has up to 100 characters, and a note up to 4,000.
-- A shipment has at most 100 legs. An upload's body is at most 2 MB.
+- A shipment has at most 100 legs. An upload's body is at most 2 MB, and so is a correction's, with its reason.
 - An upload that doesn't fit sets `readings_refused` whatever it holds, even if its readings are in range or would be set aside, and even if a smaller one would still fit. One that also has a bad reading gets 400, and changes nothing. The 409 has the header `x-partly-done`, because the flag is saved, though no reading is.
 - A write whose token ends before its turn comes gets 401, however long ago it was sent. Ending a token waits for the writes that are being saved with it. A read that had already begun is still answered.
 - An account's role never changes, and there's only one admin. The admin can't decide, but is trusted with issuing any account's token, and a decision that's made with one is recorded as that account's.
