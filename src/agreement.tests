@@ -110,8 +110,8 @@ fn draw_upload(edit rng: Rng, shipment: Shipment, custodians: [Int]) -> Change {
   var readings = List<(Int, F64)>()
   for _ in 0..=rng.below(3) {
     tick = match rng.below(40) {
-      0 => -1
-      1..=6 => ticks + rng.below(3)
+      0..=3 => -1 - rng.below(2)
+      4..=9 => ticks + rng.below(3)
       else => rng.below(ticks)
     }
 
@@ -210,14 +210,14 @@ test "it does so too when legs and shipments fill up" (seed: u64) {
 // This asks nothing of the model, so it doesn't share the model's idea of what may be refused.
 
 // Returns what happened on a journey: each change of custody, and each leg's readings in a list of
-// their own. A logger may run on for 20 minutes after its leg.
+// their own. A logger may start 10 minutes before its leg, and run on for 20 minutes after it.
 fn draw_journey(edit rng: Rng, custodians: [Int]) -> (List<Change>, List<List<Change>>) {
   var custody = List<Change>(), uploads = List<List<Change>>(), start = 0
   last = rng.below(3)
   for index in 0..=last {
     end = start + 5 * (1 + rng.below(4))
     uploads.push(List.filled_by(1 + rng.below(4), _ => {
-      minute = start + 5 * rng.below((end - start) / 5 + 5)
+      minute = start - 10 + 5 * rng.below((end - start) / 5 + 7)
       :upload(custodians[index % 2], index, [(minute, pick(edit rng, [5.0, 5.0, 30.0]))])
     }))
 

@@ -8,7 +8,7 @@ import server/row
 import ./access { Bearer, Legs, Locked, Readings }
 import ./exposure { Custody, Spells, Totals }
 import ./instants
-import ./setting_aside { LegReading, counted }
+import ./setting_aside { LegReading, LegTimes, counted }
 import ./standing { Assessment, Standing }
 import ./timeline { Celsius, Limits, Reading }
 
@@ -25,11 +25,15 @@ data ShipmentRow is Row {
   standing: Standing,
 }
 
+pub fn leg_times(started_at: Timestamp, ended_at: Timestamp?) -> LegTimes {
+  LegTimes { start: instants.of(started_at), end: ended_at.map(end => instants.of(end)) }
+}
+
 fn load_readings(edit tx: Tx, readings: sql.Rows<Readings>, legs: [LegRow]) -> List<LegReading> {
-  ends = Map.of(legs, leg => (leg.id, leg.ended_at.map(end => instants.of(end))))
+  times = Map.of(legs, leg => (leg.id, leg_times(leg.started_at, leg.ended_at)))
   tx.all<StoredReading>("select leg_id, at, celsius from {readings}").map(stored => LegReading {
     reading: Reading { at: stored.at.seconds(), celsius: stored.celsius },
-    leg_end: ends.get(stored.leg_id) else panic("the readings are those of these legs"),
+    leg: times.get(stored.leg_id) else panic("the readings are those of these legs"),
   })
 }
 

@@ -12,7 +12,6 @@ import ./access { Bearer, Locked }
 import ./assessing
 import ./exposure { Totals }
 import ./instants
-import ./setting_aside
 import ./timeline { Instant }
 
 pub fn add_routes(edit router: http.Router<Bearer>) {
@@ -35,7 +34,7 @@ pub data Leg is Row {
 pub Leg is Json { writes_null = true }
 
 pub fn Leg.sets_aside(self, at: Timestamp) -> Bool {
-  setting_aside.is_set_aside(instants.of(at), @ended_at.map(end => instants.of(end)))
+  assessing.leg_times(@started_at, @ended_at).sets_aside(instants.of(at))
 }
 
 // A custodian can't list shipments, so they find a leg by the reference on its paperwork.

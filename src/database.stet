@@ -321,5 +321,14 @@ pub Migrations is db.Schema {
       "decision",
       "new.readings_refused = (select s.readings_refused from shipment s where s.id = new.shipment_id)",
     ),
+    // A reading from before its leg's start is now set aside. An older build would count it.
+    db.step(
+      "allow_readings_before_their_leg",
+      """
+        drop trigger no_reading_precedes_its_leg on reading;
+        drop trigger no_reading_precedes_its_leg on leg;
+        drop function check_new_readings, check_leg_times
+        """,
+    ).block_rollback(),
   ]
 }

@@ -1,7 +1,6 @@
 // Sends the database statements that no route does, to see that it keeps its rules by itself.
 import keys
 import sql
-import tasks
 import server/scenarios
 import server/test_db
 import ./scenes { Company, test_keys, with_company, with_little_room }
@@ -61,37 +60,6 @@ fn Company.handed_over(self) -> Int {
   expect @carrier.upload(@leg(id), [(0, 5), (10, 9), (20, 5)]).status() == 200
   expect @hand_over(id, @warehouse, 20).int_at("id") == 2
   id
-}
-
-test "the database keeps each reading from coming before its leg" {
-  with_company(company => {
-    _ = company.handed_over()
-    statements: List<sql.Statement> = [
-      "insert into reading values (1, '2027-01-31 23:59:59Z', 5)",
-      "insert into reading values (1, '2027-02-01 00:05Z', 5), (2, '2027-02-01 00:19:59Z', 5)",
-      "update leg set started_at = started_at + interval '1 second' where id = 1",
-    ]
-    for statement in statements {
-      expect refusal(statement).contains("no_reading_precedes_its_leg")
-    }
-  })
-}
-
-test "a later start and a reading from before it can't both be saved, even with no lock" {
-  with_company(company => {
-    _ = company.ship()
-    reading: List<sql.Statement> = ["insert into reading values (1, '2027-02-01 00:05Z', 5)"]
-    later_start: List<sql.Statement> = [
-      "update leg set started_at = '2027-02-01 00:10Z'",
-      "update shipment set assessed_until = '2027-02-01 00:10Z'",
-    ]
-    (first, second) = simulate(
-      only: [],
-      () => tasks.all(() => refusal_of_all(reading), () => refusal_of_all(later_start)),
-    )
-    expect [first, second].count(outcome => outcome == "it was accepted") == 1
-    expect (first + second).contains("no_reading_precedes_its_leg")
-  })
 }
 
 test "the database keeps the legs following one another, from the start to the delivery" {

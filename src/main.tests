@@ -1,8 +1,11 @@
 // Checks that cover the whole server.
 import keys
+import sql
 import server/access_test { Customer }
+import server/db { Schema }
 import server/scenarios { kill, start }
 import server/test_db
+import ./database
 import ./scenes {
   admin, chilled, enroll, minutes, product_body, shipment_body, test_keys, with_company,
   with_server,
@@ -94,10 +97,16 @@ fn set_up_custodian(name: Str) -> Customer {
   }
 }
 
+// The access test learns what an id is from where it was shown, so a leg's mustn't be an account's.
+fn with_distinct_leg_ids(scene: fn()) {
+  restart: Sql = "alter sequence leg_id_seq restart 1000"
+  test_db.run(main, database.Migrations.steps, inserts: [restart], scene)
+}
+
 // This finds each route by itself, including any that are added later, and fails if one custodian
 // can see or change another's data, or use a route that's for staff, or if any role can
 // change what isn't theirs to.
 test "each route keeps custodians apart, and each role to its own job" {
   set_time_limit(5m)
-  access_test.run(with_server, set_up_custodian, read_rows: test_db.rows)
+  access_test.run(with_distinct_leg_ids, set_up_custodian, read_rows: test_db.rows)
 }

@@ -69,15 +69,15 @@ type Condition = safe | excursion | unknown
 
 pub fn Shipment.last_leg(self) -> Leg { @legs[@legs.size - 1] }
 
-fn Leg.has_ended_before(self, minute: Int) -> Bool { (@end else minute) < minute }
+fn Leg.is_outside(self, minute: Int) -> Bool { minute < @start or (@end else minute) < minute }
 
 pub fn Leg.set_aside(self) -> List<(Int, F64)> {
-  @readings.filter(reading => @has_ended_before(reading.0))
+  @readings.filter(reading => @is_outside(reading.0))
 }
 
 // The ones that count.
 fn Shipment.readings(self) -> List<(Int, F64)> {
-  @legs.flat_map(leg => leg.readings.filter(reading => not leg.has_ended_before(reading.0)))
+  @legs.flat_map(leg => leg.readings.filter(reading => not leg.is_outside(reading.0)))
 }
 
 fn Shipment.is_out(self, celsius: F64) -> Bool {
@@ -146,7 +146,7 @@ pub fn Leg.listed_readings(self) -> List<Reading> {
   @readings.sorted_by(reading => reading).map(((minute, celsius)) => Reading {
     at: moment(minute),
     celsius,
-    set_aside: @has_ended_before(minute),
+    set_aside: @is_outside(minute),
   })
 }
 
@@ -195,7 +195,6 @@ fn Shipment.upload(
   room: Room,
 ) -> Int {
   if custodian_id != @legs[index].custodian_id { return 404 }
-  if readings.any(((minute, _)) => minute < @legs[index].start) { return 400 }
 
   var legs = copy @legs
   for reading in readings { legs[index].readings.push_unique(reading) }

@@ -72,7 +72,7 @@ test "an upload that's refused for another reason changes nothing, even if it wo
   with_little_room(company => {
     id = company.nearly_full()
     (leg, before) = (company.leg(id), company.shipment(id).body)
-    expect company.carrier.upload(leg, [(5, 30), (10, 30), (-1, 30)]).status() == 400
+    expect company.carrier.upload(leg, [(5, 30), (10, 30), (99_999, 30)]).status() == 400
     expect company.warehouse.upload(leg, [(5, 30), (10, 30)]).status() == 404
     expect company.shipment(id).body == before
   })

@@ -50,8 +50,7 @@ data NewReading is Row { leg_id: Int, at: Timestamp, celsius: Celsius }
 
 fn admit_reading(leg: Leg, field: Str, reading: Reading) -> NewReading {
   at = instants.timestamp(instants.reported(field, reading.at))
-  new = NewReading { leg_id: leg.id, at, celsius: reading.celsius }
-  error.check_field(field, if leg.started_at <= at { new } else { none }, "is outside this leg")
+  NewReading { leg_id: leg.id, at, celsius: reading.celsius }
 }
 
 // Each change reads all of a shipment's readings, so there has to be a limit. The smaller one keeps

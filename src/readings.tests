@@ -61,7 +61,7 @@ test "one bad reading refuses its whole batch" {
   with_company(company => {
     leg = company.leg(company.ship())
     for (bad, field) in [
-      ((-1, 5.0), "at"),
+      ((-40_000_000, 5.0), "at"),
       ((99_999, 5.0), "at"),
       ((1, -300.0), "celsius"),
       ((1, 8.004), "celsius"),

@@ -1,18 +1,22 @@
-// Loggers run on after their leg has ended. Those readings are set aside: they're kept, but don't
-// count. That's worked out from the leg's end each time, and never stored, so it doesn't matter
-// whether the reading or the end was recorded first.
+// Loggers start early and run on. Readings from outside their leg are set aside: they're kept, but
+// don't count. That's worked out from the leg's times whenever it's needed, and never stored, so it
+// doesn't matter which was recorded first, or whether those times have been corrected.
 import ./timeline { Instant, Reading }
 
-// A stored reading, with the end of the leg that it was sent for.
-pub data LegReading { reading: Reading, leg_end: Instant? }
+pub data LegTimes { start: Instant, end: Instant? }
 
-// One that's exactly at the end counts, so both custodians may have one at a handover.
-pub fn is_set_aside(at: Instant, leg_end: Instant?) -> Bool { leg_end is some(end) and at > end }
+// A stored reading, with the times of the leg that it was sent for.
+pub data LegReading { reading: Reading, leg: LegTimes }
+
+// One that's exactly at either end counts, so both custodians may have one at a handover.
+pub fn LegTimes.sets_aside(self, at: Instant) -> Bool {
+  at < @start or (@end is some(end) and at > end)
+}
 
 pub fn LegReading.counts(self) -> Bool {
-  claim result == (@reading.at <= (@leg_end else @reading.at))
+  claim result == (@leg.start <= @reading.at <= (@leg.end else @reading.at))
 
-  not is_set_aside(@reading.at, @leg_end)
+  not @leg.sets_aside(@reading.at)
 }
 
 pub fn counted(stored: [LegReading]) -> List<Reading> {

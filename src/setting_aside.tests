@@ -124,7 +124,7 @@ test "a reading that's set aside marks a release only if it's out of range" {
     released = company.shipment(id).body
 
     expect company.carrier.upload(leg, [(25, 5)]).int_at("set_aside") == 1
-    for bad_minute in [-1, 99_999] {
+    for bad_minute in [-40_000_000, 99_999] {
       expect company.carrier.upload(leg, [(bad_minute, 22), (30, 22)]).status() == 400
     }
 
@@ -152,5 +152,22 @@ test "a reading at the leg's end counts, and one a second later is set aside" {
     )
     expect reply.body == `{"added":2,"repeated":1,"set_aside":1}`
     expect company.out_of_range(id) == (1, 1)
+  })
+}
+
+test "a reading at the leg's start counts, and one a second earlier is set aside" {
+  with_company(company => {
+    id = company.delivered([])
+    path = "/legs/{company.leg(id)}/readings"
+    reply = company.carrier.client.post(path, """
+      \{"readings":[
+        \{"at":"2027-01-31T23:59:59.900Z","celsius":9},
+        \{"at":"2027-02-01T00:00:00Z","celsius":9}]}
+      """)
+    expect reply.body == `{"added":2,"repeated":0,"set_aside":1}`
+    expect company.out_of_range(id) == (1, 1)
+
+    listed = company.sam.get(path)
+    expect [0, 1].map(i => listed.json_at("items.{i}.set_aside")) == ["true", "false"]
   })
 }

@@ -166,7 +166,7 @@ pub proof fn order_never_marks_a_decision(
   exposure.order_and_repeats_are_ignored(counted(stored), counted(reloaded), limits, custody)
 }
 
-// Readings from after their leg's end change nothing but the count of those that are set aside and
+// Readings from outside their leg change nothing but the count of those that are set aside and
 // out of range. So if they're in range, they mark no decision.
 pub proof fn setting_aside_changes_no_other_figure(
   stored: [LegReading],
@@ -177,7 +177,9 @@ pub proof fn setting_aside_changes_no_other_figure(
   readings_refused: Bool,
 ) {
   require custody.covers(counted(stored)), is_permutation(reloaded, stored + late)
-  require every one in late { one.leg_end is some(end) and one.reading.at > end }
+  require every one in late {
+    one.reading.at < one.leg.start or (one.leg.end is some(end) and one.reading.at > end)
+  }
 
   spec found = exposure.assess(counted(stored), limits, custody)
   claim exposure.assess(counted(reloaded), limits, custody) == found
