@@ -192,6 +192,16 @@ pub Decisions is row_ids.Table {
 
 pub fn decisions(_: Staff<Bearer>) -> sql.Rows<Decisions> { Decisions.rows().read_only() }
 
+pub type Corrections {}
+Corrections is tables.Shared { name = "correction" }
+
+pub Corrections is row_ids.Table {
+  Key = Int
+  fn column() -> row_ids.Column { Corrections.whole().ids_in("id") }
+}
+
+pub fn corrections(_: Staff<Bearer>) -> sql.Rows<Corrections> { Corrections.rows().read_only() }
+
 pub fn shipments(_: Staff<Bearer>) -> sql.Rows<Shipments> { Shipments.rows().read_only() }
 
 // Adding a shipment is the one write that needs no lock.
@@ -264,4 +274,15 @@ pub fn lock_own_leg(custodian: Custodian, edit tx: Tx, leg_id: Int) -> OwnLeg {
 
 pub fn OwnLeg.readings(self) -> sql.Writable<Readings, sql.Everyone> {
   Readings.rows().restrict_to("leg_id = {@leg_id}")
+}
+
+// Holding this is the only way to correct a shipment.
+pub check Correcting { pub readonly locked: Locked, pub readonly staff: Staff<Bearer> }
+
+pub fn lock_to_correct(quality: Quality, edit tx: Tx, id: Int) -> Correcting {
+  Correcting { locked: lock_shipment(quality.staff, edit tx, id), staff: quality.staff }
+}
+
+pub fn Correcting.corrections(self) -> sql.Writable<Corrections, sql.Everyone> {
+  Corrections.rows().restrict_to("shipment_id = {@locked.shipment_id}")
 }

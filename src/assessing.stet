@@ -59,12 +59,13 @@ pub fn timeline_of(staff: Staff<Bearer>, edit tx: Tx, shipment_id: Int, limits: 
 pub data Reassessed { before: Assessment, after: Assessment }
 
 // Call this after any change to a shipment's readings or legs, to give it new limits, or when it
-// has had no room for an upload.
+// has had no room for an upload. Call it once for each correction.
 pub fn reassess(
   edit tx: Tx,
   locked: Locked,
   new_limits: Limits? = none,
   had_no_room: Bool = false,
+  was_corrected: Bool = false,
 ) -> Reassessed {
   before = row.required(tx.find<ShipmentRow>(locked.shipment(), locked.shipment_id))
   limits = new_limits else before.assessment.limits
@@ -77,7 +78,8 @@ pub fn reassess(
   }
 
   readings_refused = before.assessment.readings_refused or had_no_room
-  assessment = Assessment.of(readings, limits, found, readings_refused)
+  corrections = before.assessment.corrections + if was_corrected { 1 } else { 0 }
+  assessment = Assessment.of(readings, limits, found, readings_refused, corrections)
   after = ShipmentRow {
     id: before.id,
     assessed_until: instants.timestamp(found.until),

@@ -330,5 +330,51 @@ pub Migrations is db.Schema {
         drop function check_new_readings, check_leg_times
         """,
     ).block_rollback(),
+    // `leg_id` has no foreign key, since the record outlasts a leg that's removed. An older build
+    // would leave the count out of a decision.
+    db.step(
+      "create_correction",
+      """
+        alter table shipment add corrections bigint not null default 0;
+        alter table decision add corrections bigint not null default 0;
+        create table correction (
+          id bigserial primary key,
+          shipment_id bigint not null references shipment,
+          kind text not null,
+          leg_id bigint,
+          custodian_id bigint references account,
+          at timestamptz,
+          count bigint,
+          reason text not null,
+          corrected_by bigint not null references account,
+          corrected_at timestamptz not null default now(),
+          revision bigint not null,
+          legs_before jsonb not null,
+          unique (shipment_id, revision))
+        """,
+    ).block_rollback(),
+    db_rules.on_insert(
+      "only_quality_corrects",
+      "correction",
+      "exists (select 1 from account where account.id = new.corrected_by and account.role = 'quality')",
+    ),
+    db_rules.on_update("correction_is_final", "correction", "false"),
+    db_rules.on_delete("correction_is_kept", "correction", "false"),
+    // With standing_follows_decisions, these have each correction mark a decision.
+    db_rules.always(
+      "corrections_are_counted",
+      "shipment",
+      "corrections = (select count(*) from correction c where c.shipment_id = shipment.id)",
+    ),
+    db_rules.on_update(
+      "correction_raises_the_revision",
+      "shipment",
+      "new.revision > old.revision or new.corrections = old.corrections",
+    ),
+    db_rules.on_insert(
+      "decision_is_on_current_corrections",
+      "decision",
+      "new.corrections = (select s.corrections from shipment s where s.id = new.shipment_id)",
+    ),
   ]
 }

@@ -193,3 +193,26 @@ test "the database keeps a refusal for good, and never beside a verdict of withi
     expect refusal_of_all(decided_again()).contains("decision_is_on_current_refusal")
   })
 }
+
+test "the database keeps each correction as quality staff made it, and has it mark a decision" {
+  with_company(company => {
+    id = company.delivered([(60, 5)])
+    _ = scenes.decide(company.quinn, id, "released", company.revision(id))
+    expect company.correct(id, scenes.undo_delivery()).status() == 201
+    expect refusal("update correction set reason = 'x'").contains("correction_is_final")
+    expect refusal("delete from correction").contains("correction_is_kept")
+    expect refusal_of_all(decided_again()).contains("decision_is_on_current_corrections")
+
+    counted: sql.Statement = "update shipment set corrections = 2"
+    expect refusal(corrected_by(2)).contains("corrections_are_counted")
+    expect refusal_of_all([corrected_by(2), counted]).contains("correction_raises_the_revision")
+    expect refusal_of_all([corrected_by(3), counted]).contains("only_quality_corrects")
+  })
+}
+
+fn corrected_by(account_id: Int) -> sql.Statement {
+  """
+    insert into correction (shipment_id, kind, reason, corrected_by, revision, legs_before)
+    values (1, 'undo_delivery', 'x', {account_id}, 99, '[]')
+    """
+}

@@ -25,6 +25,7 @@ fn writes(custodian_id: Int) -> List<(Text, Text, Text)> {
     ("POST", "/shipments/:id/delivery", json.object().text("at", at(10)).finish()),
     ("POST", "/shipments/:id/adopt-limits", "\{}"),
     ("POST", "/shipments/:id/decisions", `{"outcome":"released","revision":0}`),
+    ("POST", "/shipments/:id/corrections", `{"kind":"undo_delivery","revision":1,"reason":"x"}`),
     ("POST", "/legs/:id/readings", "\{\"readings\":[\{\"at\":\"{at(5)}\",\"celsius\":5}]}"),
   ]
 }
@@ -33,7 +34,8 @@ fn everything_saved() -> List<List<Text?>> {
   test_db.rows("""
     select product::text from product union all select shipment::text from shipment
     union all select leg::text from leg union all select reading::text from reading
-    union all select decision::text from decision order by 1
+    union all select decision::text from decision
+    union all select correction::text from correction order by 1
     """)
 }
 
@@ -45,6 +47,7 @@ fn race_with_ending(index: Int, ending: Ending, body_takes: Duration) {
     _ = company.ship()
     _ = company.quinn.put("/products/1/limits", chilled(budget_minutes: 1))
     (method, pattern, body) = writes(company.warehouse.id)[index]
+    if pattern.ends_with("/corrections") { _ = company.deliver(1, 10) }
     leaver = if pattern.starts_with("/legs/") { company.carrier } else { enroll("Lee", "quality") }
     client = leaver.client.with_slow_body(body_takes)
 

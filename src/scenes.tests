@@ -53,6 +53,9 @@ pub fn moment(minute: Int) -> Moment {
 
 pub fn at(minute: Int) -> Text { time.format(moment(minute)) }
 
+// As a reply has it.
+pub fn shown(minute: Int) -> Text { at(minute).replace(".000Z", "Z") }
+
 // Quinn is quality staff, Sam is other staff, and the product is `chilled()`.
 pub data Company {
   quinn: TestClient,
@@ -170,4 +173,52 @@ pub fn Company.delivered(self, readings: [(Int, F64)], reference: Str = "S-1") -
   id = @ship(reference)
   expect @carrier.upload(@leg(id), readings).status() == 200 and @deliver(id, 60).status() == 200
   id
+}
+
+// Returns how many out-of-range readings count, and how many are set aside.
+pub fn Company.out_of_range(self, id: Int) -> (Int, Int) {
+  shipment = @shipment(id)
+  (
+    shipment.int_at("assessment.out_of_range_readings"),
+    shipment.int_at("assessment.set_aside_out_of_range"),
+  )
+}
+
+// Returns a shipment's verdict, and its totals in minutes.
+pub fn Company.outcome(self, id: Int) -> (Text, List<F64>) {
+  shipment = @shipment(id)
+  (shipment.text_at("assessment.verdict"), minutes(shipment))
+}
+
+// ## Corrections
+// Each of these returns a kind and its fields, as members of a JSON object.
+
+pub fn move_delivery(minute: Int) -> Text { "\"kind\":\"move_delivery\",\"at\":\"{at(minute)}\"" }
+
+pub fn undo_delivery() -> Text { `"kind":"undo_delivery"` }
+
+pub fn correct(client: TestClient, shipment: Int, revision: Int, fields: Str) -> Reply {
+  body = "\{{fields},\"revision\":{revision},\"reason\":\"A mistake\"}"
+  client.post("/shipments/{shipment}/corrections", body)
+}
+
+pub fn Company.correct(self, shipment: Int, fields: Str) -> Reply {
+  correct(@quinn, shipment, @revision(shipment), fields)
+}
+
+// All that a correction could change.
+pub fn Company.everything(self, id: Int) -> List<Text> {
+  legs = @sam.get("/legs?shipment_id={id}")
+  [@shipment(id).body, legs.body, @sam.get("/shipments/{id}/corrections").body] + List.filled_by(
+    legs.int_at("items.size"),
+    i => @sam.get("/legs/{legs.int_at("items.{i}.id")}/readings").body,
+  )
+}
+
+// Returns the code of a correction's 409, which must change nothing.
+pub fn Company.refusal(self, shipment: Int, fields: Str) -> Text {
+  before = @everything(shipment)
+  reply = @correct(shipment, fields)
+  expect reply.status() == 409 and @everything(shipment) == before
+  reply.text_at("code")
 }

@@ -57,15 +57,6 @@ test "a hot warehouse is over budget if the handover is recorded before the carr
   })
 }
 
-// Returns how many out-of-range readings count, and how many are set aside.
-fn Company.out_of_range(self, id: Int) -> (Int, Int) {
-  shipment = @shipment(id)
-  (
-    shipment.int_at("assessment.out_of_range_readings"),
-    shipment.int_at("assessment.set_aside_out_of_range"),
-  )
-}
-
 test "only quality staff can date a delivery back past an excursion" {
   with_company(company => {
     company.set_budget(10)

@@ -14,6 +14,7 @@ pub data Assessment is Json, Row {
   out_of_range_readings: Int,
   set_aside_out_of_range: Int,
   readings_refused: Bool,  // An upload was turned away for want of room, so data is missing.
+  corrections: Int,        // How many have been made, so that each is news.
 } where not (readings_refused and verdict == :within_budget)
 
 // `found` is the exposure that these limits give, with those of the readings that count.
@@ -22,10 +23,12 @@ pub fn Assessment.of(
   limits: Limits,
   found: Exposure,
   readings_refused: Bool,
+  corrections: Int,
 ) -> Assessment {
   claim result.limits == limits
     and result.totals == found.totals
     and result.readings_refused == readings_refused
+    and result.corrections == corrections
   claim (result.verdict == :over_budget) == (found.verdict == :over_budget)
   claim (result.verdict == :within_budget)
     == (found.verdict == :within_budget and not readings_refused)
@@ -49,6 +52,7 @@ pub fn Assessment.of(
       one => not one.counts() and not limits.is_safe(one.reading.celsius)
     ),
     readings_refused,
+    corrections,
   }
 }
 
@@ -105,6 +109,7 @@ pub proof fn late_breach_is_always_reviewed(
   limits: Limits,
   custody: Custody,
   readings_refused: Bool,
+  corrections: Int,
 ) {
   require custody.covers(counted(stored)), custody.covers(counted(reloaded))
   require is_permutation(reloaded, stored + late)
@@ -118,12 +123,14 @@ pub proof fn late_breach_is_always_reviewed(
       limits,
       exposure.assess(counted(stored), limits, custody),
       readings_refused,
+      corrections,
     ),
     Assessment.of(
       reloaded,
       limits,
       exposure.assess(counted(reloaded), limits, custody),
       readings_refused,
+      corrections,
     ),
   )
   claim if standing.decision is not none { next.needs_review }
@@ -146,6 +153,7 @@ pub proof fn order_never_marks_a_decision(
   limits: Limits,
   custody: Custody,
   readings_refused: Bool,
+  corrections: Int,
 ) {
   require custody.covers(counted(stored)), is_permutation(reloaded, stored)
   claim standing.after_assessment(
@@ -154,12 +162,14 @@ pub proof fn order_never_marks_a_decision(
       limits,
       exposure.assess(counted(stored), limits, custody),
       readings_refused,
+      corrections,
     ),
     Assessment.of(
       reloaded,
       limits,
       exposure.assess(counted(reloaded), limits, custody),
       readings_refused,
+      corrections,
     ),
   ) == standing
 
@@ -175,6 +185,7 @@ pub proof fn setting_aside_changes_no_other_figure(
   limits: Limits,
   custody: Custody,
   readings_refused: Bool,
+  corrections: Int,
 ) {
   require custody.covers(counted(stored)), is_permutation(reloaded, stored + late)
   require every one in late {
@@ -184,8 +195,8 @@ pub proof fn setting_aside_changes_no_other_figure(
   spec found = exposure.assess(counted(stored), limits, custody)
   claim exposure.assess(counted(reloaded), limits, custody) == found
 
-  spec before = Assessment.of(stored, limits, found, readings_refused)
-  spec after = Assessment.of(reloaded, limits, found, readings_refused)
+  spec before = Assessment.of(stored, limits, found, readings_refused, corrections)
+  spec after = Assessment.of(reloaded, limits, found, readings_refused, corrections)
   claim after == Assessment { ..before, set_aside_out_of_range: after.set_aside_out_of_range }
   claim after.set_aside_out_of_range
     == before.set_aside_out_of_range + late.count(one => is_out_of_range(one.reading, limits))
@@ -201,8 +212,9 @@ pub proof fn refusal_is_never_hidden(
   stored: [LegReading],
   limits: Limits,
   found: Exposure,
+  corrections: Int,
 ) {
-  spec after = Assessment.of(stored, limits, found, readings_refused: true)
+  spec after = Assessment.of(stored, limits, found, readings_refused: true, corrections)
   claim after.verdict != :within_budget
   claim if not before.readings_refused and standing.decision is not none {
     standing.after_assessment(before, after).needs_review

@@ -1,0 +1,147 @@
+// Quality staff put mistakes right, and each correction stays on record.
+import error
+import format
+import json { Json }
+import sql { Row }
+import time { Timestamp }
+import server/db { Page, Tx }
+import server/http { Created, Staff }
+import server/owned
+import server/row
+import server/row_ids { Id }
+import server/verbs { Verbs }
+import ./access { Bearer, Correcting, Corrections, Quality }
+import ./assessing
+import ./instants
+import ./journey { Change, Journey, Refusal, Turn }
+
+pub fn add_routes(edit router: http.Router<Bearer>) {
+  router.query("GET /shipments/:id/corrections", list_corrections)
+  router.with(assessing.route_options, group => {
+    group.change("POST /shipments/:id/corrections", correct)
+  })
+}
+
+// ## The record
+
+type Kind = move_delivery | undo_delivery
+Kind is Json, Row
+
+// What was done. A field that its kind doesn't have is left out.
+data Details is Json, Row {
+  kind: Kind,
+  leg_id: Int? = none,
+  custodian_id: Int? = none,
+  at: Timestamp? = none,
+  count: Int? = none,
+}
+
+data Leg is Row { id: Int, custodian_id: Int, started_at: Timestamp, ended_at: Timestamp? }
+Leg is Json { writes_null = true }
+
+data Correction is Json, Row {
+  id: Id<Corrections>,
+  details: format.Flat<Details>,
+  reason: Text,
+  corrected_by: Int,
+  corrected_at: Timestamp,
+  revision: Int,
+  legs_before: json.AsText<List<Leg>>,
+}
+
+fn list_corrections(
+  staff: Staff<Bearer>,
+  edit tx: Tx,
+  id: Int,
+  paging: owned.Wanted<100>,
+) -> Page<Correction> {
+  _ = error.found(tx.one<Int>("select id from {access.shipments(staff)} where id = {id}"))
+  tx.page<Correction>(access.corrections(staff).where("shipment_id = {id}"), "id", paging.page())
+}
+
+// ## Checking a request
+
+data MoveDelivery { at: Timestamp }
+
+type Asked = move_delivery(MoveDelivery) | undo_delivery
+Asked is Json { tag = :member("kind") }
+
+type Reason = Text where 1 <= it.char_count() <= 4000
+data NewCorrection is Json { revision: Int, reason: Reason, asked: format.Flat<Asked> }
+
+// Fails with 400 if a field is bad.
+fn admit(asked: Asked) -> (Details, Change) {
+  match asked {
+    :move_delivery(fields) => {
+      at = instants.reported("at", fields.at)
+      (Details { kind: :move_delivery, at: instants.timestamp(at) }, :move_delivery(at))
+    }
+    :undo_delivery => (Details { kind: :undo_delivery }, :undo_delivery)
+  }
+}
+
+// ## Making a correction
+
+fn journey_of(legs: [Leg]) -> Journey {
+  last = legs.last() else panic("a shipment always has its first leg")
+  Journey {
+    turns: legs.map(leg => Turn {
+      leg_id: leg.id,
+      custodian_id: leg.custodian_id,
+      start: instants.of(leg.started_at),
+    }),
+    delivered_at: last.ended_at.map(end => instants.of(end)),
+  }
+}
+
+fn correct_custody(edit tx: Tx, correcting: Correcting, legs: [Leg], change: Change) {
+  next = journey_of(legs).corrected(change)
+  for i, leg in legs {
+    ended_at = next.end_of(i).map(end => instants.timestamp(end))
+    tx.save(correcting.locked.legs(), leg, Leg { ..leg, ended_at })
+  }
+
+  delivered_at = next.delivered_at.map(at => instants.timestamp(at))
+  tx.must_change("update {correcting.locked.shipment()} set delivered_at = {delivered_at}")
+}
+
+data CorrectionRow is Row {
+  shipment_id: Int,
+  details: Details,
+  reason: Text,
+  corrected_by: Int,
+  revision: Int,
+  legs_before: json.AsText<List<Leg>>,
+}
+
+fn make_correction(edit tx: Tx, correcting: Correcting, new: NewCorrection) -> Correction {
+  locked = correcting.locked
+  legs = tx.all<Leg>("select * from {locked.legs()} order by started_at")
+  (details, change) = admit(new.asked.value)
+  revision = row.required(tx.one<Int>("select revision from {locked.shipment()}"))
+  if new.revision != revision { fail Refusal.stale_revision }
+
+  correct_custody(edit tx, correcting, legs, change)
+  tx.insert(correcting.corrections(), CorrectionRow {
+    shipment_id: locked.shipment_id,
+    details,
+    reason: new.reason,
+    corrected_by: correcting.staff.id.account_id,
+    revision,
+    legs_before: json.AsText(legs),
+  })
+
+  _ = assessing.reassess(edit tx, locked, was_corrected: true)
+  row.required(
+    tx.one<Correction>("select * from {correcting.corrections()} where revision = {revision}")
+  )
+}
+
+fn correct(quality: Quality, edit tx: Tx, id: Int, new: NewCorrection) -> Created<Correction> {
+  correcting = access.lock_to_correct(quality, edit tx, id)
+  made = make_correction(edit tx, correcting, new) catch Refusal(refusal) {
+    fail error.conflict(refusal.message, code: refusal.code)
+  }
+
+  Created(made)
+}

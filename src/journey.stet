@@ -1,0 +1,47 @@
+// The rules for correcting a shipment's custody.
+import error { Sentence }
+import ./timeline { Instant }
+
+pub data Turn { leg_id: Int, custodian_id: Int, start: Instant }
+
+// Each turn ends as the next begins, and the last on delivery.
+pub data Journey { turns: List<Turn>, delivered_at: Instant? }
+
+pub fn Journey.end_of(self, index: Int) -> Instant? {
+  @turns.get(index + 1)?.start else @delivered_at
+}
+
+// Every leg lasts at least a second.
+fn Journey.is_in_order(self) -> Bool {
+  every i in 0..@turns.size {
+    if @end_of(i) is some(end) { @turns[i].start < end } else { true }
+  }
+}
+
+pub type Change = move_delivery(at: Instant) | undo_delivery
+
+// In order of precedence.
+pub table Refusal    | code: Sentence       | message: Sentence {
+  stale_revision     | "stale_revision"     | "The shipment is at another revision, so look at it again."
+  not_delivered      | "not_delivered"      | "The shipment hasn't been delivered."
+  out_of_order       | "out_of_order"       | "Each leg has to last at least a second, and lie within the journey."
+  nothing_to_correct | "nothing_to_correct" | "That wouldn't change anything."
+}
+
+pub fn Journey.corrected(self, change: Change) -> Journey {
+  var next = copy self
+  match change {
+    :move_delivery(at) => {
+      if @delivered_at is none { fail Refusal.not_delivered }
+      next.delivered_at = at
+    }
+    :undo_delivery => {
+      if @delivered_at is none { fail Refusal.not_delivered }
+      next.delivered_at = none
+    }
+  }
+
+  if not next.is_in_order() { fail Refusal.out_of_order }
+  if next == self { fail Refusal.nothing_to_correct }
+  next
+}
