@@ -176,7 +176,7 @@ pub type Legs {}
 
 Legs is tables.Shared {
   name = "leg"
-  fixed = ["shipment_id", "custodian_id", "started_at"]
+  fixed = ["shipment_id", "custodian_id"]
 }
 
 pub type Readings {}

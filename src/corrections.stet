@@ -10,8 +10,9 @@ import server/owned
 import server/row
 import server/row_ids { Id }
 import server/verbs { Verbs }
-import ./access { Bearer, Correcting, Corrections, Quality }
+import ./access { Bearer, Correcting, Corrections, Locked, Quality }
 import ./assessing
+import ./custody
 import ./instants
 import ./journey { Change, Journey, Refusal, Turn }
 
@@ -24,7 +25,7 @@ pub fn add_routes(edit router: http.Router<Bearer>) {
 
 // ## The record
 
-type Kind = move_delivery | undo_delivery
+type Kind = move_start | move_delivery | undo_delivery | insert_leg
 Kind is Json, Row
 
 // What was done. A field that its kind doesn't have is left out.
@@ -61,22 +62,48 @@ fn list_corrections(
 
 // ## Checking a request
 
+data MoveStart { leg_id: Int, at: Timestamp }
 data MoveDelivery { at: Timestamp }
+data InsertLeg { custodian_id: Int, at: Timestamp }
 
-type Asked = move_delivery(MoveDelivery) | undo_delivery
+type Asked =
+  | move_start(MoveStart)
+  | move_delivery(MoveDelivery)
+  | undo_delivery
+  | insert_leg(InsertLeg)
+
 Asked is Json { tag = :member("kind") }
 
 type Reason = Text where 1 <= it.char_count() <= 4000
 data NewCorrection is Json { revision: Int, reason: Reason, asked: format.Flat<Asked> }
 
+fn index_of(legs: [Leg], leg_id: Int) -> Int {
+  error.check_field("leg_id", legs.find_where(leg => leg.id == leg_id), "isn't this shipment's")
+}
+
 // Fails with 400 if a field is bad.
-fn admit(asked: Asked) -> (Details, Change) {
+fn admit(edit tx: Tx, correcting: Correcting, legs: [Leg], asked: Asked) -> (Details, Change) {
   match asked {
+    :move_start(fields) => {
+      at = instants.reported("at", fields.at)
+      (
+        Details { kind: :move_start, leg_id: fields.leg_id, at: instants.timestamp(at) },
+        :move_start(index_of(legs, fields.leg_id), at),
+      )
+    }
     :move_delivery(fields) => {
       at = instants.reported("at", fields.at)
       (Details { kind: :move_delivery, at: instants.timestamp(at) }, :move_delivery(at))
     }
     :undo_delivery => (Details { kind: :undo_delivery }, :undo_delivery)
+    :insert_leg(InsertLeg { custodian_id, at: time }) => {
+      at = instants.reported("at", time)
+      custody.check_custodian(correcting.staff, edit tx, custodian_id)
+      (
+        Details { kind: :insert_leg, custodian_id, at: instants.timestamp(at) },
+        :insert_leg(custodian_id, at),
+      )
+    }
   }
 }
 
@@ -94,15 +121,35 @@ fn journey_of(legs: [Leg]) -> Journey {
   }
 }
 
-fn correct_custody(edit tx: Tx, correcting: Correcting, legs: [Leg], change: Change) {
+fn leg_of(journey: Journey, index: Int, id: Int) -> Leg {
+  Leg {
+    id,
+    custodian_id: journey.turns[index].custodian_id,
+    started_at: instants.timestamp(journey.turns[index].start),
+    ended_at: journey.end_of(index).map(end => instants.timestamp(end)),
+  }
+}
+
+// Returns the id of the leg that it inserted, if any. That's saved last, since the database never
+// has two open legs.
+fn correct_custody(edit tx: Tx, locked: Locked, legs: [Leg], change: Change) -> Int? {
   next = journey_of(legs).corrected(change)
-  for i, leg in legs {
-    ended_at = next.end_of(i).map(end => instants.timestamp(end))
-    tx.save(correcting.locked.legs(), leg, Leg { ..leg, ended_at })
+  for leg in legs {
+    index = next.turns.find_where(turn => turn.leg_id == leg.id) else panic("no leg is removed")
+    tx.save(locked.legs(), leg, leg_of(next, index, leg.id))
   }
 
   delivered_at = next.delivered_at.map(at => instants.timestamp(at))
-  tx.must_change("update {correcting.locked.shipment()} set delivered_at = {delivered_at}")
+  tx.must_change("update {locked.shipment()} set delivered_at = {delivered_at}")
+
+  index = try next.turns.find_where(turn => turn.leg_id is none)
+  (turn, ended_at) = (next.turns[index], next.end_of(index).map(end => instants.timestamp(end)))
+  tx.execute_one<Int>("""
+    insert into {locked.legs()} (shipment_id, custodian_id, started_at, ended_at)
+    values ({locked.shipment_id}, {turn.custodian_id}, {instants.timestamp(turn.start)},
+      {ended_at})
+    returning id
+    """)
 }
 
 data CorrectionRow is Row {
@@ -117,14 +164,14 @@ data CorrectionRow is Row {
 fn make_correction(edit tx: Tx, correcting: Correcting, new: NewCorrection) -> Correction {
   locked = correcting.locked
   legs = tx.all<Leg>("select * from {locked.legs()} order by started_at")
-  (details, change) = admit(new.asked.value)
+  (details, change) = admit(edit tx, correcting, legs, new.asked.value)
   revision = row.required(tx.one<Int>("select revision from {locked.shipment()}"))
   if new.revision != revision { fail Refusal.stale_revision }
 
-  correct_custody(edit tx, correcting, legs, change)
+  inserted = correct_custody(edit tx, locked, legs, change)
   tx.insert(correcting.corrections(), CorrectionRow {
     shipment_id: locked.shipment_id,
-    details,
+    details: Details { ..details, leg_id: details.leg_id else inserted },
     reason: new.reason,
     corrected_by: correcting.staff.id.account_id,
     revision,

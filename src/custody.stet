@@ -12,6 +12,7 @@ import ./access { Bearer, Locked }
 import ./assessing
 import ./exposure { Totals }
 import ./instants
+import ./journey { max_legs }
 import ./timeline { Instant }
 
 pub fn add_routes(edit router: http.Router<Bearer>) {
@@ -47,6 +48,13 @@ fn list_legs(user: MaybeStaff<Bearer>, filter: Filter, paging: owned.Wanted<100>
   db.page<Leg>(rows, "id", paging.page())
 }
 
+pub fn check_custodian(staff: Staff<Bearer>, edit tx: Tx, custodian_id: Int) {
+  custodian = tx.one<Int>(
+    "select id from {access.accounts(staff)} where id = {custodian_id} and role = 'custodian'"
+  )
+  _ = error.check_field("custodian_id", custodian, "isn't a custodian")
+}
+
 // Returns the new leg's id.
 pub fn begin_leg(
   staff: Staff<Bearer>,
@@ -55,10 +63,7 @@ pub fn begin_leg(
   custodian_id: Int,
   start: Instant,
 ) -> Int {
-  custodian = tx.one<Int>(
-    "select id from {access.accounts(staff)} where id = {custodian_id} and role = 'custodian'"
-  )
-  _ = error.check_field("custodian_id", custodian, "isn't a custodian")
+  check_custodian(staff, edit tx, custodian_id)
   row.required(tx.execute_one<Int>("""
     insert into {locked.legs()} (shipment_id, custodian_id, started_at)
     values ({locked.shipment_id}, {custodian_id}, {instants.timestamp(start)}) returning id
@@ -88,8 +93,6 @@ fn reassess_custody(staff: Staff<Bearer>, edit tx: Tx, locked: Locked) {
     )
   }
 }
-
-const max_legs = 100
 
 data Handover is Json { custodian_id: Int, at: Timestamp }
 

@@ -92,5 +92,10 @@ test "a handover that would be one leg too many is refused for that, before it's
     _ = company.warehouse.upload(company.leg(id, 99), [(110, 30)])
     expect company.hand_over(id, company.carrier, 100).text_at("code") == "too_many_legs"
     expect company.deliver(id, 100).status() == 403
+
+    for (minute, code) in [(50, "out_of_order"), (100, "too_many_legs")] {
+      expect company.correct(id, scenes.insert_leg(company.carrier.id, minute)).text_at("code")
+        == code
+    }
   })
 }

@@ -2,7 +2,10 @@
 import error { Sentence }
 import ./timeline { Instant }
 
-pub data Turn { leg_id: Int, custodian_id: Int, start: Instant }
+pub const max_legs = 100
+
+// A leg that's being inserted has no id yet.
+pub data Turn { leg_id: Int?, custodian_id: Int, start: Instant }
 
 // Each turn ends as the next begins, and the last on delivery.
 pub data Journey { turns: List<Turn>, delivered_at: Instant? }
@@ -18,19 +21,26 @@ fn Journey.is_in_order(self) -> Bool {
   }
 }
 
-pub type Change = move_delivery(at: Instant) | undo_delivery
+// An `index` is a position among the turns.
+pub type Change =
+  | move_start(index: Int, at: Instant)
+  | move_delivery(at: Instant)
+  | undo_delivery
+  | insert_leg(custodian_id: Int, at: Instant)
 
 // In order of precedence.
 pub table Refusal    | code: Sentence       | message: Sentence {
   stale_revision     | "stale_revision"     | "The shipment is at another revision, so look at it again."
   not_delivered      | "not_delivered"      | "The shipment hasn't been delivered."
   out_of_order       | "out_of_order"       | "Each leg has to last at least a second, and lie within the journey."
+  too_many_legs      | "too_many_legs"      | "A shipment can have {max_legs} legs."
   nothing_to_correct | "nothing_to_correct" | "That wouldn't change anything."
 }
 
 pub fn Journey.corrected(self, change: Change) -> Journey {
   var next = copy self
   match change {
+    :move_start(index, at) => next.turns[index].start = at
     :move_delivery(at) => {
       if @delivered_at is none { fail Refusal.not_delivered }
       next.delivered_at = at
@@ -39,9 +49,14 @@ pub fn Journey.corrected(self, change: Change) -> Journey {
       if @delivered_at is none { fail Refusal.not_delivered }
       next.delivered_at = none
     }
+    :insert_leg(custodian_id, at) => {
+      before = @turns.find_last_where(turn => turn.start <= at) else fail Refusal.out_of_order
+      next.turns.insert(before + 1, Turn { leg_id: none, custodian_id, start: at })
+    }
   }
 
   if not next.is_in_order() { fail Refusal.out_of_order }
+  if next.turns.size > max_legs { fail Refusal.too_many_legs }
   if next == self { fail Refusal.nothing_to_correct }
   next
 }

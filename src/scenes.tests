@@ -190,12 +190,26 @@ pub fn Company.outcome(self, id: Int) -> (Text, List<F64>) {
   (shipment.text_at("assessment.verdict"), minutes(shipment))
 }
 
+// Returns one flag of each of a leg's readings, as they're listed.
+pub fn Company.flags(self, leg: Int, name: Str) -> List<Bool> {
+  listed = @sam.get("/legs/{leg}/readings")
+  List.filled_by(listed.int_at("items.size"), i => listed.json_at("items.{i}.{name}") == "true")
+}
+
 // ## Corrections
 // Each of these returns a kind and its fields, as members of a JSON object.
+
+pub fn move_start(leg: Int, minute: Int) -> Text {
+  "\"kind\":\"move_start\",\"leg_id\":{leg},\"at\":\"{at(minute)}\""
+}
 
 pub fn move_delivery(minute: Int) -> Text { "\"kind\":\"move_delivery\",\"at\":\"{at(minute)}\"" }
 
 pub fn undo_delivery() -> Text { `"kind":"undo_delivery"` }
+
+pub fn insert_leg(custodian_id: Int, minute: Int) -> Text {
+  "\"kind\":\"insert_leg\",\"custodian_id\":{custodian_id},\"at\":\"{at(minute)}\""
+}
 
 pub fn correct(client: TestClient, shipment: Int, revision: Int, fields: Str) -> Reply {
   body = "\{{fields},\"revision\":{revision},\"reason\":\"A mistake\"}"
