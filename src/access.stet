@@ -176,7 +176,7 @@ pub type Legs {}
 
 Legs is tables.Shared {
   name = "leg"
-  fixed = ["shipment_id", "custodian_id"]
+  fixed = ["shipment_id"]
 }
 
 pub type Readings {}
@@ -264,12 +264,19 @@ pub fn Locked.readings(self) -> sql.Rows<Readings> { readings_on(@legs().read_on
 pub check OwnLeg { pub readonly locked: Locked, leg_id: Int }
 
 // Another custodian's leg gets 404, as if it didn't exist.
+fn shipment_of_own_leg(custodian: Custodian, edit tx: Tx, leg_id: Int) -> Int {
+  error.found(tx.one<Int>("""
+    select shipment_id from {Legs.rows()}
+    where id = {leg_id} and custodian_id = {custodian.bearer.account_id}
+    """))
+}
+
 pub fn lock_own_leg(custodian: Custodian, edit tx: Tx, leg_id: Int) -> OwnLeg {
-  bearer = custodian.bearer
-  shipment_id = tx.one<Int>(
-    "select shipment_id from {Legs.rows()} where id = {leg_id} and custodian_id = {bearer.account_id}"
-  )
-  OwnLeg { locked: lock(bearer, edit tx, error.found(shipment_id)), leg_id }
+  locked = lock(custodian.bearer, edit tx, shipment_of_own_leg(custodian, edit tx, leg_id))
+
+  // A correction may have taken the leg away while this waited for the lock.
+  _ = shipment_of_own_leg(custodian, edit tx, leg_id)
+  OwnLeg { locked, leg_id }
 }
 
 pub fn OwnLeg.readings(self) -> sql.Writable<Readings, sql.Everyone> {

@@ -25,7 +25,7 @@ pub fn add_routes(edit router: http.Router<Bearer>) {
 
 // ## The record
 
-type Kind = move_start | move_delivery | undo_delivery | insert_leg
+type Kind = move_start | move_delivery | undo_delivery | insert_leg | remove_leg | change_custodian
 Kind is Json, Row
 
 // What was done. A field that its kind doesn't have is left out.
@@ -65,30 +65,39 @@ fn list_corrections(
 data MoveStart { leg_id: Int, at: Timestamp }
 data MoveDelivery { at: Timestamp }
 data InsertLeg { custodian_id: Int, at: Timestamp }
+data RemoveLeg { leg_id: Int }
+data ChangeCustodian { leg_id: Int, custodian_id: Int }
 
 type Asked =
   | move_start(MoveStart)
   | move_delivery(MoveDelivery)
   | undo_delivery
   | insert_leg(InsertLeg)
+  | remove_leg(RemoveLeg)
+  | change_custodian(ChangeCustodian)
 
 Asked is Json { tag = :member("kind") }
 
 type Reason = Text where 1 <= it.char_count() <= 4000
 data NewCorrection is Json { revision: Int, reason: Reason, asked: format.Flat<Asked> }
 
-fn index_of(legs: [Leg], leg_id: Int) -> Int {
-  error.check_field("leg_id", legs.find_where(leg => leg.id == leg_id), "isn't this shipment's")
+// A shipment's legs, and the ids of any that have been removed since the caller looked.
+data KnownLegs { legs: [Leg], removed_unseen: List<Int?> }
+
+// Someone who loses a race with a leg's removal sent a good request, so they don't get 400.
+fn KnownLegs.index_of(self, leg_id: Int) -> Int {
+  if @removed_unseen.has(leg_id) { fail Refusal.stale_revision }
+  error.check_field("leg_id", @legs.find_where(leg => leg.id == leg_id), "isn't this shipment's")
 }
 
 // Fails with 400 if a field is bad.
-fn admit(edit tx: Tx, correcting: Correcting, legs: [Leg], asked: Asked) -> (Details, Change) {
+fn admit(edit tx: Tx, correcting: Correcting, known: KnownLegs, asked: Asked) -> (Details, Change) {
   match asked {
     :move_start(fields) => {
       at = instants.reported("at", fields.at)
       (
         Details { kind: :move_start, leg_id: fields.leg_id, at: instants.timestamp(at) },
-        :move_start(index_of(legs, fields.leg_id), at),
+        :move_start(known.index_of(fields.leg_id), at),
       )
     }
     :move_delivery(fields) => {
@@ -104,18 +113,29 @@ fn admit(edit tx: Tx, correcting: Correcting, legs: [Leg], asked: Asked) -> (Det
         :insert_leg(custodian_id, at),
       )
     }
+    :remove_leg(RemoveLeg { leg_id }) =>
+      (Details { kind: :remove_leg, leg_id }, :remove_leg(known.index_of(leg_id)))
+    :change_custodian(ChangeCustodian { leg_id, custodian_id }) => {
+      custody.check_custodian(correcting.staff, edit tx, custodian_id)
+      (
+        Details { kind: :change_custodian, leg_id, custodian_id },
+        :change_custodian(known.index_of(leg_id), custodian_id),
+      )
+    }
   }
 }
 
 // ## Making a correction
 
-fn journey_of(legs: [Leg]) -> Journey {
+fn load_journey(edit tx: Tx, locked: Locked, legs: [Leg]) -> Journey {
+  with_readings = tx.all<Int>("select distinct leg_id from {locked.readings()}")
   last = legs.last() else panic("a shipment always has its first leg")
   Journey {
     turns: legs.map(leg => Turn {
       leg_id: leg.id,
       custodian_id: leg.custodian_id,
       start: instants.of(leg.started_at),
+      has_readings: with_readings.has(leg.id),
     }),
     delivered_at: last.ended_at.map(end => instants.of(end)),
   }
@@ -130,12 +150,13 @@ fn leg_of(journey: Journey, index: Int, id: Int) -> Leg {
   }
 }
 
-// Returns the id of the leg that it inserted, if any. That's saved last, since the database never
-// has two open legs.
+// Returns the id of the leg that it inserted, if any. The database never has two open legs, so a
+// removal is saved first and an insertion last.
 fn correct_custody(edit tx: Tx, locked: Locked, legs: [Leg], change: Change) -> Int? {
-  next = journey_of(legs).corrected(change)
+  next = load_journey(edit tx, locked, legs).corrected(change)
+  if change is :remove_leg(removed) { tx.delete(locked.legs(), legs[removed]) }
   for leg in legs {
-    index = next.turns.find_where(turn => turn.leg_id == leg.id) else panic("no leg is removed")
+    index = next.turns.find_where(turn => turn.leg_id == leg.id) else continue
     tx.save(locked.legs(), leg, leg_of(next, index, leg.id))
   }
 
@@ -164,7 +185,12 @@ data CorrectionRow is Row {
 fn make_correction(edit tx: Tx, correcting: Correcting, new: NewCorrection) -> Correction {
   locked = correcting.locked
   legs = tx.all<Leg>("select * from {locked.legs()} order by started_at")
-  (details, change) = admit(edit tx, correcting, legs, new.asked.value)
+  removed_unseen = tx.all<Int?>("""
+    select leg_id from {correcting.corrections()}
+    where kind = {Kind.remove_leg} and revision >= {new.revision}
+    """)
+  (details, change) =
+    admit(edit tx, correcting, KnownLegs { legs, removed_unseen }, new.asked.value)
   revision = row.required(tx.one<Int>("select revision from {locked.shipment()}"))
   if new.revision != revision { fail Refusal.stale_revision }
 

@@ -376,5 +376,23 @@ pub Migrations is db.Schema {
       "decision",
       "new.corrections = (select s.corrections from shipment s where s.id = new.shipment_id)",
     ),
+    // This isn't a db_rules step, for the reason that's given at readings_lie_within_their_leg. The
+    // lock waits for any reading that's being added. A foreign key already keeps such a leg from
+    // being removed.
+    db.step(
+      "readings_keep_their_custodian",
+      """
+        create function check_leg_is_empty() returns trigger language plpgsql as $$
+        begin
+          perform from leg where id = new.id for update;
+          if exists (select from reading where leg_id = new.id) then
+            raise check_violation using constraint = tg_name, message = tg_name;
+          end if;
+          return null;
+        end $$;
+        create trigger readings_keep_their_custodian after update of custodian_id on leg
+          for each row when (new.custodian_id <> old.custodian_id) execute function check_leg_is_empty()
+        """,
+    ),
   ]
 }

@@ -62,6 +62,16 @@ fn Company.handed_over(self) -> Int {
   id
 }
 
+test "the database keeps a leg that has readings, and its custodian" {
+  with_company(company => {
+    _ = company.handed_over()
+    expect refusal("update leg set custodian_id = 5 where id = 1")
+      .contains("readings_keep_their_custodian")
+    expect refusal("delete from leg where id = 1").contains("reading_leg_id_fkey")
+    expect refusal("update leg set custodian_id = 4 where id = 2") == "it was accepted"
+  })
+}
+
 test "the database keeps the legs following one another, from the start to the delivery" {
   with_company(company => {
     _ = company.handed_over()

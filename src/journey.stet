@@ -5,7 +5,7 @@ import ./timeline { Instant }
 pub const max_legs = 100
 
 // A leg that's being inserted has no id yet.
-pub data Turn { leg_id: Int?, custodian_id: Int, start: Instant }
+pub data Turn { leg_id: Int?, custodian_id: Int, start: Instant, has_readings: Bool }
 
 // Each turn ends as the next begins, and the last on delivery.
 pub data Journey { turns: List<Turn>, delivered_at: Instant? }
@@ -27,11 +27,15 @@ pub type Change =
   | move_delivery(at: Instant)
   | undo_delivery
   | insert_leg(custodian_id: Int, at: Instant)
+  | remove_leg(index: Int)
+  | change_custodian(index: Int, custodian_id: Int)
 
 // In order of precedence.
 pub table Refusal    | code: Sentence       | message: Sentence {
   stale_revision     | "stale_revision"     | "The shipment is at another revision, so look at it again."
   not_delivered      | "not_delivered"      | "The shipment hasn't been delivered."
+  first_leg          | "first_leg"          | "The first leg can't be removed."
+  leg_has_readings   | "leg_has_readings"   | "That leg has its custodian's readings."
   out_of_order       | "out_of_order"       | "Each leg has to last at least a second, and lie within the journey."
   too_many_legs      | "too_many_legs"      | "A shipment can have {max_legs} legs."
   nothing_to_correct | "nothing_to_correct" | "That wouldn't change anything."
@@ -51,7 +55,21 @@ pub fn Journey.corrected(self, change: Change) -> Journey {
     }
     :insert_leg(custodian_id, at) => {
       before = @turns.find_last_where(turn => turn.start <= at) else fail Refusal.out_of_order
-      next.turns.insert(before + 1, Turn { leg_id: none, custodian_id, start: at })
+      next.turns.insert(before + 1, Turn {
+        leg_id: none,
+        custodian_id,
+        start: at,
+        has_readings: false,
+      })
+    }
+    :remove_leg(index) => {
+      if index == 0 { fail Refusal.first_leg }
+      if @turns[index].has_readings { fail Refusal.leg_has_readings }
+      _ = next.turns.remove(index)
+    }
+    :change_custodian(index, custodian_id) => {
+      if @turns[index].has_readings { fail Refusal.leg_has_readings }
+      next.turns[index].custodian_id = custodian_id
     }
   }
 

@@ -1,6 +1,8 @@
 // Quality staff correct a shipment's legs.
 import keys
+import tasks
 import server/scenarios
+import server/test_db
 import ./scenes { Company, enroll, minutes, shown, test_keys, with_company }
 
 with scenarios, Keys, keys.KeyChecks = test_keys()
@@ -49,6 +51,16 @@ fn Company.with_missed_handover(self) -> Int {
   id
 }
 
+fn Company.expect_leg_is_kept(self, id: Int, leg: Int) {
+  for fields in [
+    scenes.remove_leg(leg),
+    scenes.change_custodian(leg, @carrier.id),
+    scenes.change_custodian(leg, @warehouse.id),
+  ] {
+    expect @refusal(id, fields) == "leg_has_readings"
+  }
+}
+
 test "a missed handover moves the blame, and marks a release though it moves no total" {
   with_company(company => {
     (id, warehouse) = (company.with_missed_handover(), company.warehouse)
@@ -71,6 +83,8 @@ test "a missed handover moves the blame, and marks a release though it moves no 
     for minute in [-5, 0, 10, 40, 45] {
       expect company.refusal(id, scenes.insert_leg(warehouse.id, minute)) == "out_of_order"
     }
+
+    company.expect_leg_is_kept(id, inserted.int_at("leg_id"))
   })
 }
 
@@ -90,6 +104,9 @@ test "a correction needs one of the shipment's own legs, a custodian and a time 
     for (field, fields) in [
       ("leg_id", scenes.move_start(company.leg(other), 5)),
       ("leg_id", scenes.move_start(99, 5)),
+      ("leg_id", scenes.remove_leg(company.leg(other))),
+      ("leg_id", scenes.change_custodian(company.leg(other), company.warehouse.id)),
+      ("custodian_id", scenes.change_custodian(company.leg(id), 2)),
       ("at", scenes.move_start(company.leg(id), 99_999)),
       ("at", scenes.insert_leg(company.warehouse.id, 99_999)),
       ("custodian_id", scenes.insert_leg(2, 5)),
@@ -102,5 +119,80 @@ test "a correction needs one of the shipment's own legs, a custodian and a time 
     }
 
     expect company.everything(id) == before
+  })
+}
+
+test "a leg with no readings can be given to another custodian, or removed" {
+  with_company(company => {
+    (id, courier) = (company.ship(), enroll("Swift Bike", "custodian"))
+    first = company.leg(id)
+    _ = company.carrier.upload(first, [(0, 5), (10, 5), (20, 5)])
+    second = company.hand_over(id, company.warehouse, 10).int_at("id")
+    _ = company.deliver(id, 20)
+    expect company.refusal(id, scenes.change_custodian(second, company.warehouse.id))
+      == "nothing_to_correct"
+
+    expect company.correct(id, scenes.change_custodian(second, courier.id)).status() == 201
+    expect company.warehouse.client.get("/legs/{second}/readings").status() == 404
+    expect courier.client.get("/legs").int_at("items.0.id") == second
+
+    expect company.correct(id, scenes.remove_leg(second)).status() == 201
+    expect courier.client.get("/legs/{second}/readings").status() == 404
+    expect company.carrier.client.get("/legs").text_at("items.0.ended_at") == shown(20)
+    expect share_of(company.carrier) == [20, 0, 0]
+    expect company.flags(first, "set_aside") == [false, false, false]
+    expect company.refusal(id, scenes.remove_leg(first)) == "first_leg"
+
+    listed = company.sam.get("/shipments/{id}/corrections")
+    expect listed.int_at("items.size") == 2 and listed.int_at("items.1.leg_id") == second
+    expect listed.int_at("items.1.legs_before.1.id") == second
+    expect listed.int_at("items.1.legs_before.1.custodian_id") == courier.id
+    expect company.carrier.client.get("/shipments/{id}/corrections").status() == 403
+  })
+}
+
+test "a leg keeps its custodian even if its only reading is set aside" {
+  with_company(company => {
+    id = company.ship()
+    leg = company.hand_over(id, company.warehouse, 10).int_at("id")
+    expect company.warehouse.upload(leg, [(5, 5)]).int_at("set_aside") == 1
+    company.expect_leg_is_kept(id, leg)
+  })
+}
+
+test "a removed leg is a stale revision to someone who saw it, and a bad field to anyone else" {
+  with_company(company => {
+    id = company.ship()
+    removal = scenes.remove_leg(company.hand_over(id, company.warehouse, 10).int_at("id"))
+    seen = company.revision(id)
+    expect company.correct(id, removal).status() == 201
+    expect scenes.correct(company.quinn, id, seen, removal).text_at("code") == "stale_revision"
+    expect company.correct(id, removal).text_at("field") == "leg_id"
+  })
+}
+
+test "if a first upload races the loss of its leg, it gets 404 or the correction is refused" {
+  // The reading at minute 5 is set aside, so it doesn't raise the revision.
+  (is_removal, minute) = (each(false, true), each(5, 15))
+  with_company(company => {
+    id = company.ship()
+    leg = company.hand_over(id, company.warehouse, 10).int_at("id")
+    seen = company.revision(id)
+    fields = if is_removal {
+      scenes.remove_leg(leg)
+    } else {
+      scenes.change_custodian(leg, company.carrier.id)
+    }
+
+    statuses = simulate(
+      only: [],
+      () => tasks.all(
+        () => scenes.correct(company.quinn, id, seen, fields).status(),
+        () => company.warehouse.upload(leg, [(minute, 5)]).status(),
+      ),
+    )
+    holders = test_db.rows("select custodian_id from reading join leg on leg.id = leg_id")
+    expect (statuses == (201, 404) and holders.is_empty())
+      or (statuses == (409, 200) and holders == [["{company.warehouse.id}"]])
   })
 }

@@ -211,6 +211,12 @@ pub fn insert_leg(custodian_id: Int, minute: Int) -> Text {
   "\"kind\":\"insert_leg\",\"custodian_id\":{custodian_id},\"at\":\"{at(minute)}\""
 }
 
+pub fn remove_leg(leg: Int) -> Text { "\"kind\":\"remove_leg\",\"leg_id\":{leg}" }
+
+pub fn change_custodian(leg: Int, custodian_id: Int) -> Text {
+  "\"kind\":\"change_custodian\",\"leg_id\":{leg},\"custodian_id\":{custodian_id}"
+}
+
 pub fn correct(client: TestClient, shipment: Int, revision: Int, fields: Str) -> Reply {
   body = "\{{fields},\"revision\":{revision},\"reason\":\"A mistake\"}"
   client.post("/shipments/{shipment}/corrections", body)
