@@ -182,6 +182,9 @@ Legs is tables.Shared {
 pub type Readings {}
 Readings is tables.Shared { name = "reading" }
 
+pub type Voidings {}
+Voidings is tables.Shared { name = "voiding" }
+
 pub type Decisions {}
 Decisions is tables.Shared { name = "decision" }
 
@@ -201,6 +204,13 @@ pub Corrections is row_ids.Table {
 }
 
 pub fn corrections(_: Staff<Bearer>) -> sql.Rows<Corrections> { Corrections.rows().read_only() }
+
+pub type CorrectedReadings {}
+CorrectedReadings is tables.Shared { name = "corrected_reading" }
+
+pub fn corrected_readings(_: Staff<Bearer>) -> sql.Rows<CorrectedReadings> {
+  CorrectedReadings.rows().read_only()
+}
 
 pub fn shipments(_: Staff<Bearer>) -> sql.Rows<Shipments> { Shipments.rows().read_only() }
 
@@ -226,6 +236,10 @@ pub fn with_reference(take legs: sql.Rows<Legs>, reference: Str) -> sql.Rows<Leg
 
 pub fn readings_on(legs: sql.Rows<Legs>) -> sql.Rows<Readings> {
   Readings.rows().read_only().where("leg_id in (select leg.id from {legs})")
+}
+
+pub fn voided_on(legs: sql.Rows<Legs>) -> sql.Rows<Voidings> {
+  Voidings.rows().read_only().where("is_voided and leg_id in (select leg.id from {legs})")
 }
 
 // ## Changing a shipment
@@ -260,6 +274,8 @@ pub fn Locked.shipment(self) -> sql.Writable<Shipments, sql.Everyone> {
 
 pub fn Locked.readings(self) -> sql.Rows<Readings> { readings_on(@legs().read_only()) }
 
+pub fn Locked.voided(self) -> sql.Rows<Voidings> { voided_on(@legs().read_only()) }
+
 // Holding this is the only way to add a reading.
 pub check OwnLeg { pub readonly locked: Locked, leg_id: Int }
 
@@ -292,4 +308,15 @@ pub fn lock_to_correct(quality: Quality, edit tx: Tx, id: Int) -> Correcting {
 
 pub fn Correcting.corrections(self) -> sql.Writable<Corrections, sql.Everyone> {
   Corrections.rows().restrict_to("shipment_id = {@locked.shipment_id}")
+}
+
+pub fn Correcting.corrected_readings(
+  self,
+  correction_id: Int,
+) -> sql.Writable<CorrectedReadings, sql.Everyone> {
+  CorrectedReadings.rows().restrict_to("correction_id = {correction_id}")
+}
+
+pub fn Correcting.voidings(self, leg_id: Int) -> sql.Writable<Voidings, sql.Everyone> {
+  Voidings.rows().restrict_to("leg_id = {leg_id}")
 }

@@ -5,7 +5,7 @@ import time { Timestamp }
 import server/db { Tx }
 import server/http { Staff }
 import server/row
-import ./access { Bearer, Legs, Locked, Readings }
+import ./access { Bearer, Legs, Locked }
 import ./exposure { Custody, Spells, Totals }
 import ./instants
 import ./setting_aside { LegReading, LegTimes, counted }
@@ -29,11 +29,14 @@ pub fn leg_times(started_at: Timestamp, ended_at: Timestamp?) -> LegTimes {
   LegTimes { start: instants.of(started_at), end: ended_at.map(end => instants.of(end)) }
 }
 
-fn load_readings(edit tx: Tx, readings: sql.Rows<Readings>, legs: [LegRow]) -> List<LegReading> {
+fn load_readings(edit tx: Tx, rows: sql.Rows<Legs>, legs: [LegRow]) -> List<LegReading> {
   times = Map.of(legs, leg => (leg.id, leg_times(leg.started_at, leg.ended_at)))
-  tx.all<StoredReading>("select leg_id, at, celsius from {readings}").map(stored => LegReading {
+  voided = Set.of(tx.all<StoredReading>("select leg_id, at, celsius from {access.voided_on(rows)}"))
+  readings = tx.all<StoredReading>("select leg_id, at, celsius from {access.readings_on(rows)}")
+  readings.map(stored => LegReading {
     reading: Reading { at: stored.at.seconds(), celsius: stored.celsius },
     leg: times.get(stored.leg_id) else panic("the readings are those of these legs"),
+    is_voided: voided.has(stored),
   })
 }
 
@@ -52,7 +55,7 @@ fn custody_of(legs: [LegRow]) -> Custody {
 pub fn timeline_of(staff: Staff<Bearer>, edit tx: Tx, shipment_id: Int, limits: Limits) -> Spells {
   rows = access.all_legs(staff).where("shipment_id = {shipment_id}")
   legs = load_legs(edit tx, rows)
-  readings = load_readings(edit tx, access.readings_on(rows), legs)
+  readings = load_readings(edit tx, rows, legs)
   exposure.spells_of(counted(readings), limits, custody_of(legs))
 }
 
@@ -69,8 +72,9 @@ pub fn reassess(
 ) -> Reassessed {
   before = row.required(tx.find<ShipmentRow>(locked.shipment(), locked.shipment_id))
   limits = new_limits else before.assessment.limits
-  legs = load_legs(edit tx, locked.legs().read_only())
-  readings = load_readings(edit tx, locked.readings(), legs)
+  rows = locked.legs().read_only()
+  legs = load_legs(edit tx, rows)
+  readings = load_readings(edit tx, rows, legs)
 
   found = exposure.assess(counted(readings), limits, custody_of(legs))
   for i, leg in legs {

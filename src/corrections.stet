@@ -15,17 +15,29 @@ import ./assessing
 import ./custody
 import ./instants
 import ./journey { Change, Journey, Refusal, Turn }
+import ./readings { Reading }
+import ./voiding { Voiding }
 
 pub fn add_routes(edit router: http.Router<Bearer>) {
   router.query("GET /shipments/:id/corrections", list_corrections)
-  router.with(assessing.route_options, group => {
+  router.query("GET /corrections/:id/readings", list_corrected_readings)
+  router.with(readings.upload_options, group => {
     group.change("POST /shipments/:id/corrections", correct)
   })
 }
 
 // ## The record
 
-type Kind = move_start | move_delivery | undo_delivery | insert_leg | remove_leg | change_custodian
+type Kind =
+  | move_start
+  | move_delivery
+  | undo_delivery
+  | insert_leg
+  | remove_leg
+  | change_custodian
+  | void
+  | restore
+
 Kind is Json, Row
 
 // What was done. A field that its kind doesn't have is left out.
@@ -60,6 +72,17 @@ fn list_corrections(
   tx.page<Correction>(access.corrections(staff).where("shipment_id = {id}"), "id", paging.page())
 }
 
+fn list_corrected_readings(
+  staff: Staff<Bearer>,
+  edit tx: Tx,
+  id: Int,
+  paging: owned.Wanted<1000>,
+) -> Page<Reading> {
+  _ = error.found(tx.one<Int>("select id from {access.corrections(staff)} where id = {id}"))
+  rows = access.corrected_readings(staff).where("correction_id = {id}")
+  tx.page<Reading>(rows, "at, celsius", paging.page())
+}
+
 // ## Checking a request
 
 data MoveStart { leg_id: Int, at: Timestamp }
@@ -67,6 +90,7 @@ data MoveDelivery { at: Timestamp }
 data InsertLeg { custodian_id: Int, at: Timestamp }
 data RemoveLeg { leg_id: Int }
 data ChangeCustodian { leg_id: Int, custodian_id: Int }
+data OnReadings { leg_id: Int, readings: List<Reading> }
 
 type Asked =
   | move_start(MoveStart)
@@ -75,6 +99,8 @@ type Asked =
   | insert_leg(InsertLeg)
   | remove_leg(RemoveLeg)
   | change_custodian(ChangeCustodian)
+  | void(OnReadings)
+  | restore(OnReadings)
 
 Asked is Json { tag = :member("kind") }
 
@@ -90,37 +116,46 @@ fn KnownLegs.index_of(self, leg_id: Int) -> Int {
   error.check_field("leg_id", @legs.find_where(leg => leg.id == leg_id), "isn't this shipment's")
 }
 
+type Plan = custody(Change) | readings(Voiding)
+
 // Fails with 400 if a field is bad.
-fn admit(edit tx: Tx, correcting: Correcting, known: KnownLegs, asked: Asked) -> (Details, Change) {
+fn admit(edit tx: Tx, correcting: Correcting, known: KnownLegs, asked: Asked) -> (Details, Plan) {
   match asked {
     :move_start(fields) => {
       at = instants.reported("at", fields.at)
       (
         Details { kind: :move_start, leg_id: fields.leg_id, at: instants.timestamp(at) },
-        :move_start(known.index_of(fields.leg_id), at),
+        :custody(:move_start(known.index_of(fields.leg_id), at)),
       )
     }
     :move_delivery(fields) => {
       at = instants.reported("at", fields.at)
-      (Details { kind: :move_delivery, at: instants.timestamp(at) }, :move_delivery(at))
+      (Details { kind: :move_delivery, at: instants.timestamp(at) }, :custody(:move_delivery(at)))
     }
-    :undo_delivery => (Details { kind: :undo_delivery }, :undo_delivery)
+    :undo_delivery => (Details { kind: :undo_delivery }, :custody(:undo_delivery))
     :insert_leg(InsertLeg { custodian_id, at: time }) => {
       at = instants.reported("at", time)
       custody.check_custodian(correcting.staff, edit tx, custodian_id)
       (
         Details { kind: :insert_leg, custodian_id, at: instants.timestamp(at) },
-        :insert_leg(custodian_id, at),
+        :custody(:insert_leg(custodian_id, at)),
       )
     }
     :remove_leg(RemoveLeg { leg_id }) =>
-      (Details { kind: :remove_leg, leg_id }, :remove_leg(known.index_of(leg_id)))
+      (Details { kind: :remove_leg, leg_id }, :custody(:remove_leg(known.index_of(leg_id))))
     :change_custodian(ChangeCustodian { leg_id, custodian_id }) => {
       custody.check_custodian(correcting.staff, edit tx, custodian_id)
       (
         Details { kind: :change_custodian, leg_id, custodian_id },
-        :change_custodian(known.index_of(leg_id), custodian_id),
+        :custody(:change_custodian(known.index_of(leg_id), custodian_id)),
       )
+    }
+    :void(OnReadings { leg_id, readings: sent })
+        | :restore(OnReadings { leg_id, readings: sent }) => {
+      _ = known.index_of(leg_id)
+      planned = voiding.plan(edit tx, correcting.locked, leg_id, sent, is_voided: asked is :void(_))
+      kind: Kind = if planned.is_voided { :void } else { :restore }
+      (Details { kind, leg_id, count: planned.changed.size }, :readings(planned))
     }
   }
 }
@@ -189,12 +224,19 @@ fn make_correction(edit tx: Tx, correcting: Correcting, new: NewCorrection) -> C
     select leg_id from {correcting.corrections()}
     where kind = {Kind.remove_leg} and revision >= {new.revision}
     """)
-  (details, change) =
-    admit(edit tx, correcting, KnownLegs { legs, removed_unseen }, new.asked.value)
+  (details, plan) = admit(edit tx, correcting, KnownLegs { legs, removed_unseen }, new.asked.value)
   revision = row.required(tx.one<Int>("select revision from {locked.shipment()}"))
   if new.revision != revision { fail Refusal.stale_revision }
 
-  inserted = correct_custody(edit tx, locked, legs, change)
+  inserted: Int? = match plan {
+    :custody(change) => correct_custody(edit tx, locked, legs, change)
+    :readings(planned) => if planned.changed.is_empty() {
+      fail Refusal.nothing_to_correct
+    } else {
+      none
+    }
+  }
+
   tx.insert(correcting.corrections(), CorrectionRow {
     shipment_id: locked.shipment_id,
     details: Details { ..details, leg_id: details.leg_id else inserted },
@@ -204,10 +246,12 @@ fn make_correction(edit tx: Tx, correcting: Correcting, new: NewCorrection) -> C
     legs_before: json.AsText(legs),
   })
 
-  _ = assessing.reassess(edit tx, locked, was_corrected: true)
-  row.required(
+  made = row.required(
     tx.one<Correction>("select * from {correcting.corrections()} where revision = {revision}")
   )
+  if plan is :readings(planned) { planned.save(edit tx, correcting, made.id.value) }
+  _ = assessing.reassess(edit tx, locked, was_corrected: true)
+  made
 }
 
 fn correct(quality: Quality, edit tx: Tx, id: Int, new: NewCorrection) -> Created<Correction> {

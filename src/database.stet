@@ -394,5 +394,25 @@ pub Migrations is db.Schema {
           for each row when (new.custodian_id <> old.custodian_id) execute function check_leg_is_empty()
         """,
     ),
+    // corrected_reading is the record of what each void or restore changed, and voiding is how each
+    // of those readings stands now. An older build would count the ones that are voided.
+    db.step(
+      "create_voiding",
+      """
+        create table corrected_reading (
+          correction_id bigint not null references correction,
+          at timestamptz not null,
+          celsius numeric(6, 2) not null,
+          primary key (correction_id, at, celsius));
+        create table voiding (
+          leg_id bigint not null references leg,
+          at timestamptz not null,
+          celsius numeric(6, 2) not null,
+          is_voided boolean not null,
+          primary key (leg_id, at, celsius))
+        """,
+    ).block_rollback(),
+    db_rules.on_update("corrected_reading_is_final", "corrected_reading", "false"),
+    db_rules.on_delete("corrected_reading_is_kept", "corrected_reading", "false"),
   ]
 }

@@ -217,6 +217,11 @@ test "the database keeps each correction as quality staff made it, and has it ma
     expect refusal(corrected_by(2)).contains("corrections_are_counted")
     expect refusal_of_all([corrected_by(2), counted]).contains("correction_raises_the_revision")
     expect refusal_of_all([corrected_by(3), counted]).contains("only_quality_corrects")
+
+    expect company.correct(id, scenes.void(company.leg(id), [(60, 5)])).status() == 201
+    expect refusal("update corrected_reading set celsius = 6")
+      .contains("corrected_reading_is_final")
+    expect refusal("delete from corrected_reading").contains("corrected_reading_is_kept")
   })
 }
 

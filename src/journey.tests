@@ -84,7 +84,10 @@ test "a missed handover moves the blame, and marks a release though it moves no 
       expect company.refusal(id, scenes.insert_leg(warehouse.id, minute)) == "out_of_order"
     }
 
-    company.expect_leg_is_kept(id, inserted.int_at("leg_id"))
+    leg = inserted.int_at("leg_id")
+    company.expect_leg_is_kept(id, leg)
+    expect company.correct(id, scenes.void(leg, [(20, 5)])).status() == 201
+    company.expect_leg_is_kept(id, leg)
   })
 }
 

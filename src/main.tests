@@ -71,6 +71,7 @@ fn set_up_custodian(name: Str) -> Customer {
   _ = company.hand_over(id, carrier, 20)
   _ = company.deliver(id, 30)
   _ = company.correct(id, scenes.undo_delivery())
+  _ = company.correct(id, scenes.void(leg, [(0, 5), (10, 9)]))
   _ = scenes.decide(quinn, id, "rejected", company.revision(id))
   for path in ["/legs", "/legs/{leg}/readings"] {
     _ = carrier.client.get("{path}?after={carrier.client.get("{path}?limit=1").text_at("next")}")
@@ -80,12 +81,13 @@ fn set_up_custodian(name: Str) -> Customer {
   Customer {
     people: [carrier.client],
     staff: [admin(), quinn, sam],
-    staff_only: ["/accounts/*", "/products/*", "/shipments/*", "/reports/*"],
+    staff_only: ["/accounts/*", "/products/*", "/shipments/*", "/corrections/*", "/reports/*"],
     never_changes: [
       // Only quality staff set limits, decide and correct.
       ([admin(), sam, carrier.client], "select * from product order by id"),
       ([admin(), sam, carrier.client], "select * from decision order by id"),
       ([admin(), sam, carrier.client], "select * from correction order by id"),
+      ([admin(), sam, carrier.client], "select * from voiding order by leg_id, at, celsius"),
       (
         [admin(), sam, carrier.client],
         "select decision, min_celsius, max_celsius, max_gap_seconds, budget_seconds from shipment where id = {id}",

@@ -15,15 +15,21 @@ import ./custody { Leg }
 import ./instants
 import ./timeline { Celsius }
 
+pub const upload_options = http.Options { ..assessing.route_options, max_body: 2_000_000 }
+
 pub fn add_routes(edit router: http.Router<Bearer>) {
   router.query("GET /legs/:id/readings", list_readings)
-  router.with(http.Options { ..assessing.route_options, max_body: 2_000_000 }, uploads => {
-    uploads.change("POST /legs/:id/readings", upload)
-  })
+  router.with(upload_options, uploads => { uploads.change("POST /legs/:id/readings", upload) })
 }
 
-data Reading is Json, Row { at: Timestamp, celsius: Celsius }
-data Listed is Json { at: Timestamp, celsius: Celsius, set_aside: Bool }
+pub data Reading is Json, Row { at: Timestamp, celsius: Celsius }
+
+// Returns it as it's stored. `index` is its position in the request's `readings`.
+pub fn Reading.admitted(self, index: Int) -> Reading {
+  Reading { ..self, at: instants.timestamp(instants.reported("readings[{index}].at", @at)) }
+}
+
+data Listed is Json { at: Timestamp, celsius: Celsius, set_aside: Bool, voided: Bool }
 
 fn list_readings(
   user: MaybeStaff<Bearer>,
@@ -35,10 +41,15 @@ fn list_readings(
   leg = error.found(tx.find<Leg>(legs, id))
   rows = access.readings_on(legs).where("leg_id = {id}")
   page = tx.page<Reading>(rows, "at, celsius", paging.page())
+  voided = Set.of(tx.all<Reading>("""
+    select at, celsius from {access.voided_on(legs)}
+    where leg_id = {id} and at between {page.items.first()?.at} and {page.items.last()?.at}
+    """))
   items = page.items.map(reading => Listed {
     at: reading.at,
     celsius: reading.celsius,
     set_aside: leg.sets_aside(reading.at),
+    voided: voided.has(reading),
   })
 
   Page { items, next: page.next }
@@ -47,11 +58,6 @@ fn list_readings(
 data Upload is Json { readings: List<Reading> }
 data Uploaded is Json { added: Int, repeated: Int, set_aside: Int }
 data NewReading is Row { leg_id: Int, at: Timestamp, celsius: Celsius }
-
-fn admit_reading(leg: Leg, field: Str, reading: Reading) -> NewReading {
-  at = instants.timestamp(instants.reported(field, reading.at))
-  NewReading { leg_id: leg.id, at, celsius: reading.celsius }
-}
 
 // Each change reads all of a shipment's readings, so there has to be a limit. The smaller one keeps
 // a single leg from using it all.
@@ -89,7 +95,9 @@ fn upload(custodian: Custodian, edit tx: Tx, id: Int, batch: Upload) -> http.Att
   // This is read under the lock, since a handover may have just ended the leg.
   leg = row.required(tx.find<Leg>(own.locked.legs(), id))
   var new = List<NewReading>()
-  for i, reading in batch.readings { new.push(admit_reading(leg, "readings[{i}].at", reading)) }
+  for i, reading in batch.readings {
+    new.push(NewReading { leg_id: id, at: reading.admitted(i).at, celsius: reading.celsius })
+  }
 
   quotas = settings.Given<Quotas>.get()
   uploaded = tx.savepoint(nested => store(edit nested, own, leg, new, quotas)) catch NoRoom(_) {

@@ -120,9 +120,13 @@ pub fn Company.leg(self, shipment: Int, index: Int = 0) -> Int {
 }
 
 // Each reading is a minute and a temperature.
-pub fn Account.upload(self, leg: Int, readings: [(Int, F64)]) -> Reply {
+fn readings_field(readings: [(Int, F64)]) -> Text {
   items = readings.map(((minute, celsius)) => "\{\"at\":\"{at(minute)}\",\"celsius\":{celsius}}")
-  @client.post("/legs/{leg}/readings", "\{\"readings\":[{items.join(",")}]}")
+  "\"readings\":[{items.join(",")}]"
+}
+
+pub fn Account.upload(self, leg: Int, readings: [(Int, F64)]) -> Reply {
+  @client.post("/legs/{leg}/readings", "\{{readings_field(readings)}}")
 }
 
 // Returns the safe, excursion and unknown minutes at a path in a reply.
@@ -215,6 +219,14 @@ pub fn remove_leg(leg: Int) -> Text { "\"kind\":\"remove_leg\",\"leg_id\":{leg}"
 
 pub fn change_custodian(leg: Int, custodian_id: Int) -> Text {
   "\"kind\":\"change_custodian\",\"leg_id\":{leg},\"custodian_id\":{custodian_id}"
+}
+
+pub fn void(leg: Int, readings: [(Int, F64)]) -> Text {
+  "\"kind\":\"void\",\"leg_id\":{leg},{readings_field(readings)}"
+}
+
+pub fn restore(leg: Int, readings: [(Int, F64)]) -> Text {
+  "\"kind\":\"restore\",\"leg_id\":{leg},{readings_field(readings)}"
 }
 
 pub fn correct(client: TestClient, shipment: Int, revision: Int, fields: Str) -> Reply {

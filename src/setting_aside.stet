@@ -6,7 +6,7 @@ import ./timeline { Instant, Reading }
 pub data LegTimes { start: Instant, end: Instant? }
 
 // A stored reading, with the times of the leg that it was sent for.
-pub data LegReading { reading: Reading, leg: LegTimes }
+pub data LegReading { reading: Reading, leg: LegTimes, is_voided: Bool }
 
 // One that's exactly at either end counts, so both custodians may have one at a handover.
 pub fn LegTimes.sets_aside(self, at: Instant) -> Bool {
@@ -14,9 +14,16 @@ pub fn LegTimes.sets_aside(self, at: Instant) -> Bool {
 }
 
 pub fn LegReading.counts(self) -> Bool {
-  claim result == (@leg.start <= @reading.at <= (@leg.end else @reading.at))
+  claim result == (not @is_voided and @leg.start <= @reading.at <= (@leg.end else @reading.at))
 
-  not @leg.sets_aside(@reading.at)
+  not @is_voided and not @leg.sets_aside(@reading.at)
+}
+
+// A voided reading bears on no figure, so it doesn't count here either.
+pub fn LegReading.counts_as_set_aside(self) -> Bool {
+  claim result == (not @is_voided and not @counts())
+
+  not @is_voided and @leg.sets_aside(@reading.at)
 }
 
 pub fn counted(stored: [LegReading]) -> List<Reading> {

@@ -35,7 +35,7 @@ pub fn Assessment.of(
   claim result.out_of_range_readings
     == stored.count(one => one.counts() and is_out_of_range(one.reading, limits))
   claim result.set_aside_out_of_range
-    == stored.count(one => not one.counts() and is_out_of_range(one.reading, limits))
+    == stored.count(one => one.counts_as_set_aside() and is_out_of_range(one.reading, limits))
 
   Assessment {
     limits,
@@ -49,7 +49,7 @@ pub fn Assessment.of(
       one => one.counts() and not limits.is_safe(one.reading.celsius)
     ),
     set_aside_out_of_range: stored.count(
-      one => not one.counts() and not limits.is_safe(one.reading.celsius)
+      one => one.counts_as_set_aside() and not limits.is_safe(one.reading.celsius)
     ),
     readings_refused,
     corrections,
@@ -114,7 +114,8 @@ pub proof fn late_breach_is_always_reviewed(
   require custody.covers(counted(stored)), custody.covers(counted(reloaded))
   require is_permutation(reloaded, stored + late)
   require any one in late {
-    one.reading.celsius < limits.min_celsius or one.reading.celsius > limits.max_celsius
+    not one.is_voided
+      and (one.reading.celsius < limits.min_celsius or one.reading.celsius > limits.max_celsius)
   }
 
   spec next = standing.after_assessment(
@@ -142,7 +143,7 @@ pub proof fn late_breach_is_always_reviewed(
   }
 
   prove late.count(one => one.counts() and is_out_of_range(one.reading, limits)) > 0
-    or late.count(one => not one.counts() and is_out_of_range(one.reading, limits)) > 0
+    or late.count(one => one.counts_as_set_aside() and is_out_of_range(one.reading, limits)) > 0
 }
 
 // The database returns the readings in any order, and that alone never marks a decision.
@@ -199,7 +200,8 @@ pub proof fn setting_aside_changes_no_other_figure(
   spec after = Assessment.of(reloaded, limits, found, readings_refused, corrections)
   claim after == Assessment { ..before, set_aside_out_of_range: after.set_aside_out_of_range }
   claim after.set_aside_out_of_range
-    == before.set_aside_out_of_range + late.count(one => is_out_of_range(one.reading, limits))
+    == before.set_aside_out_of_range
+      + late.count(one => not one.is_voided and is_out_of_range(one.reading, limits))
 
   exposure.order_and_repeats_are_ignored(counted(stored), counted(reloaded), limits, custody)
 }
