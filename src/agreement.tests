@@ -5,8 +5,8 @@ import random { Rng }
 import tasks
 import server/scenarios { Reply, TestClient }
 import ./model {
-  Change, Decision, Limits, Model, Reading, Recorder, ReportLine, Room, Share, Shipment, Step,
-  Summary, Timeline,
+  Change, Correction, Decision, Fix, Limits, Model, Reading, Recorder, ReportLine, Room, Share,
+  Shipment, Step, Summary, Timeline,
 }
 import ./scenes {
   Account, Company, at, product_body, shipment_body, test_keys, with_company, with_little_room,
@@ -41,6 +41,19 @@ fn Company.client(self, recorder: Recorder) -> TestClient {
   }
 }
 
+fn Company.fields_of(self, id: Int, fix: Fix) -> Text {
+  match fix {
+    :move_start(index, minute) => scenes.move_start(@leg(id, index), minute)
+    :move_delivery(minute) => scenes.move_delivery(minute)
+    :undo_delivery => scenes.undo_delivery()
+    :insert_leg(custodian_id, minute) => scenes.insert_leg(custodian_id, minute)
+    :remove_leg(index) => scenes.remove_leg(@leg(id, index))
+    :change_custodian(index, custodian_id) => scenes.change_custodian(@leg(id, index), custodian_id)
+    :void(index, readings) => scenes.void(@leg(id, index), readings)
+    :restore(index, readings) => scenes.restore(@leg(id, index), readings)
+  }
+}
+
 fn Company.send(self, step: Step) -> Reply {
   match step {
     :ship(product_id, custodian_id, minute) => {
@@ -55,6 +68,8 @@ fn Company.send(self, step: Step) -> Reply {
     :change(id, :adopt_limits) => @quinn.post("/shipments/{id}/adopt-limits", "")
     :change(id, :decide(outcome, revision, replaces)) =>
       scenes.decide(@quinn, id, outcome, revision, replaces)
+    :change(id, :correct(revision, fix)) =>
+      scenes.correct(@quinn, id, revision, @fields_of(id, fix))
   }
 }
 
@@ -74,8 +89,13 @@ fn items<T: Json + Owned>(client: TestClient, path: Str) -> List<T> {
   json.decode<List<T>>(client.get(path).json_at("items"))
 }
 
+fn Company.shares(self, id: Int) -> List<Share> {
+  items<Share>(@sam, "/legs?shipment_id={id}").sorted_by(share => share.started_at)
+}
+
 fn Company.expect_shipment(self, id: Int, shipment: Shipment) {
-  expect items<Share>(@sam, "/legs?shipment_id={id}") == shipment.shares()
+  expect items<Correction>(@sam, "/shipments/{id}/corrections") == shipment.corrections
+  expect @shares(id) == shipment.shares()
   expect json.decode<Timeline>(@sam.get("/shipments/{id}/timeline").body) == shipment.timeline()
   expect items<Decision>(@sam, "/shipments/{id}/decisions") == shipment.decisions
 }
@@ -127,6 +147,27 @@ fn draw_upload(edit rng: Rng, shipment: Shipment, custodians: [Int]) -> Change {
   )
 }
 
+fn draw_correction(edit rng: Rng, shipment: Shipment, custodians: [Int]) -> Change {
+  index = rng.below(shipment.legs.size)
+  leg = shipment.legs[index]
+  minute = pick(edit rng, [leg.start, leg.end else shipment.until()]) + 5 * (rng.below(5) - 2)
+  var readings = leg.readings.filter(_ => rng.below(3) > 0)
+  if rng.below(10) == 0 { readings.push((minute, 5)) }
+
+  fix: Fix = match rng.below(11) {
+    0 | 1 => :move_start(index, minute)
+    2 => :move_delivery(minute)
+    3 => :undo_delivery
+    4 | 5 => :insert_leg(pick(edit rng, custodians), minute)
+    6 => :remove_leg(index)
+    7 => :change_custodian(index, pick(edit rng, custodians))
+    8 | 9 => :void(index, readings)
+    else => :restore(index, readings)
+  }
+
+  :correct(shipment.revision + if rng.below(10) == 0 { pick(edit rng, [-1, 1]) } else { 0 }, fix)
+}
+
 fn draw_step(edit rng: Rng, model: Model, custodians: [Int]) -> Step {
   count = model.shipments.size
   if count == 0 or rng.below(12 * count) == 0 {
@@ -137,7 +178,7 @@ fn draw_step(edit rng: Rng, model: Model, custodians: [Int]) -> Step {
   shipment = model.shipments[id - 1]
   minute = shipment.until() + pick(edit rng, [-15, -10, -5, -5, 0, 0, 5, 5, 10, 20])
   recorder = pick(edit rng, Recorder.all)
-  match rng.below(16) {
+  match rng.below(24) {
     0..=6 => :change(id, draw_upload(edit rng, shipment, custodians))
     7..=9 => :change(id, :hand_over(recorder, pick(edit rng, custodians), minute))
     10 => :change(id, :deliver(recorder, minute))
@@ -156,6 +197,7 @@ fn draw_step(edit rng: Rng, model: Model, custodians: [Int]) -> Step {
       :change(id, :decide(outcome, revision, replaces))
     }
     14 => :change(id, :adopt_limits)
+    15..=22 => :change(id, draw_correction(edit rng, shipment, custodians))
     else => :set_limits(shipment.product_id, pick(edit rng, [
       chilled,
       strict,
@@ -183,7 +225,7 @@ test "after any mix of steps, the server shows what the model does" (seed: u64) 
   set_time_limit(5m)
   with_company(company => {
     var model = company.new_model()
-    company.take_random_steps(edit model, seed, 40)
+    company.take_random_steps(edit model, seed, 60)
   })
 }
 
@@ -202,7 +244,7 @@ test "it does so too when legs and shipments fill up" (seed: u64) {
       :change(1, :deliver(:staff, 40)),
     ]
     for step in set_up { company.take_step(edit model, step) }
-    company.take_random_steps(edit model, seed, 20)
+    company.take_random_steps(edit model, seed, 30)
   })
 }
 
@@ -255,7 +297,7 @@ fn Company.figures_after(self, reference: Str, changes: [Change]) -> List<Text> 
   [
     shipment.json_at("assessment"),
     shipment.json_at("assessed_until"),
-    json.encode(items<Share>(@sam, "/legs?shipment_id={id}")),
+    json.encode(@shares(id)),
     @sam.get("/shipments/{id}/timeline").body,
   ]
 }
@@ -267,6 +309,72 @@ test "a journey has the same figures, whether custody or readings are recorded f
     (custody, uploads) = draw_journey(edit rng, [company.carrier.id, company.warehouse.id])
     expect company.figures_after("mixed", draw_order(edit rng, custody, uploads))
       == company.figures_after("custody first", custody + uploads.flat_map(leg => leg))
+  })
+}
+
+// ## A corrected journey, and one that needed no correcting
+// The second is recorded from what the server lists of the first, and the model only picks the
+// steps.
+
+fn minute_of(time: Moment) -> Int { (time - scenes.moment(0)).seconds() / 60 }
+
+// Records the same custody for product 2, and sends the readings that aren't voided.
+fn Company.record_afresh(self, id: Int) -> Int {
+  legs = @shares(id)
+  twin = @send(:ship(2, legs[0].custodian_id, minute_of(legs[0].started_at))).int_at("id")
+  for index, leg in legs {
+    if leg.ended_at.map(end => minute_of(end)) is some(end) {
+      change: Change = match legs.get(index + 1) {
+        some(next) => :hand_over(:staff, next.custodian_id, end)
+        none => :deliver(:staff, end)
+      }
+
+      expect @send(:change(twin, change)).status() is 200 | 201
+    }
+  }
+
+  for index, leg in legs {
+    kept = items<Reading>(@sam, "/legs/{@leg(id, index)}/readings").filter(one => not one.voided)
+    readings = kept.map(one => (minute_of(one.at), one.celsius))
+    expect @send(:change(twin, :upload(leg.custodian_id, index, readings))).status() == 200
+  }
+
+  twin
+}
+
+fn Company.figures(self, id: Int, product_id: Int) -> List<Text> {
+  shipment = @shipment(id)
+  report = items<ReportLine>(@sam, "/reports/budget-use?product_id={product_id}")
+  ["verdict", "totals", "out_of_range_readings", "set_aside_out_of_range"].map(
+    figure => shipment.json_at("assessment.{figure}")
+  )
+    + [
+      shipment.json_at("assessed_until"),
+      json.encode(@shares(id)),
+      @sam.get("/shipments/{id}/timeline").body,
+      json.encode(report.map(line => ReportLine { ..line, product_id: 0 })),
+    ]
+}
+
+test "a corrected journey has the figures of one that was recorded that way at first" (seed: u64) {
+  set_time_limit(5m)
+  with_company(company => {
+    var rng = random.new(seed), model = company.new_model()
+    custodians = [company.carrier.id, company.warehouse.id]
+    (custody, uploads) = draw_journey(edit rng, custodians)
+    company.take_step(edit model, :set_limits(2, chilled))
+    company.take_step(edit model, :ship(1, custodians[0], 0))
+    for change in custody + uploads.flat_map(leg => leg.filter(_ => rng.below(2) == 0)) {
+      company.take_step(edit model, :change(1, change))
+    }
+
+    for _ in 0..15 {
+      correction = draw_correction(edit rng, model.shipments[0], custodians)
+      company.take_step(edit model, :change(1, correction))
+    }
+
+    company.expect_everything(model)
+    expect company.figures(company.record_afresh(1), 2) == company.figures(1, 1)
   })
 }
 
@@ -286,6 +394,10 @@ fn races(carrier: Int, warehouse: Int, revision: Int) -> List<(Change, Change)> 
     (:deliver(:staff, 30), release),
     (:adopt_limits, release),
     (:decide("rejected", revision, none), release),
+    (:correct(revision, :void(0, [(15, 5)])), release),
+    (:correct(revision, :void(0, [(15, 5)])), :upload(carrier, 0, [(10, 5), (15, 5)])),
+    (:correct(revision, :move_start(1, 10)), :upload(warehouse, 1, [(15, 5)])),
+    (:correct(revision, :insert_leg(carrier, 30)), :deliver(:staff, 40)),
   ]
 }
 

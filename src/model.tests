@@ -22,6 +22,7 @@ pub data Assessment is Json {
   out_of_range_readings: Int,
   set_aside_out_of_range: Int,
   readings_refused: Bool,
+  corrections: Int,
 }
 
 pub data Standing is Json { revision: Int, decision: Text?, decision_id: Int?, needs_review: Bool }
@@ -36,10 +37,13 @@ pub data Summary is Json {
 }
 
 pub data Share is Json { custodian_id: Int, started_at: Moment, ended_at: Moment?, totals: Totals }
-pub data Reading is Json { at: Moment, celsius: F64, set_aside: Bool }
+pub data Reading is Json { at: Moment, celsius: F64, set_aside: Bool, voided: Bool }
 pub data Spell is Json { started_at: Moment, ended_at: Moment, seconds: Int }
 pub data Timeline is Json { excursions: List<Spell>, gaps: List<Spell> }
 pub data Decision is Json { id: Int, outcome: Text, revision: Int, assessment: Assessment }
+
+pub data PastLeg is Json { custodian_id: Int, started_at: Moment, ended_at: Moment? }
+pub data Correction is Json { kind: Text, count: Int?, revision: Int, legs_before: List<PastLeg> }
 
 pub data ReportLine is Json {
   product_id: Int,
@@ -53,13 +57,20 @@ pub data ReportLine is Json {
 // ## One shipment
 // Times are in minutes, and a reading is a minute and a temperature.
 
-pub data Leg { custodian_id: Int, start: Int, end: Int? = none, readings: List<(Int, F64)> = [] }
+pub data Leg {
+  custodian_id: Int,
+  start: Int,
+  end: Int? = none,
+  readings: List<(Int, F64)> = [],
+  voided: List<(Int, F64)> = [],
+}
 
 pub data Shipment {
   product_id: Int,
   limits: Limits,
   legs: List<Leg>,
   decisions: List<Decision> = [],
+  corrections: List<Correction> = [],
   revision: Int = 0,
   has_changed_since_decision: Bool = false,
   has_run_out_of_room: Bool = false,
@@ -75,9 +86,13 @@ pub fn Leg.set_aside(self) -> List<(Int, F64)> {
   @readings.filter(reading => @is_outside(reading.0))
 }
 
+fn Leg.unvoided(self, readings: [(Int, F64)]) -> List<(Int, F64)> {
+  readings.filter(reading => not @voided.has(reading))
+}
+
 // The ones that count.
 fn Shipment.readings(self) -> List<(Int, F64)> {
-  @legs.flat_map(leg => leg.readings.filter(reading => not leg.is_outside(reading.0)))
+  @legs.flat_map(leg => leg.unvoided(leg.readings).filter(reading => not leg.is_outside(reading.0)))
 }
 
 fn Shipment.is_out(self, celsius: F64) -> Bool {
@@ -122,7 +137,7 @@ pub fn Shipment.assessment(self) -> Assessment {
     "incomplete"
   }
 
-  set_aside = @legs.flat_map(leg => leg.set_aside())
+  set_aside = @legs.flat_map(leg => leg.unvoided(leg.set_aside()))
   Assessment {
     limits: @limits,
     verdict,
@@ -130,6 +145,7 @@ pub fn Shipment.assessment(self) -> Assessment {
     out_of_range_readings: @readings().count(reading => @is_out(reading.1)),
     set_aside_out_of_range: set_aside.count(reading => @is_out(reading.1)),
     readings_refused: @has_run_out_of_room,
+    corrections: @corrections.size,
   }
 }
 
@@ -147,6 +163,7 @@ pub fn Leg.listed_readings(self) -> List<Reading> {
     at: moment(minute),
     celsius,
     set_aside: @is_outside(minute),
+    voided: @voided.has((minute, celsius)),
   })
 }
 
@@ -178,12 +195,23 @@ pub fn Shipment.timeline(self) -> Timeline {
 
 pub type Recorder = staff | quality | admin
 
+pub type Fix =
+  | move_start(leg_index: Int, minute: Int)
+  | move_delivery(minute: Int)
+  | undo_delivery
+  | insert_leg(custodian_id: Int, minute: Int)
+  | remove_leg(leg_index: Int)
+  | change_custodian(leg_index: Int, custodian_id: Int)
+  | void(leg_index: Int, readings: List<(Int, F64)>)
+  | restore(leg_index: Int, readings: List<(Int, F64)>)
+
 pub type Change =
   | upload(custodian_id: Int, leg_index: Int, readings: List<(Int, F64)>)
   | hand_over(recorder: Recorder, custodian_id: Int, minute: Int)
   | deliver(recorder: Recorder, minute: Int)
   | adopt_limits
   | decide(outcome: Text, seen_revision: Int, replaces: Int?)
+  | correct(seen_revision: Int, fix: Fix)
 
 pub data Room { in_leg: Int = 100_000, in_shipment: Int = 250_000 }
 
@@ -225,6 +253,80 @@ fn Shipment.end_leg(edit self, recorder: Recorder, minute: Int, next_custodian: 
   if next_custodian is none { 200 } else { 201 }
 }
 
+// Returns the kind's name, and the legs as they'd be, or none for a kind's own 409.
+fn Shipment.fixed(self, fix: Fix) -> (Text, List<Leg>)? {
+  var legs = copy @legs
+  kind = match fix {
+    :move_start(index, minute) => {
+      legs[index].start = minute
+      if index > 0 { legs[index - 1].end = minute }
+      "move_start"
+    }
+    :move_delivery(minute) => {
+      _ = try @last_leg().end
+      legs[legs.size - 1].end = minute
+      "move_delivery"
+    }
+    :undo_delivery => {
+      _ = try @last_leg().end
+      legs[legs.size - 1].end = none
+      "undo_delivery"
+    }
+    :insert_leg(custodian_id, minute) => {
+      index = try @legs.find_where(leg => not leg.is_outside(minute))
+      legs[index].end = minute
+      legs.insert(index + 1, Leg { custodian_id, start: minute, end: @legs[index].end })
+      "insert_leg"
+    }
+    :remove_leg(index) => {
+      if index == 0 or not legs[index].readings.is_empty() { return none }
+      legs[index - 1].end = legs.remove(index).end
+      "remove_leg"
+    }
+    :change_custodian(index, custodian_id) => {
+      if not legs[index].readings.is_empty() { return none }
+      legs[index].custodian_id = custodian_id
+      "change_custodian"
+    }
+    :void(index, readings) => {
+      for reading in readings { legs[index].voided.push_unique(reading) }
+      "void"
+    }
+    :restore(index, readings) => {
+      legs[index].voided.retain(reading => not readings.has(reading))
+      "restore"
+    }
+  }
+
+  (kind, legs)
+}
+
+fn Shipment.correct(edit self, seen_revision: Int, fix: Fix) -> Int {
+  if fix is :void(index, readings) | :restore(index, readings)
+      and not readings.all(reading => @legs[index].readings.has(reading)) {
+    return 400
+  }
+
+  (kind, legs) = @fixed(fix) else return 409
+  if seen_revision != @revision or legs == @legs { return 409 }
+  if legs.any(leg => leg.end is some(end) and end <= leg.start) { return 409 }
+
+  count = (legs.sum(leg => leg.voided.size) - @legs.sum(leg => leg.voided.size)).abs()
+  @corrections.push(Correction {
+    kind,
+    count: if count > 0 { count } else { none },
+    revision: @revision,
+    legs_before: @shares().map(share => PastLeg {
+      custodian_id: share.custodian_id,
+      started_at: share.started_at,
+      ended_at: share.ended_at,
+    }),
+  })
+
+  @legs = legs
+  201
+}
+
 fn Shipment.apply(
   edit self,
   change: Change,
@@ -236,6 +338,7 @@ fn Shipment.apply(
     :upload(custodian_id, leg_index, readings) => @upload(custodian_id, leg_index, readings, room)
     :hand_over(recorder, custodian_id, minute) => @end_leg(recorder, minute, custodian_id)
     :deliver(recorder, minute) => @end_leg(recorder, minute, none)
+    :correct(seen_revision, fix) => @correct(seen_revision, fix)
     :adopt_limits => {
       @limits = product_limits
       200

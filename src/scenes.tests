@@ -114,9 +114,15 @@ pub fn Company.ship(self, reference: Str = "S-1") -> Int {
 
 pub fn Company.shipment(self, id: Int) -> Reply { @sam.get("/shipments/{id}") }
 
-// Returns the id of a shipment's leg, counting from 0.
+// Returns the id of a shipment's leg, counting from 0 in time order.
 pub fn Company.leg(self, shipment: Int, index: Int = 0) -> Int {
-  @sam.get("/legs?shipment_id={shipment}").int_at("items.{index}.id")
+  legs = @sam.get("/legs?shipment_id={shipment}")
+  List
+    .filled_by(
+      legs.int_at("items.size"),
+      i => (legs.text_at("items.{i}.started_at"), legs.int_at("items.{i}.id")),
+    )
+    .sorted()[index].1
 }
 
 // Each reading is a minute and a temperature.
