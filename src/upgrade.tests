@@ -46,11 +46,11 @@ const late_reading: Sql = """
   end $$
   """
 
-// How many migrations there were before readings could be set aside.
-const old_steps = 20
+// How many migrations there were before readings could be set aside, and before corrections.
+const old_steps = [20, 29]
 
-test "a database from before readings were set aside opens with the same figures and marks" {
-  steps = database.Migrations.steps[..old_steps]
+test "a database from an earlier build opens with the same figures and marks" {
+  steps = database.Migrations.steps[..each(old_steps)]
   test_db.run(main.main, steps, inserts: [old_rows, late_reading], () => {
     expected: List<(Str, List<F64>, Str)> = [
       (
@@ -76,6 +76,7 @@ test "a database from before readings were set aside opens with the same figures
       expect shipment.json_at("standing") == standing
       expect shipment.int_at("assessment.set_aside_out_of_range") == 0
       expect shipment.json_at("assessment.readings_refused") == "false"
+      expect shipment.int_at("assessment.corrections") == 0
 
       // Working it all out again finds nothing new.
       expect lee.post("/shipments/{i + 1}/adopt-limits", "").body == shipment.body
@@ -84,6 +85,12 @@ test "a database from before readings were set aside opens with the same figures
     past = lee.get("/shipments/2/decisions")
     expect past.int_at("items.0.assessment.set_aside_out_of_range") == 0
     expect past.json_at("items.0.assessment.readings_refused") == "false"
+    expect past.int_at("items.0.assessment.corrections") == 0
     expect scenes.decide(lee, 1, "rejected", 2, replaces: 3).status() == 201
+
+    readings = lee.get("/legs/2/readings")
+    expect [0, 1].map(i => readings.json_at("items.{i}.voided")) == ["false", "false"]
+    expect scenes.correct(lee, 2, 3, scenes.void(2, [(15, 30)])).status() == 201
+    expect minutes(lee.get("/shipments/2")) == [15, 0, 0]
   })
 }

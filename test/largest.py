@@ -57,6 +57,12 @@ def batch(minutes):
     return {"readings": [{"at": at(m), "celsius": 9 if m % 4 == 2 else 5} for m in minutes]}
 
 
+def correct(token, shipment, kind, status=201, **fields):
+    revision = call(token, shipment)["standing"]["revision"]
+    body = {"kind": kind, "revision": revision, "reason": "A mistake", **fields}
+    return call(token, f"{shipment}/corrections", body, status)
+
+
 def check():
     _, quality = enroll("Quinn", "quality")
     carrier_id, carrier = enroll("Polar Freight", "custodian")
@@ -125,6 +131,29 @@ def check():
         assert sorted(sent) == [201] + [409] * 19
     assert len(call(quality, f"{shipment}/decisions")["items"]) == 2
 
+    # Custody is corrected with all 100 legs in place, and ends as it began.
+    new_leg = {"custodian_id": carrier_id, "at": at(250_097)}
+    assert correct(quality, shipment, "insert_leg", 409, **new_leg)["code"] == "too_many_legs"
+    assert len(correct(quality, shipment, "remove_leg", leg_id=legs[50])["legs_before"]) == 100
+    correct(quality, shipment, "insert_leg", **new_leg)
+    for minute in [150_000, 100_000]:
+        correct(quality, shipment, "move_start", leg_id=legs[1], at=at(minute))
+    assert call(quality, shipment)["assessment"] == {**found["assessment"], "corrections": 4}
+
+    # Every reading is voided, in bodies that are just under the size limit, and some are restored.
+    for leg, first, end in [(0, 0, 100_000), (1, 100_000, 200_000), (2, 200_000, 250_000)]:
+        for start in range(first, end, 47_000):
+            minutes = range(start, min(start + 47_000, end))
+            voided = correct(quality, shipment, "void", leg_id=legs[leg], **batch(minutes))
+            assert voided["count"] == len(minutes)
+    assert call(quality, shipment)["assessment"]["totals"]["unknown_seconds"] == 250_100 * 60
+    assert all(item["voided"] for item in call(carrier, f"/legs/{legs[1]}/readings")["items"])
+    correct(quality, shipment, "restore", 413, leg_id=legs[0], **batch(range(48_000)))
+    restored = correct(quality, shipment, "restore", leg_id=legs[0], **batch(range(47_000)))
+    assert call(quality, shipment)["assessment"]["out_of_range_readings"] == 47_000 / 4
+    assert len(call(quality, f"{shipment}/timeline")["excursions"]) == 47_000 / 4
+    assert len(call(quality, f"/corrections/{restored['id']}/readings?limit=1000")["items"]) == 1000
+
 
 def check_full_leg():
     """A released shipment turns a hot reading away, because its leg is full."""
@@ -134,7 +163,8 @@ def check_full_leg():
     product = call(quality, "/products", {"name": "Vaccine", "limits": limits}, 201)["id"]
     new = {"reference": "S-2", "product_id": product, "custodian_id": carrier_id}
     shipment = f"/shipments/{call(quality, '/shipments', {**new, 'started_at': at(0)}, 201)['id']}"
-    readings = f"/legs/{call(carrier, '/legs')['items'][0]['id']}/readings"
+    leg = call(carrier, "/legs")["items"][0]["id"]
+    readings = f"/legs/{leg}/readings"
 
     def upload(minutes, celsius, status=200):
         body = {"readings": [{"at": at(m), "celsius": celsius} for m in minutes]}
@@ -170,6 +200,31 @@ def check_full_leg():
     adopted = call(quality, f"{shipment}/adopt-limits", {})["assessment"]
     assert adopted["limits"]["budget_seconds"] == 6000 and adopted["verdict"] == "incomplete"
 
+    # Voiding makes no room, and leaves the flag.
+    mistaken = [{"at": at(m), "celsius": 5} for m in range(25_000)]
+    assert correct(quality, shipment, "void", leg_id=leg, readings=mistaken)["count"] == 25_000
+    assert call(quality, shipment)["assessment"]["readings_refused"] is True
+    assert upload([5], 6, 409)["code"] == "too_many_readings"
+
+
+def check_lost_legs():
+    """One copy gets a leg's first upload just as the other gives that leg away."""
+    _, quality = enroll("Max", "quality")
+    carrier_id, carrier = enroll("Night Owl", "custodian")
+    courier_id, courier = enroll("Swift Bike", "custodian")
+    for turn in range(40):
+        new = {"reference": f"R-{turn}", "product_id": 1, "custodian_id": carrier_id}
+        id = call(quality, "/shipments", {**new, "started_at": at(1)}, 201)["id"]
+        leg = call(quality, f"/legs?shipment_id={id}")["items"][0]["id"]
+        change = {"kind": "change_custodian", "leg_id": leg, "custodian_id": courier_id}
+        body = {**change, "revision": 0, "reason": "A mistake"}
+        with ThreadPoolExecutor(2) as pool:
+            corrected = pool.submit(call, quality, f"/shipments/{id}/corrections", body, None)
+            uploaded = pool.submit(call, carrier, f"/legs/{leg}/readings", batch([0]), None, 1)
+        statuses = (corrected.result(), uploaded.result())
+        holder, count = {(201, 404): (courier, 0), (409, 200): (carrier, 1)}[statuses]
+        assert len(call(holder, f"/legs/{leg}/readings")["items"]) == count
+
 
 servers = []
 try:
@@ -179,6 +234,7 @@ try:
         wait_until_up(port)
     check()
     check_full_leg()
+    check_lost_legs()
 finally:
     print("The slowest calls, in seconds:", slowest)
     for server in servers:
