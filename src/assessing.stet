@@ -31,7 +31,13 @@ pub fn leg_times(started_at: Timestamp, ended_at: Timestamp?) -> LegTimes {
 
 fn load_readings(edit tx: Tx, rows: sql.Rows<Legs>, legs: [LegRow]) -> List<LegReading> {
   times = Map.of(legs, leg => (leg.id, leg_times(leg.started_at, leg.ended_at)))
-  voided = Set.of(tx.all<StoredReading>("select leg_id, at, celsius from {access.voided_on(rows)}"))
+
+  // Most voided readings are on a few legs, so without these ids Postgres would scan all of them.
+  voided = Set.of(
+    tx.all<StoredReading>(
+      "select leg_id, at, celsius from {access.voided_on(rows)} where leg_id = any({times.keys()})"
+    )
+  )
   readings = tx.all<StoredReading>("select leg_id, at, celsius from {access.readings_on(rows)}")
   readings.map(stored => LegReading {
     reading: Reading { at: stored.at.seconds(), celsius: stored.celsius },
