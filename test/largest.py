@@ -59,7 +59,7 @@ def batch(minutes):
 
 def correct(token, shipment, kind, status=201, **fields):
     revision = call(token, shipment)["standing"]["revision"]
-    body = {"kind": kind, "revision": revision, "reason": "A mistake", **fields}
+    body = {**fields, "kind": kind, "revision": revision, "reason": "A mistake"}
     return call(token, f"{shipment}/corrections", body, status)
 
 
