@@ -42,6 +42,28 @@ pub table Refusal    | code: Sentence       | message: Sentence {
 }
 
 pub fn Journey.corrected(self, change: Change) -> Journey {
+  // No reading is lost or passes to another custodian, whatever the change.
+  claim if succeeds {
+    every was in @turns {
+      if was.has_readings {
+        any turn in result.turns {
+          turn.leg_id == was.leg_id and turn.custodian_id == was.custodian_id
+        }
+      }
+    }
+  }
+
+  // There's still a first leg, none lasts less than a second, and something has changed.
+  claim if succeeds {
+    result != self
+      and result.turns.size <= 100
+      and result.turns.first()?.leg_id == @turns.first()?.leg_id
+      and (every i in 1..result.turns.size { result.turns[i - 1].start < result.turns[i].start })
+      and (if result.turns.last() is some(last) and result.delivered_at is some(end) {
+        last.start < end
+      })
+  }
+
   var next = copy self
   match change {
     :move_start(index, at) => next.turns[index].start = at

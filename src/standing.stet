@@ -206,6 +206,47 @@ pub proof fn setting_aside_changes_no_other_figure(
   exposure.order_and_repeats_are_ignored(counted(stored), counted(reloaded), limits, custody)
 }
 
+// A shipment has the figures that it would have if its voided readings had never been sent.
+pub proof fn voided_readings_bear_on_no_figure(
+  kept: [LegReading],
+  voided: [LegReading],
+  reloaded: [LegReading],
+  limits: Limits,
+  custody: Custody,
+  readings_refused: Bool,
+  corrections: Int,
+) {
+  require custody.covers(counted(kept)), is_permutation(reloaded, kept + voided)
+  require every one in voided { one.is_voided }
+
+  spec found = exposure.assess(counted(kept), limits, custody)
+  claim exposure.assess(counted(reloaded), limits, custody) == found
+  claim Assessment.of(reloaded, limits, found, readings_refused, corrections)
+    == Assessment.of(kept, limits, found, readings_refused, corrections)
+
+  exposure.order_and_repeats_are_ignored(counted(kept), counted(reloaded), limits, custody)
+}
+
+// Whatever a correction does to the other figures, it raises the revision by one and marks a
+// decision.
+pub proof fn correction_is_always_reviewed(
+  standing: Standing,
+  before: Assessment,
+  stored: [LegReading],
+  limits: Limits,
+  found: Exposure,
+  corrections: Int,
+) {
+  require corrections > before.corrections
+
+  spec next = standing.after_assessment(
+    before,
+    Assessment.of(stored, limits, found, before.readings_refused, corrections),
+  )
+  claim next.revision == standing.revision + 1
+  claim if standing.decision is not none { next.needs_review }
+}
+
 // Whatever the readings and the limits, a shipment that has turned readings away isn't within
 // budget, and the first refusal marks a decision.
 pub proof fn refusal_is_never_hidden(
