@@ -1,12 +1,12 @@
 # Excursion Budget Monitor
 
-An HTTP service on Postgres that totals the time a shipment of chilled medicine spends outside its safe temperatures, across all of its custodians. Readings may arrive late, repeated or out of order. Quality staff release or reject each shipment, and their decision is marked for review if the figures change afterward. NOTES.md has the open questions and the smaller rules.
+An HTTP service on Postgres that totals the time a shipment of chilled medicine spends outside its safe temperatures, across all of its custodians. Readings may arrive late, repeated or out of order. Quality staff release or reject each shipment, and their decision is marked for review if the figures change afterward. They can also correct mistakes in custody or readings, on the record. NOTES.md has the open questions and the smaller rules.
 
 ## Running it
 
 Build it with `stet build`, which writes tmp/main. It needs Postgres 14 or later, and creates its own tables. Several copies can share one database. It listens on 127.0.0.1:8080, unless you set `HOST` or `PORT`, and `HOSTS` lists the names that it answers to.
 
-When you upgrade from a build that didn't set readings aside, stop every old copy first. One that's still running would count those readings, and it won't start again once the tables have changed.
+When you upgrade from a build that had no corrections, stop every old copy first. One that's still running would count readings that are voided or from before their leg, and it won't start again once the tables have changed.
 
     export ADMIN_TOKEN=$(openssl rand -hex 16)
     DATABASE_URL=postgres://app@localhost/excursions tmp/main
@@ -38,7 +38,9 @@ get "$QUINN" /reports/budget-use
 
 ## How time is counted
 
-Loggers run on, so a reading from after its leg's end is **set aside**, whichever of the two was recorded first. It's kept, and listed with `set_aside` true. If it's out of range it adds to the assessment's `set_aside_out_of_range`, and it has no bearing on any other figure. A handover or a delivery that would lower `excursion_seconds` or `out_of_range_readings` gets 403 unless it's from quality staff.
+Loggers start early and run on, so a reading from before its leg's start or after its end is **set aside**, whichever was recorded first. One that's exactly at either end counts. One that's set aside is kept, and listed with `set_aside` true. If it's out of range it adds to the assessment's `set_aside_out_of_range`, and it has no bearing on any other figure. A handover or a delivery that would lower `excursion_seconds` or `out_of_range_readings` gets 403 unless it's from quality staff.
+
+A reading that quality staff have **voided** is kept too, and listed with `voided` true. It bears on no figure at all, so voiding can leave unknown time. If it's sent again it's a repeat, and stays voided.
 
 A shipment's other readings form one series, whoever sent them. The time between two neighboring readings is:
 
@@ -50,7 +52,35 @@ The time from the start to the first reading, and from the last reading to deliv
 
 The verdict is `over_budget` once the excursions add up to more than the budget. It's `within_budget` if they don't, the shipment is delivered, none of its time is unknown, and it has never run out of room. Otherwise it's `incomplete`.
 
-**A leg has room for 100,000 readings, and a shipment for 250,000,** counting those that are set aside. At a reading a minute, a leg fills in 69 days. An upload that doesn't fit gets 409 `too_many_readings`, and none of it is stored. From then on the assessment has `readings_refused` true, so the shipment can never be `within_budget`. The first such refusal raises the revision, and marks a decision for review.
+**A leg has room for 100,000 readings, and a shipment for 250,000,** counting those that are set aside or voided. At a reading a minute, a leg fills in 69 days. An upload that doesn't fit gets 409 `too_many_readings`, and none of it is stored. From then on the assessment has `readings_refused` true, so the shipment can never be `within_budget`. The first such refusal raises the revision, and marks a decision for review.
+
+## Corrections
+
+Quality staff can correct a shipment at any stage. They send the `revision` that they saw, a `reason` of 1 to 4,000 characters, and one `kind` with its fields.
+
+| `kind` | Fields | Effect |
+|-|-|-|
+| `move_start` | `leg_id`, `at` | Moves that handover, or the shipment's start |
+| `move_delivery` | `at` | Moves the delivery |
+| `undo_delivery` | | Puts the shipment back in transit |
+| `insert_leg` | `custodian_id`, `at` | Adds a missed handover. The new leg takes the rest of the leg that `at` falls in |
+| `remove_leg` | `leg_id` | The leg before takes its time |
+| `change_custodian` | `leg_id`, `custodian_id` | Gives the leg to that custodian |
+| `void`, `restore` | `leg_id`, `readings` as in an upload | Voids or restores those readings, skipping any that already are |
+
+Readings never change legs, and which are set aside follows the corrected times. The assessment's `corrections` counts them, so each raises the revision by one and marks a decision. None clears `readings_refused`.
+
+A refused correction changes nothing. A missing or stray field, a future time, an account that isn't a custodian, a leg that isn't the shipment's or a reading that the leg doesn't hold gets 400. The 409 codes, in order of precedence, are:
+
+1. `stale_revision`.
+2. `not_delivered`: there's no delivery to move or undo.
+3. `first_leg`: it can't be removed.
+4. `leg_has_readings`: a leg with any readings, even voided or set aside, can't be removed or change custodian.
+5. `out_of_order`: a leg would last less than a second, or an inserted one begin outside the journey.
+6. `too_many_legs`.
+7. `nothing_to_correct`: nothing would change.
+
+The record has `id`, `kind` and its fields, `reason`, `corrected_by`, `corrected_at`, the `revision` that it was made on, and `legs_before`, in time order. An `insert_leg` also has the new `leg_id`. A `void` or a `restore` has `count`, the number of readings that it changed, in place of `readings`.
 
 ## Routes
 
@@ -72,6 +102,9 @@ Send `Authorization: Bearer TOKEN`. An account's role is `custodian`, `staff` or
 | `POST /shipments/:id/adopt-limits` | Quality | Assesses it again by the product's current limits |
 | `POST /shipments/:id/decisions` | Quality | `outcome` (`released` or `rejected`), the `revision` that they saw, the `standing.decision_id` that they saw as `replaces` (left out or null if there was none), and an optional `note`. It gets 409 `stale_revision`, or else `stale_decision`, if those aren't current |
 | `GET /shipments/:id/decisions` | Staff | Each decision, with the assessment that it was made on |
+| `POST /shipments/:id/corrections` | Quality | `revision`, `reason`, `kind` and its fields. Returns the record |
+| `GET /shipments/:id/corrections` | Staff | Each correction, oldest first |
+| `GET /corrections/:id/readings` | Staff | The readings that it voided or restored, by `at` and then `celsius` |
 | `GET /legs` | Staff, or a custodian for their own | `?shipment_id`, `reference` |
 | `GET /legs/:id/readings` | Staff, or its custodian | |
 | `POST /legs/:id/readings` | Its custodian | `readings`, each with `at` and `celsius`. Returns how many were `added` and `repeated`, and how many of those added are `set_aside` |
@@ -93,29 +126,40 @@ Send `Authorization: Bearer TOKEN`. An account's role is `custodian`, `staff` or
 **Proved** of the assessment and the rules for review (src/setting_aside.stet, src/standing.stet):
 
 - A changed assessment marks a decision for review, no later assessment clears the mark, and a decision is accepted just if it names the current revision and the latest decision. A stale revision is reported first.
-- A reading counts just if it isn't after its leg's end. Adding ones that are after it changes no total, share or other figure but `set_aside_out_of_range`.
-- The assessment's two counts are exactly the out-of-range readings that count, and those that are set aside. Adding one of either kind always marks a decision, even if it moves no total.
+- A reading counts just if it's within its leg and isn't voided. Adding ones from outside their leg changes no total, share or other figure but `set_aside_out_of_range`. Voided ones change none at all.
+- The assessment's two counts are exactly the out-of-range readings that count, and those that are set aside and not voided. Adding one of either kind always marks a decision, even if it moves no total.
 - An assessment with `readings_refused` is never within budget, and setting that flag marks a decision.
 - The same readings in another order never mark a decision.
+- A rise in `corrections` raises the revision by one and marks a decision, whatever happens to the other figures.
 
-The proofs stop at those functions. They don't cover loading their inputs, such as each reading's leg and the latest decision's id, setting `readings_refused` when an upload doesn't fit, dropping repeated readings before they're counted, saving the results or writing the replies.
+**Proved** of a correction to custody that's accepted (src/journey.stet):
+
+- Each leg that has readings is still there, with the same custodian.
+- The first leg is still first, each leg lasts at least a second, there are at most 100, and something has changed.
+
+Which corrections are accepted, and that each has the effect in the table above, are only tested.
+
+The proofs stop at those functions. They don't cover loading their inputs, such as each reading's leg, whether it's voided, which legs have readings and the latest decision's id. Nor do they cover setting `readings_refused` when an upload doesn't fit, counting a correction, dropping repeated readings before they're counted, saving the results or writing the replies.
 
 **Checked by the database on every write** (src/database.stet):
 
-- Readings and decisions are never changed or deleted.
-- Each shipment has legs that follow one another up to its delivery. No reading comes before its leg's start, and a leg's start can't move past one.
+- Readings, decisions, corrections and the readings that those list are never changed or deleted.
+- Each shipment has legs that follow one another up to its delivery. A leg that has readings can't be removed or change custodian.
 - Each leg's totals add up to its length, the legs' shares add up to the shipment's totals, and the verdict follows from those. So a shipment that's undelivered, has unknown time or has `readings_refused` isn't stored as within budget. That flag is never cleared.
 - A decision is by quality staff, on the shipment's current figures. Any change to those raises the revision, and the review mark agrees with the latest decision.
+- A correction is by quality staff, and is counted in its shipment's `corrections`, which is one of those figures.
 
-The database doesn't check that the totals or the out-of-range counts are the ones that the readings give.
+The database doesn't check that the totals or the out-of-range counts are the ones that the readings give, or that the legs and the voided readings are as the corrections say.
 
 **Only tested:**
 
-- That what's stored and shown agrees with the readings. src/agreement.tests takes random mixes of uploads, handovers, deliveries, new limits and decisions through the server, with the real quotas and with small ones. After each step it compares the totals, shares, timeline, decisions, review marks and report with a plain model's (src/model.tests). It also races nine pairs of changes, each in a few orders.
+- That what's stored and shown agrees with the readings. src/agreement.tests takes random mixes of uploads, handovers, deliveries, new limits, decisions and corrections through the server, with the real quotas and with small ones. After each step it compares the totals, shares, timeline, decisions, corrections, review marks and report with a plain model's (src/model.tests). It also races thirteen pairs of changes, each in a few orders.
 - That a journey has the same figures whether its custody or its readings are recorded first, which src/agreement.tests tries on random journeys, and that only quality staff can lower them by recording custody.
+- That a corrected journey has the figures and the report of one that was recorded that way from the outset, which src/agreement.tests tries on random corrections.
+- That an upload which races the loss of its leg gets 404, or else the correction is refused (src/journey.tests, and across two real servers in test/largest.py).
 - That each refusal for want of room sets `readings_refused`, even in a race or through a fault (src/quotas.tests), and that quality staff who race never replace a decision unseen (src/decisions.tests).
-- That a database from the earlier build opens with the same figures and marks (src/upgrade.tests).
+- That a database from an earlier build opens with the same figures and marks (src/upgrade.tests).
 - That no reply tells a custodian more of another's readings than their leg's totals do. src/secrets.tests compares what they're sent by each route, for two pairs of uploads. It doesn't cover how long a reply takes, or the quota (NOTES.md).
 - That nothing is saved with a token after it has ended. src/revoking.tests tries each route that writes, with a slow body and in a race.
 - Sign-in, who may use each route and what each role may change, the report's ranking, retries and crashes.
-- The largest allowed shipment and a full leg, which test/largest.py takes through two copies of the built server.
+- The largest allowed shipment and a full leg, which test/largest.py uploads and corrects through two copies of the built server.
