@@ -8,7 +8,6 @@ import server/test_db
 import ./database
 import ./scenes {
   admin, chilled, enroll, minutes, product_body, shipment_body, test_keys, with_company,
-  with_server,
 }
 
 with scenarios, Keys, keys.KeyChecks = test_keys()
