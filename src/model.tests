@@ -101,7 +101,7 @@ fn Shipment.is_out(self, celsius: F64) -> Bool {
 
 pub fn Shipment.until(self) -> Int {
   last = @last_leg()
-  last.end else max(last.start, @readings().map(reading => reading.0).max() else 0)
+  last.end else max(last.start, @readings().map(reading => reading.0).max() else last.start)
 }
 
 fn Shipment.condition(self, minute: Int) -> Condition {
