@@ -20,6 +20,7 @@ data LegRow is Row { id: Int, started_at: Timestamp, ended_at: Timestamp?, total
 
 data ShipmentRow is Row {
   id: Int,
+  delivered_at: Timestamp?,  // It's saved with the verdict, since a check ties the two together.
   assessed_until: Timestamp,
   assessment: Assessment,
   standing: Standing,
@@ -82,7 +83,8 @@ pub fn reassess(
   legs = load_legs(edit tx, rows)
   readings = load_readings(edit tx, rows, legs)
 
-  found = exposure.assess(counted(readings), limits, custody_of(legs))
+  custody = custody_of(legs)
+  found = exposure.assess(counted(readings), limits, custody)
   for i, leg in legs {
     tx.save(locked.legs(), leg, LegRow { ..leg, totals: found.shares[i] })
   }
@@ -92,6 +94,7 @@ pub fn reassess(
   assessment = Assessment.of(readings, limits, found, readings_refused, corrections)
   after = ShipmentRow {
     id: before.id,
+    delivered_at: custody.delivered_at.map(at => instants.timestamp(at)),
     assessed_until: instants.timestamp(found.until),
     assessment,
     standing: before.standing.after_assessment(before.assessment, assessment),

@@ -195,9 +195,6 @@ fn correct_custody(edit tx: Tx, locked: Locked, legs: [Leg], change: Change) -> 
     tx.save(locked.legs(), leg, leg_of(next, index, leg.id))
   }
 
-  delivered_at = next.delivered_at.map(at => instants.timestamp(at))
-  tx.must_change("update {locked.shipment()} set delivered_at = {delivered_at}")
-
   index = try next.turns.find_where(turn => turn.leg_id is none)
   (turn, ended_at) = (next.turns[index], next.end_of(index).map(end => instants.timestamp(end)))
   tx.execute_one<Int>("""

@@ -32,6 +32,15 @@ test "moving a delivery brings back the hot readings that it hid, and it can be 
   })
 }
 
+test "a shipment that's within budget is incomplete once its delivery is undone" {
+  with_company(company => {
+    id = company.delivered([(15, 5), (30, 5), (45, 5), (60, 5)])
+    expect company.outcome(id) == ("within_budget", [60, 0, 0])
+    expect company.correct(id, scenes.undo_delivery()).status() == 201
+    expect company.outcome(id) == ("incomplete", [60, 0, 0])
+  })
+}
+
 test "only quality staff correct, and only staff read the record" {
   with_company(company => {
     id = company.delivered([])

@@ -116,9 +116,6 @@ fn deliver(staff: Staff<Bearer>, edit tx: Tx, id: Int, delivery: Delivery) -> Le
   at = instants.reported("at", delivery.at)
   locked = access.lock_shipment(staff, edit tx, id)
   leg_id = end_open_leg(edit tx, locked, at)
-  tx.must_change(
-    "update {locked.shipment()} set delivered_at = {instants.timestamp(at)} where id = {id}"
-  )
   reassess_custody(staff, edit tx, locked)
   row.required(tx.find<Leg>(locked.legs(), leg_id))
 }

@@ -202,7 +202,6 @@ pub Migrations is db.Schema {
               <> extract(epoch from coalesce(leg.ended_at, shipment.assessed_until) - leg.started_at)))
         """,
     ).ignorable(),
-    // This waits for the commit, since a delivery is saved before the verdict that it leads to.
     db_rules.always(
       "verdict_follows_totals",
       "shipment",
