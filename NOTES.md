@@ -1,7 +1,7 @@
 # Notes
 
 ## Open questions
-- **Should a correction be refused if custody was recorded after its author looked?** It's only checked against the revision, and a handover or a delivery that changes no figure doesn't raise that. So `move_start` or `insert_leg` can be saved on legs that its author didn't see, and `legs_before` then shows them. The alternative is for every handover to raise the revision, which would also mark decisions.
+- **May a custodian see the temperature of someone else's reading that makes their time an excursion?** The ticket for leg timelines asks for the extremes of all such readings, but rule 6 keeps other custodians' temperatures from them, and the ticket doesn't lift it. So a custodian is shown the extremes of just their own, on any of their legs, and null if none is theirs. Staff are shown them all, so the two can see different temperatures for one leg. Showing custodians the rest would mean changing rule 6.
 
 ## Rules that must always hold
 1. The same custody and the same accepted readings, with the same ones voided, give the same totals, shares and out-of-range counts, whatever order they're recorded in and however often a reading is repeated.
@@ -18,6 +18,8 @@
 12. A corrected shipment has the totals, shares, timeline and out-of-range counts of one whose custody was recorded that way from the outset, and whose voided readings were never sent. The report agrees.
 13. Every correction is made by quality staff, marks any decision for review, and stays on record unchanged.
 14. No correction loses a reading or passes it to another custodian, even in a race with an upload.
+15. A leg's excursions add up to its `excursion_seconds`, and its gaps to its `unknown_seconds`.
+16. Each temperature that a timeline shows is that of a reading which counts and is out of range.
 
 ## Other rules
 - Times are kept in whole seconds, and a fraction is dropped. A time in the future or before 1970 is refused.
@@ -28,8 +30,10 @@
 - Silence in transit isn't unknown time until there's further news, so the report shows none for a custodian who still holds a shipment and has sent nothing.
 - A late reading can lower the excursion total, if it shows that a spell began later or ended sooner than was assumed.
 - A leg's totals can change with another custodian's reading. Take a range of 2 to 8 °C, a longest gap of 15 minutes, readings of 5 °C at minutes 0 and 5, and a handover at minute 10. If the next custodian's reading at minute 15 is 5 °C, the first has no excursion, and if it's 12 °C they have 300 seconds.
+- The readings that make a stretch of time an excursion are the out-of-range ones beside any second of it. So a leg's part of an excursion can take a temperature from the nearest reading outside the leg, and a reading with a gap on both sides is in no excursion.
 - In the report, custodians with the same excursion time and unknown time share a rank, and the ranks that they'd have taken are skipped, as in 1, 2, 2, 4.
 - Handovers are recorded in order, each after the start of the leg that it ends, and none after delivery. The 403 for lowering a figure comes after every other refusal of a handover or a delivery. Any staff may record a delivery that drops unknown time.
+- A correction is checked against the revision alone, which a handover or a delivery that changes no figure doesn't raise. So it can be saved on legs that its author didn't see, and `legs_before` then shows them.
 - A correction's 400s come before its 409s. The exception is a leg that has been removed since the revision that the correction names, which gets 409 `stale_revision`.
 - A journey in transit has no end, so `insert_leg` may name any time after its start, up to now. The new leg may have the same custodian as the one before it.
 - A reading that's named twice in one `void` or `restore` counts once, and an empty list gets 409 `nothing_to_correct`.
