@@ -3,6 +3,7 @@ part exposure_proofs, privacy, promises
 
 import json { Json }
 import sql { Row }
+import ./extremes { Excursion }
 import ./timeline {
   Budget, Condition, Instant, Limits, Period, Reading, Span, condition_at, is_monitored, is_next_to,
   is_out_of_range, is_timeline,
@@ -160,21 +161,24 @@ pub fn assess(readings: [Reading], limits: Limits, custody: Custody) -> Exposure
   Exposure { verdict, totals, shares, until: period.end }
 }
 
-pub data Spells { excursions: List<Span>, gaps: List<Span> }
+pub data Spells { excursions: List<Excursion>, gaps: List<Span> }
 
 pub fn spells_of(readings: [Reading], limits: Limits, custody: Custody) -> Spells {
   require custody.covers(readings)
   spec whole = period_of(readings, custody)
-  claim lists_seconds(result.excursions, :excursion, readings, limits, whole)
+  claim lists_seconds(result.excursions.map(one => one.span), :excursion, readings, limits, whole)
   claim lists_seconds(result.gaps, :unknown, readings, limits, whole)
 
   // The excursions and the gaps add up to the totals.
   spec totals = assess(readings, limits, custody).totals
-  claim result.excursions.sum(spell => spell.end - spell.start) == totals.excursion_seconds
+  claim result.excursions.sum(one => one.span.end - one.span.start) == totals.excursion_seconds
   claim result.gaps.sum(spell => spell.end - spell.start) == totals.unknown_seconds
 
   period = period_of(readings, custody)
   spans = timeline.spans_of(readings, limits, period)
   proof spans_list_seconds(spans, readings, limits, period)
-  Spells { excursions: timeline.spells(spans, :excursion), gaps: timeline.spells(spans, :unknown) }
+  Spells {
+    excursions: extremes.measure(timeline.spells(spans, :excursion), readings, limits),
+    gaps: timeline.spells(spans, :unknown),
+  }
 }

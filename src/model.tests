@@ -39,7 +39,16 @@ pub data Summary is Json {
 pub data Share is Json { custodian_id: Int, started_at: Moment, ended_at: Moment?, totals: Totals }
 pub data Reading is Json { at: Moment, celsius: F64, set_aside: Bool, voided: Bool }
 pub data Spell is Json { started_at: Moment, ended_at: Moment, seconds: Int }
-pub data Timeline is Json { excursions: List<Spell>, gaps: List<Spell> }
+
+pub data Excursion is Json {
+  started_at: Moment,
+  ended_at: Moment,
+  seconds: Int,
+  lowest_celsius: F64?,
+  highest_celsius: F64?,
+}
+
+pub data Timeline is Json { excursions: List<Excursion>, gaps: List<Spell> }
 pub data Decision is Json { id: Int, outcome: Text, revision: Int, assessment: Assessment }
 
 pub data PastLeg is Json { custodian_id: Int, started_at: Moment, ended_at: Moment? }
@@ -104,16 +113,25 @@ pub fn Shipment.until(self) -> Int {
   last.end else max(last.start, @readings().map(reading => reading.0).max() else last.start)
 }
 
+// Returns when the last reading before this minute was taken, and the first one after it.
+fn Shipment.around(self, minute: Int) -> (Int?, Int?) {
+  times = @readings().map(reading => reading.0)
+  (times.filter(time => time <= minute).max(), times.filter(time => time > minute).min())
+}
+
+// Returns the out-of-range readings that are beside this minute.
+fn Shipment.causes(self, minute: Int) -> List<(Int, F64)> {
+  (before, after) = @around(minute)
+  neighbors = @readings().filter(reading => some(reading.0) == before or some(reading.0) == after)
+  neighbors.filter(reading => @is_out(reading.1))
+}
+
 fn Shipment.condition(self, minute: Int) -> Condition {
-  readings = @readings()
-  before = readings.map(reading => reading.0).filter(time => time <= minute).max()
-  after = readings.map(reading => reading.0).filter(time => time > minute).min()
-  if readings.is_empty() { return :unknown }
+  (before, after) = @around(minute)
+  if before is none and after is none { return :unknown }
   end = after else @last_leg().end else return :unknown
   if (end - (before else @legs[0].start)) * 60 > @limits.max_gap_seconds { return :unknown }
-
-  neighbors = readings.filter(reading => some(reading.0) == before or some(reading.0) == after)
-  if neighbors.any(reading => @is_out(reading.1)) { :excursion } else { :safe }
+  if @causes(minute).is_empty() { :safe } else { :excursion }
 }
 
 fn Shipment.totals(self, start: Int, end: Int) -> Totals {
@@ -167,18 +185,14 @@ pub fn Leg.listed_readings(self) -> List<Reading> {
   })
 }
 
-fn Shipment.spells(self, condition: Condition) -> List<Spell> {
-  var spells = List<Spell>(), length = 0
+// Returns each spell's start and end.
+fn Shipment.spells(self, condition: Condition) -> List<(Int, Int)> {
+  var spells = List<(Int, Int)>(), length = 0
   for minute in @legs[0].start..=@until() {
     if minute < @until() and @condition(minute) == condition {
       length += 1
     } else if length > 0 {
-      spells.push(Spell {
-        started_at: moment(minute - length),
-        ended_at: moment(minute),
-        seconds: 60 * length,
-      })
-
+      spells.push((minute - length, minute))
       length = 0
     }
   }
@@ -187,7 +201,25 @@ fn Shipment.spells(self, condition: Condition) -> List<Spell> {
 }
 
 pub fn Shipment.timeline(self) -> Timeline {
-  Timeline { excursions: @spells(:excursion), gaps: @spells(:unknown) }
+  excursions = @spells(:excursion).map(((start, end)) => {
+    causes = List.filled_by(end - start, i => start + i).flat_map(minute => @causes(minute))
+    temperatures = causes.map(reading => reading.1)
+    Excursion {
+      started_at: moment(start),
+      ended_at: moment(end),
+      seconds: 60 * (end - start),
+      lowest_celsius: temperatures.min(),
+      highest_celsius: temperatures.max(),
+    }
+  })
+
+  gaps = @spells(:unknown).map(((start, end)) => Spell {
+    started_at: moment(start),
+    ended_at: moment(end),
+    seconds: 60 * (end - start),
+  })
+
+  Timeline { excursions, gaps }
 }
 
 // ## Changing a shipment

@@ -24,7 +24,8 @@ fn Company.finish_in_hot_warehouse(self, id: Int) {
   expect minutes(legs, "items.0.totals") == [10, 0, 0]
     and minutes(legs, "items.1.totals") == [5, 25, 0]
   expect @sam.get("/shipments/{id}/timeline").json_at("excursions")
-    == `[{"started_at":"2027-02-01T00:10:00Z","ended_at":"2027-02-01T00:35:00Z","seconds":1500}]`
+    == `[{"started_at":"2027-02-01T00:10:00Z","ended_at":"2027-02-01T00:35:00Z","seconds":1500,`
+      + `"lowest_celsius":30.00,"highest_celsius":30.00}]`
 
   listed = @carrier.client.get("/legs/{@leg(id)}/readings")
   expect List.filled_by(listed.int_at("items.size"), i => listed.json_at("items.{i}.set_aside"))

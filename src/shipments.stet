@@ -13,11 +13,11 @@ import ./access { Bearer, Quality, Shipments }
 import ./accounts { Name }
 import ./assessing
 import ./custody
-import ./exposure { Verdict }
+import ./exposure { Spells, Verdict }
 import ./instants
 import ./products { Product }
 import ./standing { Assessment, Outcome }
-import ./timeline { Span }
+import ./timeline { Celsius }
 
 pub fn add_routes(edit router: http.Router<Bearer>) {
   router.read("GET /shipments", list_shipments)
@@ -88,21 +88,40 @@ fn show_shipment(staff: Staff<Bearer>, edit tx: Tx, id: Int) -> Shipment {
   error.found(tx.find<Shipment>(shipments_for(staff), id))
 }
 
-data Spell is Json { started_at: Timestamp, ended_at: Timestamp, seconds: Int }
-data Timeline is Json { excursions: List<Spell>, gaps: List<Spell> }
+data Gap is Json { started_at: Timestamp, ended_at: Timestamp, seconds: Int }
 
-fn listed(spells: [Span]) -> List<Spell> {
-  spells.map(span => Spell {
-    started_at: instants.timestamp(span.start),
-    ended_at: instants.timestamp(span.end),
-    seconds: span.end - span.start,
-  })
+data Excursion {
+  started_at: Timestamp,
+  ended_at: Timestamp,
+  seconds: Int,
+  lowest_celsius: Celsius?,
+  highest_celsius: Celsius?,
+}
+
+Excursion is Json { writes_null = true }
+
+data Timeline is Json { excursions: List<Excursion>, gaps: List<Gap> }
+
+fn Timeline.of(spells: Spells) -> Timeline {
+  Timeline {
+    excursions: spells.excursions.map(one => Excursion {
+      started_at: instants.timestamp(one.span.start),
+      ended_at: instants.timestamp(one.span.end),
+      seconds: one.span.end - one.span.start,
+      lowest_celsius: one.lowest,
+      highest_celsius: one.highest,
+    }),
+    gaps: spells.gaps.map(span => Gap {
+      started_at: instants.timestamp(span.start),
+      ended_at: instants.timestamp(span.end),
+      seconds: span.end - span.start,
+    }),
+  }
 }
 
 fn show_timeline(staff: Staff<Bearer>, edit tx: Tx, id: Int) -> Timeline {
   limits = show_shipment(staff, edit tx, id).assessment.limits
-  spells = assessing.timeline_of(staff, edit tx, id, limits)
-  Timeline { excursions: listed(spells.excursions), gaps: listed(spells.gaps) }
+  Timeline.of(assessing.timeline_of(staff, edit tx, id, limits))
 }
 
 // A shipment begins with its first custodian, so that none of its time is unaccounted for.

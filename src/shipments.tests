@@ -64,7 +64,8 @@ test "the timeline lists each excursion once, even across a handover, and each g
 
     shown = company.sam.get("/shipments/{id}/timeline")
     expect shown.json_at("excursions.0")
-      == `{"started_at":"2027-02-01T00:10:00Z","ended_at":"2027-02-01T00:40:00Z","seconds":1800}`
+      == `{"started_at":"2027-02-01T00:10:00Z","ended_at":"2027-02-01T00:40:00Z","seconds":1800,`
+        + `"lowest_celsius":9.00,"highest_celsius":9.00}`
     expect shown.int_at("excursions.size") == 2 and shown.int_at("excursions.1.seconds") == 300
     expect shown.int_at("gaps.size") == 1 and shown.int_at("gaps.0.seconds") == 2400
     expect company.sam.get("/shipments/99/timeline").status() == 404
