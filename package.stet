@@ -8,3 +8,6 @@ limits src/main.stet
   // One file says which rows a statement can reach. Plain SQL can reach any (stet doc POSTGRES).
   only src/access may use server/tables
   nobody may use db.unchecked
+
+  // These reach other custodians' rows for a leg's timeline, which mustn't show them.
+  only src/assessing may use src/access.VisibleLeg.shipment, src/access.VisibleLeg.all_legs

@@ -242,6 +242,24 @@ pub fn voided_on(legs: sql.Rows<Legs>) -> sql.Rows<Voidings> {
   Voidings.rows().read_only().where("is_voided and leg_id in (select leg.id from {legs})")
 }
 
+// A leg that the caller may see. Its timeline is worked out from the whole shipment, which they may
+// not, so package.stet lets only src/assessing use these methods.
+pub check VisibleLeg { pub readonly id: Int, shipment_id: Int }
+
+// Another custodian's leg gets 404, as if it didn't exist.
+pub fn visible_leg(user: MaybeStaff<Bearer>, edit tx: Tx, id: Int) -> VisibleLeg {
+  shipment_id = tx.one<Int>("select shipment_id from {visible_legs(user)} where id = {id}")
+  VisibleLeg { id, shipment_id: error.found(shipment_id) }
+}
+
+pub fn VisibleLeg.shipment(self) -> sql.Rows<Shipments> {
+  Shipments.rows().read_only().where("id = {@shipment_id}")
+}
+
+pub fn VisibleLeg.all_legs(self) -> sql.Rows<Legs> {
+  Legs.rows().read_only().where("shipment_id = {@shipment_id}")
+}
+
 // ## Changing a shipment
 // The writes to one shipment take turns, so each works out its totals from all that came before.
 // Holding a Locked is the only way to write a shipment's other rows.

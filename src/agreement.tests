@@ -98,6 +98,13 @@ fn Company.expect_shipment(self, id: Int, shipment: Shipment) {
   expect @shares(id) == shipment.shares()
   expect json.decode<Timeline>(@sam.get("/shipments/{id}/timeline").body) == shipment.timeline()
   expect items<Decision>(@sam, "/shipments/{id}/decisions") == shipment.decisions
+  for index, leg in shipment.legs {
+    path = "/legs/{@leg(id, index)}/timeline"
+    expect json.decode<Timeline>(@sam.get(path).body)
+      == shipment.leg_timeline(leg, is_for_staff: true)
+    expect json.decode<Timeline>(@custodian(leg.custodian_id).client.get(path).body)
+      == shipment.leg_timeline(leg, is_for_staff: false)
+  }
 }
 
 fn Company.expect_overview(self, model: Model) {

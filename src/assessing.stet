@@ -3,7 +3,7 @@
 import sql { Row }
 import time { Timestamp }
 import server/db { Tx }
-import server/http { Staff }
+import server/http { MaybeStaff, Staff }
 import server/row
 import ./access { Bearer, Legs, Locked }
 import ./exposure { Custody, Spells, Totals }
@@ -42,6 +42,7 @@ fn load_readings(edit tx: Tx, rows: sql.Rows<Legs>, legs: [LegRow]) -> List<LegR
   readings = tx.all<StoredReading>("select leg_id, at, celsius from {access.readings_on(rows)}")
   readings.map(stored => LegReading {
     reading: Reading { at: stored.at.seconds(), celsius: stored.celsius },
+    leg_id: stored.leg_id,
     leg: times.get(stored.leg_id) else panic("the readings are those of these legs"),
     is_voided: voided.has(stored),
   })
@@ -62,8 +63,26 @@ fn custody_of(legs: [LegRow]) -> Custody {
 pub fn timeline_of(staff: Staff<Bearer>, edit tx: Tx, shipment_id: Int, limits: Limits) -> Spells {
   rows = access.all_legs(staff).where("shipment_id = {shipment_id}")
   legs = load_legs(edit tx, rows)
-  readings = load_readings(edit tx, rows, legs)
-  exposure.spells_of(counted(readings), limits, custody_of(legs))
+  readings = counted(load_readings(edit tx, rows, legs))
+  exposure.spells_of(readings, shown: readings, limits, custody_of(legs), leg: none)
+}
+
+// Another custodian's reading can make this leg's time an excursion, but the temperatures only come
+// from legs whose readings the caller may list.
+pub fn leg_timeline_of(user: MaybeStaff<Bearer>, edit tx: Tx, leg_id: Int) -> Spells {
+  leg = access.visible_leg(user, edit tx, leg_id)
+  limits = row.required(tx.one<Limits>("select * from {leg.shipment()}"))
+  legs = load_legs(edit tx, leg.all_legs())
+  stored = load_readings(edit tx, leg.all_legs(), legs)
+
+  visible = Set.of(
+    tx.all<Int>(
+      "select id from {access.visible_legs(user)} where id = any({legs.map(one => one.id)})"
+    )
+  )
+  shown = counted(stored.filter(one => visible.has(one.leg_id)))
+  index = legs.find_where(one => one.id == leg.id) else panic("a leg is one of its shipment's")
+  exposure.spells_of(counted(stored), shown, limits, custody_of(legs), index)
 }
 
 pub data Reassessed { before: Assessment, after: Assessment }

@@ -163,22 +163,49 @@ pub fn assess(readings: [Reading], limits: Limits, custody: Custody) -> Exposure
 
 pub data Spells { excursions: List<Excursion>, gaps: List<Span> }
 
-pub fn spells_of(readings: [Reading], limits: Limits, custody: Custody) -> Spells {
-  require custody.covers(readings)
-  spec whole = period_of(readings, custody)
-  claim lists_seconds(result.excursions.map(one => one.span), :excursion, readings, limits, whole)
-  claim lists_seconds(result.gaps, :unknown, readings, limits, whole)
+// Returns the start and the end of the leg at this position, or with none, of the whole period.
+fn Custody.bounds(self, leg: Int?, period: Period) -> (Instant, Instant) {
+  index = leg else return (period.start, period.end)
+  (@leg_starts[index], @leg_starts.get(index + 1) else period.end)
+}
 
-  // The excursions and the gaps add up to the totals.
-  spec totals = assess(readings, limits, custody).totals
+// Lists the spells of one leg, or with none, of the whole journey. `shown` has those of the
+// readings whose temperatures the caller may see.
+pub fn spells_of(
+  readings: [Reading],
+  shown: [Reading],
+  limits: Limits,
+  custody: Custody,
+  leg: Int?,
+) -> Spells {
+  require custody.covers(readings), 0 <= (leg else 0) < custody.leg_starts.size
+  spec whole = period_of(readings, custody)
+  spec from = if leg is some(i) { custody.leg_starts[i] } else { whole.start }
+  spec to = if leg is some(i) { custody.leg_starts.get(i + 1) else whole.end } else { whole.end }
+  claim lists_seconds(
+    result.excursions.map(one => one.span),
+    :excursion,
+    readings,
+    limits,
+    whole,
+    from,
+    to,
+  )
+  claim lists_seconds(result.gaps, :unknown, readings, limits, whole, from, to)
+
+  // The excursions and the gaps add up to the leg's share, or to the totals.
+  spec found = assess(readings, limits, custody)
+  spec totals = if leg is some(i) { found.shares[i] } else { found.totals }
   claim result.excursions.sum(one => one.span.end - one.span.start) == totals.excursion_seconds
   claim result.gaps.sum(spell => spell.end - spell.start) == totals.unknown_seconds
 
   period = period_of(readings, custody)
+  (start, end) = custody.bounds(leg, period)
   spans = timeline.spans_of(readings, limits, period)
   proof spans_list_seconds(spans, readings, limits, period)
+  within = timeline.cut(spans, start, end)
   Spells {
-    excursions: extremes.measure(timeline.spells(spans, :excursion), readings, limits),
-    gaps: timeline.spells(spans, :unknown),
+    excursions: extremes.measure(timeline.spells(within, :excursion), readings, shown, limits),
+    gaps: timeline.spells(within, :unknown),
   }
 }

@@ -26,20 +26,22 @@ spec fn counts_seconds(
     and totals.unknown_seconds == seconds_in(:unknown, readings, limits, period, start, end)
 }
 
-// The spells are in order, and hold just the seconds of the period that are in this condition.
+// The spells are in order, and hold just the seconds from `start` to `end` that are in this
+// condition.
 spec fn lists_seconds(
   spells: [Span],
   condition: Condition,
   readings: [Reading],
   limits: Limits,
   period: Period,
+  start: Int,
+  end: Int,
 ) -> Bool {
   timeline.are_apart(spells)
     and (every spell in spells { spell.condition == condition })
     and every second: Int {
       timeline.has_second(spells, condition, second)
-        == (period.start <= second < period.end
-          and condition_at(readings, limits, period, second) == condition)
+        == (start <= second < end and condition_at(readings, limits, period, second) == condition)
     }
 }
 

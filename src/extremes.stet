@@ -10,11 +10,17 @@ fn reach(span: Span, times: [Instant]) -> (Instant, Instant) {
   (before else span.start, after else span.end)
 }
 
-// Gives each spell the extremes of the out-of-range readings that make it an excursion.
-pub fn measure(spells: [Span], readings: [Reading], limits: Limits) -> List<Excursion> {
+// Gives each spell the extremes of the out-of-range readings that make it an excursion. It
+// leaves out any that aren't among `shown`, so there may be none.
+pub fn measure(
+  spells: [Span],
+  readings: [Reading],
+  shown: [Reading],
+  limits: Limits,
+) -> List<Excursion> {
   var times = readings.map(reading => reading.at)
   times.sort()
-  var breaches = readings.filter(reading => not limits.is_safe(reading.celsius))
+  var breaches = shown.filter(reading => not limits.is_safe(reading.celsius))
   breaches.sort_by_int(reading => reading.at)
 
   spells.map(span => {

@@ -99,10 +99,12 @@ fn Leg.unvoided(self, readings: [(Int, F64)]) -> List<(Int, F64)> {
   readings.filter(reading => not @voided.has(reading))
 }
 
-// The ones that count.
-fn Shipment.readings(self) -> List<(Int, F64)> {
-  @legs.flat_map(leg => leg.unvoided(leg.readings).filter(reading => not leg.is_outside(reading.0)))
+fn Leg.counted(self) -> List<(Int, F64)> {
+  @unvoided(@readings).filter(reading => not @is_outside(reading.0))
 }
+
+// The ones that count.
+fn Shipment.readings(self) -> List<(Int, F64)> { @legs.flat_map(leg => leg.counted()) }
 
 fn Shipment.is_out(self, celsius: F64) -> Bool {
   celsius < @limits.min_celsius or celsius > @limits.max_celsius
@@ -186,10 +188,10 @@ pub fn Leg.listed_readings(self) -> List<Reading> {
 }
 
 // Returns each spell's start and end.
-fn Shipment.spells(self, condition: Condition) -> List<(Int, Int)> {
+fn Shipment.spells(self, condition: Condition, from: Int, to: Int) -> List<(Int, Int)> {
   var spells = List<(Int, Int)>(), length = 0
-  for minute in @legs[0].start..=@until() {
-    if minute < @until() and @condition(minute) == condition {
+  for minute in from..=to {
+    if minute < to and @condition(minute) == condition {
       length += 1
     } else if length > 0 {
       spells.push((minute - length, minute))
@@ -200,10 +202,11 @@ fn Shipment.spells(self, condition: Condition) -> List<(Int, Int)> {
   spells
 }
 
-pub fn Shipment.timeline(self) -> Timeline {
-  excursions = @spells(:excursion).map(((start, end)) => {
+// `visible` has the readings whose temperatures may be shown.
+fn Shipment.timeline_between(self, from: Int, to: Int, visible: [(Int, F64)]) -> Timeline {
+  excursions = @spells(:excursion, from, to).map(((start, end)) => {
     causes = List.filled_by(end - start, i => start + i).flat_map(minute => @causes(minute))
-    temperatures = causes.map(reading => reading.1)
+    temperatures = causes.filter(reading => visible.has(reading)).map(reading => reading.1)
     Excursion {
       started_at: moment(start),
       ended_at: moment(end),
@@ -213,13 +216,23 @@ pub fn Shipment.timeline(self) -> Timeline {
     }
   })
 
-  gaps = @spells(:unknown).map(((start, end)) => Spell {
+  gaps = @spells(:unknown, from, to).map(((start, end)) => Spell {
     started_at: moment(start),
     ended_at: moment(end),
     seconds: 60 * (end - start),
   })
 
   Timeline { excursions, gaps }
+}
+
+pub fn Shipment.timeline(self) -> Timeline {
+  @timeline_between(@legs[0].start, @until(), @readings())
+}
+
+// As staff see it, or else as its custodian does.
+pub fn Shipment.leg_timeline(self, leg: Leg, is_for_staff: Bool) -> Timeline {
+  visible = @legs.filter(other => is_for_staff or other.custodian_id == leg.custodian_id)
+  @timeline_between(leg.start, leg.end else @until(), visible.flat_map(other => other.counted()))
 }
 
 // ## Changing a shipment

@@ -35,6 +35,7 @@ const secrets: List<(List<(Int, F64)>, List<(Int, F64)>)> = [
     [(15, 5), (105, 9)],
     [(15, 7.5), (16, 40), (30, 40), (45, 40), (60, 40), (75, 40), (90, 40), (105, -3)],
   ),
+  ([(10, 9), (110, 1)], [(10, -20), (10, 40), (25, 40), (40, 40), (55, 40), (70, 40), (110, 30)]),
   ([], [(26, 40), (40, 40), (55, 40), (70, 40), (85, 40), (94, 40)]),
 ]
 
@@ -67,5 +68,6 @@ test "a custodian learns nothing else of another's readings, by any route" {
     }
 
     worlds.also_get(["/legs?shipment_id={id}", "/legs?reference=S-1", "/legs?limit=1"])
+    worlds.also_get(["/legs/{first}/timeline", "/legs/{last}/timeline"])
   })
 }

@@ -5,8 +5,8 @@ import ./timeline { Instant, Reading }
 
 pub data LegTimes { start: Instant, end: Instant? }
 
-// A stored reading, with the times of the leg that it was sent for.
-pub data LegReading { reading: Reading, leg: LegTimes, is_voided: Bool }
+// A stored reading, with the id and the times of the leg that it was sent for.
+pub data LegReading { reading: Reading, leg_id: Int, leg: LegTimes, is_voided: Bool }
 
 // One that's exactly at either end counts, so both custodians may have one at a handover.
 pub fn LegTimes.sets_aside(self, at: Instant) -> Bool {

@@ -1,10 +1,11 @@
-// Staff register shipments, and look at how each is doing.
+// Staff register shipments, and look at how each is doing. A custodian may see their own leg's part
+// of the timeline.
 import error
 import json { Json }
 import sql { Row }
 import time { Timestamp }
 import server/db { Page, Tx }
-import server/http { Created, Staff }
+import server/http { Created, MaybeStaff, Staff }
 import server/owned
 import server/row
 import server/row_ids { Id }
@@ -25,6 +26,7 @@ pub fn add_routes(edit router: http.Router<Bearer>) {
   router.change("POST /shipments", add_shipment)
   router.with(assessing.route_options, group => {
     group.query("GET /shipments/:id/timeline", show_timeline)
+    group.query("GET /legs/:id/timeline", show_leg_timeline)
     group.change("POST /shipments/:id/adopt-limits", adopt_limits)
   })
 }
@@ -122,6 +124,10 @@ fn Timeline.of(spells: Spells) -> Timeline {
 fn show_timeline(staff: Staff<Bearer>, edit tx: Tx, id: Int) -> Timeline {
   limits = show_shipment(staff, edit tx, id).assessment.limits
   Timeline.of(assessing.timeline_of(staff, edit tx, id, limits))
+}
+
+fn show_leg_timeline(user: MaybeStaff<Bearer>, edit tx: Tx, id: Int) -> Timeline {
+  Timeline.of(assessing.leg_timeline_of(user, edit tx, id))
 }
 
 // A shipment begins with its first custodian, so that none of its time is unaccounted for.

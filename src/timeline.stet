@@ -220,6 +220,17 @@ pub spec fn seconds_of(spans: [Span], condition: Condition) -> Int {
   spans.sum(span => if span.condition == condition { span.end - span.start } else { 0 })
 }
 
+// Keeps just the time from `start` to `end`, so the spans outside that become empty.
+pub fn cut(spans: [Span], start: Instant, end: Instant) -> List<Span> {
+  require start <= end
+
+  spans.map(span => Span {
+    ..span,
+    start: span.start.clamp(start, end),
+    end: span.end.clamp(start, end),
+  })
+}
+
 // Returns each unbroken spell in one condition, in order.
 pub fn spells(spans: [Span], condition: Condition) -> List<Span> {
   proved require is_unbroken(spans)
