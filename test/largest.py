@@ -120,6 +120,7 @@ def check():
     minutes = {kind: seconds / 60 for kind, seconds in found["assessment"]["totals"].items()}
     assert minutes == {"safe_seconds": 124_999, "excursion_seconds": 125_000, "unknown_seconds": 101}
     assert len(call(quality, f"{shipment}/timeline")["excursions"]) == 62_500
+    assert len(call(carrier, f"/legs/{legs[1]}/timeline")["excursions"]) == 25_000
     assert len(call(carrier, f"/legs/{legs[0]}/readings?limit=1000")["items"]) == 1000
     assert call(quality, "/reports/budget-use")["items"][0]["excursion_seconds"] == 125_000 * 60
     decision = {"outcome": "rejected", "revision": found["standing"]["revision"], "note": "é" * 4000}
@@ -207,6 +208,27 @@ def check_full_leg():
     assert upload([5], 6, 409)["code"] == "too_many_readings"
 
 
+def check_long_timeline():
+    """Both timelines of a full leg list its 25,000 excursions within ten seconds."""
+    _, quality = enroll("Kim", "quality")
+    carrier_id, carrier = enroll("Long Haul", "custodian")
+    limits = {"min_celsius": 2, "max_celsius": 8, "max_gap_seconds": 900, "budget_seconds": 600}
+    product = call(quality, "/products", {"name": "Serum", "limits": limits}, 201)["id"]
+    new = {"reference": "S-3", "product_id": product, "custodian_id": carrier_id}
+    shipment = f"/shipments/{call(quality, '/shipments', {**new, 'started_at': at(0)}, 201)['id']}"
+    leg = f"/legs/{call(carrier, '/legs')['items'][0]['id']}"
+    for start in range(0, 100_000, 25_000):
+        call(carrier, f"{leg}/readings", batch(range(start, start + 25_000)))
+    call(quality, f"{shipment}/delivery", {"at": at(99_999)})
+
+    alike = {"seconds": 120, "lowest_celsius": 9, "highest_celsius": 9}
+    excursions = [{"started_at": at(m - 1), "ended_at": at(m + 1), **alike} for m in range(2, 100_000, 4)]
+    assert len(excursions) == 25_000
+    for token, path in [(quality, shipment), (carrier, leg)]:
+        assert call(token, f"{path}/timeline") == {"excursions": excursions, "gaps": []}
+    assert slowest["timeline"] < 10
+
+
 def check_lost_legs():
     """One copy gets a leg's first upload just as the other gives that leg away."""
     _, quality = enroll("Max", "quality")
@@ -234,6 +256,7 @@ try:
         wait_until_up(port)
     check()
     check_full_leg()
+    check_long_timeline()
     check_lost_legs()
 finally:
     print("The slowest calls, in seconds:", slowest)
