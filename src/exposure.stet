@@ -6,7 +6,7 @@ import sql { Row }
 import ./extremes { Excursion }
 import ./timeline {
   Budget, Condition, Instant, Limits, Period, Reading, Span, condition_at, is_monitored, is_next_to,
-  is_out_of_range, is_timeline,
+  is_out_of_range, is_timeline, overlap,
 }
 
 // When each custodian took the shipment. A leg ends as the next begins, and the last on delivery.
@@ -47,10 +47,6 @@ pub fn period_of(readings: [Reading], custody: Custody) -> Period {
   var end = custody.leg_starts[custody.leg_starts.size - 1]
   for reading in readings { end = max(end, reading.at) }
   Period { start, end, is_delivered: false }
-}
-
-spec fn overlap(span: Span, condition: Condition, start: Int, end: Int) -> Int {
-  if span.condition == condition { max(min(span.end, end) - max(span.start, start), 0) } else { 0 }
 }
 
 fn seconds_between(spans: [Span], condition: Condition, start: Instant, end: Instant) -> Int {
@@ -179,6 +175,7 @@ pub fn spells_of(
   leg: Int?,
 ) -> Spells {
   require custody.covers(readings), 0 <= (leg else 0) < custody.leg_starts.size
+  proved require every one in shown { readings.has(one) }
   spec whole = period_of(readings, custody)
   spec from = if leg is some(i) { custody.leg_starts[i] } else { whole.start }
   spec to = if leg is some(i) { custody.leg_starts.get(i + 1) else whole.end } else { whole.end }
@@ -199,11 +196,25 @@ pub fn spells_of(
   claim result.excursions.sum(one => one.span.end - one.span.start) == totals.excursion_seconds
   claim result.gaps.sum(spell => spell.end - spell.start) == totals.unknown_seconds
 
+  claim every one in result.excursions { extremes.has_extremes(one, readings, shown, limits) }
+
+  // No temperature is given away or made up.
+  claim every one in result.excursions {
+    every celsius in [one.lowest, one.highest] {
+      celsius is none or any reading in shown {
+        some(reading.celsius) == celsius
+          and readings.has(reading)
+          and is_out_of_range(reading, limits)
+      }
+    }
+  }
+
   period = period_of(readings, custody)
   (start, end) = custody.bounds(leg, period)
   spans = timeline.spans_of(readings, limits, period)
-  proof spans_list_seconds(spans, readings, limits, period)
   within = timeline.cut(spans, start, end)
+  proof spans_list_seconds(spans, readings, limits, period)
+  proof totals_are_right(spans, readings, limits, period, start, end)
   Spells {
     excursions: extremes.measure(timeline.spells(within, :excursion), readings, shown, limits),
     gaps: timeline.spells(within, :unknown),

@@ -1,4 +1,5 @@
-// What a custodian can learn of other custodians' readings from their own leg's totals.
+// What a custodian can learn of other custodians' readings from their own leg's totals and
+// timeline.
 part of exposure
 
 // A time is near a leg if it's during it, or if it's within the longest gap of one end of it and no
@@ -54,6 +55,91 @@ pub proof fn a_share_only_tells_of_its_neighbors(
     seconds_in(condition, a, limits, first, start, until)
       == seconds_in(condition, b, limits, second, start, until)
   }
+}
+
+// A leg's timeline tells no more than that, beyond the temperatures of the readings in `own`.
+pub proof fn a_timeline_only_tells_of_its_neighbors(
+  a: [Reading],
+  b: [Reading],
+  own: [Reading],
+  limits: Limits,
+  custody: Custody,
+  leg: Int,
+) {
+  require custody.covers(a), custody.covers(b), 0 <= leg < custody.leg_starts.size
+  require every reading in own { a.has(reading) and b.has(reading) }
+
+  spec start = custody.leg_starts[leg]
+  spec end = custody.leg_starts.get(leg + 1) else custody.delivered_at else Int.max_value()
+
+  require is_echoed(a, b, limits, start, end), is_echoed(b, a, limits, start, end)
+
+  claim spells_of(a, own, limits, custody, leg) == spells_of(b, own, limits, custody, leg)
+
+  (first, second) = (period_of(a, custody), period_of(b, custody))
+  until = custody.leg_starts.get(leg + 1) else first.end
+  prove until == (custody.leg_starts.get(leg + 1) else second.end)
+  prove every at in start..until {
+    condition_at(a, limits, first, at) == condition_at(b, limits, second, at)
+  } by {
+    echo_keeps_condition(a, b, limits, first, second, start, end, at)
+    echo_keeps_condition(b, a, limits, second, first, start, end, at)
+  }
+
+  (by_a, by_b) = (spells_of(a, own, limits, custody, leg), spells_of(b, own, limits, custody, leg))
+  timeline.seconds_fix_spells(by_a.gaps, by_b.gaps, :unknown)
+  timeline.seconds_fix_spells(
+    by_a.excursions.map(one => one.span),
+    by_b.excursions.map(one => one.span),
+    :excursion,
+  )
+
+  prove every at in start..until {
+    every reading in own {
+      if condition_at(a, limits, first, at) == :excursion {
+        is_next_to(a, reading.at, at) == is_next_to(b, reading.at, at)
+      }
+    }
+  } by {
+    echo_keeps_neighbor(a, b, limits, first, start, end, at, reading)
+    echo_keeps_neighbor(b, a, limits, second, start, end, at, reading)
+  }
+
+  prove every i in 0..by_a.excursions.size { by_a.excursions[i] == by_b.excursions[i] } by {
+    span = by_a.excursions[i].span
+    prove span == by_b.excursions[i].span
+    prove every at in span.start..span.end {
+      start <= at < until and condition_at(a, limits, first, at) == :excursion
+    } by {
+      prove timeline.has_second(by_a.excursions.map(one => one.span), :excursion, at)
+    }
+
+    prove every reading in own {
+      extremes.is_cause(reading, span, a, limits) == extremes.is_cause(reading, span, b, limits)
+    }
+  }
+}
+
+// If a reading is beside a monitored second of the leg among a's readings, then it is among b's.
+proof fn echo_keeps_neighbor(
+  a: [Reading],
+  b: [Reading],
+  limits: Limits,
+  period: Period,
+  start: Int,
+  end: Int,
+  second: Int,
+  reading: Reading,
+) {
+  require is_echoed(a, b, limits, start, end), is_echoed(b, a, limits, start, end)
+  require start <= second < end, period.start <= second < period.end, a.has(reading)
+  require every one in a { period.start <= one.at <= period.end }
+  claim if is_monitored(a, limits.max_gap_seconds, period, second)
+      and is_next_to(a, reading.at, second) {
+    is_next_to(b, reading.at, second)
+  }
+
+  has_neighbors(b, second)
 }
 
 // If a second of the leg is monitored, or in an excursion, by a's readings, then it is by b's.

@@ -220,9 +220,25 @@ pub spec fn seconds_of(spans: [Span], condition: Condition) -> Int {
   spans.sum(span => if span.condition == condition { span.end - span.start } else { 0 })
 }
 
+pub spec fn overlap(span: Span, condition: Condition, start: Int, end: Int) -> Int {
+  if span.condition == condition { max(min(span.end, end) - max(span.start, start), 0) } else { 0 }
+}
+
 // Keeps just the time from `start` to `end`, so the spans outside that become empty.
 pub fn cut(spans: [Span], start: Instant, end: Instant) -> List<Span> {
   require start <= end
+  proved require is_unbroken(spans)
+  claim is_unbroken(result)
+  claim every condition: Condition {
+    every second: Int {
+      has_second(result, condition, second)
+        == (start <= second < end and has_second(spans, condition, second))
+    }
+  }
+
+  claim every condition: Condition {
+    seconds_of(result, condition) == spans.sum(span => overlap(span, condition, start, end))
+  }
 
   spans.map(span => Span {
     ..span,
@@ -254,4 +270,50 @@ pub fn spells(spans: [Span], condition: Condition) -> List<Span> {
   }
 
   found
+}
+
+// There's only one way to list a set of seconds as spells.
+pub proof fn seconds_fix_spells(a: [Span], b: [Span], condition: Condition) {
+  require are_apart(a), every spell in a { spell.condition == condition }
+  require are_apart(b), every spell in b { spell.condition == condition }
+  require every second: Int {
+    has_second(a, condition, second) == has_second(b, condition, second)
+  }
+
+  claim a == b
+
+  if a.size > 0 {
+    last_spell_is_latest(a)
+    prove has_second(a, condition, a[a.size - 1].end - 1)
+  }
+
+  if b.size > 0 {
+    last_spell_is_latest(b)
+    prove has_second(b, condition, b[b.size - 1].end - 1)
+  }
+
+  if a.size > 0 and b.size > 0 {
+    (x, y) = (a[a.size - 1], b[b.size - 1])
+    prove x.end == y.end
+    prove not has_second(a, condition, x.start - 1) and not has_second(b, condition, y.start - 1)
+    prove x == y
+    prove every second: Int {
+      has_second(a[..a.size - 1], condition, second)
+        == (second < x.start and has_second(a, condition, second))
+    }
+
+    prove every second: Int {
+      has_second(b[..b.size - 1], condition, second)
+        == (second < x.start and has_second(b, condition, second))
+    }
+
+    seconds_fix_spells(a[..a.size - 1], b[..b.size - 1], condition)
+  }
+}
+
+proof fn last_spell_is_latest(spells: [Span]) {
+  require are_apart(spells), spells.size > 0
+  claim every i in 0..spells.size - 1 { spells[i].end < spells[spells.size - 1].start }
+
+  if spells.size > 1 { last_spell_is_latest(spells[..spells.size - 1]) }
 }
