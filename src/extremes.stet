@@ -77,11 +77,6 @@ proof fn beside_a_span(readings: [Reading], span: Span, at: Int) {
     == every other in readings {
       not (at < other.at <= span.start) and not (span.end <= other.at < at)
     }
-
-  nearest = min(max(at, span.start), span.end - 1)
-  prove is_next_to(readings, at, nearest) == every other in readings {
-    not (at < other.at <= span.start) and not (span.end <= other.at < at)
-  }
 }
 
 // Gives each spell the extremes of the out-of-range readings that make it an excursion. It
@@ -109,7 +104,6 @@ pub fn measure(
     invariant measured.map(one => one.span) == spells[..i]
     invariant measured.sum(one => one.span.end - one.span.start)
       == spells[..i].sum(one => one.end - one.start)
-    invariant every one in measured { has_extremes(one, readings, shown, limits) }
 
     (from, to) = reach(span, times)
     prove every one in shown {

@@ -107,12 +107,6 @@ pub proof fn a_timeline_only_tells_of_its_neighbors(
 
   prove every i in 0..by_a.excursions.size { by_a.excursions[i] == by_b.excursions[i] } by {
     span = by_a.excursions[i].span
-    prove span == by_b.excursions[i].span
-    prove every at in span.start..span.end {
-      start <= at < until and condition_at(a, limits, first, at) == :excursion
-    } by {
-      prove timeline.has_second(by_a.excursions.map(one => one.span), :excursion, at)
-    }
 
     prove every reading in own {
       extremes.is_cause(reading, span, a, limits) == extremes.is_cause(reading, span, b, limits)

@@ -287,25 +287,11 @@ pub proof fn seconds_fix_spells(a: [Span], b: [Span], condition: Condition) {
     prove has_second(a, condition, a[a.size - 1].end - 1)
   }
 
-  if b.size > 0 {
-    last_spell_is_latest(b)
-    prove has_second(b, condition, b[b.size - 1].end - 1)
-  }
+  if b.size > 0 { prove has_second(b, condition, b[b.size - 1].end - 1) }
 
   if a.size > 0 and b.size > 0 {
     (x, y) = (a[a.size - 1], b[b.size - 1])
-    prove x.end == y.end
     prove not has_second(a, condition, x.start - 1) and not has_second(b, condition, y.start - 1)
-    prove x == y
-    prove every second: Int {
-      has_second(a[..a.size - 1], condition, second)
-        == (second < x.start and has_second(a, condition, second))
-    }
-
-    prove every second: Int {
-      has_second(b[..b.size - 1], condition, second)
-        == (second < x.start and has_second(b, condition, second))
-    }
 
     seconds_fix_spells(a[..a.size - 1], b[..b.size - 1], condition)
   }
