@@ -54,6 +54,14 @@ The verdict is `over_budget` once the excursions add up to more than the budget.
 
 **A leg has room for 100,000 readings, and a shipment for 250,000,** counting those that are set aside or voided. At a reading a minute, a leg fills in 69 days. An upload that doesn't fit gets 409 `too_many_readings`, and none of it is stored. From then on the assessment has `readings_refused` true, so the shipment can never be `within_budget`. The first such refusal raises the revision, and marks a decision for review.
 
+## Timelines
+
+A shipment's timeline lists its `excursions` and `gaps` in time order, each with `started_at`, `ended_at` and `seconds`. An excursion also has `lowest_celsius` and `highest_celsius`, the extremes of the out-of-range readings that make that time an excursion.
+
+A leg's timeline has the same form, and covers just that leg's time. A spell that runs over a handover is cut there, and each part has its own seconds and temperatures. A part with no length isn't listed.
+
+**A custodian is only shown the temperatures of their own readings,** from any of their legs. If only someone else's make the time an excursion, both are null. Staff are shown the extremes of everyone's.
+
 ## Corrections
 
 Quality staff can correct a shipment at any stage. They send the `revision` that they saw, a `reason` of 1 to 4,000 characters, and one `kind` with its fields.
@@ -107,21 +115,23 @@ Send `Authorization: Bearer TOKEN`. An account's role is `custodian`, `staff` or
 | `GET /corrections/:id/readings` | Staff | The readings that it voided or restored, by `at` and then `celsius` |
 | `GET /legs` | Staff, or a custodian for their own | `?shipment_id`, `reference` |
 | `GET /legs/:id/readings` | Staff, or its custodian | |
+| `GET /legs/:id/timeline` | Staff, or its custodian | Each excursion and each gap during that leg |
 | `POST /legs/:id/readings` | Its custodian | `readings`, each with `at` and `celsius`. Returns how many were `added` and `repeated`, and how many of those added are `set_aside` |
 | `GET /reports/budget-use` | Staff | `?product_id`. Ranks each product's custodians by excursion time, and then by unknown time |
 | `GET /healthz` | Anyone | |
 
 ## What's proved, and what's only tested
 
-**Proved** of the calculation, for any readings that count and fall within the journey (src/timeline.stet, src/exposure.stet, src/promises.stet, src/privacy.stet):
+**Proved** of the calculation, for any readings that count and fall within the journey (src/timeline.stet, src/exposure.stet, src/extremes.stet, src/promises.stet, src/privacy.stet):
 
 - The totals, and each leg's share, count exactly the seconds described above. The shares add up to the totals, and the verdict follows from them unless readings were refused.
 - The order of the readings and their repeats make no difference to the totals, the shares or the verdict.
 - Given the same readings that count, handovers make no difference to the excursion total or the verdict.
 - A shipment that went longer than the acceptable gap without a reading is never within budget.
 - A delivered shipment that counts a reading out of range always has some excursion or unknown time.
-- The timeline lists just the seconds of excursion and the unknown ones, in order and with no spell split in two, and they add up to the totals.
-- For given limits and custody, a leg's totals depend only on the readings during it and the nearest on each side within the longest gap, and only on when those were taken and whether they were in range.
+- A shipment's timeline, or a leg's, lists just its seconds of excursion and its unknown ones, in order and with no spell split in two. They add up to the totals, or to that leg's share.
+- An excursion's temperatures are the lowest and the highest of the out-of-range readings that are beside any second of it and may be shown to the caller. They're null just if there are none. Picking the readings that a caller may be shown is only tested.
+- For given limits and custody, a leg's totals depend only on the readings during it and the nearest on each side within the longest gap, and only on when those were taken and whether they were in range. So does its timeline, apart from the temperatures of the readings that may be shown.
 
 **Proved** of the assessment and the rules for review (src/setting_aside.stet, src/standing.stet):
 
@@ -153,13 +163,13 @@ The database doesn't check that the totals or the out-of-range counts are the on
 
 **Only tested:**
 
-- That what's stored and shown agrees with the readings. src/agreement.tests takes random mixes of uploads, handovers, deliveries, new limits, decisions and corrections through the server, with the real quotas and with small ones. After each step it compares the totals, shares, timeline, decisions, corrections, review marks and report with a plain model's (src/model.tests). It also races thirteen pairs of changes, each in a few orders.
+- That what's stored and shown agrees with the readings. src/agreement.tests takes random mixes of uploads, handovers, deliveries, new limits, decisions and corrections through the server, with the real quotas and with small ones. After each step it compares the totals, shares, timelines (the shipment's, and each leg's as staff and its custodian see it), decisions, corrections, review marks and report with a plain model's (src/model.tests). It also races thirteen pairs of changes, each in a few orders.
 - That a journey has the same figures whether its custody or its readings are recorded first, which src/agreement.tests tries on random journeys, and that only quality staff can lower them by recording custody.
 - That a corrected journey has the figures and the report of one that was recorded that way from the outset, which src/agreement.tests tries on random corrections.
 - That an upload which races the loss of its leg gets 404, or else the correction is refused (src/journey.tests, and across two real servers in test/largest.py).
 - That each refusal for want of room sets `readings_refused`, even in a race or through a fault (src/quotas.tests), and that quality staff who race never replace a decision unseen (src/decisions.tests).
 - That a database from an earlier build opens with the same figures and marks (src/upgrade.tests).
-- That no reply tells a custodian more of another's readings than their leg's totals do. src/secrets.tests compares what they're sent by each route, for two pairs of uploads. It doesn't cover how long a reply takes, or the quota (NOTES.md).
+- That no reply tells a custodian more of another's readings than rule 6 in NOTES.md allows. src/secrets.tests compares what they're sent by each route, for three pairs of uploads. It doesn't cover how long a reply takes, or the quota (NOTES.md).
 - That nothing is saved with a token after it has ended. src/revoking.tests tries each route that writes, with a slow body and in a race.
 - Sign-in, who may use each route and what each role may change, the report's ranking, retries and crashes.
-- The largest allowed shipment and a full leg, which test/largest.py uploads and corrects through two copies of the built server.
+- The largest allowed shipment and a full leg, which test/largest.py uploads, corrects and gets the timelines of through two copies of the built server.
