@@ -122,34 +122,40 @@ Send `Authorization: Bearer TOKEN`. An account's role is `custodian`, `staff` or
 
 ## What's proved, and what's only tested
 
-**Proved** of the calculation, for any readings that count and fall within the journey (src/timeline.stet, src/exposure.stet, src/extremes.stet, src/promises.stet, src/privacy.stet):
+The proofs are about the functions that work out the figures and apply the rules. What the server does around them is only tested:
 
-- The totals, and each leg's share, count exactly the seconds described above. The shares add up to the totals, and the verdict follows from them unless readings were refused.
+- loading the right readings, legs, limits and latest decision, with no reading twice
+- knowing which readings are voided, which legs have readings, and which readings a caller may see
+- assessing a shipment again after each change, counting each correction, and setting `readings_refused` when an upload doesn't fit
+- saving the results, and writing the replies and the report
+
+**Proved** of the totals and the timelines (src/timeline.stet, src/exposure.stet, src/extremes.stet, src/promises.stet, src/privacy.stet). In this list, a reading is one that counts, so it's neither set aside nor voided.
+
+- The totals, and each leg's share, count exactly the seconds that "How time is counted" describes. The shares add up to the totals, and the verdict follows that section's rule.
 - The order of the readings and their repeats make no difference to the totals, the shares or the verdict.
-- Given the same readings that count, handovers make no difference to the excursion total or the verdict.
+- A handover can't change the excursion total or the verdict, unless it changes which readings count.
 - A shipment that went longer than the acceptable gap without a reading is never within budget.
-- A delivered shipment that counts a reading out of range always has some excursion or unknown time.
-- A shipment's timeline, or a leg's, lists just its seconds of excursion and its unknown ones, in order and with no spell split in two. They add up to the totals, or to that leg's share.
-- An excursion's temperatures are the lowest and the highest of the out-of-range readings that are beside any second of it and may be shown to the caller. They're null just if there are none. Picking the readings that a caller may be shown is only tested.
-- For given limits and custody, a leg's totals depend only on the readings during it and the nearest on each side within the longest gap, and only on when those were taken and whether they were in range. So does its timeline, apart from the temperatures of the readings that may be shown.
+- A delivered shipment with a reading out of range has some excursion or unknown time. That may be as little as a second, so it can still be within budget.
+- A shipment's timeline, or a leg's, lists exactly its excursions and gaps, in order and with none split in two. They add up to the totals, or to that leg's share.
+- An excursion's temperatures are the lowest and the highest of the out-of-range readings that cause it, among those that the caller may see. If there are none, both are null.
+- A leg's totals and timeline reveal no temperature that the caller may not see. Of other readings, they reveal at most the time and whether it was in range. Even that is only for those taken during the leg, and the nearest on each side if it's within the longest gap.
 
 **Proved** of the assessment and the rules for review (src/setting_aside.stet, src/standing.stet):
 
-- A changed assessment marks a decision for review, no later assessment clears the mark, and a decision is accepted just if it names the current revision and the latest decision. A stale revision is reported first.
-- A reading counts just if it's within its leg and isn't voided. Adding ones from outside their leg changes no total, share or other figure but `set_aside_out_of_range`. Voided ones change none at all.
-- The assessment's two counts are exactly the out-of-range readings that count, and those that are set aside and not voided. Adding one of either kind always marks a decision, even if it moves no total.
+- Any change to the assessment marks a decision for review, and no later change clears the mark.
+- A decision is accepted if it names the current revision and the latest decision, and refused otherwise. A stale revision is reported first.
+- A reading counts unless it's outside its leg or voided. One from outside its leg changes no figure but `set_aside_out_of_range`, and a voided one changes none.
+- `out_of_range_readings` is the number of out-of-range readings that count, and `set_aside_out_of_range` is the number that are set aside and not voided. A new one of either kind always marks a decision, even if it moves no total.
 - An assessment with `readings_refused` is never within budget, and setting that flag marks a decision.
 - The same readings in another order never mark a decision.
 - A rise in `corrections` raises the revision by one and marks a decision, whatever happens to the other figures.
 
-**Proved** of a correction to custody that's accepted (src/journey.stet):
+**Proved** of any accepted correction to custody (src/journey.stet):
 
 - Each leg that has readings is still there, with the same custodian.
 - The first leg is still first, each leg lasts at least a second, there are at most 100, and something has changed.
 
-Which corrections are accepted, and that each has the effect in the table above, are only tested.
-
-The proofs stop at those functions. They don't cover loading their inputs, such as each reading's leg, whether it's voided, which legs have readings and the latest decision's id. Nor do they cover setting `readings_refused` when an upload doesn't fit, counting a correction, dropping repeated readings before they're counted, saving the results or writing the replies.
+Which corrections are accepted, and that each has the effect given under "Corrections", are only tested.
 
 **Checked by the database on every write** (src/database.stet):
 
