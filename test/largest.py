@@ -1,55 +1,8 @@
 #!/usr/bin/env python3
 """Takes the largest allowed shipment through two copies of the built server on one database."""
-import json
-import os
-import subprocess
-import time
-import urllib.error
-import urllib.request
 from concurrent.futures import FIRST_COMPLETED, ThreadPoolExecutor, wait
-from datetime import datetime, timedelta
 
-ADMIN = "the admin's token for this script"
-PORTS = [int(os.environ["PORT"]), int(os.environ["PORT"]) + 1]
-slowest = {}
-
-
-def call(token, path, body=None, status=200, copy=0, method=None):
-    """Returns the reply's JSON, or if no status is expected, its status."""
-    request = urllib.request.Request(
-        f"http://127.0.0.1:{PORTS[copy]}{path}",
-        data=None if body is None else json.dumps(body, separators=(",", ":")).encode(),
-        headers={"authorization": f"Bearer {token}", "content-type": "application/json"},
-        method=method,
-    )
-    began = time.monotonic()
-    try:
-        reply = urllib.request.urlopen(request, timeout=60)
-    except urllib.error.HTTPError as refusal:
-        reply = refusal
-    text = reply.read()
-    route = path.split("?")[0].split("/")[-1]
-    slowest[route] = max(slowest.get(route, 0), round(time.monotonic() - began, 2))
-    assert status in (None, reply.status), (path, reply.status, text[:500])
-    return json.loads(text) if status else reply.status
-
-
-def wait_until_up(port):
-    for _ in range(300):
-        try:
-            return urllib.request.urlopen(f"http://127.0.0.1:{port}/healthz", timeout=5)
-        except OSError:
-            time.sleep(0.1)
-    raise SystemExit("the server didn't start")
-
-
-def enroll(name, role):
-    id = call(ADMIN, "/accounts", {"name": name, "role": role}, 201)["id"]
-    return id, call(ADMIN, f"/accounts/{id}/token", {}, 201)["token"]
-
-
-def at(minute):
-    return (datetime(2020, 1, 1) + timedelta(minutes=minute)).isoformat() + "Z"
+from served import ADMIN, at, call, enroll, running, slowest
 
 
 def batch(minutes):
@@ -248,18 +201,11 @@ def check_lost_legs():
         assert len(call(holder, f"/legs/{leg}/readings")["items"]) == count
 
 
-servers = []
 try:
-    for port in PORTS:
-        settings = {**os.environ, "PORT": str(port), "ADMIN_TOKEN": ADMIN}
-        servers.append(subprocess.Popen([os.environ["PROGRAM"]], env=settings))
-        wait_until_up(port)
-    check()
-    check_full_leg()
-    check_long_timeline()
-    check_lost_legs()
+    with running(0), running(1):
+        check()
+        check_full_leg()
+        check_long_timeline()
+        check_lost_legs()
 finally:
     print("The slowest calls, in seconds:", slowest)
-    for server in servers:
-        server.terminate()
-        server.wait()
