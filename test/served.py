@@ -9,7 +9,7 @@ from contextlib import contextmanager
 from datetime import datetime, timedelta
 
 ADMIN = "the admin's token for this script"
-PORTS = [int(os.environ["PORT"]), int(os.environ["PORT"]) + 1]
+PORTS = [int(os.environ["PORT"]) + copy for copy in range(5)]
 slowest = {}
 
 
@@ -54,9 +54,9 @@ def running(copy=0, program=None, **settings):
         server.wait()
 
 
-def enroll(name, role):
-    id = call(ADMIN, "/accounts", {"name": name, "role": role}, 201)["id"]
-    return id, call(ADMIN, f"/accounts/{id}/token", {}, 201)["token"]
+def enroll(name, role, copy=0):
+    id = call(ADMIN, "/accounts", {"name": name, "role": role}, 201, copy)["id"]
+    return id, call(ADMIN, f"/accounts/{id}/token", {}, 201, copy)["token"]
 
 
 def at(minute):
