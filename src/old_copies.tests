@@ -1,6 +1,8 @@
 // Writes as a copy from before corrections does, if it's left running through an upgrade.
 // slow/old_copies.py does so with the real builds.
+import error
 import keys
+import random { Rng }
 import sql { Row }
 import time { Timestamp }
 import server/db { Tx }
@@ -27,11 +29,14 @@ fn reassess_as_old_copy(edit tx: Tx) {
   readings = tx.all<ReadingRow>(
     "select at, celsius from reading join leg on leg.id = leg_id where at <= coalesce(ended_at, at)"
   ).map(stored => Reading { at: instants.of(stored.at), celsius: stored.celsius })
-  found = exposure.assess(readings, limits, Custody {
+  custody = Custody {
     leg_starts: legs.map(leg => instants.of(leg.started_at)),
     delivered_at: legs[legs.size - 1].ended_at.map(end => instants.of(end)),
-  })
+  }
 
+  if not custody.covers(readings) { fail error.other("the real one panics") }
+
+  found = exposure.assess(readings, limits, custody)
   for i, share in found.shares {
     tx.execute("""
       update leg set safe_seconds = {share.safe_seconds}, unknown_seconds = {share.unknown_seconds}
@@ -106,5 +111,36 @@ test "nor can a handover, a delivery or new limits" {
     before = company.everything(id)
     expect not company.write_through_old_copy(write) and company.everything(id) == before
     expect company.outcome(id) == ("incomplete", [0, 0, 45])
+  })
+}
+
+// From minute -5 to 50, in steps of five, so that readings often repeat or fall outside their leg.
+fn draw_minute(edit rng: Rng) -> Int { rng.below(12) * 5 - 5 }
+
+test "whichever copy saves a write, the figures are those that today's rules give" (seed: u64) {
+  set_time_limit(5m)
+  with_company(company => {
+    var rng = random.new(seed)
+    id = company.ship()
+    for _ in 0..25 {
+      minute = draw_minute(edit rng)
+      _ = match rng.below(6) {
+        0 => company.correct(id, scenes.void(1, [(minute, 5)]))
+        1 => company.correct(id, scenes.move_start(1, minute))
+        2 => company.correct(id, scenes.undo_delivery())
+        else => company.carrier.upload(1, [(minute, 5), (draw_minute(edit rng), 5)])
+      }
+
+      later = draw_minute(edit rng)
+      writes: List<Write> = [:upload(later), :hand_over(later), :deliver(later), :adopt_limits]
+      before = company.everything(id)
+      was_saved = company.write_through_old_copy(writes[rng.below(writes.size)])
+      after = company.everything(id)
+      expect was_saved or after == before
+
+      // Working it all out again finds nothing new.
+      expect company.quinn.post("/shipments/{id}/adopt-limits", "").status() == 200
+      expect company.everything(id) == after
+    }
   })
 }
