@@ -1,12 +1,13 @@
 # Notes
 
 ## Open questions
+- **Should an upgrade assess again the shipments that an old copy has already got wrong?** The ticket only covers writes from now on, so stored figures are left as they are. A wrong one stays until its shipment is next assessed, as by a new reading, a correction or `adopt-limits`, which also marks any decision. Only a shipment with a voided or set-aside reading can be affected.
 - **May a custodian see the temperature of someone else's reading that makes their time an excursion?** The ticket for leg timelines asks for the extremes of all such readings, but rule 6 keeps other custodians' temperatures from them, and the ticket doesn't lift it. So a custodian is shown the extremes of just their own, on any of their legs, and null if none is theirs. Staff are shown them all, so the two can see different temperatures for one leg. Showing custodians the rest would mean changing rule 6.
 
 ## Rules that must always hold
 1. The same custody and the same accepted readings, with the same ones voided, give the same totals, shares and out-of-range counts, whatever order they're recorded in and however often a reading is repeated.
 2. A handover never resets the total, and the custodians' shares add up to it. Only quality staff can take excursion time away by recording custody.
-3. A shipment with missing data is never shown as within budget, and nor is one that has turned readings away for want of room.
+3. Whichever copy saves a write, a shipment with missing data is never shown as within budget, and nor is one that has turned readings away for want of room.
 4. Only quality staff release or reject a shipment, or set a product's limits.
 5. Late data that changes the picture marks the decision for review, and nobody decides on figures that changed after they looked.
 6. A custodian uploads and sees readings only for their own legs. Of anyone else's they learn only what their own leg's totals tell: when the nearest reading on each side of the leg was taken, and whether it was in range, if it's within the longest gap of the leg. The one exception is the shipment's quota: if it fills before their own leg does, the point at which they're refused tells them how many readings the others sent.

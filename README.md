@@ -6,7 +6,7 @@ An HTTP service on Postgres that totals the time a shipment of chilled medicine 
 
 Build it with `stet build`, which writes tmp/main. It needs Postgres 14 or later, and creates its own tables. Several copies can share one database. It listens on 127.0.0.1:8080, unless you set `HOST` or `PORT`, and `HOSTS` lists the names that it answers to.
 
-When you upgrade from a build that had no corrections, stop every old copy first. One that's still running would count readings that are voided or from before their leg, and it won't start again once the tables have changed.
+When you upgrade from a build that had no corrections, stop every old copy. One that's still running gets 500 for any write that adds a reading or changes a leg or a figure, and stores nothing, so send that again to a new copy. The timelines that it shows can still be wrong, since it counts readings that are voided or from before their leg. It won't start again once the tables have changed.
 
     export ADMIN_TOKEN=$(openssl rand -hex 16)
     DATABASE_URL=postgres://app@localhost/excursions tmp/main
@@ -164,6 +164,7 @@ Which corrections are accepted, and that each has the effect given under "Correc
 - Each leg's totals add up to its length, the legs' shares add up to the shipment's totals, and the verdict follows from those. So a shipment that's undelivered, has unknown time or has `readings_refused` isn't stored as within budget. That flag is never cleared.
 - A decision is by quality staff, on the shipment's current figures. Any change to those raises the revision, and the review mark agrees with the latest decision.
 - A correction is by quality staff, and is counted in its shipment's `corrections`, which is one of those figures.
+- A transaction that adds a reading, or changes a leg or a figure, has read the table of voided readings. No build from before corrections does. This goes for one of your own in psql too.
 
 The database doesn't check that the totals or the out-of-range counts are the ones that the readings give, or that the legs and the voided readings are as the corrections say.
 
@@ -175,6 +176,7 @@ The database doesn't check that the totals or the out-of-range counts are the on
 - That an upload which races the loss of its leg gets 404, or else the correction is refused (src/journey.tests, and across two real servers in test/largest.py).
 - That each refusal for want of room sets `readings_refused`, even in a race or through a fault (src/quotas.tests), and that quality staff who race never replace a decision unseen (src/decisions.tests).
 - That a database from an earlier build opens with the same figures and marks (src/upgrade.tests).
+- That an old copy stores no wrong figure. src/old_copies.tests sends random writes as one would, and slow/old_copies.py, which is run by hand, uses the real builds. It also shows that a build with corrections keeps working through the upgrade.
 - That no reply tells a custodian more of another's readings than rule 6 in NOTES.md allows. src/secrets.tests compares what they're sent by each route, for three pairs of uploads. It doesn't cover how long a reply takes, or the quota (NOTES.md).
 - That nothing is saved with a token after it has ended. src/revoking.tests tries each route that writes, with a slow body and in a race.
 - Sign-in, who may use each route and what each role may change, the report's ranking, retries and crashes.

@@ -33,6 +33,7 @@ pub fn leg_times(started_at: Timestamp, ended_at: Timestamp?) -> LegTimes {
 fn load_readings(edit tx: Tx, rows: sql.Rows<Legs>, legs: [LegRow]) -> List<LegReading> {
   times = Map.of(legs, leg => (leg.id, leg_times(leg.started_at, leg.ended_at)))
 
+  // The database refuses an assessment that skips this read (new_readings_are_assessed).
   // Most voided readings are on a few legs, so without these ids Postgres would scan all of them.
   voided = Set.of(
     tx.all<StoredReading>(

@@ -413,5 +413,51 @@ pub Migrations is db.Schema {
     ).block_rollback(),
     db_rules.on_update("corrected_reading_is_final", "corrected_reading", "false"),
     db_rules.on_delete("corrected_reading_is_kept", "corrected_reading", "false"),
+    // block_rollback doesn't stop a copy that's already running, and one from before corrections
+    // would store wrong figures. Every later build reads `voiding` when it assesses a shipment, and
+    // so holds a lock on that table until it commits. No earlier one does. So a transaction that
+    // adds a reading, or changes a leg or a figure, has to end with that lock.
+    //
+    // pg_locks is slow, so only a transaction's first such row asks for the check. It doesn't raise
+    // check_violation, which would be a 400, since the caller should send the write again.
+    db.step(
+      "new_readings_are_assessed",
+      """
+        create function check_voiding_was_read() returns trigger language plpgsql as $$
+        begin
+          if not exists (
+            select from pg_locks where pid = pg_backend_pid() and relation = 'voiding'::regclass)
+          then
+            raise '%: this copy of the server is too old to assess a shipment', tg_name;
+          end if;
+          return null;
+        end $$;
+        create function is_first_to_ask() returns boolean language sql as $$
+          select case
+            when current_setting('excursions.has_asked', true) = 'yes' then false
+            else set_config('excursions.has_asked', 'yes', true) = 'yes' end
+        $$;
+        create constraint trigger new_readings_are_assessed after insert on reading
+          initially deferred for each row when (is_first_to_ask())
+          execute function check_voiding_was_read()
+        """,
+    ).ignorable(),
+    db.step(
+      "changed_legs_are_assessed",
+      """
+        create constraint trigger changed_legs_are_assessed after update on leg
+          initially deferred for each row when (is_first_to_ask())
+          execute function check_voiding_was_read()
+        """,
+    ).ignorable(),
+    // Any change to a figure raises the revision.
+    db.step(
+      "new_figures_are_assessed",
+      """
+        create constraint trigger new_figures_are_assessed after update of revision on shipment
+          initially deferred for each row when (is_first_to_ask())
+          execute function check_voiding_was_read()
+        """,
+    ).ignorable(),
   ]
 }

@@ -7,10 +7,12 @@ import ./scenes { Company, test_keys, with_company, with_little_room }
 
 with scenarios, Keys, keys.KeyChecks = test_keys()
 
-// Returns why the database refused these statements, in a transaction at the server's level.
-fn refusal_of_all(statements: [sql.Statement]) -> Text {
+// Returns why the database refused these statements, in a transaction at the server's level. Unless
+// it's from an old copy, that reads the voided readings, as the server's do.
+fn refusal_of_all(statements: [sql.Statement], is_old_copy: Bool = false) -> Text {
   with db.Pool = db.new_pool(), db.Db = test_db.of_scene() {
     db.read_committed(tx => {
+      if not is_old_copy { _ = tx.one<Int>("select count(*) from voiding") }
       for statement in statements { tx.execute(statement) }
       _ = tx.one<Int>("select 1")  // This sends the writes, so another can come before the commit.
     }) catch e {
@@ -230,4 +232,19 @@ fn corrected_by(account_id: Int) -> sql.Statement {
     insert into correction (shipment_id, kind, reason, corrected_by, revision, legs_before)
     values (1, 'undo_delivery', 'x', {account_id}, 99, '[]')
     """
+}
+
+test "the database takes a reading, or a change to a leg or a figure, only from a build that voids" {
+  with_company(company => {
+    _ = company.handed_over()
+    statements: List<sql.Statement> = [
+      "insert into reading values (1, '2027-02-01 00:01Z', 5)",
+      "update leg set custodian_id = 4 where id = 2",
+      "update shipment set out_of_range_readings = 2, revision = revision + 1",
+    ]
+    for statement in statements {
+      expect refusal_of_all([statement], is_old_copy: true) == "it failed"
+      expect refusal(statement) == "it was accepted"
+    }
+  })
 }
