@@ -52,3 +52,45 @@ test "staff are told which name a list doesn't take, once they're let in" {
     expect anonymous().get("/healthz?x=1").status() == 200
   })
 }
+
+// This finds each route by itself, including any that are added later.
+test "no list answers as if a filter weren't there, and other routes ignore their query" {
+  // Wherever one of these is a filter, nothing in the scene matches it.
+  filters = [
+    ("product_id", "99"),
+    ("shipment_id", "99"),
+    ("reference", "S-2"),
+    ("verdict", "over_budget"),
+    ("needs_review", "true"),
+    ("has_old_limits", "true"),
+    ("id", "99"),
+    ("Limit", "1"),
+  ]
+  with_company(company => {
+    id = company.delivered([(0, 5)])
+    _ = company.correct(id, scenes.void(1, [(0, 5)]))
+    _ = scenes.decide(company.quinn, id, "rejected", company.revision(id))
+
+    for (method, pattern) in scenarios.served_routes() {
+      if method != "GET" { continue }
+      path = pattern.replace(":id", "1")
+      whole = company.sam.get(path)
+      is_list = whole.body.starts_with(`{"items":`)
+      expect whole.status() == 200 and (not is_list or whole.int_at("items.size") > 0)
+      expect company.sam.get("{path}?after=&limit=100").body == whole.body
+
+      for (name, value) in filters {
+        for query in [name, "{name}=", "limit=9&{name}=&after=", "{name}={value}"] {
+          reply = company.sam.get("{path}?{query}")
+          if not is_list {
+            expect reply.body == whole.body
+          } else if query == "{name}={value}" and reply.status() == 200 {
+            expect reply.int_at("items.size") == 0
+          } else {
+            expect refused_field(reply) == name
+          }
+        }
+      }
+    }
+  })
+}
