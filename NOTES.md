@@ -21,6 +21,7 @@
 14. No correction loses a reading or passes it to another custodian, even in a race with an upload.
 15. A leg's excursions add up to its `excursion_seconds`, and its gaps to its `unknown_seconds`.
 16. Each temperature that a timeline shows is that of a reading which counts and is out of range.
+17. A list never answers as if a filter that it was sent weren't there.
 
 ## Other rules
 - Times are kept in whole seconds, and a fraction is dropped. A time in the future or before 1970 is refused.
@@ -39,6 +40,7 @@
 - A journey in transit has no end, so `insert_leg` may name any time after its start, up to now. The new leg may have the same custodian as the one before it.
 - A reading that's named twice in one `void` or `restore` counts once, and an empty list gets 409 `nothing_to_correct`.
 - `GET /legs` is in order of id, so an inserted leg is listed after those that were recorded before it.
+- A list's 400 for its query comes after the 401 and the 403, and before a 404.
 - "The picture" is a shipment's `assessment`: its limits, verdict, totals, two counts of out-of-range readings, `readings_refused` and `corrections`. Any change to it, for better or worse, raises the revision and marks a decision for review. That goes for a handover or a delivery too, and one that changes none of those marks nothing.
 - Quality staff may release a shipment whatever its verdict, even in transit. The decision keeps the figures that it was made on, and doesn't change the verdict.
 - A shipment keeps the limits that it started with, and has `has_old_limits` once they're out of date, until quality staff move it to the current ones.

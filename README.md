@@ -92,7 +92,7 @@ The record has `id`, `kind` and its fields, `reason`, `corrected_by`, `corrected
 
 ## Routes
 
-Send `Authorization: Bearer TOKEN`. An account's role is `custodian`, `staff` or `quality`, and `ADMIN_TOKEN` is the admin. "Staff" below means anyone but a custodian. Times are RFC 3339. A list takes `limit` and `after`, and returns `items` and `next`. A write may carry an `Idempotency-Key`.
+Send `Authorization: Bearer TOKEN`. An account's role is `custodian`, `staff` or `quality`, and `ADMIN_TOKEN` is the admin. "Staff" below means anyone but a custodian. Times are RFC 3339. A list takes `limit` and `after`, and returns `items` and `next`. An empty `after` means the first page. A filter with an empty value, or any name that the list doesn't take, gets 400 with that name as `field`. Other routes ignore their query. A write may carry an `Idempotency-Key`.
 
 | Route | Who | Body or query |
 |-|-|-|
@@ -179,5 +179,6 @@ The database doesn't check that the totals or the out-of-range counts are the on
 - That an old copy stores no wrong figure. src/old_copies.tests sends random writes as one would, and slow/old_copies.py, which is run by hand, uses the real builds. It also shows that a build with corrections keeps working through the upgrade.
 - That no reply tells a custodian more of another's readings than rule 6 in NOTES.md allows. src/secrets.tests compares what they're sent by each route, for three pairs of uploads. It doesn't cover how long a reply takes, or the quota (NOTES.md).
 - That nothing is saved with a token after it has ended. src/revoking.tests tries each route that writes, with a slow body and in a race.
+- That no list ignores a filter, which src/lists.tests tries on every route.
 - Sign-in, who may use each route and what each role may change, the report's ranking, retries and crashes.
 - The largest allowed shipment and a full leg, which test/largest.py uploads, corrects and gets the timelines of through two copies of the built server.

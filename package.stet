@@ -11,3 +11,6 @@ limits src/main.stet
 
   // These reach other custodians' rows for a leg's timeline, which mustn't show them.
   only src/assessing may use src/access.VisibleLeg.shipment, src/access.VisibleLeg.all_legs
+
+  // So that no list can skip the check of its query.
+  only src/lists may use owned.Wanted.page

@@ -9,6 +9,7 @@ import server/row
 import server/row_ids { Id }
 import server/verbs { Verbs }
 import ./access { Accounts, Admin, Bearer, Role }
+import ./lists
 
 pub fn add_routes(edit router: http.Router<Bearer>) {
   router.read("GET /accounts", list_accounts)
@@ -24,8 +25,12 @@ pub type Name = Text where 1 <= it.char_count() <= 100
 data NewAccount is Json { name: Name, role: Role }
 data Account is Json, Row { id: Id<Accounts>, name: Text, role: Role }
 
-fn list_accounts(staff: Staff<Bearer>, paging: owned.Wanted<100>) -> Page<Account> {
-  db.page<Account>(access.accounts(staff), "id", paging.page())
+fn list_accounts(
+  staff: Staff<Bearer>,
+  paging: owned.Wanted<100>,
+  request: http.Request,
+) -> Page<Account> {
+  db.page<Account>(access.accounts(staff), "id", lists.page_wanted(request, paging))
 }
 
 fn add_account(admin: Admin, edit tx: Tx, new: NewAccount) -> Created<Account> {

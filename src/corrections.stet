@@ -15,6 +15,7 @@ import ./assessing
 import ./custody
 import ./instants
 import ./journey { Change, Journey, Refusal, Turn }
+import ./lists
 import ./readings { Reading }
 import ./voiding { Voiding }
 
@@ -67,9 +68,11 @@ fn list_corrections(
   edit tx: Tx,
   id: Int,
   paging: owned.Wanted<100>,
+  request: http.Request,
 ) -> Page<Correction> {
+  wanted = lists.page_wanted(request, paging)
   _ = error.found(tx.one<Int>("select id from {access.shipments(staff)} where id = {id}"))
-  tx.page<Correction>(access.corrections(staff).where("shipment_id = {id}"), "id", paging.page())
+  tx.page<Correction>(access.corrections(staff).where("shipment_id = {id}"), "id", wanted)
 }
 
 fn list_corrected_readings(
@@ -77,10 +80,12 @@ fn list_corrected_readings(
   edit tx: Tx,
   id: Int,
   paging: owned.Wanted<1000>,
+  request: http.Request,
 ) -> Page<Reading> {
+  wanted = lists.page_wanted(request, paging)
   _ = error.found(tx.one<Int>("select id from {access.corrections(staff)} where id = {id}"))
   rows = access.corrected_readings(staff).where("correction_id = {id}")
-  tx.page<Reading>(rows, "at, celsius", paging.page())
+  tx.page<Reading>(rows, "at, celsius", wanted)
 }
 
 // ## Checking a request

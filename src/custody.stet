@@ -13,6 +13,7 @@ import ./assessing
 import ./exposure { Totals }
 import ./instants
 import ./journey { max_legs }
+import ./lists
 import ./timeline { Instant }
 
 pub fn add_routes(edit router: http.Router<Bearer>) {
@@ -41,11 +42,17 @@ pub fn Leg.sets_aside(self, at: Timestamp) -> Bool {
 // A custodian can't list shipments, so they find a leg by the reference on its paperwork.
 data Filter is http.Query { shipment_id: Int? = none, reference: Text? = none }
 
-fn list_legs(user: MaybeStaff<Bearer>, filter: Filter, paging: owned.Wanted<100>) -> Page<Leg> {
+fn list_legs(
+  user: MaybeStaff<Bearer>,
+  filter: Filter,
+  paging: owned.Wanted<100>,
+  request: http.Request,
+) -> Page<Leg> {
+  wanted = lists.page_wanted(request, paging, filters: ["shipment_id", "reference"])
   var rows = access.visible_legs(user)
   if filter.shipment_id is some(id) { rows = rows.where("shipment_id = {id}") }
   if filter.reference is some(reference) { rows = access.with_reference(rows, reference) }
-  db.page<Leg>(rows, "id", paging.page())
+  db.page<Leg>(rows, "id", wanted)
 }
 
 pub fn check_custodian(staff: Staff<Bearer>, edit tx: Tx, custodian_id: Int) {

@@ -10,6 +10,7 @@ import server/row
 import server/row_ids { Id }
 import server/verbs { Verbs }
 import ./access { Bearer, Decisions, Quality }
+import ./lists
 import ./standing { Assessment, Outcome, Seen, Standing }
 
 pub fn add_routes(edit router: http.Router<Bearer>) {
@@ -33,9 +34,11 @@ fn list_decisions(
   edit tx: Tx,
   id: Int,
   paging: owned.Wanted<100>,
+  request: http.Request,
 ) -> Page<Decision> {
+  wanted = lists.page_wanted(request, paging)
   _ = error.found(tx.find<ShipmentRow>(access.shipments(staff), id))
-  tx.page<Decision>(access.decisions(staff).where("shipment_id = {id}"), "id", paging.page())
+  tx.page<Decision>(access.decisions(staff).where("shipment_id = {id}"), "id", wanted)
 }
 
 type Note = Text where it.char_count() <= 4000

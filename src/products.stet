@@ -9,6 +9,7 @@ import server/row_ids { Id }
 import server/verbs { Verbs }
 import ./access { Bearer, Products, Quality }
 import ./accounts { Name }
+import ./lists
 import ./timeline { Limits }
 
 pub fn add_routes(edit router: http.Router<Bearer>) {
@@ -21,8 +22,12 @@ pub fn add_routes(edit router: http.Router<Bearer>) {
 data NewProduct is Json { name: Name, limits: Limits }
 pub data Product is Json, Row { id: Id<Products>, name: Text, limits: Limits }
 
-fn list_products(staff: Staff<Bearer>, paging: owned.Wanted<100>) -> Page<Product> {
-  db.page<Product>(access.products(staff), "id", paging.page())
+fn list_products(
+  staff: Staff<Bearer>,
+  paging: owned.Wanted<100>,
+  request: http.Request,
+) -> Page<Product> {
+  db.page<Product>(access.products(staff), "id", lists.page_wanted(request, paging))
 }
 
 fn show_product(staff: Staff<Bearer>, id: Int) -> Product {

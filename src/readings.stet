@@ -13,6 +13,7 @@ import ./access { Bearer, Custodian, Locked, OwnLeg }
 import ./assessing
 import ./custody { Leg }
 import ./instants
+import ./lists
 import ./timeline { Celsius }
 
 pub const upload_options = http.Options { ..assessing.route_options, max_body: 2_000_000 }
@@ -36,11 +37,13 @@ fn list_readings(
   edit tx: Tx,
   id: Int,
   paging: owned.Wanted<1000>,
+  request: http.Request,
 ) -> Page<Listed> {
+  wanted = lists.page_wanted(request, paging)
   legs = access.visible_legs(user)
   leg = error.found(tx.find<Leg>(legs, id))
   rows = access.readings_on(legs).where("leg_id = {id}")
-  page = tx.page<Reading>(rows, "at, celsius", paging.page())
+  page = tx.page<Reading>(rows, "at, celsius", wanted)
   voided = Set.of(tx.all<Reading>("""
     select at, celsius from {access.voided_on(legs)}
     where leg_id = {id} and at between {page.items.first()?.at} and {page.items.last()?.at}

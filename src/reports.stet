@@ -6,6 +6,7 @@ import server/http { Staff }
 import server/owned
 import server/verbs { Verbs }
 import ./access { Bearer }
+import ./lists
 
 pub fn add_routes(edit router: http.Router<Bearer>) {
   router.read("GET /reports/budget-use", budget_use)
@@ -25,7 +26,13 @@ data BudgetUse is Json, Row {
 
 data Filter is http.Query { product_id: Int? = none }
 
-fn budget_use(staff: Staff<Bearer>, filter: Filter, paging: owned.Wanted<100>) -> Page<BudgetUse> {
+fn budget_use(
+  staff: Staff<Bearer>,
+  filter: Filter,
+  paging: owned.Wanted<100>,
+  request: http.Request,
+) -> Page<BudgetUse> {
+  wanted = lists.page_wanted(request, paging, filters: ["product_id"])
   var rows: sql.Rows<BudgetUse> = """
     select product.id as product_id, product.name as product_name,
       account.id as custodian_id, account.name as custodian_name,
@@ -42,5 +49,5 @@ fn budget_use(staff: Staff<Bearer>, filter: Filter, paging: owned.Wanted<100>) -
     group by product.id, product.name, account.id, account.name
     """
   if filter.product_id is some(id) { rows = rows.where("product_id = {id}") }
-  db.page<BudgetUse>(rows, "product_id, rank, custodian_id", paging.page())
+  db.page<BudgetUse>(rows, "product_id, rank, custodian_id", wanted)
 }

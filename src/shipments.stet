@@ -16,6 +16,7 @@ import ./assessing
 import ./custody
 import ./exposure { Spells, Verdict }
 import ./instants
+import ./lists
 import ./products { Product }
 import ./standing { Assessment, Outcome }
 import ./timeline { Celsius }
@@ -77,13 +78,17 @@ fn list_shipments(
   staff: Staff<Bearer>,
   filter: Filter,
   paging: owned.Wanted<100>,
+  request: http.Request,
 ) -> Page<Shipment> {
+  wanted = lists.page_wanted(request, paging, filters: [
+    "product_id", "verdict", "needs_review", "has_old_limits",
+  ])
   var rows = shipments_for(staff)
   if filter.product_id is some(product_id) { rows = rows.where("product_id = {product_id}") }
   if filter.verdict is some(verdict) { rows = rows.where("verdict = {verdict}") }
   if filter.needs_review is some(is_wanted) { rows = rows.where("needs_review = {is_wanted}") }
   if filter.has_old_limits is some(is_wanted) { rows = rows.where("has_old_limits = {is_wanted}") }
-  db.page<Shipment>(rows, "id", paging.page())
+  db.page<Shipment>(rows, "id", wanted)
 }
 
 fn show_shipment(staff: Staff<Bearer>, edit tx: Tx, id: Int) -> Shipment {
