@@ -1,6 +1,7 @@
+import json
 import keys
 import server/scenarios { Reply }
-import ./scenes { Company, chilled, product_body, test_keys, with_company }
+import ./scenes { Account, Company, chilled, product_body, test_keys, with_company }
 
 with scenarios, Keys, keys.KeyChecks = test_keys()
 
@@ -70,5 +71,44 @@ test "unknown time breaks a tie in excursion time, and custodians who tie in bot
     page = company.sam.get("/reports/budget-use?limit=2")
     rest = company.sam.get("/reports/budget-use?after={page.text_at("next")}")
     expect lines(page) + lines(rest) == expected
+  })
+}
+
+// ## The whole report
+
+// Each of these custodians carries one of its shipments, with no readings, for so many minutes.
+fn Company.add_product(self, name: Str, journeys: [(Account, Int)]) -> Int {
+  product_id = @quinn.post("/products", product_body(name, chilled())).int_at("id")
+  for i, (carrier, minutes) in journeys {
+    id = Company { ..copy self, product_id, carrier }.ship("{name}-{i}")
+    expect @deliver(id, minutes).status() == 200
+  }
+
+  product_id
+}
+
+// Follows `next` to the end.
+fn Company.report_pages(self, query: Str) -> List<List<Text>> {
+  var pages = List<List<Text>>(), after = ""
+  loop {
+    page = @sam.get("/reports/budget-use?{query}&after={after}")
+    pages.push(lines(page))
+    after = json.parse(page.body).at("next").opt_text() else return pages
+  }
+}
+
+test "a page runs on from one product to the next that has shipments" {
+  with_company(company => {
+    (a, b, c) = (company.carrier, company.warehouse, scenes.enroll("Swift Bike", "custodian"))
+    _ = company.add_product("A", [(a, 10), (b, 20), (c, 10)])
+    _ = (company.add_product("B", []), company.add_product("C", []))
+    _ = company.add_product("D", [(a, 20), (b, 10)])
+
+    expect company.report_pages("limit=2") == [
+      ["A, 1, Harbor Store, 1, 0, 1200", "A, 2, Polar Freight, 1, 0, 600"],
+      ["A, 2, Swift Bike, 1, 0, 600", "D, 1, Polar Freight, 1, 0, 1200"],
+      ["D, 2, Harbor Store, 1, 0, 600"],
+    ]
+    expect company.sam.get("/reports/budget-use?after=1").status() == 400
   })
 }
