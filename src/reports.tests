@@ -1,5 +1,6 @@
 import json
 import keys
+import random
 import server/scenarios { Reply }
 import ./scenes { Account, Company, chilled, product_body, test_keys, with_company }
 
@@ -110,5 +111,26 @@ test "a page runs on from one product to the next that has shipments" {
       ["D, 2, Harbor Store, 1, 0, 600"],
     ]
     expect company.sam.get("/reports/budget-use?after=1").status() == 400
+  })
+}
+
+test "the whole report is each product's, one after another, whatever the page size" (seed: u64) {
+  set_time_limit(5m)
+  with_company(company => {
+    var rng = random.new(seed), expected = List<Text>()
+    custodians = [company.carrier, company.warehouse, scenes.enroll("Swift Bike", "custodian")]
+    for name in ["A", "B", "C", "D", "E"] {
+      journeys = List.filled_by(rng.below(5), _ => (custodians[rng.below(3)], 10 + rng.below(2)))
+      id = company.add_product(name, journeys)
+      expected.append(lines(company.sam.get("/reports/budget-use?product_id={id}")))
+    }
+
+    // Every page is full but the last, which is only empty if the report is.
+    for limit in 1..=expected.size + 1 {
+      pages = company.report_pages("limit={limit}")
+      expect pages.flat_map(page => page) == expected
+      expect pages[..pages.size - 1].all(page => page.size == limit)
+      expect pages.size == max(expected.size.ceil_div(limit), 1)
+    }
   })
 }

@@ -4,7 +4,9 @@ import os
 import subprocess
 import time
 
-from served import ADMIN, call, running
+from served import ADMIN, call, enroll, running
+
+CUSTODIANS = 50
 
 
 def sql(statements):
@@ -12,23 +14,23 @@ def sql(statements):
     subprocess.run(command, check=True, stdout=subprocess.DEVNULL)
 
 
-def fill(shipments, products, custodians):
-    """Each shipment has three legs of an hour, and no readings. The routes would take minutes."""
+def add_shipments(count, product_ids):
+    """Each has three legs of an hour, and no readings. The routes would take minutes."""
     sql(f"""
         select setseed(0);
-        insert into account (name, role) select n, 'custodian' from generate_series(1, {custodians}) n;
-        insert into product (name, min_celsius, max_celsius, max_gap_seconds, budget_seconds)
-        select n, 2, 8, 900, 600 from generate_series(1, {products}) n;
+        insert into product select id, id, 2, 8, 900, 600
+        from generate_series({product_ids[0]}, {product_ids[-1]}) id;
         alter table shipment disable trigger user;
         alter table leg disable trigger user;
-        insert into shipment (reference, product_id, delivered_at, assessed_until, unknown_seconds,
-          min_celsius, max_celsius, max_gap_seconds, budget_seconds)
-        select n, 1 + floor(random() * {products}), to_timestamp(10800), to_timestamp(10800), 10800,
-          2, 8, 900, 600
-        from generate_series(1, {shipments}) n;
+        with added as (
+          insert into shipment (reference, product_id, delivered_at, assessed_until, unknown_seconds,
+            min_celsius, max_celsius, max_gap_seconds, budget_seconds)
+          select gen_random_uuid(), {product_ids[0]} + floor(random() * {len(product_ids)}),
+            to_timestamp(10800), to_timestamp(10800), 10800, 2, 8, 900, 600
+          from generate_series(1, {count}) returning id)
         insert into leg (shipment_id, custodian_id, started_at, ended_at, unknown_seconds)
-        select id, 2 + floor(random() * {custodians}), to_timestamp(start), to_timestamp(start + 3600), 3600
-        from shipment, generate_series(0, 7200, 3600) start order by id;
+        select id, 2 + floor(random() * {CUSTODIANS}), to_timestamp(t), to_timestamp(t + 3600), 3600
+        from added, generate_series(0, 7200, 3600) t order by id;
         alter table shipment enable trigger user;
         alter table leg enable trigger user
         """)
@@ -56,12 +58,20 @@ def compare(products, limit):
         parts.append(seconds)
         rows, seconds = timed([f"limit={limit}"])
         whole.append(seconds)
-        assert rows == expected and len(rows) >= products
+        assert rows == expected and len(rows) > 9000
     print(f"{len(rows)} rows, {limit} a page: {min(whole):.2f} s whole, {min(parts):.2f} s by product")
     assert min(whole) <= 3 * min(parts)
 
 
 with running():
-    fill(shipments=24_000, products=200, custodians=50)
-    sql("analyze account, product, shipment, leg")
+    for n in range(CUSTODIANS):
+        enroll(f"Custodian {n}", "custodian")
+    add_shipments(24_000, range(1, 201))
     compare(products=200, limit=100)
+
+    # It mustn't depend on Postgres's statistics, on where the pages end, or on the products' sizes.
+    sql("analyze account, product, shipment, leg")
+    for limit in [100, 37]:
+        compare(products=200, limit=limit)
+    add_shipments(500, range(201, 1201))
+    compare(products=1200, limit=100)
