@@ -22,6 +22,7 @@
 15. A leg's excursions add up to its `excursion_seconds`, and its gaps to its `unknown_seconds`.
 16. Each temperature that a timeline shows is that of a reading which counts and is out of range.
 17. A list never answers as if a filter that it was sent weren't there.
+18. The whole report is exactly each product's report, one after another, whatever the page size.
 
 ## Other rules
 - Times are kept in whole seconds, and a fraction is dropped. A time in the future or before 1970 is refused.

@@ -1,7 +1,7 @@
 // Which custodians used the most budget, by product, across all shipments.
 import json { Json }
 import sql { Row }
-import server/db { Page }
+import server/db { Page, PageRequest, Tx }
 import server/http { Staff }
 import server/owned
 import server/verbs { Verbs }
@@ -24,6 +24,64 @@ data BudgetUse is Json, Row {
   unknown_seconds: Int,
 }
 
+const order: sql.Order<BudgetUse> = "product_id, rank, custodian_id"
+
+// A last page also asks for any rows whose product_id is null. It's a constant here, so that
+// Postgres can see that there are none without adding everything up again.
+fn use_of_product(staff: Staff<Bearer>, product_id: Int) -> sql.Rows<BudgetUse> {
+  """
+    select {product_id} as product_id, ranked.* from (
+      select product.name as product_name, account.id as custodian_id, account.name as custodian_name,
+        count(distinct shipment.id) as shipments,
+        sum(leg.excursion_seconds)::bigint as excursion_seconds,
+        sum(leg.unknown_seconds)::bigint as unknown_seconds,
+        rank() over (order by sum(leg.excursion_seconds) desc, sum(leg.unknown_seconds) desc) as rank
+      from {access.all_legs(staff)}
+        join {access.shipments(staff)} on shipment.id = leg.shipment_id
+        join {access.products(staff)} on product.id = shipment.product_id
+        join {access.accounts(staff)} on account.id = leg.custodian_id
+      where product.id = {product_id}
+      group by product.id, product.name, account.id, account.name) ranked
+    """
+}
+
+// A place in the report's order, just after a product's last row. It has the same sort keys as the
+// report, so each takes the other's `next`.
+data ProductEnd is Row { product_id: Int, rank: Int, custodian_id: Int }
+
+// A product has rows if it has a shipment, since every shipment has a leg. `min` finds that out
+// with one look in an index, where `exists` may be planned as a scan of all shipments.
+fn product_ends(staff: Staff<Bearer>) -> sql.Rows<ProductEnd> {
+  """
+    select id as product_id, {Int.max_value()} as rank, {Int.max_value()} as custodian_id
+    from {access.products(staff)}
+    where id in (
+      select min(shipment.product_id) from {access.shipments(staff)}
+      where shipment.product_id >= product.id)
+    """
+}
+
+// One statement would add up every shipment for each page, so this goes a product at a time.
+fn use_of_all(staff: Staff<Bearer>, edit tx: Tx, wanted: PageRequest) -> Page<BudgetUse> {
+  var items = List<BudgetUse>(), after = copy wanted.after
+  loop {
+    ends = tx.page<ProductEnd>(product_ends(staff), "product_id, rank, custodian_id", PageRequest {
+      after,
+      limit: 1,
+    })
+
+    end = ends.items.first() else return Page { items, next: none }
+    part = tx.page<BudgetUse>(use_of_product(staff, end.product_id), order, PageRequest {
+      after,
+      limit: wanted.limit - items.size,
+    })
+
+    items.extend(part.items)
+    after = part.next else ends.next
+    if after is none or items.size == wanted.limit { return Page { items, next: after } }
+  }
+}
+
 data Filter is http.Query { product_id: Int? = none }
 
 fn budget_use(
@@ -33,21 +91,6 @@ fn budget_use(
   request: http.Request,
 ) -> Page<BudgetUse> {
   wanted = lists.page_wanted(request, paging, filters: ["product_id"])
-  var rows: sql.Rows<BudgetUse> = """
-    select product.id as product_id, product.name as product_name,
-      account.id as custodian_id, account.name as custodian_name,
-      count(distinct shipment.id) as shipments,
-      sum(leg.excursion_seconds)::bigint as excursion_seconds,
-      sum(leg.unknown_seconds)::bigint as unknown_seconds,
-      rank() over (
-        partition by product.id
-        order by sum(leg.excursion_seconds) desc, sum(leg.unknown_seconds) desc) as rank
-    from {access.all_legs(staff)}
-      join {access.shipments(staff)} on shipment.id = leg.shipment_id
-      join {access.products(staff)} on product.id = shipment.product_id
-      join {access.accounts(staff)} on account.id = leg.custodian_id
-    group by product.id, product.name, account.id, account.name
-    """
-  if filter.product_id is some(id) { rows = rows.where("product_id = {id}") }
-  db.page<BudgetUse>(rows, "product_id, rank, custodian_id", wanted)
+  id = filter.product_id else return db.snapshot(tx => use_of_all(staff, edit tx, wanted))
+  db.page<BudgetUse>(use_of_product(staff, id), order, wanted)
 }
