@@ -51,3 +51,4 @@
 - An upload that doesn't fit sets `readings_refused` whatever it holds, even if its readings are in range or would be set aside, and even if a smaller one would still fit. One that also has a bad reading gets 400, and changes nothing. The 409 has the header `x-partly-done`, because the flag is saved, though no reading is.
 - A write whose token ends before its turn comes gets 401, however long ago it was sent. Ending a token waits for the writes that are being saved with it. A read that had already begun is still answered.
 - An account's role never changes, and there's only one admin. The admin can't decide, but is trusted with issuing any account's token, and a decision that's made with one is recorded as that account's.
+- Each copy asks the database about once a second, and `/healthz` is 503 once it has had no answer for 6 seconds. So a shorter outage may not show, and a copy that's too busy to get a connection for that long does.

@@ -118,7 +118,7 @@ Send `Authorization: Bearer TOKEN`. An account's role is `custodian`, `staff` or
 | `GET /legs/:id/timeline` | Staff, or its custodian | Each excursion and each gap during that leg |
 | `POST /legs/:id/readings` | Its custodian | `readings`, each with `at` and `celsius`. Returns how many were `added` and `repeated`, and how many of those added are `set_aside` |
 | `GET /reports/budget-use` | Staff | `?product_id`. Ranks each product's custodians by excursion time, and then by unknown time. With no filter it's each product's report in turn, in order of id |
-| `GET /healthz` | Anyone | |
+| `GET /healthz` | Anyone | 200, or 503 within 10 seconds of the database becoming unreachable. It's 200 again within 10 seconds of its return |
 
 ## What's proved, and what's only tested
 
@@ -181,5 +181,6 @@ The database doesn't check that the totals or the out-of-range counts are the on
 - That nothing is saved with a token after it has ended. src/revoking.tests tries each route that writes, with a slow body and in a race.
 - That no list ignores a filter, which src/lists.tests tries on every route.
 - That the whole report is each product's in turn, at any page size (src/reports.tests), and takes at most three times as long as those do on 24,000 shipments (test/whole_report.py, which needs psql).
+- That `/healthz` follows a database that refuses connections, drops them or goes silent (src/health.tests).
 - Sign-in, who may use each route and what each role may change, the report's ranking, retries and crashes.
 - The largest allowed shipment and a full leg, which test/largest.py uploads, corrects and gets the timelines of through two copies of the built server.

@@ -14,6 +14,7 @@ import ./accounts
 import ./corrections
 import ./custody
 import ./database
+import ./health { LastAnswer, Pulse }
 import ./reports
 import ./decisions
 import ./readings { Quotas }
@@ -29,7 +30,7 @@ fn add_routes(edit router: http.Router<Bearer>) {
   decisions.add_routes(edit router)
   corrections.add_routes(edit router)
   reports.add_routes(edit router)
-  router.health("/healthz", () => true)
+  health.add_routes(edit router)
 }
 
 fn main() { serve(Quotas {}) }
@@ -58,16 +59,18 @@ pub fn serve(quotas: Quotas) {
   // Up to four cores serve requests. They share what's created above, and the database's
   // connections. Each has its own copy of anything that's created inside this call
   // (`stet doc SERVICE.cores`).
-  cores.each(config.core_count(port), _ => {
-    with Db = opened, settings.Given = settings.give(quotas) {
-      http.serve(
-        host,
-        port,
-        http_config,
-        request => access.sign_in(request, admin_token),
-        http.json_errors,
-        add_routes,
-      )
-    }
-  })
+  with Pulse = LastAnswer() {
+    cores.each(config.core_count(port), _ => {
+      with Db = opened, settings.Given = settings.give(quotas) {
+        http.serve(
+          host,
+          port,
+          http_config,
+          request => access.sign_in(request, admin_token),
+          http.json_errors,
+          add_routes,
+        )
+      }
+    })
+  }
 }
