@@ -94,3 +94,45 @@ test "a database from an earlier build opens with the same figures and marks" {
     expect minutes(lee.get("/shipments/2")) == [15, 0, 0]
   })
 }
+
+// An account, a product, a shipment and a correction, each with a single space as its text.
+const blank_rows: Sql = """
+  do $$ begin
+  insert into account (name, role) values (' ', 'quality');
+  insert into product values (default, ' ', 2, 8, 900, 600);
+  insert into shipment (reference, product_id, assessed_until, min_celsius, max_celsius,
+    max_gap_seconds, budget_seconds, revision, corrections)
+  values (' ', 1, '2027-02-01 00:00Z', 2, 8, 900, 600, 1, 1);
+  insert into account (name, role) values (' ', 'custodian');
+  insert into leg values (default, 1, 3, '2027-02-01 00:00Z', null, 0, 0, 0);
+  insert into correction (shipment_id, kind, reason, corrected_by, revision, legs_before)
+  values (1, 'undo_delivery', ' ', 2, 0, '[]');
+  end $$
+  """
+
+// How many migrations there were while blank text was accepted.
+const steps_with_blanks = 41
+
+test "blank text that an earlier build stored is listed, and its records work as before" {
+  steps = database.Migrations.steps[..steps_with_blanks]
+  test_db.run(main.main, steps, inserts: [blank_rows], () => {
+    lee = scenes.enroll("Lee", "quality").client
+    token = scenes.admin().post("/accounts/3/token", "").text_at("token")
+    carrier = scenes.Account { id: 3, client: scenes.with_token("carrier", token) }
+
+    expect carrier.client.get("/legs?reference=%20").int_at("items.0.id") == 1
+    expect carrier.upload(1, [(0, 5), (10, 5)]).status() == 200
+    expect scenes.correct(lee, 1, 2, scenes.void(1, [(10, 5)])).status() == 201
+    expect scenes.decide(lee, 1, "rejected", 3).status() == 201
+    expect lee.put("/products/1/limits", scenes.chilled()).status() == 200
+    for (path, field) in [
+      ("/accounts", "1.name"),
+      ("/products", "0.name"),
+      ("/shipments", "0.reference"),
+      ("/shipments/1/corrections", "0.reason"),
+      ("/reports/budget-use", "0.custodian_name"),
+    ] {
+      expect lee.get(path).text_at("items.{field}") == " "
+    }
+  })
+}
