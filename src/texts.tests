@@ -1,6 +1,7 @@
 // What's accepted as a name, a reference, a reason or a note.
 import json
 import keys
+import random
 import server/scenarios { Reply }
 import ./scenes {
   Company, admin, at, chilled, product_body, shipment_body, test_keys, with_company,
@@ -18,28 +19,22 @@ table Field    | key: Str {
 
 // Sends a request that's good but for this text. Shipment 1 has to be delivered.
 fn Company.send_text(self, field: Field, text: Str) -> Reply {
+  shipment = @shipment(1)
+  revision = shipment.int_at("standing.revision")
+  body = json.object().text(field.key, text)
   match field {
-    :account_name =>
-      admin().post("/accounts", json.object().text("name", text).text("role", "staff").finish())
+    :account_name => admin().post("/accounts", body.text("role", "staff").finish())
     :product_name => @quinn.post("/products", product_body(text, chilled()))
     :reference => @sam.post("/shipments", shipment_body(text, @product_id, @carrier.id, at(0)))
-    :reason => @quinn.post(
-      "/shipments/1/corrections",
-      json.object()
-        .text("kind", "move_delivery")
-        .text("at", at(100 + @revision(1)))
-        .int("revision", @revision(1))
-        .text("reason", text)
-        .finish(),
-    )
-    :note => @quinn.post(
-      "/shipments/1/decisions",
-      json.object()
-        .text("outcome", "rejected")
-        .int("revision", @revision(1))
-        .text("note", text)
-        .finish(),
-    )
+    :reason => {
+      moved = body.text("kind", "move_delivery").text("at", at(100 + revision))
+      @quinn.post("/shipments/1/corrections", moved.int("revision", revision).finish())
+    }
+    :note => {
+      latest = shipment.json_at("standing.decision_id").to_int()
+      rejected = body.text("outcome", "rejected").put("replaces", latest)
+      @quinn.post("/shipments/1/decisions", rejected.int("revision", revision).finish())
+    }
   }
 }
 
@@ -67,5 +62,57 @@ test "a note may be blank, but neither it nor the reference filter may have a NU
     expect is_refused(company.send_text(:note, "a\u{0}b"), "note")
     expect is_refused(company.carrier.client.get("/legs?reference=a%00b"), "reference")
     expect company.send_text(:note, " ").text_at("note") == " "
+  })
+}
+
+const spaces: List<Text> = [
+  " ",
+  "\t",
+  "\n",
+  "\r",
+  "\u{c}",
+  "\u{85}",
+  "\u{a0}",
+  "\u{2003}",
+  "\u{2028}",
+  "\u{3000}",
+  "\u{200b}",
+  "\u{feff}",
+]
+
+const others: List<Text> = ["\u{0}", "a", "é", "'", "\\", "%", "\u{1}", "\u{301}", "\u{1f9ca}"]
+
+test "any text is kept exactly as sent, unless it's blank or has a NUL" (seed: u64) {
+  set_time_limit(5m)
+  with_company(company => {
+    _ = company.delivered([])
+    var rng = random.new(seed), tried = Set<Text>()
+    for _ in 0..20 {
+      pieces = List.filled_by(rng.below(4), _ => {
+        kind = if rng.below(3) == 0 { others } else { spaces }
+        kind[rng.below(kind.size)]
+      })
+
+      text = pieces.join("")
+      if tried.has(text) { continue }  // A name can only be taken once.
+      tried.add(text)
+
+      (is_blank, has_nul) = (pieces.all(piece => spaces.has(piece)), pieces.has("\u{0}"))
+      for field in Field.all {
+        reply = company.send_text(field, text)
+        if has_nul or (is_blank and field != :note) {
+          expect is_refused(reply, field.key)
+        } else {
+          expect reply.status() == 201 and reply.text_at(field.key) == text
+        }
+      }
+
+      found = company.sam.get("/legs?reference={text.percent_encode()}")
+      if has_nul or text.is_empty() {
+        expect is_refused(found, "reference")
+      } else {
+        expect found.int_at("items.size") == if is_blank { 0 } else { 1 }
+      }
+    }
   })
 }
