@@ -47,6 +47,7 @@
 - A shipment keeps the limits that it started with, and has `has_old_limits` once they're out of date, until quality staff move it to the current ones.
 - A decision that's marked for review still stands. Only a new decision clears the mark, and it may have the same outcome. Deciding doesn't raise the revision.
 - Product names and shipment references are unique, compared exactly. A name or a reference has up to 100 characters, and a note up to 4,000.
+- White space is Unicode's, and also the zero-width characters U+200B to U+200D, U+2060 and U+FEFF. A note may be blank. Blank text that's already stored stays, so the `reference` filter may be white space, to find it.
 - A shipment has at most 100 legs. An upload's body is at most 2 MB, and so is a correction's, with its reason.
 - An upload that doesn't fit sets `readings_refused` whatever it holds, even if its readings are in range or would be set aside, and even if a smaller one would still fit. One that also has a bad reading gets 400, and changes nothing. The 409 has the header `x-partly-done`, because the flag is saved, though no reading is.
 - A write whose token ends before its turn comes gets 401, however long ago it was sent. Ending a token waits for the writes that are being saved with it. A read that had already begun is still answered.

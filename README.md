@@ -94,6 +94,8 @@ The record has `id`, `kind` and its fields, `reason`, `corrected_by`, `corrected
 
 Send `Authorization: Bearer TOKEN`. An account's role is `custodian`, `staff` or `quality`, and `ADMIN_TOKEN` is the admin. "Staff" below means anyone but a custodian. Times are RFC 3339. A list takes `limit` and `after`, and returns `items` and `next`. An empty `after` means the first page. A filter with an empty value, or any name that the list doesn't take, gets 400 with that name as `field`. Other routes ignore their query. A write may carry an `Idempotency-Key`.
 
+A name, a reference or a reason that's nothing but white space gets 400 with its `field`. So does a NUL in one of those, in a `note` or in the `reference` filter. Other text is kept exactly as sent.
+
 | Route | Who | Body or query |
 |-|-|-|
 | `POST /accounts` | Admin | `name`, `role` |
@@ -175,12 +177,13 @@ The database doesn't check that the totals or the out-of-range counts are the on
 - That a corrected journey has the figures and the report of one that was recorded that way from the outset, which src/agreement.tests tries on random corrections.
 - That an upload which races the loss of its leg gets 404, or else the correction is refused (src/journey.tests, and across two real servers in test/largest.py).
 - That each refusal for want of room sets `readings_refused`, even in a race or through a fault (src/quotas.tests), and that quality staff who race never replace a decision unseen (src/decisions.tests).
-- That a database from an earlier build opens with the same figures and marks (src/upgrade.tests).
+- That a database from an earlier build opens with the same figures and marks, and with any blank text that it has (src/upgrade.tests).
 - That an old copy stores no wrong figure. src/old_copies.tests sends random writes as one would, and slow/old_copies.py, which is run by hand, uses the real builds. It also shows that a build with corrections keeps working through the upgrade.
 - That no reply tells a custodian more of another's readings than rule 6 in NOTES.md allows. src/secrets.tests compares what they're sent by each route, for three pairs of uploads. It doesn't cover how long a reply takes, or the quota (NOTES.md).
 - That nothing is saved with a token after it has ended. src/revoking.tests tries each route that writes, with a slow body and in a race.
 - That no list ignores a filter, which src/lists.tests tries on every route.
 - That the whole report is each product's in turn, at any page size (src/reports.tests), and takes at most three times as long as those do on 24,000 shipments (test/whole_report.py, which needs psql).
 - That `/healthz` follows a database that refuses connections, drops them or goes silent (src/health.tests).
+- Which text is refused, and that the rest is kept as sent (src/texts.tests).
 - Sign-in, who may use each route and what each role may change, the report's ranking, retries and crashes.
 - The largest allowed shipment and a full leg, which test/largest.py uploads, corrects and gets the timelines of through two copies of the built server.

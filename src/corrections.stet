@@ -17,6 +17,7 @@ import ./instants
 import ./journey { Change, Journey, Refusal, Turn }
 import ./lists
 import ./readings { Reading }
+import ./texts { Reason }
 import ./voiding { Voiding }
 
 pub fn add_routes(edit router: http.Router<Bearer>) {
@@ -109,7 +110,6 @@ type Asked =
 
 Asked is Json { tag = :member("kind") }
 
-type Reason = Text where 1 <= it.char_count() <= 4000
 data NewCorrection is Json { revision: Int, reason: Reason, asked: format.Flat<Asked> }
 
 // A shipment's legs, and the ids of any that have been removed since the caller looked.

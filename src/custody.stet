@@ -14,6 +14,7 @@ import ./exposure { Totals }
 import ./instants
 import ./journey { max_legs }
 import ./lists
+import ./texts { Storable }
 import ./timeline { Instant }
 
 pub fn add_routes(edit router: http.Router<Bearer>) {
@@ -40,7 +41,7 @@ pub fn Leg.sets_aside(self, at: Timestamp) -> Bool {
 }
 
 // A custodian can't list shipments, so they find a leg by the reference on its paperwork.
-data Filter is http.Query { shipment_id: Int? = none, reference: Text? = none }
+data Filter is http.Query { shipment_id: Int? = none, reference: Storable? = none }
 
 fn list_legs(
   user: MaybeStaff<Bearer>,

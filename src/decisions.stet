@@ -12,6 +12,7 @@ import server/verbs { Verbs }
 import ./access { Bearer, Decisions, Quality }
 import ./lists
 import ./standing { Assessment, Outcome, Seen, Standing }
+import ./texts { Note }
 
 pub fn add_routes(edit router: http.Router<Bearer>) {
   router.query("GET /shipments/:id/decisions", list_decisions)
@@ -41,7 +42,6 @@ fn list_decisions(
   tx.page<Decision>(access.decisions(staff).where("shipment_id = {id}"), "id", wanted)
 }
 
-type Note = Text where it.char_count() <= 4000
 data NewDecision is Json { outcome: Outcome, revision: Int, replaces: Int? = none, note: Note = "" }
 data ShipmentRow is Row { id: Int, assessment: Assessment, standing: Standing }
 

@@ -8,8 +8,8 @@ import server/owned
 import server/row_ids { Id }
 import server/verbs { Verbs }
 import ./access { Bearer, Products, Quality }
-import ./accounts { Name }
 import ./lists
+import ./texts { Name }
 import ./timeline { Limits }
 
 pub fn add_routes(edit router: http.Router<Bearer>) {

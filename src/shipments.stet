@@ -11,7 +11,6 @@ import server/row
 import server/row_ids { Id }
 import server/verbs { Verbs }
 import ./access { Bearer, Quality, Shipments }
-import ./accounts { Name }
 import ./assessing
 import ./custody
 import ./exposure { Spells, Verdict }
@@ -19,6 +18,7 @@ import ./instants
 import ./lists
 import ./products { Product }
 import ./standing { Assessment, Outcome }
+import ./texts { Name }
 import ./timeline { Celsius }
 
 pub fn add_routes(edit router: http.Router<Bearer>) {
