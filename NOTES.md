@@ -1,8 +1,8 @@
 # Notes
 
 ## Open questions
+- **Should a later 409 `too_many_readings` with no `Idempotency-Key` lose its `x-partly-done`?** The ticket says that only the 409 which first sets `readings_refused` has that header, and also to keep today's behavior. That's so of uploads with a key, but with none, the later 409s have it too, though they save nothing. The behavior is kept, and the rule below describes both.
 - **Should an upgrade assess again the shipments that an old copy has already got wrong?** The ticket only covers writes from now on, so stored figures are left as they are. A wrong one stays until its shipment is next assessed, as by a new reading, a correction or `adopt-limits`, which also marks any decision. Only a shipment with a voided or set-aside reading can be affected.
-- **May a custodian see the temperature of someone else's reading that makes their time an excursion?** The ticket for leg timelines asks for the extremes of all such readings, but rule 6 keeps other custodians' temperatures from them, and the ticket doesn't lift it. So a custodian is shown the extremes of just their own, on any of their legs, and null if none is theirs. Staff are shown them all, so the two can see different temperatures for one leg. Showing custodians the rest would mean changing rule 6.
 
 ## Rules that must always hold
 1. The same custody and the same accepted readings, with the same ones voided, give the same totals, shares and out-of-range counts, whatever order they're recorded in and however often a reading is repeated.
@@ -34,6 +34,7 @@
 - A late reading can lower the excursion total, if it shows that a spell began later or ended sooner than was assumed.
 - A leg's totals can change with another custodian's reading. Take a range of 2 to 8 °C, a longest gap of 15 minutes, readings of 5 °C at minutes 0 and 5, and a handover at minute 10. If the next custodian's reading at minute 15 is 5 °C, the first has no excursion, and if it's 12 °C they have 300 seconds.
 - The readings that make a stretch of time an excursion are the out-of-range ones beside any second of it. So a leg's part of an excursion can take a temperature from the nearest reading outside the leg, and a reading with a gap on both sides is in no excursion.
+- A custodian is shown only their own readings' temperatures, even where someone else's make their time an excursion (rule 6). So they and staff can see different temperatures for one leg.
 - In the report, custodians with the same excursion time and unknown time share a rank, and the ranks that they'd have taken are skipped, as in 1, 2, 2, 4.
 - Handovers are recorded in order, each after the start of the leg that it ends, and none after delivery. The 403 for lowering a figure comes after every other refusal of a handover or a delivery. Any staff may record a delivery that drops unknown time.
 - A correction is checked against the revision alone, which a handover or a delivery that changes no figure doesn't raise. So it can be saved on legs that its author didn't see, and `legs_before` then shows them.
@@ -49,7 +50,7 @@
 - Product names and shipment references are unique, compared exactly. A name or a reference has up to 100 characters, and a note up to 4,000.
 - White space is Unicode's, and also the zero-width characters U+200B to U+200D, U+2060 and U+FEFF. A note may be blank. Blank text that's already stored stays, so the `reference` filter may be white space, to find it.
 - A shipment has at most 100 legs. An upload's body is at most 2 MB, and so is a correction's, with its reason.
-- An upload that doesn't fit sets `readings_refused` whatever it holds, even if its readings are in range or would be set aside, and even if a smaller one would still fit. One that also has a bad reading gets 400, and changes nothing. The 409 has the header `x-partly-done`, because the flag is saved, though no reading is.
+- An upload that doesn't fit sets `readings_refused` whatever it holds, even if its readings are in range or would be set aside, and even if a smaller one would still fit. One that also has a bad reading gets 400, and changes nothing. Of uploads that have an `Idempotency-Key`, only the 409 which first sets `readings_refused` has the header `x-partly-done`, because that one saves the flag, though no reading. With no key, each of these 409s has it.
 - A write whose token ends before its turn comes gets 401, however long ago it was sent. Ending a token waits for the writes that are being saved with it. A read that had already begun is still answered.
 - An account's role never changes, and there's only one admin. The admin can't decide, but is trusted with issuing any account's token, and a decision that's made with one is recorded as that account's.
 - Each copy asks the database about once a second, and `/healthz` is 503 once it has had no answer for 6 seconds. So a shorter outage may not show, and a copy that's too busy to get a connection for that long does.

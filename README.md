@@ -52,6 +52,11 @@ The time from the start to the first reading, and from the last reading to deliv
 
 The verdict is `over_budget` once the excursions add up to more than the budget. It's `within_budget` if they don't, the shipment is delivered, none of its time is unknown, and it has never run out of room. Otherwise it's `incomplete`.
 
+That way of counting has two limits to be aware of:
+
+- **Readings name no logger, so in-range ones close to a bad one shorten its excursion.** With 5 °C at minutes 0 and 20, -20 °C at minute 10 is 1,200 seconds of excursion. Add 5 °C one second either side of it, from any logger, and it's 2 seconds. `out_of_range_readings` and the timeline still show it.
+- **A leg with no readings can count as safe,** if it lies between others' readings that are within the longest gap of each other. With a longest gap of hours, a whole stop on a loading dock could pass that way.
+
 **A leg has room for 100,000 readings, and a shipment for 250,000,** counting those that are set aside or voided. At a reading a minute, a leg fills in 69 days. An upload that doesn't fit gets 409 `too_many_readings`, and none of it is stored. From then on the assessment has `readings_refused` true, so the shipment can never be `within_budget`. The first such refusal raises the revision, and marks a decision for review.
 
 ## Timelines

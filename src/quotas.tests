@@ -77,3 +77,15 @@ test "an upload that's refused for another reason changes nothing, even if it wo
     expect company.shipment(id).body == before
   })
 }
+
+test "under a key, only the refusal that sets the flag says that it was partly done" {
+  with_little_room(company => {
+    leg = company.leg(company.nearly_full())
+    for (key, is_partly_done) in [("k", true), ("k", false), ("another", false), ("", true)] {
+      var client = copy company.carrier.client
+      if not key.is_empty() { client = client.with_header("idempotency-key", key) }
+      reply = scenes.Account { id: company.carrier.id, client }.upload(leg, [(5, 30), (10, 30)])
+      expect reply.status() == 409 and reply.contains("x-partly-done") == is_partly_done
+    }
+  })
+}
