@@ -1,12 +1,14 @@
 # Excursion Budget Monitor
 
-An HTTP service on Postgres that totals the time a shipment of chilled medicine spends outside its safe temperatures, across all of its custodians. Readings may arrive late, repeated or out of order. Quality staff release or reject each shipment, and their decision is marked for review if the figures change afterward. They can also correct mistakes in custody or readings, on the record. NOTES.md has the open questions and the smaller rules.
+An HTTP service on Postgres that totals the time a shipment of chilled medicine spends outside its safe temperatures, across all of its custodians. Readings may arrive late, repeated or out of order. Quality staff release or reject each shipment, and their decision is marked for review if the figures change afterward. They can also correct mistakes in custody or readings, on the record. NOTES.md has the smaller rules.
 
 ## Running it
 
 Build it with `stet build`, which writes tmp/main. It needs Postgres 14 or later, and creates its own tables. Several copies can share one database. It listens on 127.0.0.1:8080, unless you set `HOST` or `PORT`, and `HOSTS` lists the names that it answers to.
 
 When you upgrade from a build that had no corrections, stop every old copy. One that's still running gets 500 for any write that adds a reading or changes a leg or a figure, and stores nothing, so send that again to a new copy. The timelines that it shows can still be wrong, since it counts readings that are voided or from before their leg. It won't start again once the tables have changed.
+
+An upgrade assesses nothing again. So if an old copy was left running before the database began to refuse its writes, it may have stored wrong figures for any shipment that it wrote to and that has a voided or set-aside reading. No other shipment is affected. The figures stay wrong until the shipment is next assessed, as after a new reading or a correction. `POST /shipments/:id/adopt-limits` assesses one again, by its product's current limits, and marks any decision if the figures change.
 
     export ADMIN_TOKEN=$(openssl rand -hex 16)
     DATABASE_URL=postgres://app@localhost/excursions tmp/main
