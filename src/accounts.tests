@@ -1,7 +1,8 @@
 import keys
 import tasks
 import server/scenarios { anonymous, wait }
-import ./scenes { enroll, admin, test_keys, with_company, with_server, with_token }
+import ./requests
+import ./scenes { admin, enroll, test_keys, with_company, with_server, with_token }
 
 with scenarios, Keys, keys.KeyChecks = test_keys()
 
@@ -41,7 +42,7 @@ test "a release that's still being sent when its token is revoked is refused" {
     id = company.delivered([])
     (leaver, revision) = (enroll("Lee", "quality"), company.revision(id))
     (released, revoked) = tasks.all(
-      () => scenes.decide(leaver.client.with_slow_body(2s), id, "released", revision).status(),
+      () => requests.decide(leaver.client.with_slow_body(2s), id, "released", revision).status(),
       () => {
         wait(1s)
         admin().delete("/accounts/{leaver.id}/token").status()

@@ -4,13 +4,13 @@ import keys
 import random { Rng }
 import tasks
 import server/scenarios { Reply, TestClient }
+import ./companies { Company }
 import ./model {
   Change, Correction, Decision, Fix, Limits, Model, Reading, Recorder, ReportLine, Room, Share,
   Shipment, Step, Summary, Timeline,
 }
-import ./scenes {
-  Account, Company, at, product_body, shipment_body, test_keys, with_company, with_little_room,
-}
+import ./requests { at, product_body, shipment_body }
+import ./scenes { Account, test_keys, with_company, with_little_room }
 
 with scenarios, Keys, keys.KeyChecks = test_keys()
 
@@ -43,14 +43,15 @@ fn Company.client(self, recorder: Recorder) -> TestClient {
 
 fn Company.fields_of(self, id: Int, fix: Fix) -> Text {
   match fix {
-    :move_start(index, minute) => scenes.move_start(@leg(id, index), minute)
-    :move_delivery(minute) => scenes.move_delivery(minute)
-    :undo_delivery => scenes.undo_delivery()
-    :insert_leg(custodian_id, minute) => scenes.insert_leg(custodian_id, minute)
-    :remove_leg(index) => scenes.remove_leg(@leg(id, index))
-    :change_custodian(index, custodian_id) => scenes.change_custodian(@leg(id, index), custodian_id)
-    :void(index, readings) => scenes.void(@leg(id, index), readings)
-    :restore(index, readings) => scenes.restore(@leg(id, index), readings)
+    :move_start(index, minute) => requests.move_start(@leg(id, index), minute)
+    :move_delivery(minute) => requests.move_delivery(minute)
+    :undo_delivery => requests.undo_delivery()
+    :insert_leg(custodian_id, minute) => requests.insert_leg(custodian_id, minute)
+    :remove_leg(index) => requests.remove_leg(@leg(id, index))
+    :change_custodian(index, custodian_id) =>
+      requests.change_custodian(@leg(id, index), custodian_id)
+    :void(index, readings) => requests.void(@leg(id, index), readings)
+    :restore(index, readings) => requests.restore(@leg(id, index), readings)
   }
 }
 
@@ -63,13 +64,13 @@ fn Company.send(self, step: Step) -> Reply {
     :set_limits(id, limits) => @quinn.put("/products/{id}/limits", json.encode(limits))
     :change(id, :upload(by, index, readings)) => @custodian(by).upload(@leg(id, index), readings)
     :change(id, :hand_over(by, to, minute)) =>
-      scenes.hand_over(@client(by), id, @custodian(to), minute)
-    :change(id, :deliver(by, minute)) => scenes.deliver(@client(by), id, minute)
+      requests.hand_over(@client(by), id, @custodian(to), minute)
+    :change(id, :deliver(by, minute)) => requests.deliver(@client(by), id, minute)
     :change(id, :adopt_limits) => @quinn.post("/shipments/{id}/adopt-limits", "")
     :change(id, :decide(outcome, revision, replaces)) =>
-      scenes.decide(@quinn, id, outcome, revision, replaces)
+      requests.decide(@quinn, id, outcome, revision, replaces)
     :change(id, :correct(revision, fix)) =>
-      scenes.correct(@quinn, id, revision, @fields_of(id, fix))
+      requests.correct(@quinn, id, revision, @fields_of(id, fix))
   }
 }
 
@@ -323,7 +324,7 @@ test "a journey has the same figures, whether custody or readings are recorded f
 // The second is recorded from what the server lists of the first, and the model only picks the
 // steps.
 
-fn minute_of(time: Moment) -> Int { (time - scenes.moment(0)).seconds() / 60 }
+fn minute_of(time: Moment) -> Int { (time - requests.moment(0)).seconds() / 60 }
 
 // Records the same custody for product 2, and sends the readings that aren't voided.
 fn Company.record_afresh(self, id: Int) -> Int {

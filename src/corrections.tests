@@ -2,7 +2,9 @@
 import keys
 import tasks
 import server/scenarios { kill, start }
-import ./scenes { admin, at, minutes, shown, test_keys, with_company }
+import ./replies { minutes, shown }
+import ./requests { at }
+import ./scenes { admin, test_keys, with_company }
 
 with scenarios, Keys, keys.KeyChecks = test_keys()
 
@@ -13,21 +15,21 @@ test "moving a delivery brings back the hot readings that it hid, and it can be 
     _ = company.deliver(id, 10)
     _ = company.carrier.upload(company.leg(id), [(0, 5), (10, 5), (20, 30), (30, 30)])
     expect company.outcome(id) == ("within_budget", [10, 0, 0])
-    expect scenes.decide(company.quinn, id, "released", company.revision(id)).status() == 201
+    expect requests.decide(company.quinn, id, "released", company.revision(id)).status() == 201
 
-    moved = company.correct(id, scenes.move_delivery(30))
+    moved = company.correct(id, requests.move_delivery(30))
     expect moved.status() == 201 and moved.text_at("legs_before.0.ended_at") == shown(10)
     expect company.outcome(id) == ("over_budget", [10, 20, 0])
     expect company.out_of_range(id) == (2, 0) and company.needs_review(id)
-    expect company.refusal(id, scenes.move_delivery(0)) == "out_of_order"
-    expect company.refusal(id, scenes.move_delivery(30)) == "nothing_to_correct"
+    expect company.refusal(id, requests.move_delivery(0)) == "out_of_order"
+    expect company.refusal(id, requests.move_delivery(30)) == "nothing_to_correct"
 
-    expect company.correct(id, scenes.undo_delivery()).status() == 201
+    expect company.correct(id, requests.undo_delivery()).status() == 201
     shipment = company.shipment(id)
     expect minutes(shipment) == [10, 20, 0] and shipment.json_at("delivered_at") == "null"
     expect shipment.text_at("assessed_until") == shown(30)
-    expect company.refusal(id, scenes.undo_delivery()) == "not_delivered"
-    expect company.refusal(id, scenes.move_delivery(0)) == "not_delivered"
+    expect company.refusal(id, requests.undo_delivery()) == "not_delivered"
+    expect company.refusal(id, requests.move_delivery(0)) == "not_delivered"
     expect company.hand_over(id, company.warehouse, 30).status() == 201
   })
 }
@@ -36,7 +38,7 @@ test "a shipment that's within budget is incomplete once its delivery is undone"
   with_company(company => {
     id = company.delivered([(15, 5), (30, 5), (45, 5), (60, 5)])
     expect company.outcome(id) == ("within_budget", [60, 0, 0])
-    expect company.correct(id, scenes.undo_delivery()).status() == 201
+    expect company.correct(id, requests.undo_delivery()).status() == 201
     expect company.outcome(id) == ("incomplete", [60, 0, 0])
   })
 }
@@ -45,14 +47,15 @@ test "only quality staff correct, and only staff read the record" {
   with_company(company => {
     id = company.delivered([])
     for other in [company.sam, admin(), company.carrier.client] {
-      expect scenes.correct(other, id, company.revision(id), scenes.undo_delivery()).status() == 403
+      expect requests.correct(other, id, company.revision(id), requests.undo_delivery()).status()
+        == 403
     }
 
-    expect company.correct(id, scenes.undo_delivery()).status() == 201
+    expect company.correct(id, requests.undo_delivery()).status() == 201
     expect company.sam.get("/shipments/{id}/corrections").int_at("items.size") == 1
     expect company.carrier.client.get("/shipments/{id}/corrections").status() == 403
     expect company.sam.get("/shipments/99/corrections").status() == 404
-    expect scenes.correct(company.quinn, 99, 0, scenes.undo_delivery()).status() == 404
+    expect requests.correct(company.quinn, 99, 0, requests.undo_delivery()).status() == 404
   })
 }
 
@@ -71,8 +74,8 @@ test "the record lists each correction as it was made, oldest first, and outlast
         + `"custodian_id":4,"started_at":"2027-02-01T00:00:00Z","ended_at":"2027-02-01T01:00:00Z"}]}`
     expect first.text_at("corrected_at").starts_with("2027-03-01T09:")
 
-    _ = company.correct(other, scenes.undo_delivery())
-    second = company.correct(id, scenes.undo_delivery())
+    _ = company.correct(other, requests.undo_delivery())
+    second = company.correct(id, requests.undo_delivery())
     kill()
     start([])
     path = "/shipments/{id}/corrections"
@@ -102,11 +105,11 @@ test "a bad request gets 400, even at a stale revision, and changes nothing" {
       `"kind":"forget"`,
       `"kind":"move_delivery"`,
       `"kind":"undo_delivery","at":null`,
-      "{scenes.undo_delivery()},\"at\":\"{at(5)}\"",
-      "{scenes.move_delivery(5)},\"leg_id\":1",
-      scenes.move_delivery(99_999),
+      "{requests.undo_delivery()},\"at\":\"{at(5)}\"",
+      "{requests.move_delivery(5)},\"leg_id\":1",
+      requests.move_delivery(99_999),
     ] {
-      expect scenes.correct(company.quinn, id, 0, fields).status() == 400
+      expect requests.correct(company.quinn, id, 0, fields).status() == 400
     }
 
     expect company.everything(id) == before
@@ -120,13 +123,16 @@ test "of two corrections at one revision, one is saved, and nobody decides on th
     id = company.delivered([])
     seen = company.revision(id)
     replies = simulate(only: [], () => {
-      tasks.map_index(2, i => scenes.correct(company.quinn, id, seen, scenes.move_delivery(10 + i)))
+      tasks.map_index(
+        2,
+        i => requests.correct(company.quinn, id, seen, requests.move_delivery(10 + i)),
+      )
     })
 
     codes =
       replies.map(reply => if reply.status() == 201 { "saved" } else { reply.text_at("code") })
     expect codes.sorted() == ["saved", "stale_revision"]
     expect company.revision(id) == seen + 1
-    expect scenes.decide(company.quinn, id, "released", seen).text_at("code") == "stale_revision"
+    expect requests.decide(company.quinn, id, "released", seen).text_at("code") == "stale_revision"
   })
 }

@@ -1,7 +1,9 @@
 import keys
 import tasks
 import server/scenarios
-import ./scenes { minutes, test_keys, with_company }
+import ./replies { minutes }
+import ./requests
+import ./scenes { test_keys, with_company }
 
 with scenarios, Keys, keys.KeyChecks = test_keys()
 
@@ -94,7 +96,7 @@ test "a handover that would be one leg too many is refused for that, before it's
     expect company.deliver(id, 100).status() == 403
 
     for (minute, code) in [(50, "out_of_order"), (100, "too_many_legs")] {
-      expect company.correct(id, scenes.insert_leg(company.carrier.id, minute)).text_at("code")
+      expect company.correct(id, requests.insert_leg(company.carrier.id, minute)).text_at("code")
         == code
     }
   })

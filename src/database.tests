@@ -3,7 +3,9 @@ import keys
 import sql
 import server/scenarios
 import server/test_db
-import ./scenes { Company, test_keys, with_company, with_little_room }
+import ./companies { Company }
+import ./requests
+import ./scenes { test_keys, with_company, with_little_room }
 
 with scenarios, Keys, keys.KeyChecks = test_keys()
 
@@ -28,7 +30,7 @@ fn refusal(statement: sql.Statement) -> Text { refusal_of_all([statement]) }
 test "the database refuses what no route should ever do" {
   with_company(company => {
     id = company.delivered([(0, 5)])
-    _ = scenes.decide(company.quinn, id, "released", company.revision(id))
+    _ = requests.decide(company.quinn, id, "released", company.revision(id))
 
     expect refusal("update reading set celsius = 6").contains("reading_is_final")
     expect refusal("delete from reading").contains("reading_is_kept")
@@ -155,7 +157,7 @@ fn decided_again() -> List<sql.Statement> {
 test "the database lets no figure change behind a decision" {
   with_company(company => {
     id = company.handed_over()
-    _ = scenes.decide(company.quinn, id, "released", company.revision(id))
+    _ = requests.decide(company.quinn, id, "released", company.revision(id))
     transactions: List<List<sql.Statement>> = [
       ["update shipment set out_of_range_readings = 2"],
       ["update shipment set max_celsius = 9"],
@@ -180,7 +182,7 @@ test "the database ties the set-aside count to a revision, and a decision to tha
     expect refusal("update shipment set set_aside_out_of_range = 1")
       .contains("set_aside_raises_the_revision")
 
-    _ = scenes.decide(company.quinn, id, "released", company.revision(id))
+    _ = requests.decide(company.quinn, id, "released", company.revision(id))
     _ = company.carrier.upload(company.leg(id), [(25, 30)])
     expect refusal_of_all(decided_again()).contains("decision_is_on_current_set_aside")
   })
@@ -193,12 +195,12 @@ test "the database keeps a refusal for good, and never beside a verdict of withi
       .contains("verdict_follows_figures")
 
     // This leaves it incomplete, so that only the flag is left to change.
-    _ = company.quinn.put("/products/1/limits", scenes.chilled().replace("900", "600"))
+    _ = company.quinn.put("/products/1/limits", requests.chilled().replace("900", "600"))
     _ = company.quinn.post("/shipments/{id}/adopt-limits", "")
     expect refusal("update shipment set readings_refused = true")
       .contains("refusal_stays_and_raises_the_revision")
 
-    _ = scenes.decide(company.quinn, id, "released", company.revision(id))
+    _ = requests.decide(company.quinn, id, "released", company.revision(id))
     expect company.carrier.upload(company.leg(id), [(5, 30)]).status() == 409
     expect refusal("update shipment set readings_refused = false, revision = revision + 1")
       .contains("refusal_stays_and_raises_the_revision")
@@ -209,8 +211,8 @@ test "the database keeps a refusal for good, and never beside a verdict of withi
 test "the database keeps each correction as quality staff made it, and has it mark a decision" {
   with_company(company => {
     id = company.delivered([(60, 5)])
-    _ = scenes.decide(company.quinn, id, "released", company.revision(id))
-    expect company.correct(id, scenes.undo_delivery()).status() == 201
+    _ = requests.decide(company.quinn, id, "released", company.revision(id))
+    expect company.correct(id, requests.undo_delivery()).status() == 201
     expect refusal("update correction set reason = 'x'").contains("correction_is_final")
     expect refusal("delete from correction").contains("correction_is_kept")
     expect refusal_of_all(decided_again()).contains("decision_is_on_current_corrections")
@@ -220,7 +222,7 @@ test "the database keeps each correction as quality staff made it, and has it ma
     expect refusal_of_all([corrected_by(2), counted]).contains("correction_raises_the_revision")
     expect refusal_of_all([corrected_by(3), counted]).contains("only_quality_corrects")
 
-    expect company.correct(id, scenes.void(company.leg(id), [(60, 5)])).status() == 201
+    expect company.correct(id, requests.void(company.leg(id), [(60, 5)])).status() == 201
     expect refusal("update corrected_reading set celsius = 6")
       .contains("corrected_reading_is_final")
     expect refusal("delete from corrected_reading").contains("corrected_reading_is_kept")

@@ -2,7 +2,10 @@ import json
 import keys
 import tasks
 import server/scenarios { TestClient }
-import ./scenes { Company, admin, minutes, test_keys, with_company }
+import ./companies { Company }
+import ./replies { minutes }
+import ./requests
+import ./scenes { admin, test_keys, with_company }
 
 with scenarios, Keys, keys.KeyChecks = test_keys()
 
@@ -10,7 +13,8 @@ const all_safe: List<(Int, F64)> = [(0, 5), (15, 5), (30, 5), (45, 5), (60, 5)]
 
 fn release(company: Company, id: Int) {
   latest = history_ids(company.quinn, id).last()
-  expect scenes.decide(company.quinn, id, "released", company.revision(id), latest).status() == 201
+  expect requests.decide(company.quinn, id, "released", company.revision(id), latest).status()
+    == 201
 }
 
 test "only quality staff release or reject" {
@@ -18,7 +22,7 @@ test "only quality staff release or reject" {
     id = company.delivered(all_safe)
     for other in [admin(), company.sam, company.carrier.client] {
       for outcome in ["released", "rejected"] {
-        expect scenes.decide(other, id, outcome, company.revision(id)).status() == 403
+        expect requests.decide(other, id, outcome, company.revision(id)).status() == 403
       }
     }
 
@@ -38,7 +42,7 @@ test "a late excursion marks a release for review, until quality staff decide ag
     expect company.sam.get("/shipments?needs_review=true").int_at("items.0.id") == id
 
     replaces = company.shipment(id).int_at("standing.decision_id")
-    expect scenes.decide(company.quinn, id, "rejected", company.revision(id), replaces).status()
+    expect requests.decide(company.quinn, id, "rejected", company.revision(id), replaces).status()
       == 201
     expect company.sam.get("/shipments?needs_review=true").int_at("items.size") == 0
     history = company.sam.get("/shipments/{id}/decisions")
@@ -116,7 +120,7 @@ test "the mark stays when later changes put the figures back as they were" {
     id = company.delivered(all_safe)
     release(company, id)
     decided_on = company.shipment(id).json_at("assessment")
-    for limits in [scenes.chilled(budget_minutes: 1), scenes.chilled()] {
+    for limits in [requests.chilled(budget_minutes: 1), requests.chilled()] {
       _ = company.quinn.put("/products/{company.product_id}/limits", limits)
       _ = company.quinn.post("/shipments/{id}/adopt-limits", "")
     }
@@ -128,7 +132,7 @@ test "the mark stays when later changes put the figures back as they were" {
 test "good news marks a rejection for review too" {
   with_company(company => {
     id = company.delivered([])
-    _ = scenes.decide(company.quinn, id, "rejected", company.revision(id))
+    _ = requests.decide(company.quinn, id, "rejected", company.revision(id))
     _ = company.carrier.upload(company.leg(id), all_safe)
     expect company.needs_review(id)
   })
@@ -139,7 +143,7 @@ test "a decision on figures that have since changed is refused" {
     id = company.delivered(all_safe)
     seen = company.revision(id)
     _ = company.carrier.upload(company.leg(id), [(20, 12)])
-    expect scenes.decide(company.quinn, id, "released", seen).text_at("code") == "stale_revision"
+    expect requests.decide(company.quinn, id, "released", seen).text_at("code") == "stale_revision"
     expect not company.needs_review(id)
   })
 }
@@ -151,7 +155,7 @@ test "a release that races a late excursion is refused or marked for review" {
     (decided, uploaded) = simulate(
       only: [],
       () => tasks.all(
-        () => scenes.decide(company.quinn, id, "released", seen).status(),
+        () => requests.decide(company.quinn, id, "released", seen).status(),
         () => company.carrier.upload(leg, [(20, 12)]).status(),
       ),
     )
@@ -181,8 +185,8 @@ test "a release can't overrule a rejection that its author never saw" {
   with_company(company => {
     id = company.delivered(all_safe)
     (lee, seen) = (scenes.enroll("Lee", "quality").client, company.revision(id))
-    expect scenes.decide(company.quinn, id, "rejected", seen).status() == 201
-    expect scenes.decide(lee, id, "released", seen).status() == 409
+    expect requests.decide(company.quinn, id, "rejected", seen).status() == 201
+    expect requests.decide(lee, id, "released", seen).status() == 409
     expect company.shipment(id).text_at("standing.decision") == "rejected"
   })
 }
@@ -192,23 +196,23 @@ test "each decision names the one that it replaces" {
     id = company.delivered(all_safe)
     (quinn, seen) = (company.quinn, company.revision(id))
     expect company.shipment(id).json_at("standing.decision_id") == "null"
-    expect scenes.decide(quinn, id, "released", seen, replaces: 1).text_at("code")
+    expect requests.decide(quinn, id, "released", seen, replaces: 1).text_at("code")
       == "stale_decision"
 
-    rejection = scenes.decide(quinn, id, "rejected", seen).int_at("id")
+    rejection = requests.decide(quinn, id, "rejected", seen).int_at("id")
     expect company.shipment(id).int_at("standing.decision_id") == rejection
-    expect scenes.decide(quinn, id, "released", seen).text_at("code") == "stale_decision"
-    expect scenes.decide(quinn, id, "released", seen - 1).text_at("code") == "stale_revision"
+    expect requests.decide(quinn, id, "released", seen).text_at("code") == "stale_decision"
+    expect requests.decide(quinn, id, "released", seen - 1).text_at("code") == "stale_revision"
     expect quinn.get("/shipments/{id}/decisions").int_at("items.size") == 1
 
-    released = scenes.decide(quinn, id, "released", seen, replaces: rejection).int_at("id")
-    expect scenes.decide(quinn, id, "rejected", seen, replaces: rejection).text_at("code")
+    released = requests.decide(quinn, id, "released", seen, replaces: rejection).int_at("id")
+    expect requests.decide(quinn, id, "rejected", seen, replaces: rejection).text_at("code")
       == "stale_decision"
 
     statuses = simulate(only: [], () => {
       tasks.map_index(
         2,
-        _ => scenes.decide(quinn, id, "rejected", seen, replaces: released).status(),
+        _ => requests.decide(quinn, id, "rejected", seen, replaces: released).status(),
       )
     })
 
@@ -228,7 +232,7 @@ test "a first decision may give null for the one that it replaces" {
 // saved.
 fn look_and_decide(client: TestClient, id: Int, revision: Int) -> List<Int>? {
   seen = history_ids(client, id)
-  reply = scenes.decide(client, id, "released", revision, replaces: seen.last())
+  reply = requests.decide(client, id, "released", revision, replaces: seen.last())
   if reply.status() == 201 { return seen + [reply.int_at("id")] }
   expect reply.text_at("code") == "stale_decision"
   none

@@ -2,10 +2,10 @@
 import json { Json }
 import keys
 import server/scenarios { TestClient, anonymous }
+import ./companies { Company }
 import ./model { Excursion, Spell, Timeline }
-import ./scenes {
-  Account, Company, admin, insert_leg, moment, move_delivery, test_keys, void, with_company,
-}
+import ./requests { insert_leg, moment, move_delivery, void }
+import ./scenes { Account, admin, test_keys, with_company }
 
 with scenarios, Keys, keys.KeyChecks = test_keys()
 

@@ -3,7 +3,10 @@ import keys
 import tasks
 import server/scenarios
 import server/test_db
-import ./scenes { Company, enroll, minutes, shown, test_keys, with_company }
+import ./companies { Company }
+import ./replies { minutes, shown }
+import ./requests
+import ./scenes { enroll, test_keys, with_company }
 
 with scenarios, Keys, keys.KeyChecks = test_keys()
 
@@ -23,17 +26,17 @@ test "moving a start changes which readings are set aside, in both directions" {
       == `{"added":5,"repeated":0,"set_aside":2}`
     expect minutes(company.shipment(id)) == [40, 0, 0] and company.out_of_range(id) == (0, 1)
 
-    expect company.refusal(id, scenes.move_start(second, 0)) == "out_of_order"
-    expect company.refusal(id, scenes.move_start(second, 40)) == "out_of_order"
-    expect company.refusal(id, scenes.move_start(second, 20)) == "nothing_to_correct"
+    expect company.refusal(id, requests.move_start(second, 0)) == "out_of_order"
+    expect company.refusal(id, requests.move_start(second, 40)) == "out_of_order"
+    expect company.refusal(id, requests.move_start(second, 20)) == "nothing_to_correct"
 
-    moved = company.correct(id, scenes.move_start(second, 10))
+    moved = company.correct(id, requests.move_start(second, 10))
     expect moved.int_at("leg_id") == second and moved.text_at("at") == shown(10)
     expect company.outcome(id) == ("within_budget", [30, 10, 0])
     expect share_of(carrier) == [10, 0, 0] and share_of(warehouse) == [20, 10, 0]
     expect company.flags(first, "set_aside") == [false, false, true]
 
-    expect company.correct(id, scenes.move_start(first, 5)).status() == 201
+    expect company.correct(id, requests.move_start(first, 5)).status() == 201
     expect company.flags(first, "set_aside") == [true, false, true]
     expect minutes(company.shipment(id)) == [25, 10, 0]
   })
@@ -47,15 +50,15 @@ fn Company.with_missed_handover(self) -> Int {
   _ = @carrier.upload(@leg(id), [(0, 5), (10, 5)])
   _ = second_carrier.upload(last, [(30, 5), (40, 5)])
   expect minutes(@shipment(id)) == [20, 0, 20] and share_of(@carrier) == [10, 0, 20]
-  expect scenes.decide(@quinn, id, "released", @revision(id)).status() == 201
+  expect requests.decide(@quinn, id, "released", @revision(id)).status() == 201
   id
 }
 
 fn Company.expect_leg_is_kept(self, id: Int, leg: Int) {
   for fields in [
-    scenes.remove_leg(leg),
-    scenes.change_custodian(leg, @carrier.id),
-    scenes.change_custodian(leg, @warehouse.id),
+    requests.remove_leg(leg),
+    requests.change_custodian(leg, @carrier.id),
+    requests.change_custodian(leg, @warehouse.id),
   ] {
     expect @refusal(id, fields) == "leg_has_readings"
   }
@@ -65,7 +68,7 @@ test "a missed handover moves the blame, and marks a release though it moves no 
   with_company(company => {
     (id, warehouse) = (company.with_missed_handover(), company.warehouse)
     revision = company.revision(id)
-    inserted = company.correct(id, scenes.insert_leg(warehouse.id, 10))
+    inserted = company.correct(id, requests.insert_leg(warehouse.id, 10))
     expect inserted.int_at("custodian_id") == warehouse.id and inserted.text_at("at") == shown(10)
     expect minutes(company.shipment(id)) == [20, 0, 20]
     expect company.revision(id) == revision + 1 and company.needs_review(id)
@@ -81,12 +84,12 @@ test "a missed handover moves the blame, and marks a release though it moves no 
     _ = warehouse.upload(inserted.int_at("leg_id"), [(20, 5)])
     expect minutes(company.shipment(id)) == [40, 0, 0]
     for minute in [-5, 0, 10, 40, 45] {
-      expect company.refusal(id, scenes.insert_leg(warehouse.id, minute)) == "out_of_order"
+      expect company.refusal(id, requests.insert_leg(warehouse.id, minute)) == "out_of_order"
     }
 
     leg = inserted.int_at("leg_id")
     company.expect_leg_is_kept(id, leg)
-    expect company.correct(id, scenes.void(leg, [(20, 5)])).status() == 201
+    expect company.correct(id, requests.void(leg, [(20, 5)])).status() == 201
     company.expect_leg_is_kept(id, leg)
   })
 }
@@ -94,7 +97,7 @@ test "a missed handover moves the blame, and marks a release though it moves no 
 test "in transit, a leg can be inserted after the latest news, and is then the open one" {
   with_company(company => {
     id = company.ship()
-    leg = company.correct(id, scenes.insert_leg(company.warehouse.id, 10)).int_at("leg_id")
+    leg = company.correct(id, requests.insert_leg(company.warehouse.id, 10)).int_at("leg_id")
     expect minutes(company.shipment(id)) == [0, 0, 10]
     expect company.deliver(id, 20).int_at("id") == leg
   })
@@ -105,18 +108,18 @@ test "a correction needs one of the shipment's own legs, a custodian and a time 
     (id, other) = (company.delivered([]), company.ship("S-2"))
     before = company.everything(id)
     for (field, fields) in [
-      ("leg_id", scenes.move_start(company.leg(other), 5)),
-      ("leg_id", scenes.move_start(99, 5)),
-      ("leg_id", scenes.remove_leg(company.leg(other))),
-      ("leg_id", scenes.change_custodian(company.leg(other), company.warehouse.id)),
-      ("custodian_id", scenes.change_custodian(company.leg(id), 2)),
-      ("at", scenes.move_start(company.leg(id), 99_999)),
-      ("at", scenes.insert_leg(company.warehouse.id, 99_999)),
-      ("custodian_id", scenes.insert_leg(2, 5)),
-      ("custodian_id", scenes.insert_leg(99, 5)),
+      ("leg_id", requests.move_start(company.leg(other), 5)),
+      ("leg_id", requests.move_start(99, 5)),
+      ("leg_id", requests.remove_leg(company.leg(other))),
+      ("leg_id", requests.change_custodian(company.leg(other), company.warehouse.id)),
+      ("custodian_id", requests.change_custodian(company.leg(id), 2)),
+      ("at", requests.move_start(company.leg(id), 99_999)),
+      ("at", requests.insert_leg(company.warehouse.id, 99_999)),
+      ("custodian_id", requests.insert_leg(2, 5)),
+      ("custodian_id", requests.insert_leg(99, 5)),
     ] {
       for revision in [0, 1] {
-        reply = scenes.correct(company.quinn, id, revision, fields)
+        reply = requests.correct(company.quinn, id, revision, fields)
         expect reply.status() == 400 and reply.text_at("field") == field
       }
     }
@@ -132,19 +135,19 @@ test "a leg with no readings can be given to another custodian, or removed" {
     _ = company.carrier.upload(first, [(0, 5), (10, 5), (20, 5)])
     second = company.hand_over(id, company.warehouse, 10).int_at("id")
     _ = company.deliver(id, 20)
-    expect company.refusal(id, scenes.change_custodian(second, company.warehouse.id))
+    expect company.refusal(id, requests.change_custodian(second, company.warehouse.id))
       == "nothing_to_correct"
 
-    expect company.correct(id, scenes.change_custodian(second, courier.id)).status() == 201
+    expect company.correct(id, requests.change_custodian(second, courier.id)).status() == 201
     expect company.warehouse.client.get("/legs/{second}/readings").status() == 404
     expect courier.client.get("/legs").int_at("items.0.id") == second
 
-    expect company.correct(id, scenes.remove_leg(second)).status() == 201
+    expect company.correct(id, requests.remove_leg(second)).status() == 201
     expect courier.client.get("/legs/{second}/readings").status() == 404
     expect company.carrier.client.get("/legs").text_at("items.0.ended_at") == shown(20)
     expect share_of(company.carrier) == [20, 0, 0]
     expect company.flags(first, "set_aside") == [false, false, false]
-    expect company.refusal(id, scenes.remove_leg(first)) == "first_leg"
+    expect company.refusal(id, requests.remove_leg(first)) == "first_leg"
 
     listed = company.sam.get("/shipments/{id}/corrections")
     expect listed.int_at("items.size") == 2 and listed.int_at("items.1.leg_id") == second
@@ -166,10 +169,10 @@ test "a leg keeps its custodian even if its only reading is set aside" {
 test "a removed leg is a stale revision to someone who saw it, and a bad field to anyone else" {
   with_company(company => {
     id = company.ship()
-    removal = scenes.remove_leg(company.hand_over(id, company.warehouse, 10).int_at("id"))
+    removal = requests.remove_leg(company.hand_over(id, company.warehouse, 10).int_at("id"))
     seen = company.revision(id)
     expect company.correct(id, removal).status() == 201
-    expect scenes.correct(company.quinn, id, seen, removal).text_at("code") == "stale_revision"
+    expect requests.correct(company.quinn, id, seen, removal).text_at("code") == "stale_revision"
     expect company.correct(id, removal).text_at("field") == "leg_id"
   })
 }
@@ -182,15 +185,15 @@ test "if a first upload races the loss of its leg, it gets 404 or the correction
     leg = company.hand_over(id, company.warehouse, 10).int_at("id")
     seen = company.revision(id)
     fields = if is_removal {
-      scenes.remove_leg(leg)
+      requests.remove_leg(leg)
     } else {
-      scenes.change_custodian(leg, company.carrier.id)
+      requests.change_custodian(leg, company.carrier.id)
     }
 
     statuses = simulate(
       only: [],
       () => tasks.all(
-        () => scenes.correct(company.quinn, id, seen, fields).status(),
+        () => requests.correct(company.quinn, id, seen, fields).status(),
         () => company.warehouse.upload(leg, [(minute, 5)]).status(),
       ),
     )

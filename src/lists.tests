@@ -1,6 +1,7 @@
 // What the routes that return `items` make of their query.
 import keys
 import server/scenarios { Reply, anonymous }
+import ./requests
 import ./scenes { test_keys, with_company }
 
 with scenarios, Keys, keys.KeyChecks = test_keys()
@@ -68,8 +69,8 @@ test "no list answers as if a filter weren't there, and other routes ignore thei
   ]
   with_company(company => {
     id = company.delivered([(0, 5)])
-    _ = company.correct(id, scenes.void(1, [(0, 5)]))
-    _ = scenes.decide(company.quinn, id, "rejected", company.revision(id))
+    _ = company.correct(id, requests.void(1, [(0, 5)]))
+    _ = requests.decide(company.quinn, id, "rejected", company.revision(id))
 
     for (method, pattern) in scenarios.served_routes() {
       if method != "GET" { continue }

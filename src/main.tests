@@ -5,10 +5,11 @@ import server/access_test { Customer }
 import server/db { Schema }
 import server/scenarios { kill, start }
 import server/test_db
+import ./companies
 import ./database
-import ./scenes {
-  admin, chilled, enroll, minutes, product_body, shipment_body, test_keys, with_company,
-}
+import ./replies { minutes }
+import ./requests { chilled, product_body, shipment_body }
+import ./scenes { admin, enroll, test_keys, with_company }
 
 with scenarios, Keys, keys.KeyChecks = test_keys()
 
@@ -16,7 +17,7 @@ test "an upload that's retried through any fault is counted once, and marks the 
   set_time_limit(5m)
   with_company(company => {
     id = company.delivered([(0, 5), (15, 5), (30, 5), (45, 5), (60, 5)])
-    _ = scenes.decide(company.quinn, id, "released", company.revision(id))
+    _ = requests.decide(company.quinn, id, "released", company.revision(id))
     (leg, revision) = (company.leg(id), company.revision(id))
 
     _ = simulate(() => company.carrier.upload(leg, [(20, 12), (50, 12)]))
@@ -30,10 +31,10 @@ test "a decision that's retried under its key is recorded once, and outlasts a r
   with_company(company => {
     id = company.delivered([])
     (quinn, revision) = (company.quinn.with_header("idempotency-key", "k"), company.revision(id))
-    _ = simulate(only: [:lost_reply], () => scenes.decide(quinn, id, "rejected", revision))
+    _ = simulate(only: [:lost_reply], () => requests.decide(quinn, id, "rejected", revision))
     kill()
     start([])
-    expect scenes.decide(quinn, id, "rejected", revision).status() == 201
+    expect requests.decide(quinn, id, "rejected", revision).status() == 201
     expect company.sam.get("/shipments/{id}/decisions").int_at("items.size") == 1
   })
 }
@@ -63,15 +64,15 @@ fn set_up_custodian(name: Str) -> Customer {
   sam = enroll("staff for {name}", "staff").client
   carrier = enroll(name, "custodian")
   product_id = quinn.post("/products", product_body(name, chilled())).int_at("id")
-  company = scenes.Company { quinn, sam, carrier, warehouse: carrier, product_id }
+  company = companies.Company { quinn, sam, carrier, warehouse: carrier, product_id }
   id = company.ship(name)
   leg = company.leg(id)
   _ = carrier.upload(leg, [(0, 5), (10, 9)])
   _ = company.hand_over(id, carrier, 20)
   _ = company.deliver(id, 30)
-  _ = company.correct(id, scenes.undo_delivery())
-  _ = company.correct(id, scenes.void(leg, [(0, 5), (10, 9)]))
-  _ = scenes.decide(quinn, id, "rejected", company.revision(id))
+  _ = company.correct(id, requests.undo_delivery())
+  _ = company.correct(id, requests.void(leg, [(0, 5), (10, 9)]))
+  _ = requests.decide(quinn, id, "rejected", company.revision(id))
   for path in ["/legs", "/legs/{leg}/readings"] {
     _ = carrier.client.get("{path}?after={carrier.client.get("{path}?limit=1").text_at("next")}")
   }

@@ -2,7 +2,7 @@
 // was sent, and works out each figure a minute at a time when it's asked. It must share no code
 // with the server, or one slip would change both.
 import json { Json }
-import ./scenes { moment }
+import ./requests { moment }
 
 // ## What the service shows, with the names that its replies use
 

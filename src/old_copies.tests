@@ -9,9 +9,11 @@ import server/db { Tx }
 import server/row
 import server/scenarios
 import server/test_db
+import ./companies { Company }
 import ./exposure { Custody }
 import ./instants
-import ./scenes { Company, moment, test_keys, with_company }
+import ./requests { moment }
+import ./scenes { test_keys, with_company }
 import ./timeline { Celsius, Limits, Reading }
 
 with scenarios, Keys, keys.KeyChecks = test_keys()
@@ -87,7 +89,7 @@ fn Company.write_through_old_copy(self, write: Write) -> Bool {
 fn Company.ship_with_a_gap(self) -> Int {
   id = @ship()
   expect @carrier.upload(1, [(0, 5), (15, 5), (30, 5), (45, 5)]).status() == 200
-  expect @correct(id, scenes.void(1, [(15, 5), (30, 5)])).status() == 201
+  expect @correct(id, requests.void(1, [(15, 5), (30, 5)])).status() == 201
   id
 }
 
@@ -125,9 +127,9 @@ test "whichever copy saves a write, the figures are those that today's rules giv
     for _ in 0..25 {
       minute = draw_minute(edit rng)
       _ = match rng.below(6) {
-        0 => company.correct(id, scenes.void(1, [(minute, 5)]))
-        1 => company.correct(id, scenes.move_start(1, minute))
-        2 => company.correct(id, scenes.undo_delivery())
+        0 => company.correct(id, requests.void(1, [(minute, 5)]))
+        1 => company.correct(id, requests.move_start(1, minute))
+        2 => company.correct(id, requests.undo_delivery())
         else => company.carrier.upload(1, [(minute, 5), (draw_minute(edit rng), 5)])
       }
 

@@ -1,6 +1,7 @@
 import keys
 import server/scenarios
-import ./scenes { admin, chilled, enroll, product_body, test_keys, with_server }
+import ./requests { chilled, product_body }
+import ./scenes { admin, enroll, test_keys, with_server }
 
 with scenarios, Keys, keys.KeyChecks = test_keys()
 

@@ -3,7 +3,9 @@
 import keys
 import tasks
 import server/scenarios
-import ./scenes { Company, test_keys, with_little_room }
+import ./companies { Company }
+import ./requests
+import ./scenes { test_keys, with_little_room }
 
 with scenarios, Keys, keys.KeyChecks = test_keys()
 
@@ -23,7 +25,7 @@ test "through any fault, a custodian is only refused once the release is marked"
   set_time_limit(5m)
   with_little_room(company => {
     id = company.nearly_full()
-    _ = scenes.decide(company.quinn, id, "released", company.revision(id))
+    _ = requests.decide(company.quinn, id, "released", company.revision(id))
     (leg, revision) = (company.leg(id), company.revision(id))
 
     reply = simulate(() => company.carrier.upload(leg, [(5, 30), (10, 30)]))
@@ -44,7 +46,7 @@ test "when two uploads race for the last place, a release that races them is ref
       only: [],
       () => tasks.all(
         () => tasks.map_index(2, i => company.carrier.upload(leg, [(i, 5)]).status()),
-        () => scenes.decide(company.quinn, id, "released", seen).status(),
+        () => requests.decide(company.quinn, id, "released", seen).status(),
       ),
     )
     expect uploaded.sorted() == [200, 409]

@@ -1,7 +1,8 @@
 import keys
 import tasks
 import server/scenarios
-import ./scenes { minutes, test_keys, with_company }
+import ./replies { minutes }
+import ./scenes { test_keys, with_company }
 
 with scenarios, Keys, keys.KeyChecks = test_keys()
 

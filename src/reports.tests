@@ -2,7 +2,9 @@ import json
 import keys
 import random
 import server/scenarios { Reply }
-import ./scenes { Account, Company, chilled, product_body, test_keys, with_company }
+import ./companies { Company }
+import ./requests { chilled, product_body }
+import ./scenes { Account, test_keys, with_company }
 
 with scenarios, Keys, keys.KeyChecks = test_keys()
 

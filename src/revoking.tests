@@ -5,9 +5,8 @@ import keys
 import tasks
 import server/scenarios { wait }
 import server/test_db
-import ./scenes {
-  admin, at, chilled, enroll, product_body, shipment_body, test_keys, with_company, with_server,
-}
+import ./requests { at, chilled, product_body, shipment_body }
+import ./scenes { admin, enroll, test_keys, with_company, with_server }
 
 with scenarios, Keys, keys.KeyChecks = test_keys()
 

@@ -3,7 +3,10 @@
 import keys
 import server/scenarios
 import server/two_worlds
-import ./scenes { minutes, test_keys, with_company, with_server }
+import ./companies
+import ./replies { minutes }
+import ./requests
+import ./scenes { test_keys, with_company, with_server }
 
 with scenarios, Keys, keys.KeyChecks = test_keys()
 
@@ -43,14 +46,14 @@ test "a custodian learns nothing else of another's readings, by any route" {
   set_time_limit(5m)
   (one, other) = secrets[each(0..secrets.size)]
   two_worlds.run(with_server, worlds => {
-    company = scenes.new_company()
+    company = companies.new_company()
     (carrier, warehouse) = (company.carrier, company.warehouse)
     id = company.ship()
     first = company.leg(id)
     _ = carrier.upload(first, [(0, 5), (5, 5)])
     middle = company.hand_over(id, warehouse, 10).int_at("id")
     last = company.hand_over(id, carrier, 110).int_at("id")
-    _ = scenes.decide(company.quinn, id, "released", company.revision(id))
+    _ = requests.decide(company.quinn, id, "released", company.revision(id))
 
     _ = worlds.secretly_either(
       owner: warehouse.client,

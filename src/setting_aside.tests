@@ -2,7 +2,10 @@
 // recorded.
 import keys
 import server/scenarios
-import ./scenes { Company, admin, minutes, test_keys, with_company }
+import ./companies { Company }
+import ./replies { minutes }
+import ./requests
+import ./scenes { admin, test_keys, with_company }
 
 with scenarios, Keys, keys.KeyChecks = test_keys()
 
@@ -63,16 +66,16 @@ test "only quality staff can date a delivery back past an excursion" {
     company.set_budget(10)
     id = company.ship()
     _ = company.carrier.upload(company.leg(id), [(0, 5), (10, 5), (20, 5), (30, 22), (40, 22)])
-    expect scenes.decide(company.quinn, id, "rejected", company.revision(id)).status() == 201
+    expect requests.decide(company.quinn, id, "rejected", company.revision(id)).status() == 201
     (before, legs) = (company.shipment(id), company.sam.get("/legs").body)
     expect before.text_at("assessment.verdict") == "over_budget" and minutes(before) == [20, 20, 0]
 
     for other in [company.sam, admin()] {
-      expect scenes.deliver(other, id, 20).status() == 403
+      expect requests.deliver(other, id, 20).status() == 403
       expect company.shipment(id).body == before.body and company.sam.get("/legs").body == legs
     }
 
-    expect scenes.deliver(company.quinn, id, 20).status() == 200
+    expect requests.deliver(company.quinn, id, 20).status() == 200
     expect company.shipment(id).text_at("assessment.verdict") == "within_budget"
     expect minutes(company.shipment(id)) == [20, 0, 0] and company.out_of_range(id) == (0, 2)
     expect company.needs_review(id)
@@ -86,7 +89,7 @@ test "a handover that only shortens an excursion is for quality staff" {
     _ = company.carrier.upload(company.leg(id), [(0, 5), (8, 12), (15, 5)])
     expect minutes(company.shipment(id)) == [0, 15, 0]
     expect company.hand_over(id, company.warehouse, 10).status() == 403
-    expect scenes.hand_over(company.quinn, id, company.warehouse, 10).status() == 201
+    expect requests.hand_over(company.quinn, id, company.warehouse, 10).status() == 201
 
     shipment = company.shipment(id)
     expect shipment.text_at("assessment.verdict") == "incomplete" and minutes(shipment) == [0, 8, 2]
@@ -112,7 +115,7 @@ test "a reading that's set aside marks a release only if it's out of range" {
     _ = company.carrier.upload(leg, [(0, 5), (10, 5), (20, 5)])
     _ = company.deliver(id, 20)
     revision = company.revision(id)
-    expect scenes.decide(company.quinn, id, "released", revision).status() == 201
+    expect requests.decide(company.quinn, id, "released", revision).status() == 201
     released = company.shipment(id).body
 
     expect company.carrier.upload(leg, [(25, 5)]).int_at("set_aside") == 1

@@ -3,9 +3,9 @@ import json
 import keys
 import random
 import server/scenarios { Reply }
-import ./scenes {
-  Company, admin, at, chilled, product_body, shipment_body, test_keys, with_company,
-}
+import ./companies { Company }
+import ./requests { at, chilled, product_body, shipment_body }
+import ./scenes { admin, test_keys, with_company }
 
 with scenarios, Keys, keys.KeyChecks = test_keys()
 

@@ -6,7 +6,9 @@ import server/scenarios
 import server/test_db
 import ./database
 import ./main
-import ./scenes { minutes, test_keys }
+import ./replies { minutes }
+import ./requests
+import ./scenes { test_keys }
 
 with scenarios, Keys, keys.KeyChecks = test_keys()
 
@@ -86,11 +88,11 @@ test "a database from an earlier build opens with the same figures and marks" {
     expect past.int_at("items.0.assessment.set_aside_out_of_range") == 0
     expect past.json_at("items.0.assessment.readings_refused") == "false"
     expect past.int_at("items.0.assessment.corrections") == 0
-    expect scenes.decide(lee, 1, "rejected", 2, replaces: 3).status() == 201
+    expect requests.decide(lee, 1, "rejected", 2, replaces: 3).status() == 201
 
     readings = lee.get("/legs/2/readings")
     expect [0, 1].map(i => readings.json_at("items.{i}.voided")) == ["false", "false"]
-    expect scenes.correct(lee, 2, 3, scenes.void(2, [(15, 30)])).status() == 201
+    expect requests.correct(lee, 2, 3, requests.void(2, [(15, 30)])).status() == 201
     expect minutes(lee.get("/shipments/2")) == [15, 0, 0]
   })
 }
@@ -122,9 +124,9 @@ test "blank text that an earlier build stored is listed, and its records work as
 
     expect carrier.client.get("/legs?reference=%20").int_at("items.0.id") == 1
     expect carrier.upload(1, [(0, 5), (10, 5)]).status() == 200
-    expect scenes.correct(lee, 1, 2, scenes.void(1, [(10, 5)])).status() == 201
-    expect scenes.decide(lee, 1, "rejected", 3).status() == 201
-    expect lee.put("/products/1/limits", scenes.chilled()).status() == 200
+    expect requests.correct(lee, 1, 2, requests.void(1, [(10, 5)])).status() == 201
+    expect requests.decide(lee, 1, "rejected", 3).status() == 201
+    expect lee.put("/products/1/limits", requests.chilled()).status() == 200
     for (path, field) in [
       ("/accounts", "1.name"),
       ("/products", "0.name"),
