@@ -1,8 +1,6 @@
 import keys
-import tasks
-import server/scenarios { anonymous, wait }
-import ./requests
-import ./scenes { admin, enroll, test_keys, with_company, with_server, with_token }
+import server/scenarios { anonymous }
+import ./scenes { admin, enroll, test_keys, with_server, with_token }
 
 with scenarios, Keys, keys.KeyChecks = test_keys()
 
@@ -35,20 +33,4 @@ test "only the admin hands out tokens, and a token ends when it's replaced or re
 
 test "the admin's own account can't be given a stored token" {
   with_server(() => { expect admin().post("/accounts/1/token", "").status() == 404 })
-}
-
-test "a release that's still being sent when its token is revoked is refused" {
-  with_company(company => {
-    id = company.delivered([])
-    (leaver, revision) = (enroll("Lee", "quality"), company.revision(id))
-    (released, revoked) = tasks.all(
-      () => requests.decide(leaver.client.with_slow_body(2s), id, "released", revision).status(),
-      () => {
-        wait(1s)
-        admin().delete("/accounts/{leaver.id}/token").status()
-      },
-    )
-    expect (revoked, released) == (204, 401)
-    expect company.shipment(id).json_at("standing.decision") == "null"
-  })
 }

@@ -6,8 +6,8 @@ import tasks
 import server/scenarios { Reply, TestClient }
 import ./companies { Company }
 import ./model {
-  Change, Correction, Decision, Fix, Limits, Model, Reading, Recorder, ReportLine, Room, Share,
-  Shipment, Step, Summary, Timeline,
+  Assessment, Change, Correction, Decision, Fix, Limits, Model, Reading, Recorder, ReportLine, Room,
+  Share, Shipment, Step, Summary, Timeline,
 }
 import ./requests { at, product_body, shipment_body }
 import ./scenes { Account, test_keys, with_company, with_little_room }
@@ -296,18 +296,23 @@ fn draw_order(edit rng: Rng, custody: [Change], uploads: [List<Change>]) -> List
   order + unsent
 }
 
-// Records a new shipment's journey, none of which may be refused, and returns its figures.
-fn Company.figures_after(self, reference: Str, changes: [Change]) -> List<Text> {
+// Records a new shipment's journey, none of which may be refused, and returns its id.
+fn Company.record(self, reference: Str, changes: [Change]) -> Int {
   id = @ship(reference)
   for change in changes { expect @send(:change(id, change)).status() is 200 | 201 }
+  id
+}
 
+data Figures { assessment: Assessment, assessed_until: Text, shares: List<Share>, timeline: Text }
+
+fn Company.figures(self, id: Int) -> Figures {
   shipment = @shipment(id)
-  [
-    shipment.json_at("assessment"),
-    shipment.json_at("assessed_until"),
-    json.encode(@shares(id)),
-    @sam.get("/shipments/{id}/timeline").body,
-  ]
+  Figures {
+    assessment: json.decode_strict<Assessment>(shipment.json_at("assessment")),
+    assessed_until: shipment.text_at("assessed_until"),
+    shares: @shares(id),
+    timeline: @sam.get("/shipments/{id}/timeline").body,
+  }
 }
 
 test "a journey has the same figures, whether custody or readings are recorded first" (seed: u64) {
@@ -315,8 +320,9 @@ test "a journey has the same figures, whether custody or readings are recorded f
   with_company(company => {
     var rng = random.new(seed)
     (custody, uploads) = draw_journey(edit rng, [company.carrier.id, company.warehouse.id])
-    expect company.figures_after("mixed", draw_order(edit rng, custody, uploads))
-      == company.figures_after("custody first", custody + uploads.flat_map(leg => leg))
+    mixed = company.record("mixed", draw_order(edit rng, custody, uploads))
+    custody_first = company.record("custody first", custody + uploads.flat_map(leg => leg))
+    expect company.figures(mixed) == company.figures(custody_first)
   })
 }
 
@@ -350,18 +356,10 @@ fn Company.record_afresh(self, id: Int) -> Int {
   twin
 }
 
-fn Company.figures(self, id: Int, product_id: Int) -> List<Text> {
-  shipment = @shipment(id)
+// It leaves out which product it is, so that two can be compared.
+fn Company.report_on(self, product_id: Int) -> List<ReportLine> {
   report = items<ReportLine>(@sam, "/reports/budget-use?product_id={product_id}")
-  ["verdict", "totals", "out_of_range_readings", "set_aside_out_of_range"].map(
-    figure => shipment.json_at("assessment.{figure}")
-  )
-    + [
-      shipment.json_at("assessed_until"),
-      json.encode(@shares(id)),
-      @sam.get("/shipments/{id}/timeline").body,
-      json.encode(report.map(line => ReportLine { ..line, product_id: 0 })),
-    ]
+  report.map(line => ReportLine { ..line, product_id: 0 })
 }
 
 test "a corrected journey has the figures of one that was recorded that way at first" (seed: u64) {
@@ -382,7 +380,10 @@ test "a corrected journey has the figures of one that was recorded that way at f
     }
 
     company.expect_everything(model)
-    expect company.figures(company.record_afresh(1), 2) == company.figures(1, 1)
+    var expected = company.figures(1)
+    expected.assessment.corrections = 0
+    expect company.figures(company.record_afresh(1)) == expected
+    expect company.report_on(2) == company.report_on(1)
   })
 }
 

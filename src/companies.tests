@@ -1,7 +1,7 @@
 // A company has one caller of each kind and a product. Its methods are the usual steps of a scene,
 // each taken by the caller who would usually take it.
 import server/scenarios { Reply, TestClient }
-import ./replies { minutes }
+import ./replies { listed_flags, minutes }
 import ./requests { at, chilled, product_body, shipment_body }
 import ./scenes { Account, enroll }
 
@@ -53,6 +53,18 @@ pub fn Company.delivered(self, readings: [(Int, F64)], reference: Str = "S-1") -
   id
 }
 
+// Quinn decides on the current revision, in place of any earlier decision.
+fn Company.decide(self, id: Int, outcome: Str) {
+  shipment = @shipment(id)
+  revision = shipment.int_at("standing.revision")
+  latest = shipment.json_at("standing.decision_id").to_int()
+  expect requests.decide(@quinn, id, outcome, revision, replaces: latest).status() == 201
+}
+
+pub fn Company.release(self, id: Int) { @decide(id, "released") }
+
+pub fn Company.reject(self, id: Int) { @decide(id, "rejected") }
+
 pub fn Company.correct(self, shipment: Int, fields: Str) -> Reply {
   requests.correct(@quinn, shipment, @revision(shipment), fields)
 }
@@ -97,16 +109,14 @@ pub fn Company.out_of_range(self, id: Int) -> (Int, Int) {
   )
 }
 
-// Returns a shipment's verdict, and its totals in minutes.
-pub fn Company.outcome(self, id: Int) -> (Text, List<F64>) {
+pub fn Company.verdict_and_minutes(self, id: Int) -> (Text, List<F64>) {
   shipment = @shipment(id)
   (shipment.text_at("assessment.verdict"), minutes(shipment))
 }
 
-// Returns one flag of each of a leg's readings, as they're listed.
+// As staff are shown them.
 pub fn Company.flags(self, leg: Int, name: Str) -> List<Bool> {
-  listed = @sam.get("/legs/{leg}/readings")
-  List.filled_by(listed.int_at("items.size"), i => listed.json_at("items.{i}.{name}") == "true")
+  listed_flags(@sam.get("/legs/{leg}/readings"), name)
 }
 
 // All that a correction could change.

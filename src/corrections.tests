@@ -14,12 +14,12 @@ test "moving a delivery brings back the hot readings that it hid, and it can be 
     id = company.ship()
     _ = company.deliver(id, 10)
     _ = company.carrier.upload(company.leg(id), [(0, 5), (10, 5), (20, 30), (30, 30)])
-    expect company.outcome(id) == ("within_budget", [10, 0, 0])
-    expect requests.decide(company.quinn, id, "released", company.revision(id)).status() == 201
+    expect company.verdict_and_minutes(id) == ("within_budget", [10, 0, 0])
+    company.release(id)
 
     moved = company.correct(id, requests.move_delivery(30))
     expect moved.status() == 201 and moved.text_at("legs_before.0.ended_at") == shown(10)
-    expect company.outcome(id) == ("over_budget", [10, 20, 0])
+    expect company.verdict_and_minutes(id) == ("over_budget", [10, 20, 0])
     expect company.out_of_range(id) == (2, 0) and company.needs_review(id)
     expect company.refusal(id, requests.move_delivery(0)) == "out_of_order"
     expect company.refusal(id, requests.move_delivery(30)) == "nothing_to_correct"
@@ -37,9 +37,9 @@ test "moving a delivery brings back the hot readings that it hid, and it can be 
 test "a shipment that's within budget is incomplete once its delivery is undone" {
   with_company(company => {
     id = company.delivered([(15, 5), (30, 5), (45, 5), (60, 5)])
-    expect company.outcome(id) == ("within_budget", [60, 0, 0])
+    expect company.verdict_and_minutes(id) == ("within_budget", [60, 0, 0])
     expect company.correct(id, requests.undo_delivery()).status() == 201
-    expect company.outcome(id) == ("incomplete", [60, 0, 0])
+    expect company.verdict_and_minutes(id) == ("incomplete", [60, 0, 0])
   })
 }
 

@@ -75,11 +75,9 @@ test "when a handover races a hot reading from after it, it's refused or the rea
         () => company.carrier.upload(leg, [(20, 9)]).status(),
       ),
     )
-    counts = ["out_of_range_readings", "set_aside_out_of_range"].map(
-      count => company.shipment(id).int_at("assessment.{count}")
-    )
-    expect (statuses == (201, 200) and counts == [0, 1])
-      or (statuses == (403, 200) and counts == [1, 0])
+    counts = company.out_of_range(id)
+    expect (statuses == (201, 200) and counts == (0, 1))
+      or (statuses == (403, 200) and counts == (1, 0))
   })
 }
 

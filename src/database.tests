@@ -4,7 +4,7 @@ import sql
 import server/scenarios
 import server/test_db
 import ./companies { Company }
-import ./requests
+import ./requests { all_safe }
 import ./scenes { test_keys, with_company, with_little_room }
 
 with scenarios, Keys, keys.KeyChecks = test_keys()
@@ -30,7 +30,7 @@ fn refusal(statement: sql.Statement) -> Text { refusal_of_all([statement]) }
 test "the database refuses what no route should ever do" {
   with_company(company => {
     id = company.delivered([(0, 5)])
-    _ = requests.decide(company.quinn, id, "released", company.revision(id))
+    company.release(id)
 
     expect refusal("update reading set celsius = 6").contains("reading_is_final")
     expect refusal("delete from reading").contains("reading_is_kept")
@@ -157,7 +157,7 @@ fn decided_again() -> List<sql.Statement> {
 test "the database lets no figure change behind a decision" {
   with_company(company => {
     id = company.handed_over()
-    _ = requests.decide(company.quinn, id, "released", company.revision(id))
+    company.release(id)
     transactions: List<List<sql.Statement>> = [
       ["update shipment set out_of_range_readings = 2"],
       ["update shipment set max_celsius = 9"],
@@ -182,7 +182,7 @@ test "the database ties the set-aside count to a revision, and a decision to tha
     expect refusal("update shipment set set_aside_out_of_range = 1")
       .contains("set_aside_raises_the_revision")
 
-    _ = requests.decide(company.quinn, id, "released", company.revision(id))
+    company.release(id)
     _ = company.carrier.upload(company.leg(id), [(25, 30)])
     expect refusal_of_all(decided_again()).contains("decision_is_on_current_set_aside")
   })
@@ -190,7 +190,7 @@ test "the database ties the set-aside count to a revision, and a decision to tha
 
 test "the database keeps a refusal for good, and never beside a verdict of within budget" {
   with_little_room(company => {
-    id = company.delivered([(0, 5), (15, 5), (30, 5), (45, 5), (60, 5)])
+    id = company.delivered(all_safe)
     expect refusal("update shipment set readings_refused = true, revision = revision + 1")
       .contains("verdict_follows_figures")
 
@@ -200,7 +200,7 @@ test "the database keeps a refusal for good, and never beside a verdict of withi
     expect refusal("update shipment set readings_refused = true")
       .contains("refusal_stays_and_raises_the_revision")
 
-    _ = requests.decide(company.quinn, id, "released", company.revision(id))
+    company.release(id)
     expect company.carrier.upload(company.leg(id), [(5, 30)]).status() == 409
     expect refusal("update shipment set readings_refused = false, revision = revision + 1")
       .contains("refusal_stays_and_raises_the_revision")
@@ -211,7 +211,7 @@ test "the database keeps a refusal for good, and never beside a verdict of withi
 test "the database keeps each correction as quality staff made it, and has it mark a decision" {
   with_company(company => {
     id = company.delivered([(60, 5)])
-    _ = requests.decide(company.quinn, id, "released", company.revision(id))
+    company.release(id)
     expect company.correct(id, requests.undo_delivery()).status() == 201
     expect refusal("update correction set reason = 'x'").contains("correction_is_final")
     expect refusal("delete from correction").contains("correction_is_kept")

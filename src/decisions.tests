@@ -2,20 +2,11 @@ import json
 import keys
 import tasks
 import server/scenarios { TestClient }
-import ./companies { Company }
 import ./replies { minutes }
-import ./requests
+import ./requests { all_safe }
 import ./scenes { admin, test_keys, with_company }
 
 with scenarios, Keys, keys.KeyChecks = test_keys()
-
-const all_safe: List<(Int, F64)> = [(0, 5), (15, 5), (30, 5), (45, 5), (60, 5)]
-
-fn release(company: Company, id: Int) {
-  latest = history_ids(company.quinn, id).last()
-  expect requests.decide(company.quinn, id, "released", company.revision(id), latest).status()
-    == 201
-}
 
 test "only quality staff release or reject" {
   with_company(company => {
@@ -27,7 +18,7 @@ test "only quality staff release or reject" {
     }
 
     expect company.shipment(id).json_at("standing.decision") == "null"
-    release(company, id)
+    company.release(id)
     expect company.shipment(id).text_at("standing.decision") == "released"
   })
 }
@@ -35,15 +26,13 @@ test "only quality staff release or reject" {
 test "a late excursion marks a release for review, until quality staff decide again" {
   with_company(company => {
     id = company.delivered(all_safe)
-    release(company, id)
+    company.release(id)
     _ = company.carrier.upload(company.leg(id), [(20, 12)])
     expect company.needs_review(id)
       and company.shipment(id).text_at("standing.decision") == "released"
     expect company.sam.get("/shipments?needs_review=true").int_at("items.0.id") == id
 
-    replaces = company.shipment(id).int_at("standing.decision_id")
-    expect requests.decide(company.quinn, id, "rejected", company.revision(id), replaces).status()
-      == 201
+    company.reject(id)
     expect company.sam.get("/shipments?needs_review=true").int_at("items.size") == 0
     history = company.sam.get("/shipments/{id}/decisions")
     expect minutes(history, "items.0.assessment.totals") == [60, 0, 0]
@@ -54,7 +43,7 @@ test "a late excursion marks a release for review, until quality staff decide ag
 test "late data that changes nothing leaves the decision alone" {
   with_company(company => {
     id = company.delivered(all_safe)
-    release(company, id)
+    company.release(id)
     expect company.carrier.upload(company.leg(id), all_safe + [(20, 6)]).int_at("added") == 1
     expect not company.needs_review(id)
   })
@@ -63,7 +52,7 @@ test "late data that changes nothing leaves the decision alone" {
 test "a hot reading in the middle of a gap moves no total, but is still reviewed" {
   with_company(company => {
     id = company.delivered([(0, 5), (60, 5)])
-    release(company, id)
+    company.release(id)
     _ = company.carrier.upload(company.leg(id), [(30, 40)])
     expect minutes(company.shipment(id)) == [0, 0, 60] and company.needs_review(id)
   })
@@ -72,11 +61,11 @@ test "a hot reading in the middle of a gap moves no total, but is still reviewed
 test "a hot reading inside a known excursion is reviewed, but its repeat isn't" {
   with_company(company => {
     id = company.delivered([(0, 9), (15, 9), (30, 5), (45, 5), (60, 5)])
-    release(company, id)
+    company.release(id)
     _ = company.carrier.upload(company.leg(id), [(5, 40)])
     expect minutes(company.shipment(id)) == [30, 30, 0] and company.needs_review(id)
 
-    release(company, id)
+    company.release(id)
     expect company.carrier.upload(company.leg(id), [(5, 40), (40, 5)]).int_at("added") == 1
     expect company.shipment(id).int_at("assessment.out_of_range_readings") == 3
     expect not company.needs_review(id)
@@ -87,7 +76,7 @@ test "a handover after a decision marks it only if it adds time" {
   with_company(company => {
     id = company.ship()
     _ = company.carrier.upload(company.leg(id), all_safe)
-    release(company, id)
+    company.release(id)
     expect company.hand_over(id, company.warehouse, 60).status() == 201
     expect not company.needs_review(id)
 
@@ -107,7 +96,7 @@ test "a delivery after a decision marks it if it changes the verdict or a total"
     for (reference, readings, verdict, is_marked) in cases {
       id = company.ship(reference)
       _ = company.carrier.upload(company.leg(id), readings)
-      release(company, id)
+      company.release(id)
       expect company.deliver(id, 60).status() == 200
       expect company.shipment(id).text_at("assessment.verdict") == verdict
       expect company.needs_review(id) == is_marked
@@ -118,7 +107,7 @@ test "a delivery after a decision marks it if it changes the verdict or a total"
 test "the mark stays when later changes put the figures back as they were" {
   with_company(company => {
     id = company.delivered(all_safe)
-    release(company, id)
+    company.release(id)
     decided_on = company.shipment(id).json_at("assessment")
     for limits in [requests.chilled(budget_minutes: 1), requests.chilled()] {
       _ = company.quinn.put("/products/{company.product_id}/limits", limits)
@@ -132,7 +121,7 @@ test "the mark stays when later changes put the figures back as they were" {
 test "good news marks a rejection for review too" {
   with_company(company => {
     id = company.delivered([])
-    _ = requests.decide(company.quinn, id, "rejected", company.revision(id))
+    company.reject(id)
     _ = company.carrier.upload(company.leg(id), all_safe)
     expect company.needs_review(id)
   })

@@ -4,7 +4,7 @@ import tasks
 import server/scenarios
 import server/test_db
 import ./companies { Company }
-import ./replies { minutes, shown }
+import ./replies { minutes, refused_field, shown }
 import ./requests
 import ./scenes { enroll, test_keys, with_company }
 
@@ -32,7 +32,7 @@ test "moving a start changes which readings are set aside, in both directions" {
 
     moved = company.correct(id, requests.move_start(second, 10))
     expect moved.int_at("leg_id") == second and moved.text_at("at") == shown(10)
-    expect company.outcome(id) == ("within_budget", [30, 10, 0])
+    expect company.verdict_and_minutes(id) == ("within_budget", [30, 10, 0])
     expect share_of(carrier) == [10, 0, 0] and share_of(warehouse) == [20, 10, 0]
     expect company.flags(first, "set_aside") == [false, false, true]
 
@@ -50,7 +50,7 @@ fn Company.with_missed_handover(self) -> Int {
   _ = @carrier.upload(@leg(id), [(0, 5), (10, 5)])
   _ = second_carrier.upload(last, [(30, 5), (40, 5)])
   expect minutes(@shipment(id)) == [20, 0, 20] and share_of(@carrier) == [10, 0, 20]
-  expect requests.decide(@quinn, id, "released", @revision(id)).status() == 201
+  @release(id)
   id
 }
 
@@ -119,8 +119,7 @@ test "a correction needs one of the shipment's own legs, a custodian and a time 
       ("custodian_id", requests.insert_leg(99, 5)),
     ] {
       for revision in [0, 1] {
-        reply = requests.correct(company.quinn, id, revision, fields)
-        expect reply.status() == 400 and reply.text_at("field") == field
+        expect refused_field(requests.correct(company.quinn, id, revision, fields)) == field
       }
     }
 

@@ -1,15 +1,11 @@
 // What the routes that return `items` make of their query.
 import keys
-import server/scenarios { Reply, anonymous }
+import server/scenarios { anonymous }
+import ./replies { refused_field }
 import ./requests
 import ./scenes { test_keys, with_company }
 
 with scenarios, Keys, keys.KeyChecks = test_keys()
-
-fn refused_field(reply: Reply) -> Text {
-  expect reply.status() == 400
-  reply.text_at("field")
-}
 
 test "a carrier whose filter is blank or misspelt isn't shown all of their legs" {
   with_company(company => {
@@ -70,7 +66,7 @@ test "no list answers as if a filter weren't there, and other routes ignore thei
   with_company(company => {
     id = company.delivered([(0, 5)])
     _ = company.correct(id, requests.void(1, [(0, 5)]))
-    _ = requests.decide(company.quinn, id, "rejected", company.revision(id))
+    company.reject(id)
 
     for (method, pattern) in scenarios.served_routes() {
       if method != "GET" { continue }

@@ -8,7 +8,7 @@ import server/test_db
 import ./companies
 import ./database
 import ./replies { minutes }
-import ./requests { chilled, product_body, shipment_body }
+import ./requests { all_safe, chilled, product_body, shipment_body }
 import ./scenes { admin, enroll, test_keys, with_company }
 
 with scenarios, Keys, keys.KeyChecks = test_keys()
@@ -16,8 +16,8 @@ with scenarios, Keys, keys.KeyChecks = test_keys()
 test "an upload that's retried through any fault is counted once, and marks the decision" {
   set_time_limit(5m)
   with_company(company => {
-    id = company.delivered([(0, 5), (15, 5), (30, 5), (45, 5), (60, 5)])
-    _ = requests.decide(company.quinn, id, "released", company.revision(id))
+    id = company.delivered(all_safe)
+    company.release(id)
     (leg, revision) = (company.leg(id), company.revision(id))
 
     _ = simulate(() => company.carrier.upload(leg, [(20, 12), (50, 12)]))
@@ -72,7 +72,7 @@ fn set_up_custodian(name: Str) -> Customer {
   _ = company.deliver(id, 30)
   _ = company.correct(id, requests.undo_delivery())
   _ = company.correct(id, requests.void(leg, [(0, 5), (10, 9)]))
-  _ = requests.decide(quinn, id, "rejected", company.revision(id))
+  company.reject(id)
   for path in ["/legs", "/legs/{leg}/readings"] {
     _ = carrier.client.get("{path}?after={carrier.client.get("{path}?limit=1").text_at("next")}")
   }

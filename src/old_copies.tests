@@ -97,12 +97,12 @@ test "an upload through an old copy can't hide the gap that voided readings left
   with_company(company => {
     id = company.ship_with_a_gap()
     _ = company.deliver(id, 45)
-    expect company.outcome(id) == ("incomplete", [0, 0, 45])
+    expect company.verdict_and_minutes(id) == ("incomplete", [0, 0, 45])
 
     before = company.everything(id)
     expect not company.write_through_old_copy(:upload(1)) and company.everything(id) == before
     expect company.carrier.upload(1, [(1, 5)]).status() == 200
-    expect company.outcome(id) == ("incomplete", [1, 0, 44])
+    expect company.verdict_and_minutes(id) == ("incomplete", [1, 0, 44])
   })
 }
 
@@ -112,7 +112,7 @@ test "nor can a handover, a delivery or new limits" {
     id = company.ship_with_a_gap()
     before = company.everything(id)
     expect not company.write_through_old_copy(write) and company.everything(id) == before
-    expect company.outcome(id) == ("incomplete", [0, 0, 45])
+    expect company.verdict_and_minutes(id) == ("incomplete", [0, 0, 45])
   })
 }
 

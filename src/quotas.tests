@@ -25,7 +25,7 @@ test "through any fault, a custodian is only refused once the release is marked"
   set_time_limit(5m)
   with_little_room(company => {
     id = company.nearly_full()
-    _ = requests.decide(company.quinn, id, "released", company.revision(id))
+    company.release(id)
     (leg, revision) = (company.leg(id), company.revision(id))
 
     reply = simulate(() => company.carrier.upload(leg, [(5, 30), (10, 30)]))

@@ -30,6 +30,9 @@ pub fn shipment_body(reference: Str, product_id: Int, custodian_id: Int, started
     .finish()
 }
 
+// These leave none of an hour unknown.
+pub const all_safe: List<(Int, F64)> = [(0, 5), (15, 5), (30, 5), (45, 5), (60, 5)]
+
 // Each reading is a minute and a temperature.
 fn readings_field(readings: [(Int, F64)]) -> Text {
   items = readings.map(((minute, celsius)) => "\{\"at\":\"{at(minute)}\",\"celsius\":{celsius}}")

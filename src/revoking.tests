@@ -70,6 +70,7 @@ fn race_with_ending(index: Int, ending: Ending, body_takes: Duration) {
 
     expect everything_saved() == at_the_ending
     expect if at_the_ending == at_first { status == 401 } else { status is 200 | 201 }
+    if body_takes > 0s { expect status == 401 }
   })
 }
 

@@ -5,7 +5,6 @@ import server/scenarios
 import server/two_worlds
 import ./companies
 import ./replies { minutes }
-import ./requests
 import ./scenes { test_keys, with_company, with_server }
 
 with scenarios, Keys, keys.KeyChecks = test_keys()
@@ -53,7 +52,7 @@ test "a custodian learns nothing else of another's readings, by any route" {
     _ = carrier.upload(first, [(0, 5), (5, 5)])
     middle = company.hand_over(id, warehouse, 10).int_at("id")
     last = company.hand_over(id, carrier, 110).int_at("id")
-    _ = requests.decide(company.quinn, id, "released", company.revision(id))
+    company.release(id)
 
     _ = worlds.secretly_either(
       owner: warehouse.client,

@@ -3,7 +3,7 @@
 import keys
 import server/scenarios
 import ./companies { Company }
-import ./replies { minutes }
+import ./replies { listed_flags, minutes }
 import ./requests
 import ./scenes { admin, test_keys, with_company }
 
@@ -20,8 +20,7 @@ fn Company.finish_in_hot_warehouse(self, id: Int) {
   shipment = @shipment(id)
   expect shipment.text_at("assessment.verdict") == "over_budget"
     and minutes(shipment) == [15, 25, 0]
-  expect shipment.int_at("assessment.out_of_range_readings") == 2
-  expect shipment.int_at("assessment.set_aside_out_of_range") == 0
+  expect @out_of_range(id) == (2, 0)
 
   legs = @sam.get("/legs?shipment_id={id}")
   expect minutes(legs, "items.0.totals") == [10, 0, 0]
@@ -31,8 +30,7 @@ fn Company.finish_in_hot_warehouse(self, id: Int) {
       + `"lowest_celsius":30.00,"highest_celsius":30.00}]`
 
   listed = @carrier.client.get("/legs/{@leg(id)}/readings")
-  expect List.filled_by(listed.int_at("items.size"), i => listed.json_at("items.{i}.set_aside"))
-    == ["false", "false", "true", "true"]
+  expect listed_flags(listed, "set_aside") == [false, false, true, true]
 }
 
 test "a hot warehouse is over budget if the carrier uploads before the handover is recorded" {
@@ -66,7 +64,7 @@ test "only quality staff can date a delivery back past an excursion" {
     company.set_budget(10)
     id = company.ship()
     _ = company.carrier.upload(company.leg(id), [(0, 5), (10, 5), (20, 5), (30, 22), (40, 22)])
-    expect requests.decide(company.quinn, id, "rejected", company.revision(id)).status() == 201
+    company.reject(id)
     (before, legs) = (company.shipment(id), company.sam.get("/legs").body)
     expect before.text_at("assessment.verdict") == "over_budget" and minutes(before) == [20, 20, 0]
 
@@ -115,7 +113,7 @@ test "a reading that's set aside marks a release only if it's out of range" {
     _ = company.carrier.upload(leg, [(0, 5), (10, 5), (20, 5)])
     _ = company.deliver(id, 20)
     revision = company.revision(id)
-    expect requests.decide(company.quinn, id, "released", revision).status() == 201
+    company.release(id)
     released = company.shipment(id).body
 
     expect company.carrier.upload(leg, [(25, 5)]).int_at("set_aside") == 1
@@ -162,7 +160,6 @@ test "a reading at the leg's start counts, and one a second earlier is set aside
     expect reply.body == `{"added":2,"repeated":0,"set_aside":1}`
     expect company.out_of_range(id) == (1, 1)
 
-    listed = company.sam.get(path)
-    expect [0, 1].map(i => listed.json_at("items.{i}.set_aside")) == ["true", "false"]
+    expect company.flags(company.leg(id), "set_aside") == [true, false]
   })
 }

@@ -38,7 +38,7 @@ test "a shipment needs a new reference, a product, a custodian and a start in th
 test "a shipment keeps its limits until quality staff adopt the new ones" {
   with_company(company => {
     id = company.delivered([(0, 5), (15, 9), (30, 5), (45, 5), (60, 5)])
-    _ = requests.decide(company.quinn, id, "released", company.revision(id))
+    company.release(id)
     expect company.sam.get("/shipments?has_old_limits=true").int_at("items.size") == 0
 
     _ = company.quinn.put("/products/{company.product_id}/limits", chilled(budget_minutes: 29))

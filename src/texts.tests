@@ -4,6 +4,7 @@ import keys
 import random
 import server/scenarios { Reply }
 import ./companies { Company }
+import ./replies { refused_field }
 import ./requests { at, chilled, product_body, shipment_body }
 import ./scenes { admin, test_keys, with_company }
 
@@ -38,17 +39,13 @@ fn Company.send_text(self, field: Field, text: Str) -> Reply {
   }
 }
 
-fn is_refused(reply: Reply, key: Str) -> Bool {
-  reply.status() == 400 and reply.text_at("field") == key
-}
-
 test "a reason, a name or a reference that's blank or has a NUL is refused, by its field" {
   field = each(Field.reason, Field.account_name, Field.product_name, Field.reference)
   with_company(company => {
     id = company.delivered([])
     before = company.everything(id)
     for text in [" ", "\t\n", "a\u{0}b"] {
-      expect is_refused(company.send_text(field, text), field.key)
+      expect refused_field(company.send_text(field, text)) == field.key
     }
 
     expect company.everything(id) == before
@@ -59,8 +56,8 @@ test "a reason, a name or a reference that's blank or has a NUL is refused, by i
 test "a note may be blank, but neither it nor the reference filter may have a NUL" {
   with_company(company => {
     _ = company.delivered([])
-    expect is_refused(company.send_text(:note, "a\u{0}b"), "note")
-    expect is_refused(company.carrier.client.get("/legs?reference=a%00b"), "reference")
+    expect refused_field(company.send_text(:note, "a\u{0}b")) == "note"
+    expect refused_field(company.carrier.client.get("/legs?reference=a%00b")) == "reference"
     expect company.send_text(:note, " ").text_at("note") == " "
   })
 }
@@ -101,7 +98,7 @@ test "any text is kept exactly as sent, unless it's blank or has a NUL" (seed: u
       for field in Field.all {
         reply = company.send_text(field, text)
         if has_nul or (is_blank and field != :note) {
-          expect is_refused(reply, field.key)
+          expect refused_field(reply) == field.key
         } else {
           expect reply.status() == 201 and reply.text_at(field.key) == text
         }
@@ -109,7 +106,7 @@ test "any text is kept exactly as sent, unless it's blank or has a NUL" (seed: u
 
       found = company.sam.get("/legs?reference={text.percent_encode()}")
       if has_nul or text.is_empty() {
-        expect is_refused(found, "reference")
+        expect refused_field(found) == "reference"
       } else {
         expect found.int_at("items.size") == if is_blank { 0 } else { 1 }
       }

@@ -6,7 +6,7 @@ import server/scenarios
 import server/test_db
 import ./database
 import ./main
-import ./replies { minutes }
+import ./replies { listed_flags, minutes }
 import ./requests
 import ./scenes { test_keys }
 
@@ -90,8 +90,7 @@ test "a database from an earlier build opens with the same figures and marks" {
     expect past.int_at("items.0.assessment.corrections") == 0
     expect requests.decide(lee, 1, "rejected", 2, replaces: 3).status() == 201
 
-    readings = lee.get("/legs/2/readings")
-    expect [0, 1].map(i => readings.json_at("items.{i}.voided")) == ["false", "false"]
+    expect listed_flags(lee.get("/legs/2/readings"), "voided") == [false, false]
     expect requests.correct(lee, 2, 3, requests.void(2, [(15, 30)])).status() == 201
     expect minutes(lee.get("/shipments/2")) == [15, 0, 0]
   })

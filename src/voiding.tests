@@ -1,6 +1,6 @@
 import keys
 import server/scenarios
-import ./replies { minutes, shown }
+import ./replies { listed_flags, minutes, refused_field, shown }
 import ./requests
 import ./scenes { admin, test_keys, with_company, with_little_room }
 
@@ -15,7 +15,7 @@ test "a file that was sent in Fahrenheit can be voided, and stays voided if it's
     leg = company.deliver(id, 20).int_at("id")
     _ = carrier.upload(leg, fahrenheit)
     _ = carrier.upload(leg, [(0, 5), (10, 5), (20, 5)])
-    expect company.outcome(id) == ("over_budget", [0, 20, 0])
+    expect company.verdict_and_minutes(id) == ("over_budget", [0, 20, 0])
     seen = company.revision(id)
     expect requests.decide(company.quinn, id, "rejected", seen).status() == 201
     for other in [company.sam, admin(), carrier.client] {
@@ -25,7 +25,7 @@ test "a file that was sent in Fahrenheit can be voided, and stays voided if it's
     voided = company.correct(id, requests.void(leg, fahrenheit))
     expect voided.status() == 201 and voided.int_at("count") == 3
     expect voided.int_at("leg_id") == leg and not voided.contains(`"readings"`)
-    expect company.outcome(id) == ("within_budget", [20, 0, 0])
+    expect company.verdict_and_minutes(id) == ("within_budget", [20, 0, 0])
     expect company.out_of_range(id) == (0, 0) and company.needs_review(id)
     expect company.shipment(id).int_at("assessment.corrections") == 1
     expect company.sam.get("/shipments/{id}/decisions").int_at("items.0.assessment.corrections")
@@ -50,7 +50,8 @@ test "voiding can leave unknown time, and is refused whole if the leg lacks a re
     _ = company.carrier.upload(leg, [(0, 5), (10, 30), (20, 5), (25, 22)])
     hot = requests.void(leg, [(10, 30), (25, 22)])
     expect company.correct(id, hot).status() == 201
-    expect company.outcome(id) == ("incomplete", [0, 0, 20]) and company.out_of_range(id) == (0, 0)
+    expect company.verdict_and_minutes(id) == ("incomplete", [0, 0, 20])
+      and company.out_of_range(id) == (0, 0)
     expect company.flags(leg, "voided") == [false, true, false, true]
     expect company.flags(leg, "set_aside") == [false, false, false, true]
     for fields in [hot, requests.void(leg, []), requests.restore(leg, [(0, 5)])] {
@@ -64,8 +65,7 @@ test "voiding can leave unknown time, and is refused whole if the leg lacks a re
       ("readings[0].at", requests.void(leg, [(99_999, 5)])),
       ("leg_id", requests.void(other_leg, [(20, 6)])),
     ] {
-      reply = company.correct(id, fields)
-      expect reply.status() == 400 and reply.text_at("field") == field
+      expect refused_field(company.correct(id, fields)) == field
     }
 
     expect company.everything(id) == before
@@ -89,7 +89,7 @@ test "staff page through a correction's readings, each once and in order" {
     // The custodian sees which are voided, on any page.
     next = company.carrier.client.get("/legs/{leg}/readings?limit=2").text_at("next")
     later = company.carrier.client.get("/legs/{leg}/readings?after={next}")
-    expect [0, 1].map(i => later.json_at("items.{i}.voided")) == ["true", "false"]
+    expect listed_flags(later, "voided") == [true, false]
 
     undone = company.correct(id, requests.undo_delivery()).int_at("id")
     expect company.sam.get("/corrections/{undone}/readings").json_at("items") == "[]"
@@ -103,7 +103,7 @@ test "voided readings still take up room, and voiding doesn't clear a refusal" {
     leg = company.leg(id)
     expect company.carrier.upload(leg, [(5, 5)]).text_at("code") == "too_many_readings"
     expect company.correct(id, requests.void(leg, [(5, 41)])).status() == 201
-    expect company.outcome(id) == ("incomplete", [60, 0, 0])
+    expect company.verdict_and_minutes(id) == ("incomplete", [60, 0, 0])
     expect company.shipment(id).json_at("assessment.readings_refused") == "true"
     expect company.carrier.upload(leg, [(5, 5)]).text_at("code") == "too_many_readings"
   })
