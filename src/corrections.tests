@@ -2,7 +2,7 @@
 import keys
 import tasks
 import server/scenarios { kill, start }
-import ./replies { minutes, shown }
+import ./replies { minutes, refused_field, shown }
 import ./requests { at }
 import ./scenes { admin, test_keys, with_company }
 
@@ -115,6 +115,26 @@ test "a bad request gets 400, even at a stale revision, and changes nothing" {
     expect company.everything(id) == before
     longest = `{"kind":"undo_delivery","revision":1,"reason":"` + "é".repeat(4000) + `"}`
     expect company.quinn.post(path, longest).status() == 201
+  })
+}
+
+test "of two bad fields, a time is named first, then a custodian, then a leg, then a reading" {
+  with_company(company => {
+    (id, staff) = (company.ship(), scenes.enroll("Lee", "staff"))
+    _ = company.deliver(id, 10)
+    for (field, fields) in [
+      ("at", requests.move_start(99, 99_999)),
+      ("at", requests.insert_leg(staff.id, 99_999)),
+      ("custodian_id", requests.change_custodian(99, staff.id)),
+      ("leg_id", requests.void(99, [(99_999, 5)])),
+    ] {
+      expect refused_field(company.correct(id, fields)) == field
+    }
+
+    // A handover looks at its custodian after its 409s, but a correction does so before them.
+    handover = company.hand_over(id, staff, 20)
+    expect handover.status() == 409 and handover.text_at("code") == "already_delivered"
+    expect refused_field(company.correct(id, requests.insert_leg(staff.id, 20))) == "custodian_id"
   })
 }
 

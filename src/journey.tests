@@ -1,7 +1,7 @@
 // Quality staff correct a shipment's legs.
 import keys
 import tasks
-import server/scenarios
+import server/scenarios { Reply }
 import server/test_db
 import ./companies { Company }
 import ./replies { minutes, refused_field, shown }
@@ -13,6 +13,11 @@ with scenarios, Keys, keys.KeyChecks = test_keys()
 // Returns what a custodian is shown of their first leg's totals.
 fn share_of(custodian: scenes.Account) -> List<F64> {
   minutes(custodian.client.get("/legs"), "items.0.totals")
+}
+
+// Returns when each leg in a list starts.
+fn starts(reply: Reply, list: Str) -> List<Text> {
+  List.filled_by(reply.int_at("{list}.size"), i => reply.text_at("{list}.{i}.started_at"))
 }
 
 test "moving a start changes which readings are set aside, in both directions" {
@@ -100,6 +105,33 @@ test "in transit, a leg can be inserted after the latest news, and is then the o
     leg = company.correct(id, requests.insert_leg(company.warehouse.id, 10)).int_at("leg_id")
     expect minutes(company.shipment(id)) == [0, 0, 10]
     expect company.deliver(id, 20).int_at("id") == leg
+  })
+}
+
+test "legs are listed in order of id, but a correction's record has them in order of time" {
+  with_company(company => {
+    id = company.ship()
+    _ = company.hand_over(id, company.warehouse, 20)
+    expect company.correct(id, requests.insert_leg(company.carrier.id, 10)).status() == 201
+    expect starts(company.sam.get("/legs"), "items") == [shown(0), shown(20), shown(10)]
+
+    next = company.correct(id, requests.move_start(company.leg(id), -5))
+    expect starts(next, "legs_before") == [shown(0), shown(10), shown(20)]
+  })
+}
+
+test "a correction can be saved on a handover that its author didn't see, if that moved no figure" {
+  with_company(company => {
+    id = company.ship()
+    first = company.leg(id)
+    _ = company.carrier.upload(first, [(0, 5), (10, 5)])
+    expect company.revision(id) == 1
+    expect company.hand_over(id, company.warehouse, 10).status() == 201
+    expect company.revision(id) == 1
+
+    moved = requests.correct(company.quinn, id, 1, requests.move_start(first, 5))
+    expect moved.status() == 201 and moved.int_at("legs_before.size") == 2
+    expect company.revision(id) == 2
   })
 }
 

@@ -50,6 +50,24 @@ test "staff are told which name a list doesn't take, once they're let in" {
   })
 }
 
+test "a list under an id that doesn't exist gets 404, but a bad query gets 400 first" {
+  with_company(company => {
+    for path in [
+      "/shipments/99/decisions", "/shipments/99/corrections", "/corrections/99/readings",
+      "/legs/99/readings",
+    ] {
+      expect company.sam.get(path).status() == 404
+      expect refused_field(company.sam.get("{path}?x=1")) == "x"
+    }
+  })
+}
+
+test "a filter can't be sent twice" {
+  with_company(company => {
+    expect refused_field(company.sam.get("/legs?shipment_id=1&shipment_id=2")) == "shipment_id"
+  })
+}
+
 // This finds each route by itself, including any that are added later.
 test "no list answers as if a filter weren't there, and other routes ignore their query" {
   // Wherever one of these is a filter, nothing in the scene matches it.

@@ -1,5 +1,6 @@
 import keys
 import server/scenarios
+import ./replies { refused_field }
 import ./requests { chilled, product_body }
 import ./scenes { admin, enroll, test_keys, with_server }
 
@@ -36,6 +37,19 @@ test "limits that make no sense are refused" {
     ] {
       expect quinn.post("/products", product_body("Insulin", chilled().replace(good, bad))).status()
         == 400
+    }
+  })
+}
+
+test "a longest gap or a budget can be ten years, but not a second more" {
+  with_server(() => {
+    quinn = enroll("Quinn", "quality").client
+    for (field, usual) in [("max_gap_seconds", "900"), ("budget_seconds", "3600")] {
+      too_long = product_body(field, chilled().replace(usual, "316224001"))
+      expect refused_field(quinn.post("/products", too_long)) == "limits.{field}"
+
+      longest = product_body(field, chilled().replace(usual, "316224000"))
+      expect quinn.post("/products", longest).int_at("limits.{field}") == 316_224_000
     }
   })
 }

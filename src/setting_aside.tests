@@ -131,6 +131,27 @@ test "a reading that's set aside marks a release only if it's out of range" {
   })
 }
 
+test "a reading that was set aside is no repeat on the next leg, even with the same custodian" {
+  with_company(company => {
+    company.set_budget(10)
+    (id, carrier) = (company.ship(), company.carrier)
+    (first, second) = (company.leg(id), company.hand_over(id, carrier, 10).int_at("id"))
+    _ = company.deliver(id, 20)
+    expect carrier.upload(first, [(0, 5), (10, 5), (15, 12)]).body
+      == `{"added":3,"repeated":0,"set_aside":1}`
+    expect company.verdict_and_minutes(id) == ("within_budget", [20, 0, 0])
+
+    expect carrier.upload(second, [(15, 12)]).body == `{"added":1,"repeated":0,"set_aside":0}`
+    expect company.verdict_and_minutes(id) == ("within_budget", [10, 10, 0])
+    expect company.out_of_range(id) == (1, 1)
+
+    revision = company.revision(id)
+    empty = carrier.upload(second, [])
+    expect empty.status() == 200 and empty.body == `{"added":0,"repeated":0,"set_aside":0}`
+    expect company.revision(id) == revision
+  })
+}
+
 test "a reading at the leg's end counts, and one a second later is set aside" {
   with_company(company => {
     id = company.delivered([])

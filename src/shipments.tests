@@ -1,6 +1,7 @@
 import keys
 import server/scenarios
-import ./requests { at, chilled, shipment_body }
+import ./companies { Company }
+import ./requests { at, chilled, product_body, shipment_body }
 import ./scenes { test_keys, with_company }
 
 with scenarios, Keys, keys.KeyChecks = test_keys()
@@ -14,6 +15,22 @@ test "a new shipment is incomplete, and only staff see it" {
     expect company.sam.get("/shipments?verdict=within_budget").int_at("items.size") == 0
     expect company.sam.get("/shipments?product_id=99").int_at("items.size") == 0
     expect company.carrier.client.get("/shipments/{id}").status() == 403
+  })
+}
+
+test "two filters list just the shipments that match both" {
+  with_company(company => {
+    company.set_budget(10)
+    other_id = company.quinn.post("/products", product_body("Vaccine", chilled(10))).int_at("id")
+    (hot, _) = (company.ship("A-1"), company.ship("A-2"))
+    hot_of_other = Company { ..copy company, product_id: other_id }.ship("B-1")
+    for id in [hot, hot_of_other] {
+      _ = company.carrier.upload(company.leg(id), [(0, 12), (15, 12)])
+      expect company.verdict_and_minutes(id) == ("over_budget", [0, 15, 0])
+    }
+
+    listed = company.sam.get("/shipments?product_id={company.product_id}&verdict=over_budget")
+    expect listed.int_at("items.size") == 1 and listed.int_at("items.0.id") == hot
   })
 }
 

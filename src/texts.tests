@@ -62,6 +62,27 @@ test "a note may be blank, but neither it nor the reference filter may have a NU
   })
 }
 
+test "references are compared exactly" {
+  with_company(company => {
+    _ = company.ship("S-1")
+    for text in ["s-1", "S-1 "] { expect company.send_text(:reference, text).status() == 201 }
+    expect company.sam.get("/legs?reference=S-1").int_at("items.size") == 1
+
+    again = company.send_text(:reference, "S-1")
+    expect again.status() == 409 and again.text_at("code") == "reference_taken"
+  })
+}
+
+test "a reference's length and a note's are counted in characters" {
+  with_company(company => {
+    _ = company.delivered([])
+    for (field, longest) in [(Field.reference, 100), (Field.note, 4000)] {
+      expect company.send_text(field, "é".repeat(longest)).status() == 201
+      expect refused_field(company.send_text(field, "é".repeat(longest + 1))) == field.key
+    }
+  })
+}
+
 const spaces: List<Text> = [
   " ",
   "\t",
