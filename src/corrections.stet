@@ -16,7 +16,7 @@ import ./custody
 import ./instants
 import ./journey { Change, Journey, Refusal, Turn }
 import ./lists
-import ./readings { Reading }
+import ./readings { LoggedReading }
 import ./texts { Reason }
 import ./voiding { Voiding }
 
@@ -82,11 +82,11 @@ fn list_corrected_readings(
   id: Int,
   paging: owned.Wanted<1000>,
   request: http.Request,
-) -> Page<Reading> {
+) -> Page<LoggedReading> {
   wanted = lists.page_wanted(request, paging)
   _ = error.found(tx.one<Int>("select id from {access.corrections(staff)} where id = {id}"))
   rows = access.corrected_readings(staff).where("correction_id = {id}")
-  tx.page<Reading>(rows, "at, celsius", wanted)
+  tx.page<LoggedReading>(rows, "at, celsius", wanted)
 }
 
 // ## Checking a request
@@ -96,7 +96,7 @@ data MoveDelivery { at: Timestamp }
 data InsertLeg { custodian_id: Int, at: Timestamp }
 data RemoveLeg { leg_id: Int }
 data ChangeCustodian { leg_id: Int, custodian_id: Int }
-data OnReadings { leg_id: Int, readings: List<Reading> }
+data OnReadings { leg_id: Int, readings: List<LoggedReading> }
 
 type Asked =
   | move_start(MoveStart)

@@ -23,11 +23,13 @@ pub fn add_routes(edit router: http.Router<Bearer>) {
   router.with(upload_options, uploads => { uploads.change("POST /legs/:id/readings", upload) })
 }
 
-pub data Reading is Json, Row { at: Timestamp, celsius: Celsius }
+// A reading as requests, rows and replies have it. The calculation uses a `timeline.Reading`, whose
+// time is in whole seconds.
+pub data LoggedReading is Json, Row { at: Timestamp, celsius: Celsius }
 
 // Returns it as it's stored. `index` is its position in the request's `readings`.
-pub fn Reading.admitted(self, index: Int) -> Reading {
-  Reading { ..self, at: instants.timestamp(instants.reported("readings[{index}].at", @at)) }
+pub fn LoggedReading.admitted(self, index: Int) -> LoggedReading {
+  LoggedReading { ..self, at: instants.timestamp(instants.reported("readings[{index}].at", @at)) }
 }
 
 data Listed is Json { at: Timestamp, celsius: Celsius, set_aside: Bool, voided: Bool }
@@ -43,8 +45,8 @@ fn list_readings(
   legs = access.visible_legs(user)
   leg = error.found(tx.find<Leg>(legs, id))
   rows = access.readings_on(legs).where("leg_id = {id}")
-  page = tx.page<Reading>(rows, "at, celsius", wanted)
-  voided = Set.of(tx.all<Reading>("""
+  page = tx.page<LoggedReading>(rows, "at, celsius", wanted)
+  voided = Set.of(tx.all<LoggedReading>("""
     select at, celsius from {access.voided_on(legs)}
     where leg_id = {id} and at between {page.items.first()?.at} and {page.items.last()?.at}
     """))
@@ -58,7 +60,7 @@ fn list_readings(
   Page { items, next: page.next }
 }
 
-data Upload is Json { readings: List<Reading> }
+data Upload is Json { readings: List<LoggedReading> }
 data Uploaded is Json { added: Int, repeated: Int, set_aside: Int }
 data NewReading is Row { leg_id: Int, at: Timestamp, celsius: Celsius }
 

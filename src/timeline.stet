@@ -10,13 +10,13 @@ pub type Degrees = Decimal(2)
 pub type Celsius = Degrees where -273.15 <= it <= 1000
 
 const ten_years = 10 * 366 * 86_400
-pub type Gap = Int where 1 <= it <= ten_years
+pub type MaxGap = Int where 1 <= it <= ten_years
 pub type Budget = Int where 0 <= it <= ten_years
 
 pub data Limits is Json, Row {
   min_celsius: Celsius,
   max_celsius: Celsius,
-  max_gap_seconds: Gap,
+  max_gap_seconds: MaxGap,
   budget_seconds: Budget,
 } where min_celsius <= max_celsius, "min_celsius can't be above max_celsius"
 
@@ -141,7 +141,7 @@ fn points_of(readings: [Reading], limits: Limits) -> List<Point> {
 
 // Judges the time between two neighboring points. Where there's none on one side, the span runs to
 // that end of the period. We can't tell when a limit was crossed, so we assume the worst.
-fn span_between(before: Point?, after: Point?, period: Period, max_gap: Gap) -> Span {
+fn span_between(before: Point?, after: Point?, period: Period, max_gap: MaxGap) -> Span {
   start = before?.at else period.start
   end = after?.at else period.end
 

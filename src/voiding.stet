@@ -4,20 +4,28 @@ import error
 import sql { Row }
 import server/db { Tx }
 import ./access { Correcting, Locked }
-import ./readings { Reading }
+import ./readings { LoggedReading }
 
 // `changed` has each reading that isn't yet as `is_voided` says, once.
-pub data Voiding { leg_id: Int, is_voided: Bool, changed: List<Reading> }
+pub data Voiding { leg_id: Int, is_voided: Bool, changed: List<LoggedReading> }
 
 // Fails with 400 unless the leg holds all that was sent. The matching is done here, since a join
 // that's planned on statistics from before a large upload can take minutes.
-pub fn plan(edit tx: Tx, locked: Locked, leg_id: Int, sent: [Reading], is_voided: Bool) -> Voiding {
-  held =
-    Set.of(tx.all<Reading>("select at, celsius from {locked.readings()} where leg_id = {leg_id}"))
-  voided =
-    Set.of(tx.all<Reading>("select at, celsius from {locked.voided()} where leg_id = {leg_id}"))
+pub fn plan(
+  edit tx: Tx,
+  locked: Locked,
+  leg_id: Int,
+  sent: [LoggedReading],
+  is_voided: Bool,
+) -> Voiding {
+  held = Set.of(
+    tx.all<LoggedReading>("select at, celsius from {locked.readings()} where leg_id = {leg_id}")
+  )
+  voided = Set.of(
+    tx.all<LoggedReading>("select at, celsius from {locked.voided()} where leg_id = {leg_id}")
+  )
 
-  var changed = Set<Reading>()
+  var changed = Set<LoggedReading>()
   for i, item in sent {
     named = item.admitted(i)
     reading = error.check_field(
@@ -31,8 +39,8 @@ pub fn plan(edit tx: Tx, locked: Locked, leg_id: Int, sent: [Reading], is_voided
   Voiding { leg_id, is_voided, changed: changed.keys() }
 }
 
-data CorrectedReading is Row { correction_id: Int, reading: Reading }
-data VoidingRow is Row { leg_id: Int, reading: Reading, is_voided: Bool }
+data CorrectedReading is Row { correction_id: Int, reading: LoggedReading }
+data VoidingRow is Row { leg_id: Int, reading: LoggedReading, is_voided: Bool }
 
 pub fn Voiding.save(self, edit tx: Tx, correcting: Correcting, correction_id: Int) {
   _ = tx.insert_all(
