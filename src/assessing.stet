@@ -6,9 +6,10 @@ import server/db { Tx }
 import server/http { MaybeStaff, Staff }
 import server/row
 import ./access { Bearer, Legs, Locked }
-import ./exposure { Custody, Spells, Totals }
+import ./exposure { Spells }
 import ./instants
-import ./setting_aside { LegReading, LegTimes, counted }
+import ./leg_rows { Leg }
+import ./setting_aside { LegReading, counted }
 import ./standing { Assessment, Standing }
 import ./timeline { Celsius, Limits, Reading }
 
@@ -16,7 +17,6 @@ import ./timeline { Celsius, Limits, Reading }
 pub const route_options = http.Options { cpu: 5s, time_limit: 30s }
 
 data StoredReading is Row { leg_id: Int, at: Moment, celsius: Celsius }
-data LegRow is Row { id: Int, started_at: Timestamp, ended_at: Timestamp?, totals: Totals }
 
 data ShipmentRow is Row {
   id: Int,
@@ -26,12 +26,8 @@ data ShipmentRow is Row {
   standing: Standing,
 }
 
-pub fn leg_times(started_at: Timestamp, ended_at: Timestamp?) -> LegTimes {
-  LegTimes { start: instants.of(started_at), end: ended_at.map(end => instants.of(end)) }
-}
-
-fn load_readings(edit tx: Tx, rows: sql.Rows<Legs>, legs: [LegRow]) -> List<LegReading> {
-  times = Map.of(legs, leg => (leg.id, leg_times(leg.started_at, leg.ended_at)))
+fn load_readings(edit tx: Tx, rows: sql.Rows<Legs>, legs: [Leg]) -> List<LegReading> {
+  times = Map.of(legs, leg => (leg.id, leg.times()))
 
   // The database refuses an assessment that skips this read (new_readings_are_assessed).
   // Most voided readings are on a few legs, so without these ids Postgres would scan all of them.
@@ -49,23 +45,17 @@ fn load_readings(edit tx: Tx, rows: sql.Rows<Legs>, legs: [LegRow]) -> List<LegR
   })
 }
 
-fn load_legs(edit tx: Tx, legs: sql.Rows<Legs>) -> List<LegRow> {
-  tx.all<LegRow>("select * from {legs} order by started_at")
-}
-
-fn custody_of(legs: [LegRow]) -> Custody {
-  last = legs.last() else panic("a shipment is made with its first leg")
-  Custody {
-    leg_starts: legs.map(leg => instants.of(leg.started_at)),
-    delivered_at: last.ended_at.map(end => instants.of(end)),
-  }
-}
-
 pub fn timeline_of(staff: Staff<Bearer>, edit tx: Tx, shipment_id: Int, limits: Limits) -> Spells {
   rows = access.all_legs(staff).where("shipment_id = {shipment_id}")
-  legs = load_legs(edit tx, rows)
+  legs = leg_rows.in_time_order(edit tx, rows)
   readings = counted(load_readings(edit tx, rows, legs))
-  exposure.spells_of(readings, shown: readings, limits, custody_of(legs), leg: none)
+  exposure.spells_of(
+    readings,
+    shown: readings,
+    limits,
+    leg_rows.journey_of(legs).custody(),
+    leg: none,
+  )
 }
 
 // Another custodian's reading can make this leg's time an excursion, but the temperatures only come
@@ -73,7 +63,7 @@ pub fn timeline_of(staff: Staff<Bearer>, edit tx: Tx, shipment_id: Int, limits: 
 pub fn leg_timeline_of(user: MaybeStaff<Bearer>, edit tx: Tx, leg_id: Int) -> Spells {
   leg = access.visible_leg(user, edit tx, leg_id)
   limits = row.required(tx.one<Limits>("select * from {leg.shipment()}"))
-  legs = load_legs(edit tx, leg.all_legs())
+  legs = leg_rows.in_time_order(edit tx, leg.all_legs())
   stored = load_readings(edit tx, leg.all_legs(), legs)
 
   visible = Set.of(
@@ -83,7 +73,7 @@ pub fn leg_timeline_of(user: MaybeStaff<Bearer>, edit tx: Tx, leg_id: Int) -> Sp
   )
   shown = counted(stored.filter(one => visible.has(one.leg_id)))
   index = legs.find_where(one => one.id == leg.id) else panic("a leg is one of its shipment's")
-  exposure.spells_of(counted(stored), shown, limits, custody_of(legs), index)
+  exposure.spells_of(counted(stored), shown, limits, leg_rows.journey_of(legs).custody(), index)
 }
 
 pub data Reassessed { before: Assessment, after: Assessment }
@@ -100,13 +90,13 @@ pub fn reassess(
   before = row.required(tx.find<ShipmentRow>(locked.shipment(), locked.shipment_id))
   limits = new_limits else before.assessment.limits
   rows = locked.legs().read_only()
-  legs = load_legs(edit tx, rows)
+  legs = leg_rows.in_time_order(edit tx, rows)
   readings = load_readings(edit tx, rows, legs)
 
-  custody = custody_of(legs)
+  custody = leg_rows.journey_of(legs).custody()
   found = exposure.assess(counted(readings), limits, custody)
   for i, leg in legs {
-    tx.save(locked.legs(), leg, LegRow { ..leg, totals: found.shares[i] })
+    tx.save(locked.legs(), leg, Leg { ..leg, totals: found.shares[i] })
   }
 
   readings_refused = before.assessment.readings_refused or had_no_room

@@ -14,7 +14,8 @@ import ./access { Bearer, Correcting, Corrections, Locked, Quality }
 import ./assessing
 import ./custody
 import ./instants
-import ./journey { Change, Journey, Refusal, Turn }
+import ./journey { Change, Refusal }
+import ./leg_rows { Leg }
 import ./lists
 import ./readings { LoggedReading }
 import ./texts { Reason }
@@ -51,8 +52,18 @@ data Details is Json, Row {
   count: Int? = none,
 }
 
-data Leg is Row { id: Int, custodian_id: Int, started_at: Timestamp, ended_at: Timestamp? }
-Leg is Json { writes_null = true }
+// A leg as it was before a correction. This is stored as JSON for good, so it doesn't follow `Leg`.
+data PastLeg { id: Int, custodian_id: Int, started_at: Timestamp, ended_at: Timestamp? }
+PastLeg is Json { writes_null = true }
+
+fn PastLeg.of(leg: Leg) -> PastLeg {
+  PastLeg {
+    id: leg.id,
+    custodian_id: leg.custodian_id,
+    started_at: leg.started_at,
+    ended_at: leg.ended_at,
+  }
+}
 
 data Correction is Json, Row {
   id: Id<Corrections>,
@@ -61,7 +72,7 @@ data Correction is Json, Row {
   corrected_by: Int,
   corrected_at: Timestamp,
   revision: Int,
-  legs_before: json.AsText<List<Leg>>,
+  legs_before: json.AsText<List<PastLeg>>,
 }
 
 fn list_corrections(
@@ -167,47 +178,11 @@ fn admit(edit tx: Tx, correcting: Correcting, known: KnownLegs, asked: Asked) ->
 
 // ## Making a correction
 
-fn load_journey(edit tx: Tx, locked: Locked, legs: [Leg]) -> Journey {
-  with_readings = tx.all<Int>("select distinct leg_id from {locked.readings()}")
-  last = legs.last() else panic("a shipment always has its first leg")
-  Journey {
-    turns: legs.map(leg => Turn {
-      leg_id: leg.id,
-      custodian_id: leg.custodian_id,
-      start: instants.of(leg.started_at),
-      has_readings: with_readings.has(leg.id),
-    }),
-    delivered_at: last.ended_at.map(end => instants.of(end)),
-  }
-}
-
-fn leg_of(journey: Journey, index: Int, id: Int) -> Leg {
-  Leg {
-    id,
-    custodian_id: journey.turns[index].custodian_id,
-    started_at: instants.timestamp(journey.turns[index].start),
-    ended_at: journey.end_of(index).map(end => instants.timestamp(end)),
-  }
-}
-
-// Returns the id of the leg that it inserted, if any. The database never has two open legs, so a
-// removal is saved first and an insertion last.
+// Returns the id of the leg that it inserted, if any.
 fn correct_custody(edit tx: Tx, locked: Locked, legs: [Leg], change: Change) -> Int? {
-  next = load_journey(edit tx, locked, legs).corrected(change)
-  if change is :remove_leg(removed) { tx.delete(locked.legs(), legs[removed]) }
-  for leg in legs {
-    index = next.turns.find_where(turn => turn.leg_id == leg.id) else continue
-    tx.save(locked.legs(), leg, leg_of(next, index, leg.id))
-  }
-
-  index = try next.turns.find_where(turn => turn.leg_id is none)
-  (turn, ended_at) = (next.turns[index], next.end_of(index).map(end => instants.timestamp(end)))
-  tx.execute_one<Int>("""
-    insert into {locked.legs()} (shipment_id, custodian_id, started_at, ended_at)
-    values ({locked.shipment_id}, {turn.custodian_id}, {instants.timestamp(turn.start)},
-      {ended_at})
-    returning id
-    """)
+  with_readings = tx.all<Int>("select distinct leg_id from {locked.readings()}")
+  next = leg_rows.journey_of(legs).corrected(change, with_readings)
+  leg_rows.save_journey(edit tx, locked, legs, next)
 }
 
 data CorrectionRow is Row {
@@ -216,12 +191,12 @@ data CorrectionRow is Row {
   reason: Text,
   corrected_by: Int,
   revision: Int,
-  legs_before: json.AsText<List<Leg>>,
+  legs_before: json.AsText<List<PastLeg>>,
 }
 
 fn make_correction(edit tx: Tx, correcting: Correcting, new: NewCorrection) -> Correction {
   locked = correcting.locked
-  legs = tx.all<Leg>("select * from {locked.legs()} order by started_at")
+  legs = leg_rows.in_time_order(edit tx, locked.legs().read_only())
   removed_unseen = tx.all<Int?>("""
     select leg_id from {correcting.corrections()}
     where kind = {Kind.remove_leg} and revision >= {new.revision}
@@ -245,7 +220,7 @@ fn make_correction(edit tx: Tx, correcting: Correcting, new: NewCorrection) -> C
     reason: new.reason,
     corrected_by: correcting.staff.id.account_id,
     revision,
-    legs_before: json.AsText(legs),
+    legs_before: json.AsText(legs.map(leg => PastLeg.of(leg))),
   })
 
   made = row.required(

@@ -1,7 +1,6 @@
 // Who had a shipment, and when. Each custodian's turn is a leg.
 import error
 import json { Json }
-import sql { Row }
 import time { Timestamp }
 import server/db { Page, Tx }
 import server/http { Created, MaybeStaff, Staff }
@@ -10,10 +9,11 @@ import server/row
 import server/verbs { Verbs }
 import ./access { Bearer, Locked }
 import ./assessing
-import ./exposure { Totals }
 import ./instants
 import ./journey { max_legs }
+import ./leg_rows { Leg }
 import ./lists
+import ./setting_aside { LegTimes }
 import ./texts { Storable }
 import ./timeline { Instant }
 
@@ -23,21 +23,6 @@ pub fn add_routes(edit router: http.Router<Bearer>) {
     group.change("POST /shipments/:id/handovers", hand_over)
     group.change("POST /shipments/:id/delivery", deliver)
   })
-}
-
-pub data Leg is Row {
-  id: Int,
-  shipment_id: Int,
-  custodian_id: Int,
-  started_at: Timestamp,
-  ended_at: Timestamp?,
-  totals: Totals,
-}
-
-pub Leg is Json { writes_null = true }
-
-pub fn Leg.sets_aside(self, at: Timestamp) -> Bool {
-  assessing.leg_times(@started_at, @ended_at).sets_aside(instants.of(at))
 }
 
 // A custodian can't list shipments, so they find a leg by the reference on its paperwork.
@@ -72,10 +57,7 @@ pub fn begin_leg(
   start: Instant,
 ) -> Int {
   check_custodian(staff, edit tx, custodian_id)
-  row.required(tx.execute_one<Int>("""
-    insert into {locked.legs()} (shipment_id, custodian_id, started_at)
-    values ({locked.shipment_id}, {custodian_id}, {instants.timestamp(start)}) returning id
-    """))
+  leg_rows.insert(edit tx, locked, custodian_id, LegTimes { start, end: none })
 }
 
 // Returns the id of the leg that has ended.

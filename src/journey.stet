@@ -1,17 +1,28 @@
 // The rules for correcting a shipment's custody.
 import error { Sentence }
+import ./exposure { Custody }
 import ./timeline { Instant }
 
 pub const max_legs = 100
 
 // A leg that's being inserted has no id yet.
-pub data Turn { leg_id: Int?, custodian_id: Int, start: Instant, has_readings: Bool }
+pub data Turn { leg_id: Int?, custodian_id: Int, start: Instant }
+
+fn Turn.is_among(self, leg_ids: [Int]) -> Bool { @leg_id is some(id) and leg_ids.has(id) }
 
 // Each turn ends as the next begins, and the last on delivery.
 pub data Journey { turns: List<Turn>, delivered_at: Instant? }
 
 pub fn Journey.end_of(self, index: Int) -> Instant? {
   @turns.get(index + 1)?.start else @delivered_at
+}
+
+pub fn Journey.index_of(self, leg_id: Int) -> Int? {
+  @turns.find_where(turn => turn.leg_id == leg_id)
+}
+
+pub fn Journey.custody(self) -> Custody {
+  Custody { leg_starts: @turns.map(turn => turn.start), delivered_at: @delivered_at }
 }
 
 // Every leg lasts at least a second.
@@ -41,11 +52,12 @@ pub table Refusal    | code: Sentence       | message: Sentence {
   nothing_to_correct | "nothing_to_correct" | "That wouldn't change anything."
 }
 
-pub fn Journey.corrected(self, change: Change) -> Journey {
+// `with_readings` has the id of each leg that has any.
+pub fn Journey.corrected(self, change: Change, with_readings: [Int]) -> Journey {
   // No reading is lost or passes to another custodian, whatever the change.
   claim if succeeds {
     every was in @turns {
-      if was.has_readings {
+      if was.leg_id is some(id) and with_readings.has(id) {
         any turn in result.turns {
           turn.leg_id == was.leg_id and turn.custodian_id == was.custodian_id
         }
@@ -77,20 +89,15 @@ pub fn Journey.corrected(self, change: Change) -> Journey {
     }
     :insert_leg(custodian_id, at) => {
       before = @turns.find_last_where(turn => turn.start <= at) else fail Refusal.out_of_order
-      next.turns.insert(before + 1, Turn {
-        leg_id: none,
-        custodian_id,
-        start: at,
-        has_readings: false,
-      })
+      next.turns.insert(before + 1, Turn { leg_id: none, custodian_id, start: at })
     }
     :remove_leg(index) => {
       if index == 0 { fail Refusal.first_leg }
-      if @turns[index].has_readings { fail Refusal.leg_has_readings }
+      if @turns[index].is_among(with_readings) { fail Refusal.leg_has_readings }
       _ = next.turns.remove(index)
     }
     :change_custodian(index, custodian_id) => {
-      if @turns[index].has_readings { fail Refusal.leg_has_readings }
+      if @turns[index].is_among(with_readings) { fail Refusal.leg_has_readings }
       next.turns[index].custodian_id = custodian_id
     }
   }

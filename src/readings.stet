@@ -11,8 +11,8 @@ import server/row
 import server/verbs { Verbs }
 import ./access { Bearer, Custodian, Locked, OwnLeg }
 import ./assessing
-import ./custody { Leg }
 import ./instants
+import ./leg_rows { Leg }
 import ./lists
 import ./timeline { Celsius }
 
