@@ -6,7 +6,7 @@ import server/db { Tx }
 import server/http { MaybeStaff, Staff }
 import server/row
 import ./access { Bearer, Legs, Locked }
-import ./exposure { Spells }
+import ./exposure { Spells, Totals }
 import ./instants
 import ./leg_rows { Leg }
 import ./setting_aside { LegReading, counted }
@@ -16,26 +16,28 @@ import ./timeline { Celsius, Limits, Reading }
 // For routes that go through all of a shipment's readings, which can take longer than the default.
 pub const route_options = http.Options { cpu: 5s, time_limit: 30s }
 
+// ## Loading the readings
+
 data StoredReading is Row { leg_id: Int, at: Moment, celsius: Celsius }
 
-data ShipmentRow is Row {
-  id: Int,
-  delivered_at: Timestamp?,  // It's saved with the verdict, since a check ties the two together.
-  assessed_until: Timestamp,
-  assessment: Assessment,
-  standing: Standing,
-}
-
-fn load_readings(edit tx: Tx, rows: sql.Rows<Legs>, legs: [Leg]) -> List<LegReading> {
-  times = Map.of(legs, leg => (leg.id, leg.times()))
-
-  // The database refuses an assessment that skips this read (new_readings_are_assessed).
-  // Most voided readings are on a few legs, so without these ids Postgres would scan all of them.
-  voided = Set.of(
+// Careful: every assessment has to send this read, even if nothing on the shipment can have been
+// voided. It's how the database tells this build from one that would count voided readings. If a
+// transaction adds a reading, or changes a leg or a figure, and hasn't read `voiding`, it's refused
+// as it commits (new_readings_are_assessed in database.stet), and the caller gets 500.
+fn load_voided(edit tx: Tx, rows: sql.Rows<Legs>, leg_ids: [Int]) -> Set<StoredReading> {
+  // `rows` already picks out these legs. But most voided readings are on a few legs, so without the
+  // ids Postgres would scan all of them.
+  Set.of(
     tx.all<StoredReading>(
-      "select leg_id, at, celsius from {access.voided_on(rows)} where leg_id = any({times.keys()})"
+      "select leg_id, at, celsius from {access.voided_on(rows)} where leg_id = any({leg_ids})"
     )
   )
+}
+
+// `legs` are all of those in `rows`.
+fn load_readings(edit tx: Tx, rows: sql.Rows<Legs>, legs: [Leg]) -> List<LegReading> {
+  times = Map.of(legs, leg => (leg.id, leg.times()))
+  voided = load_voided(edit tx, rows, times.keys())
   readings = tx.all<StoredReading>("select leg_id, at, celsius from {access.readings_on(rows)}")
   readings.map(stored => LegReading {
     reading: Reading { at: stored.at.seconds(), celsius: stored.celsius },
@@ -76,40 +78,68 @@ pub fn leg_timeline_of(user: MaybeStaff<Bearer>, edit tx: Tx, leg_id: Int) -> Sp
   exposure.spells_of(counted(stored), shown, limits, leg_rows.journey_of(legs).custody(), index)
 }
 
-pub data Reassessed { before: Assessment, after: Assessment }
+// ## Assessing a shipment again
 
-// Call this after any change to a shipment's readings or legs, to give it new limits, or when it
-// has had no room for an upload. Call it once for each correction.
-pub fn reassess(
-  edit tx: Tx,
-  locked: Locked,
-  new_limits: Limits? = none,
-  had_no_room: Bool = false,
-  was_corrected: Bool = false,
-) -> Reassessed {
+// What has happened to the shipment since it was last assessed.
+pub type Cause =
+  | new_readings
+  | new_custody
+  | new_limits(Limits)
+  | no_room     // An upload was turned away.
+  | correction  // Each of these is counted, so it needs an assessment of its own.
+
+data ShipmentRow is Row {
+  id: Int,
+  delivered_at: Timestamp?,  // It's saved with the verdict, since a check ties the two together.
+  assessed_until: Timestamp,
+  assessment: Assessment,
+  standing: Standing,
+}
+
+// New figures that haven't been saved yet. `shares` has the new totals of each of `legs`.
+pub type Reassessment {
+  before: ShipmentRow,
+  after: ShipmentRow,
+  legs: List<Leg>,
+  shares: List<Totals>,
+}
+
+pub fn Reassessment.of(edit tx: Tx, locked: Locked, cause: Cause) -> Reassessment {
   before = row.required(tx.find<ShipmentRow>(locked.shipment(), locked.shipment_id))
-  limits = new_limits else before.assessment.limits
+  was = before.assessment
+  limits = if cause is :new_limits(new) { new } else { was.limits }
+  readings_refused = was.readings_refused or cause is :no_room
+  corrections = was.corrections + if cause is :correction { 1 } else { 0 }
+
   rows = locked.legs().read_only()
   legs = leg_rows.in_time_order(edit tx, rows)
   readings = load_readings(edit tx, rows, legs)
-
   custody = leg_rows.journey_of(legs).custody()
   found = exposure.assess(counted(readings), limits, custody)
-  for i, leg in legs {
-    tx.save(locked.legs(), leg, Leg { ..leg, totals: found.shares[i] })
-  }
-
-  readings_refused = before.assessment.readings_refused or had_no_room
-  corrections = before.assessment.corrections + if was_corrected { 1 } else { 0 }
   assessment = Assessment.of(readings, limits, found, readings_refused, corrections)
   after = ShipmentRow {
     id: before.id,
     delivered_at: custody.delivered_at.map(at => instants.timestamp(at)),
     assessed_until: instants.timestamp(found.until),
     assessment,
-    standing: before.standing.after_assessment(before.assessment, assessment),
+    standing: before.standing.after_assessment(was, assessment),
   }
 
-  tx.save(locked.shipment(), before, after)
-  Reassessed { before: before.assessment, after: assessment }
+  Reassessment { before, after, legs, shares: found.shares }
+}
+
+pub fn Reassessment.lowers_excursion(self) -> Bool {
+  @after.assessment.has_less_excursion_than(@before.assessment)
+}
+
+pub fn Reassessment.save(self, edit tx: Tx, locked: Locked) {
+  for i, leg in @legs {
+    tx.save(locked.legs(), leg, Leg { ..leg, totals: @shares[i] })
+  }
+
+  tx.save(locked.shipment(), @before, @after)
+}
+
+pub fn reassess(edit tx: Tx, locked: Locked, cause: Cause) {
+  Reassessment.of(edit tx, locked, cause).save(edit tx, locked)
 }

@@ -227,7 +227,7 @@ fn make_correction(edit tx: Tx, correcting: Correcting, new: NewCorrection) -> C
     tx.one<Correction>("select * from {correcting.corrections()} where revision = {revision}")
   )
   if plan is :readings(planned) { planned.save(edit tx, correcting, made.id.value) }
-  _ = assessing.reassess(edit tx, locked, was_corrected: true)
+  assessing.reassess(edit tx, locked, :correction)
   made
 }
 

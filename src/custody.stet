@@ -8,7 +8,7 @@ import server/owned
 import server/row
 import server/verbs { Verbs }
 import ./access { Bearer, Locked }
-import ./assessing
+import ./assessing { Reassessment }
 import ./instants
 import ./journey { max_legs }
 import ./leg_rows { Leg }
@@ -76,12 +76,14 @@ fn end_open_leg(edit tx: Tx, locked: Locked, at: Instant) -> Int {
 // Ending a leg sets aside its later readings, which can take an excursion away. Call this last,
 // since the other refusals come first. Failing undoes the whole change.
 fn reassess_custody(staff: Staff<Bearer>, edit tx: Tx, locked: Locked) {
-  change = assessing.reassess(edit tx, locked)
-  if change.after.has_less_excursion_than(change.before) and not access.is_quality(staff) {
+  reassessment = Reassessment.of(edit tx, locked, :new_custody)
+  if reassessment.lowers_excursion() and not access.is_quality(staff) {
     fail error.forbidden(
       "That would lower the excursion time or the out-of-range count, so it needs the role quality."
     )
   }
+
+  reassessment.save(edit tx, locked)
 }
 
 data Handover is Json { custodian_id: Int, at: Timestamp }

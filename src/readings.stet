@@ -107,7 +107,7 @@ fn upload(custodian: Custodian, edit tx: Tx, id: Int, batch: Upload) -> http.Att
   quotas = settings.Given<Quotas>.get()
   uploaded = tx.savepoint(nested => store(edit nested, own, leg, new, quotas)) catch NoRoom(_) {
     // The readings are undone. This refusal is returned, since a failure would undo its mark too.
-    _ = assessing.reassess(edit tx, own.locked, had_no_room: true)
+    assessing.reassess(edit tx, own.locked, :no_room)
     return :refused(
       error.conflict(
         "A leg can have {quotas.per_leg} readings, and a shipment {quotas.per_shipment}.",
@@ -116,6 +116,6 @@ fn upload(custodian: Custodian, edit tx: Tx, id: Int, batch: Upload) -> http.Att
     )
   }
 
-  if uploaded.added > 0 { _ = assessing.reassess(edit tx, own.locked) }
+  if uploaded.added > 0 { assessing.reassess(edit tx, own.locked, :new_readings) }
   :passed(uploaded)
 }

@@ -172,6 +172,6 @@ fn adopt_limits(quality: Quality, edit tx: Tx, id: Int) -> Shipment {
   locked = access.lock_shipment(quality.staff, edit tx, id)
   product_id = show_shipment(quality.staff, edit tx, id).product_id
   product = row.required(tx.find<Product>(access.products(quality.staff), product_id))
-  _ = assessing.reassess(edit tx, locked, new_limits: product.limits)
+  assessing.reassess(edit tx, locked, :new_limits(product.limits))
   show_shipment(quality.staff, edit tx, id)
 }
