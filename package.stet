@@ -10,7 +10,7 @@ limits src/main.stet
   nobody may use db.unchecked
 
   // These reach other custodians' rows for a leg's timeline, which mustn't show them.
-  only src/assessing may use src/access.VisibleLeg.shipment, src/access.VisibleLeg.all_legs
+  only src/timeline_routes may use src/access.VisibleLeg.shipment, src/access.VisibleLeg.all_legs
 
   // So that no list can skip the check of its query.
   only src/lists may use owned.Wanted.page

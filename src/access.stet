@@ -243,13 +243,13 @@ pub fn voided_on(legs: sql.Rows<Legs>) -> sql.Rows<Voidings> {
 }
 
 // A leg that the caller may see. Its timeline is worked out from the whole shipment, which they may
-// not, so package.stet lets only src/assessing use these methods.
-pub check VisibleLeg { pub readonly id: Int, shipment_id: Int }
+// not, so package.stet lets only src/timeline_routes use these methods.
+pub check VisibleLeg { pub readonly shipment_id: Int }
 
 // Another custodian's leg gets 404, as if it didn't exist.
 pub fn visible_leg(user: MaybeStaff<Bearer>, edit tx: Tx, id: Int) -> VisibleLeg {
   shipment_id = tx.one<Int>("select shipment_id from {visible_legs(user)} where id = {id}")
-  VisibleLeg { id, shipment_id: error.found(shipment_id) }
+  VisibleLeg { shipment_id: error.found(shipment_id) }
 }
 
 pub fn VisibleLeg.shipment(self) -> sql.Rows<Shipments> {

@@ -3,10 +3,10 @@
 import sql { Row }
 import time { Timestamp }
 import server/db { Tx }
-import server/http { MaybeStaff, Staff }
+import server/http
 import server/row
-import ./access { Bearer, Legs, Locked }
-import ./exposure { Spells, Totals }
+import ./access { Legs, Locked }
+import ./exposure { Totals }
 import ./instants
 import ./leg_rows { Leg }
 import ./setting_aside { LegReading, counted }
@@ -35,7 +35,7 @@ fn load_voided(edit tx: Tx, rows: sql.Rows<Legs>, leg_ids: [Int]) -> Set<StoredR
 }
 
 // `legs` are all of those in `rows`.
-fn load_readings(edit tx: Tx, rows: sql.Rows<Legs>, legs: [Leg]) -> List<LegReading> {
+pub fn load_readings(edit tx: Tx, rows: sql.Rows<Legs>, legs: [Leg]) -> List<LegReading> {
   times = Map.of(legs, leg => (leg.id, leg.times()))
   voided = load_voided(edit tx, rows, times.keys())
   readings = tx.all<StoredReading>("select leg_id, at, celsius from {access.readings_on(rows)}")
@@ -45,37 +45,6 @@ fn load_readings(edit tx: Tx, rows: sql.Rows<Legs>, legs: [Leg]) -> List<LegRead
     leg: times.get(stored.leg_id) else panic("the readings are those of these legs"),
     is_voided: voided.has(stored),
   })
-}
-
-pub fn timeline_of(staff: Staff<Bearer>, edit tx: Tx, shipment_id: Int, limits: Limits) -> Spells {
-  rows = access.all_legs(staff).where("shipment_id = {shipment_id}")
-  legs = leg_rows.in_time_order(edit tx, rows)
-  readings = counted(load_readings(edit tx, rows, legs))
-  exposure.spells_of(
-    readings,
-    shown: readings,
-    limits,
-    leg_rows.journey_of(legs).custody(),
-    leg: none,
-  )
-}
-
-// Another custodian's reading can make this leg's time an excursion, but the temperatures only come
-// from legs whose readings the caller may list.
-pub fn leg_timeline_of(user: MaybeStaff<Bearer>, edit tx: Tx, leg_id: Int) -> Spells {
-  leg = access.visible_leg(user, edit tx, leg_id)
-  limits = row.required(tx.one<Limits>("select * from {leg.shipment()}"))
-  legs = leg_rows.in_time_order(edit tx, leg.all_legs())
-  stored = load_readings(edit tx, leg.all_legs(), legs)
-
-  visible = Set.of(
-    tx.all<Int>(
-      "select id from {access.visible_legs(user)} where id = any({legs.map(one => one.id)})"
-    )
-  )
-  shown = counted(stored.filter(one => visible.has(one.leg_id)))
-  index = legs.find_where(one => one.id == leg.id) else panic("a leg is one of its shipment's")
-  exposure.spells_of(counted(stored), shown, limits, leg_rows.journey_of(legs).custody(), index)
 }
 
 // ## Assessing a shipment again

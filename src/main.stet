@@ -20,11 +20,13 @@ import ./decisions
 import ./readings { Quotas }
 import ./shipments
 import ./products
+import ./timeline_routes
 
 fn add_routes(edit router: http.Router<Bearer>) {
   accounts.add_routes(edit router)
   products.add_routes(edit router)
   shipments.add_routes(edit router)
+  timeline_routes.add_routes(edit router)
   custody.add_routes(edit router)
   readings.add_routes(edit router)
   decisions.add_routes(edit router)

@@ -1,11 +1,10 @@
-// Staff register shipments, and look at how each is doing. A custodian may see their own leg's part
-// of the timeline.
+// Staff register shipments, and look at how each is doing.
 import error
 import json { Json }
 import sql { Row }
 import time { Timestamp }
 import server/db { Page, Tx }
-import server/http { Created, MaybeStaff, Staff }
+import server/http { Created, Staff }
 import server/owned
 import server/row
 import server/row_ids { Id }
@@ -13,21 +12,18 @@ import server/verbs { Verbs }
 import ./access { Bearer, Quality, Shipments }
 import ./assessing
 import ./custody
-import ./exposure { Spells, Verdict }
+import ./exposure { Verdict }
 import ./instants
 import ./lists
 import ./products { Product }
 import ./standing { Assessment, Outcome }
 import ./texts { Name }
-import ./timeline { Celsius }
 
 pub fn add_routes(edit router: http.Router<Bearer>) {
   router.read("GET /shipments", list_shipments)
   router.query("GET /shipments/:id", show_shipment)
   router.change("POST /shipments", add_shipment)
   router.with(assessing.route_options, group => {
-    group.query("GET /shipments/:id/timeline", show_timeline)
-    group.query("GET /legs/:id/timeline", show_leg_timeline)
     group.change("POST /shipments/:id/adopt-limits", adopt_limits)
   })
 }
@@ -93,46 +89,6 @@ fn list_shipments(
 
 fn show_shipment(staff: Staff<Bearer>, edit tx: Tx, id: Int) -> Shipment {
   error.found(tx.find<Shipment>(shipments_for(staff), id))
-}
-
-data Gap is Json { started_at: Timestamp, ended_at: Timestamp, seconds: Int }
-
-data Excursion {
-  started_at: Timestamp,
-  ended_at: Timestamp,
-  seconds: Int,
-  lowest_celsius: Celsius?,
-  highest_celsius: Celsius?,
-}
-
-Excursion is Json { writes_null = true }
-
-data Timeline is Json { excursions: List<Excursion>, gaps: List<Gap> }
-
-fn Timeline.of(spells: Spells) -> Timeline {
-  Timeline {
-    excursions: spells.excursions.map(one => Excursion {
-      started_at: instants.timestamp(one.span.start),
-      ended_at: instants.timestamp(one.span.end),
-      seconds: one.span.end - one.span.start,
-      lowest_celsius: one.lowest,
-      highest_celsius: one.highest,
-    }),
-    gaps: spells.gaps.map(span => Gap {
-      started_at: instants.timestamp(span.start),
-      ended_at: instants.timestamp(span.end),
-      seconds: span.end - span.start,
-    }),
-  }
-}
-
-fn show_timeline(staff: Staff<Bearer>, edit tx: Tx, id: Int) -> Timeline {
-  limits = show_shipment(staff, edit tx, id).assessment.limits
-  Timeline.of(assessing.timeline_of(staff, edit tx, id, limits))
-}
-
-fn show_leg_timeline(user: MaybeStaff<Bearer>, edit tx: Tx, id: Int) -> Timeline {
-  Timeline.of(assessing.leg_timeline_of(user, edit tx, id))
 }
 
 // A shipment begins with its first custodian, so that none of its time is unaccounted for.
