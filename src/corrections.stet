@@ -18,6 +18,7 @@ import ./journey { Change, Refusal }
 import ./leg_rows { Leg }
 import ./lists
 import ./readings { LoggedReading }
+import ./standing
 import ./texts { Reason }
 import ./voiding { Voiding }
 
@@ -128,7 +129,7 @@ data KnownLegs { legs: [Leg], removed_unseen: List<Int?> }
 
 // Someone who loses a race with a leg's removal sent a good request, so they don't get 400.
 fn KnownLegs.index_of(self, leg_id: Int) -> Int {
-  if @removed_unseen.has(leg_id) { fail Refusal.stale_revision }
+  if @removed_unseen.has(leg_id) { fail standing.stale_revision() }
   error.check_field("leg_id", @legs.find_where(leg => leg.id == leg_id), "isn't this shipment's")
 }
 
@@ -203,7 +204,7 @@ fn make_correction(edit tx: Tx, correcting: Correcting, new: NewCorrection) -> C
     """)
   (details, plan) = admit(edit tx, correcting, KnownLegs { legs, removed_unseen }, new.asked.value)
   revision = row.required(tx.one<Int>("select revision from {locked.shipment()}"))
-  if new.revision != revision { fail Refusal.stale_revision }
+  if new.revision != revision { fail standing.stale_revision() }
 
   inserted: Int? = match plan {
     :custody(change) => correct_custody(edit tx, locked, legs, change)
@@ -234,7 +235,7 @@ fn make_correction(edit tx: Tx, correcting: Correcting, new: NewCorrection) -> C
 fn correct(quality: Quality, edit tx: Tx, id: Int, new: NewCorrection) -> Created<Correction> {
   correcting = access.lock_to_correct(quality, edit tx, id)
   made = make_correction(edit tx, correcting, new) catch Refusal(refusal) {
-    fail error.conflict(refusal.message, code: refusal.code)
+    fail refusal.conflict()
   }
 
   Created(made)

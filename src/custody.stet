@@ -10,7 +10,7 @@ import server/verbs { Verbs }
 import ./access { Bearer, Locked }
 import ./assessing { Reassessment }
 import ./instants
-import ./journey { max_legs }
+import ./journey { Refusal, max_legs }
 import ./leg_rows { Leg }
 import ./lists
 import ./setting_aside { LegTimes }
@@ -94,7 +94,7 @@ fn hand_over(staff: Staff<Bearer>, edit tx: Tx, id: Int, handover: Handover) -> 
   locked = access.lock_shipment(staff, edit tx, id)
   _ = end_open_leg(edit tx, locked, at)
   if row.required(tx.one<Int>("select count(*) from {locked.legs()}")) >= max_legs {
-    fail error.conflict("A shipment can have {max_legs} legs.", code: "too_many_legs")
+    fail Refusal.too_many_legs.conflict()
   }
 
   leg_id = begin_leg(staff, edit tx, locked, handover.custodian_id, at)

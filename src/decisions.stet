@@ -62,10 +62,7 @@ fn decide(quality: Quality, edit tx: Tx, id: Int, new: NewDecision) -> Created<D
   seen = Seen { revision: new.revision, decision_id: new.replaces }
   decided = match before.standing.after_decision(new.outcome, latest_id, seen) {
     :accepted(next) => next
-    :stale_revision => fail error.conflict(
-      "The shipment is at another revision, so look at it again.",
-      code: "stale_revision",
-    )
+    :stale_revision => fail standing.stale_revision()
     :stale_decision => fail error.conflict(
       "`replaces` isn't the shipment's latest decision, so look at it again.",
       code: "stale_decision",

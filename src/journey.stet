@@ -43,7 +43,6 @@ pub type Change =
 
 // In order of precedence.
 pub table Refusal    | code: Sentence       | message: Sentence {
-  stale_revision     | "stale_revision"     | "The shipment is at another revision, so look at it again."
   not_delivered      | "not_delivered"      | "The shipment hasn't been delivered."
   first_leg          | "first_leg"          | "The first leg can't be removed."
   leg_has_readings   | "leg_has_readings"   | "That leg has its custodian's readings."
@@ -51,6 +50,8 @@ pub table Refusal    | code: Sentence       | message: Sentence {
   too_many_legs      | "too_many_legs"      | "A shipment can have {max_legs} legs."
   nothing_to_correct | "nothing_to_correct" | "That wouldn't change anything."
 }
+
+pub fn Refusal.conflict(self) -> error.Error { error.conflict(@message, code: @code) }
 
 // `with_readings` has the id of each leg that has any.
 pub fn Journey.corrected(self, change: Change, with_readings: [Int]) -> Journey {

@@ -1,4 +1,5 @@
 // Where a shipment stands with quality staff: what they decided, and whether that still holds.
+import error
 import json { Json }
 import sql { Row }
 import ./exposure { Custody, Exposure, Totals, Verdict }
@@ -77,6 +78,14 @@ pub fn Standing.after_assessment(self, before: Assessment, after: Assessment) ->
 
   if before == after { return self }
   Standing { ..self, revision: @revision + 1, needs_review: @decision is not none }
+}
+
+// A decision or a correction gets this if it names any revision but the current one.
+pub fn stale_revision() -> error.Error {
+  error.conflict(
+    "The shipment is at another revision, so look at it again.",
+    code: "stale_revision",
+  )
 }
 
 // What someone saw of a shipment before deciding. `decision_id` is that of its latest decision.
