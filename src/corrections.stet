@@ -1,38 +1,30 @@
-// Quality staff put mistakes right, and each correction stays on record.
+// The record of each correction, which staff can list and nobody can change.
 import error
 import format
 import json { Json }
 import sql { Row }
 import time { Timestamp }
 import server/db { Page, Tx }
-import server/http { Created, Staff }
+import server/http { Staff }
 import server/owned
 import server/row
 import server/row_ids { Id }
 import server/verbs { Verbs }
-import ./access { Bearer, Correcting, Corrections, Locked, Quality }
-import ./assessing
-import ./custody
-import ./instants
-import ./journey { Change, Refusal }
+import ./access { Bearer, Correcting, Corrections }
+import ./changes { Change }
 import ./leg_rows { Leg }
 import ./lists
 import ./readings { LoggedReading }
-import ./standing
-import ./texts { Reason }
-import ./voiding { Voiding }
 
 pub fn add_routes(edit router: http.Router<Bearer>) {
   router.query("GET /shipments/:id/corrections", list_corrections)
   router.query("GET /corrections/:id/readings", list_corrected_readings)
-  router.with(readings.upload_options, group => {
-    group.change("POST /shipments/:id/corrections", correct)
-  })
 }
 
 // ## The record
 
-type Kind =
+// A change's name, for the `kind` column, which can't hold a case that has fields.
+pub type Kind =
   | move_start
   | move_delivery
   | undo_delivery
@@ -42,10 +34,21 @@ type Kind =
   | void
   | restore
 
-Kind is Json, Row
+pub Kind is Json, Row
+
+pub table Kind.of(change: Change) -> Kind {
+  :move_start(_)       => :move_start
+  :move_delivery(_)    => :move_delivery
+  :undo_delivery       => :undo_delivery
+  :insert_leg(_)       => :insert_leg
+  :remove_leg(_)       => :remove_leg
+  :change_custodian(_) => :change_custodian
+  :void(_)             => :void
+  :restore(_)          => :restore
+}
 
 // What was done. A field that its kind doesn't have is left out.
-data Details is Json, Row {
+pub data Details is Json, Row {
   kind: Kind,
   leg_id: Int? = none,
   custodian_id: Int? = none,
@@ -54,8 +57,8 @@ data Details is Json, Row {
 }
 
 // A leg as it was before a correction. This is stored as JSON for good, so it doesn't follow `Leg`.
-data PastLeg { id: Int, custodian_id: Int, started_at: Timestamp, ended_at: Timestamp? }
-PastLeg is Json { writes_null = true }
+pub data PastLeg { id: Int, custodian_id: Int, started_at: Timestamp, ended_at: Timestamp? }
+pub PastLeg is Json { writes_null = true }
 
 fn PastLeg.of(leg: Leg) -> PastLeg {
   PastLeg {
@@ -66,7 +69,7 @@ fn PastLeg.of(leg: Leg) -> PastLeg {
   }
 }
 
-data Correction is Json, Row {
+pub data Correction is Json, Row {
   id: Id<Corrections>,
   details: format.Flat<Details>,
   reason: Text,
@@ -75,6 +78,8 @@ data Correction is Json, Row {
   revision: Int,
   legs_before: json.AsText<List<PastLeg>>,
 }
+
+// ## Listing it
 
 fn list_corrections(
   staff: Staff<Bearer>,
@@ -101,90 +106,7 @@ fn list_corrected_readings(
   tx.page<LoggedReading>(rows, "at, celsius", wanted)
 }
 
-// ## Checking a request
-
-data MoveStart { leg_id: Int, at: Timestamp }
-data MoveDelivery { at: Timestamp }
-data InsertLeg { custodian_id: Int, at: Timestamp }
-data RemoveLeg { leg_id: Int }
-data ChangeCustodian { leg_id: Int, custodian_id: Int }
-data OnReadings { leg_id: Int, readings: List<LoggedReading> }
-
-type Asked =
-  | move_start(MoveStart)
-  | move_delivery(MoveDelivery)
-  | undo_delivery
-  | insert_leg(InsertLeg)
-  | remove_leg(RemoveLeg)
-  | change_custodian(ChangeCustodian)
-  | void(OnReadings)
-  | restore(OnReadings)
-
-Asked is Json { tag = :member("kind") }
-
-data NewCorrection is Json { revision: Int, reason: Reason, asked: format.Flat<Asked> }
-
-// A shipment's legs, and the ids of any that have been removed since the caller looked.
-data KnownLegs { legs: [Leg], removed_unseen: List<Int?> }
-
-// Someone who loses a race with a leg's removal sent a good request, so they don't get 400.
-fn KnownLegs.index_of(self, leg_id: Int) -> Int {
-  if @removed_unseen.has(leg_id) { fail standing.stale_revision() }
-  error.check_field("leg_id", @legs.find_where(leg => leg.id == leg_id), "isn't this shipment's")
-}
-
-type Plan = custody(Change) | readings(Voiding)
-
-// Fails with 400 if a field is bad.
-fn admit(edit tx: Tx, correcting: Correcting, known: KnownLegs, asked: Asked) -> (Details, Plan) {
-  match asked {
-    :move_start(fields) => {
-      at = instants.reported("at", fields.at)
-      (
-        Details { kind: :move_start, leg_id: fields.leg_id, at: instants.timestamp(at) },
-        :custody(:move_start(known.index_of(fields.leg_id), at)),
-      )
-    }
-    :move_delivery(fields) => {
-      at = instants.reported("at", fields.at)
-      (Details { kind: :move_delivery, at: instants.timestamp(at) }, :custody(:move_delivery(at)))
-    }
-    :undo_delivery => (Details { kind: :undo_delivery }, :custody(:undo_delivery))
-    :insert_leg(InsertLeg { custodian_id, at: time }) => {
-      at = instants.reported("at", time)
-      custody.check_custodian(correcting.staff, edit tx, custodian_id)
-      (
-        Details { kind: :insert_leg, custodian_id, at: instants.timestamp(at) },
-        :custody(:insert_leg(custodian_id, at)),
-      )
-    }
-    :remove_leg(RemoveLeg { leg_id }) =>
-      (Details { kind: :remove_leg, leg_id }, :custody(:remove_leg(known.index_of(leg_id))))
-    :change_custodian(ChangeCustodian { leg_id, custodian_id }) => {
-      custody.check_custodian(correcting.staff, edit tx, custodian_id)
-      (
-        Details { kind: :change_custodian, leg_id, custodian_id },
-        :custody(:change_custodian(known.index_of(leg_id), custodian_id)),
-      )
-    }
-    :void(OnReadings { leg_id, readings: sent })
-        | :restore(OnReadings { leg_id, readings: sent }) => {
-      _ = known.index_of(leg_id)
-      planned = voiding.plan(edit tx, correcting.locked, leg_id, sent, is_voided: asked is :void(_))
-      kind: Kind = if planned.is_voided { :void } else { :restore }
-      (Details { kind, leg_id, count: planned.changed.size }, :readings(planned))
-    }
-  }
-}
-
-// ## Making a correction
-
-// Returns the id of the leg that it inserted, if any.
-fn correct_custody(edit tx: Tx, locked: Locked, legs: [Leg], change: Change) -> Int? {
-  with_readings = tx.all<Int>("select distinct leg_id from {locked.readings()}")
-  next = leg_rows.journey_of(legs).corrected(change, with_readings)
-  leg_rows.save_journey(edit tx, locked, legs, next)
-}
+// ## Adding to it
 
 data CorrectionRow is Row {
   shipment_id: Int,
@@ -195,48 +117,34 @@ data CorrectionRow is Row {
   legs_before: json.AsText<List<PastLeg>>,
 }
 
-fn make_correction(edit tx: Tx, correcting: Correcting, new: NewCorrection) -> Correction {
-  locked = correcting.locked
-  legs = leg_rows.in_time_order(edit tx, locked.legs().read_only())
-  removed_unseen = tx.all<Int?>("""
-    select leg_id from {correcting.corrections()}
-    where kind = {Kind.remove_leg} and revision >= {new.revision}
-    """)
-  (details, plan) = admit(edit tx, correcting, KnownLegs { legs, removed_unseen }, new.asked.value)
-  revision = row.required(tx.one<Int>("select revision from {locked.shipment()}"))
-  if new.revision != revision { fail standing.stale_revision() }
-
-  inserted: Int? = match plan {
-    :custody(change) => correct_custody(edit tx, locked, legs, change)
-    :readings(planned) => if planned.changed.is_empty() {
-      fail Refusal.nothing_to_correct
-    } else {
-      none
-    }
-  }
-
+// `revision` is the one that the correction is made on.
+pub fn add(
+  edit tx: Tx,
+  correcting: Correcting,
+  details: Details,
+  reason: Str,
+  revision: Int,
+  legs_before: [Leg],
+) -> Correction {
   tx.insert(correcting.corrections(), CorrectionRow {
-    shipment_id: locked.shipment_id,
-    details: Details { ..details, leg_id: details.leg_id else inserted },
-    reason: new.reason,
+    shipment_id: correcting.locked.shipment_id,
+    details,
+    reason,
     corrected_by: correcting.staff.id.account_id,
     revision,
-    legs_before: json.AsText(legs.map(leg => PastLeg.of(leg))),
+    legs_before: json.AsText(legs_before.map(leg => PastLeg.of(leg))),
   })
 
-  made = row.required(
+  row.required(
     tx.one<Correction>("select * from {correcting.corrections()} where revision = {revision}")
   )
-  if plan is :readings(planned) { planned.save(edit tx, correcting, made.id.value) }
-  assessing.reassess(edit tx, locked, :correction)
-  made
 }
 
-fn correct(quality: Quality, edit tx: Tx, id: Int, new: NewCorrection) -> Created<Correction> {
-  correcting = access.lock_to_correct(quality, edit tx, id)
-  made = make_correction(edit tx, correcting, new) catch Refusal(refusal) {
-    fail refusal.conflict()
-  }
-
-  Created(made)
+// Whether the leg was removed on this revision or a later one.
+pub fn has_removed_since(edit tx: Tx, correcting: Correcting, leg_id: Int, revision: Int) -> Bool {
+  tx.one<Int>("""
+    select id from {correcting.corrections()}
+    where kind = {Kind.remove_leg} and leg_id = {leg_id} and revision >= {revision}
+    """)
+    is not none
 }

@@ -14,7 +14,7 @@ pub fn reported(field: Str, time: Timestamp) -> Instant {
   )
 }
 
-// For a time that's stored, which was checked on its way in.
+// For a time that `reported` has accepted, such as one that's stored. It drops any fraction too.
 pub fn of(time: Timestamp) -> Instant { time.to_parts().0 }
 
 pub fn timestamp(at: Instant) -> Timestamp { Timestamp.of(Moment.from_seconds(at)) }

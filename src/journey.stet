@@ -1,14 +1,14 @@
 // The rules for correcting a shipment's custody.
 import error { Sentence }
+import ./changes { Change }
 import ./exposure { Custody }
+import ./instants
 import ./timeline { Instant }
 
 pub const max_legs = 100
 
 // A leg that's being inserted has no id yet.
 pub data Turn { leg_id: Int?, custodian_id: Int, start: Instant }
-
-fn Turn.is_among(self, leg_ids: [Int]) -> Bool { @leg_id is some(id) and leg_ids.has(id) }
 
 // Each turn ends as the next begins, and the last on delivery.
 pub data Journey { turns: List<Turn>, delivered_at: Instant? }
@@ -25,21 +25,18 @@ pub fn Journey.custody(self) -> Custody {
   Custody { leg_starts: @turns.map(turn => turn.start), delivered_at: @delivered_at }
 }
 
+fn Journey.index_of_known(self, leg_id: Int) -> Int {
+  claim @turns.get(result) is some(turn) and turn.leg_id == leg_id
+
+  @index_of(leg_id) else panic("a change only names one of the journey's legs")
+}
+
 // Every leg lasts at least a second.
 fn Journey.is_in_order(self) -> Bool {
   every i in 0..@turns.size {
     if @end_of(i) is some(end) { @turns[i].start < end } else { true }
   }
 }
-
-// An `index` is a position among the turns.
-pub type Change =
-  | move_start(index: Int, at: Instant)
-  | move_delivery(at: Instant)
-  | undo_delivery
-  | insert_leg(custodian_id: Int, at: Instant)
-  | remove_leg(index: Int)
-  | change_custodian(index: Int, custodian_id: Int)
 
 // In order of precedence.
 pub table Refusal    | code: Sentence       | message: Sentence {
@@ -53,7 +50,8 @@ pub table Refusal    | code: Sentence       | message: Sentence {
 
 pub fn Refusal.conflict(self) -> error.Error { error.conflict(@message, code: @code) }
 
-// `with_readings` has the id of each leg that has any.
+// The change's fields have to have been checked. `with_readings` has the id of each leg that has
+// any.
 pub fn Journey.corrected(self, change: Change, with_readings: [Int]) -> Journey {
   // No reading is lost or passes to another custodian, whatever the change.
   claim if succeeds {
@@ -79,28 +77,31 @@ pub fn Journey.corrected(self, change: Change, with_readings: [Int]) -> Journey 
 
   var next = copy self
   match change {
-    :move_start(index, at) => next.turns[index].start = at
-    :move_delivery(at) => {
+    :move_start(moved) => next.turns[@index_of_known(moved.leg_id)].start = instants.of(moved.at)
+    :move_delivery(moved) => {
       if @delivered_at is none { fail Refusal.not_delivered }
-      next.delivered_at = at
+      next.delivered_at = instants.of(moved.at)
     }
     :undo_delivery => {
       if @delivered_at is none { fail Refusal.not_delivered }
       next.delivered_at = none
     }
-    :insert_leg(custodian_id, at) => {
-      before = @turns.find_last_where(turn => turn.start <= at) else fail Refusal.out_of_order
-      next.turns.insert(before + 1, Turn { leg_id: none, custodian_id, start: at })
+    :insert_leg(new) => {
+      start = instants.of(new.at)
+      before = @turns.find_last_where(turn => turn.start <= start) else fail Refusal.out_of_order
+      next.turns.insert(before + 1, Turn { leg_id: none, custodian_id: new.custodian_id, start })
     }
-    :remove_leg(index) => {
+    :remove_leg(removed) => {
+      index = @index_of_known(removed.leg_id)
       if index == 0 { fail Refusal.first_leg }
-      if @turns[index].is_among(with_readings) { fail Refusal.leg_has_readings }
+      if with_readings.has(removed.leg_id) { fail Refusal.leg_has_readings }
       _ = next.turns.remove(index)
     }
-    :change_custodian(index, custodian_id) => {
-      if @turns[index].is_among(with_readings) { fail Refusal.leg_has_readings }
-      next.turns[index].custodian_id = custodian_id
+    :change_custodian(given) => {
+      if with_readings.has(given.leg_id) { fail Refusal.leg_has_readings }
+      next.turns[@index_of_known(given.leg_id)].custodian_id = given.custodian_id
     }
+    :void(_) | :restore(_) => {}  // These don't correct custody.
   }
 
   if not next.is_in_order() { fail Refusal.out_of_order }

@@ -11,6 +11,7 @@ import server/db { Db, Tx }
 import server/http
 import ./access { Bearer, Role }
 import ./accounts
+import ./correcting
 import ./corrections
 import ./custody
 import ./database
@@ -30,6 +31,7 @@ fn add_routes(edit router: http.Router<Bearer>) {
   custody.add_routes(edit router)
   readings.add_routes(edit router)
   decisions.add_routes(edit router)
+  correcting.add_routes(edit router)
   corrections.add_routes(edit router)
   reports.add_routes(edit router)
   health.add_routes(edit router)
