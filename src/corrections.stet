@@ -15,6 +15,7 @@ import ./changes { Change }
 import ./leg_rows { Leg }
 import ./lists
 import ./readings { LoggedReading }
+import ./shipments
 
 pub fn add_routes(edit router: http.Router<Bearer>) {
   router.query("GET /shipments/:id/corrections", list_corrections)
@@ -89,7 +90,7 @@ fn list_corrections(
   request: http.Request,
 ) -> Page<Correction> {
   wanted = lists.page_wanted(request, paging)
-  _ = error.found(tx.one<Int>("select id from {access.shipments(staff)} where id = {id}"))
+  shipments.check_exists(staff, edit tx, id)
   tx.page<Correction>(access.corrections(staff).where("shipment_id = {id}"), "id", wanted)
 }
 

@@ -34,7 +34,7 @@ fn list_legs(
   paging: owned.Wanted<100>,
   request: http.Request,
 ) -> Page<Leg> {
-  wanted = lists.page_wanted(request, paging, filters: ["shipment_id", "reference"])
+  wanted = lists.filtered_page_wanted(request, paging, filter)
   var rows = access.visible_legs(user)
   if filter.shipment_id is some(id) { rows = rows.where("shipment_id = {id}") }
   if filter.reference is some(reference) { rows = access.with_reference(rows, reference) }

@@ -11,6 +11,7 @@ import server/row_ids { Id }
 import server/verbs { Verbs }
 import ./access { Bearer, Decisions, Quality }
 import ./lists
+import ./shipments
 import ./standing { Assessment, Outcome, Seen, Standing }
 import ./texts { Note }
 
@@ -38,7 +39,7 @@ fn list_decisions(
   request: http.Request,
 ) -> Page<Decision> {
   wanted = lists.page_wanted(request, paging)
-  _ = error.found(tx.find<ShipmentRow>(access.shipments(staff), id))
+  shipments.check_exists(staff, edit tx, id)
   tx.page<Decision>(access.decisions(staff).where("shipment_id = {id}"), "id", wanted)
 }
 

@@ -90,7 +90,7 @@ fn budget_use(
   paging: owned.Wanted<100>,
   request: http.Request,
 ) -> Page<BudgetUse> {
-  wanted = lists.page_wanted(request, paging, filters: ["product_id"])
+  wanted = lists.filtered_page_wanted(request, paging, filter)
   id = filter.product_id else return db.snapshot(tx => use_of_all(staff, edit tx, wanted))
   db.page<BudgetUse>(use_of_product(staff, id), order, wanted)
 }

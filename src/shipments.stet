@@ -76,15 +76,18 @@ fn list_shipments(
   paging: owned.Wanted<100>,
   request: http.Request,
 ) -> Page<Shipment> {
-  wanted = lists.page_wanted(request, paging, filters: [
-    "product_id", "verdict", "needs_review", "has_old_limits",
-  ])
+  wanted = lists.filtered_page_wanted(request, paging, filter)
   var rows = shipments_for(staff)
   if filter.product_id is some(product_id) { rows = rows.where("product_id = {product_id}") }
   if filter.verdict is some(verdict) { rows = rows.where("verdict = {verdict}") }
   if filter.needs_review is some(is_wanted) { rows = rows.where("needs_review = {is_wanted}") }
   if filter.has_old_limits is some(is_wanted) { rows = rows.where("has_old_limits = {is_wanted}") }
   db.page<Shipment>(rows, "id", wanted)
+}
+
+// Fails with 404, so that a list under a shipment that isn't there doesn't just look empty.
+pub fn check_exists(staff: Staff<Bearer>, edit tx: Tx, id: Int) {
+  _ = error.found(tx.one<Int>("select id from {access.shipments(staff)} where id = {id}"))
 }
 
 fn show_shipment(staff: Staff<Bearer>, edit tx: Tx, id: Int) -> Shipment {
