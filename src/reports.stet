@@ -24,7 +24,9 @@ data BudgetUse is Json, Row {
   unknown_seconds: Int,
 }
 
-const order: sql.Order<BudgetUse> = "product_id, rank, custodian_id"
+// A page's `next` is a place in this order. It works as the `after` of any rows that are paged by
+// it.
+fn order<R: Row>() -> sql.Order<R> { "product_id, rank, custodian_id" }
 
 // A last page also asks for any rows whose product_id is null. It's a constant here, so that
 // Postgres can see that there are none without adding everything up again.
@@ -45,15 +47,21 @@ fn use_of_product(staff: Staff<Bearer>, product_id: Int) -> sql.Rows<BudgetUse> 
     """
 }
 
-// A place in the report's order, just after a product's last row. It has the same sort keys as the
-// report, so each takes the other's `next`.
+// ## The whole report
+// One statement would add up every shipment for each page, so this goes a product at a time. But
+// only the library can read or make a place in the order. So to find which product a place is in,
+// and where that product ends, it pages through a made-up row for each product.
+
+// It sorts after all of its product's real rows, and before the next product's.
 data ProductEnd is Row { product_id: Int, rank: Int, custodian_id: Int }
+
+const after_any_real_row = Int.max_value()
 
 // A product has rows if it has a shipment, since every shipment has a leg. `min` finds that out
 // with one look in an index, where `exists` may be planned as a scan of all shipments.
 fn product_ends(staff: Staff<Bearer>) -> sql.Rows<ProductEnd> {
   """
-    select id as product_id, {Int.max_value()} as rank, {Int.max_value()} as custodian_id
+    select id as product_id, {after_any_real_row} as rank, {after_any_real_row} as custodian_id
     from {access.products(staff)}
     where id in (
       select min(shipment.product_id) from {access.shipments(staff)}
@@ -61,26 +69,31 @@ fn product_ends(staff: Staff<Bearer>) -> sql.Rows<ProductEnd> {
     """
 }
 
-// One statement would add up every shipment for each page, so this goes a product at a time.
-fn use_of_all(staff: Staff<Bearer>, edit tx: Tx, wanted: PageRequest) -> Page<BudgetUse> {
-  var items = List<BudgetUse>(), after = copy wanted.after
-  loop {
-    ends = tx.page<ProductEnd>(product_ends(staff), "product_id, rank, custodian_id", PageRequest {
-      after,
-      limit: 1,
-    })
+// `end` is the place after its last row, or none if no later product has rows.
+data NextProduct { id: Int, end: Text? }
 
-    end = ends.items.first() else return Page { items, next: none }
-    part = tx.page<BudgetUse>(use_of_product(staff, end.product_id), order, PageRequest {
-      after,
-      limit: wanted.limit - items.size,
-    })
-
-    items.extend(part.items)
-    after = part.next else ends.next
-    if after is none or items.size == wanted.limit { return Page { items, next: after } }
-  }
+// Returns the first product that ends after this place, or with none, the first of all.
+fn product_after(staff: Staff<Bearer>, edit tx: Tx, place: Text?) -> NextProduct? {
+  ends = tx.page<ProductEnd>(product_ends(staff), order(), PageRequest { after: place, limit: 1 })
+  NextProduct { id: (try ends.items.first()).product_id, end: ends.next }
 }
+
+fn use_of_all(staff: Staff<Bearer>, edit tx: Tx, wanted: PageRequest) -> Page<BudgetUse> {
+  var items = List<BudgetUse>(), place = copy wanted.after
+  while product_after(staff, edit tx, place) is some(product) {
+    rest = PageRequest { after: place, limit: wanted.limit - items.size }
+    page = tx.page<BudgetUse>(use_of_product(staff, product.id), order(), rest)
+    items.extend(page.items)
+
+    // Once a product has no more rows, its end leads on to the next product.
+    place = page.next else product.end
+    if place is none or items.size == wanted.limit { return Page { items, next: place } }
+  }
+
+  Page { items, next: none }
+}
+
+// ## The route
 
 data Filter is http.Query { product_id: Int? = none }
 
@@ -92,5 +105,5 @@ fn budget_use(
 ) -> Page<BudgetUse> {
   wanted = lists.filtered_page_wanted(request, paging, filter)
   id = filter.product_id else return db.snapshot(tx => use_of_all(staff, edit tx, wanted))
-  db.page<BudgetUse>(use_of_product(staff, id), order, wanted)
+  db.page<BudgetUse>(use_of_product(staff, id), order(), wanted)
 }
