@@ -250,3 +250,32 @@ test "the database takes a reading, or a change to a leg or a figure, only from 
     }
   })
 }
+
+// ## The summary at the top of database.stet
+
+const source: Str = embed "database.stet"
+
+// Each item of the summary begins with the names that it's about.
+fn names_in_summary() -> Set<Text> {
+  var names = Set<Text>()
+  for line in source.cut_text("\nimport ").0.lines() {
+    item = line.strip_prefix("// - ") else continue
+    for name in item.cut(':').0.split(',') { names.add(name.trim()) }
+  }
+
+  names
+}
+
+test "the summary names just the tables and the rules that the database has" {
+  with_company(_ => {
+    // The library has tables of its own, and numbers the triggers of each of its rules.
+    rows = test_db.rows("""
+      select tablename::text from pg_tables
+      where schemaname = current_schema() and tablename !~ '^(st_|acted_once)'
+      union
+      select regexp_replace(tgname, '^st_rule_(.*)_[0-9]+$', '\\1') from pg_trigger
+      where not tgisinternal
+      """)
+    expect Set.of(rows.filter_map(row => row[0])) == names_in_summary()
+  })
+}

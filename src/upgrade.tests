@@ -1,7 +1,6 @@
 // Starts the server on the tables and rows that an earlier build left.
 import keys
 import sql
-import server/db { Schema }
 import server/scenarios
 import server/test_db
 import ./database
@@ -11,6 +10,14 @@ import ./requests
 import ./scenes { test_keys }
 
 with scenarios, Keys, keys.KeyChecks = test_keys()
+
+// The steps that each earlier build had run.
+const before_setting_aside = database.first_steps
+
+const before_corrections =
+  before_setting_aside + database.setting_aside_steps + database.refusal_steps
+
+const before_blanks_were_refused = before_corrections + database.correction_steps
 
 // Shipment 1 was rejected and then released. Shipment 2 was released in between, and a late hot
 // reading has marked that. Shipment 3 has only just started. Each block is one transaction, since
@@ -48,11 +55,8 @@ const late_reading: Sql = """
   end $$
   """
 
-// How many migrations there were before readings could be set aside, and before corrections.
-const old_steps = [20, 29]
-
 test "a database from an earlier build opens with the same figures and marks" {
-  steps = database.Migrations.steps[..each(old_steps)]
+  steps = each(before_setting_aside, before_corrections)
   test_db.run(main.main, steps, inserts: [old_rows, late_reading], () => {
     expected: List<(Str, List<F64>, Str)> = [
       (
@@ -111,12 +115,8 @@ const blank_rows: Sql = """
   end $$
   """
 
-// How many migrations there were while blank text was accepted.
-const steps_with_blanks = 41
-
 test "blank text that an earlier build stored is listed, and its records work as before" {
-  steps = database.Migrations.steps[..steps_with_blanks]
-  test_db.run(main.main, steps, inserts: [blank_rows], () => {
+  test_db.run(main.main, before_blanks_were_refused, inserts: [blank_rows], () => {
     lee = scenes.enroll("Lee", "quality").client
     token = scenes.admin().post("/accounts/3/token", "").text_at("token")
     carrier = scenes.Account { id: 3, client: scenes.with_token("carrier", token) }
