@@ -1,42 +1,68 @@
 # Excursion Budget Monitor
 
-An HTTP service on Postgres that totals the time a shipment of chilled medicine spends outside its safe temperatures, across all of its custodians. Readings may arrive late, repeated or out of order. Quality staff release or reject each shipment, and their decision is marked for review if the figures change afterward. They can also correct mistakes in custody or readings, on the record. NOTES.md has the smaller rules.
+Chilled medicine can only spend so long outside its safe temperatures. This HTTP service adds up that time for each shipment, across all of the carriers and warehouses that handle it, so that quality staff can decide whether to release it. It keeps its data in Postgres.
 
-## Running it
+Quality staff give each product its **limits**: a safe range of temperatures, the longest acceptable gap between readings, and a **budget**, which is the total time that it may spend out of range. Each spell out of range is an **excursion**.
 
-Build it with `stet build`, which writes tmp/main. It needs Postgres 14 or later, and creates its own tables. Several copies can share one database. It listens on 127.0.0.1:8080, unless you set `HOST` or `PORT`, and `HOSTS` lists the names that it answers to.
+A **custodian** is a company that holds a shipment, and their turn with it is a **leg**. A leg ends with a handover to the next custodian, or with the delivery. Custodians upload the temperature **readings** of their own legs, which may arrive late, repeated or out of order.
 
-When you upgrade from a build that had no corrections, stop every old copy. One that's still running gets 500 for any write that adds a reading or changes a leg or a figure, and stores nothing, so send that again to a new copy. The timelines that it shows can still be wrong, since it counts readings that are voided or from before their leg. It won't start again once the tables have changed.
+From those, the service works out the shipment's **assessment**. That has its totals of safe, excursion and unknown time, and a **verdict** on whether it kept within its budget. The shipment's **revision** is a number that goes up whenever its assessment changes.
 
-An upgrade assesses nothing again. So if an old copy was left running before the database began to refuse its writes, it may have stored wrong figures for any shipment that it wrote to and that has a voided or set-aside reading. No other shipment is affected. The figures stay wrong until the shipment is next assessed, as after a new reading or a correction. `POST /shipments/:id/adopt-limits` assesses one again, by its product's current limits, and marks any decision if the figures change.
+Quality staff release or reject a shipment, and name the revision that they looked at. If the assessment changes afterward, their decision is marked for review. They can also correct mistakes in the legs or the readings, and each correction stays on record.
 
-    export ADMIN_TOKEN=$(openssl rand -hex 16)
-    DATABASE_URL=postgres://app@localhost/excursions tmp/main
+## Trying it
 
-To try it on a development database, run `kit/bin/with-database tmp/main` instead. Then, with the same `ADMIN_TOKEN`:
+You need Stet, curl 7.82 or later, and Postgres 14 or later installed. Run this from the project's top. It builds the server, and starts it on 127.0.0.1:8080 with a new, empty database. Its log goes to tmp/server.log.
+
+```sh
+stet build
+export ADMIN_TOKEN=$(openssl rand -hex 16)
+DATA=$(mktemp -d) kit/bin/with-database tmp/main > tmp/server.log 2>&1 &
+until curl -sf -o /dev/null 127.0.0.1:8080/healthz; do sleep 1; done
+```
+
+Then go on in the same shell. A shipment is released, and a late reading shows that it shouldn't have been.
 
 ```sh
 post() { curl -s "127.0.0.1:8080$2" -H "Authorization: Bearer $1" --json "$3"; echo; }
 get() { curl -s "127.0.0.1:8080$2" -H "Authorization: Bearer $1"; echo; }
 
+# The admin, who is account 1, adds a member of quality staff and a carrier.
 post "$ADMIN_TOKEN" /accounts '{"name": "Quinn", "role": "quality"}'
 post "$ADMIN_TOKEN" /accounts '{"name": "Polar Freight", "role": "custodian"}'
 QUINN=$(post "$ADMIN_TOKEN" /accounts/2/token '{}' | cut -d'"' -f4)
 POLAR=$(post "$ADMIN_TOKEN" /accounts/3/token '{}' | cut -d'"' -f4)
 
+# The carrier has a shipment of insulin for half an hour, and sends one safe reading.
 post "$QUINN" /products '{"name": "Insulin", "limits":
   {"min_celsius": 2, "max_celsius": 8, "max_gap_seconds": 900, "budget_seconds": 600}}'
 post "$QUINN" /shipments '{"reference": "S-1", "product_id": 1, "custodian_id": 3,
   "started_at": "2026-05-01T08:00:00Z"}'
 post "$POLAR" /legs/1/readings '{"readings": [{"at": "2026-05-01T08:15:00Z", "celsius": 5}]}'
 post "$QUINN" /shipments/1/delivery '{"at": "2026-05-01T08:30:00Z"}'
-get "$QUINN" /shipments/1   # within_budget, at revision 2
+
+# It's within_budget, at revision 2, so Quinn releases it.
+get "$QUINN" /shipments/1
 post "$QUINN" /shipments/1/decisions '{"outcome": "released", "revision": 2}'
 
+# A late reading makes it over_budget, with 900 seconds of excursion, and marks the release.
 post "$POLAR" /legs/1/readings '{"readings": [{"at": "2026-05-01T08:20:00Z", "celsius": 11.5}]}'
-get "$QUINN" '/shipments?needs_review=true'   # over_budget, with 900 seconds of excursion
+get "$QUINN" '/shipments?needs_review=true'
+
+# The report charges those 900 seconds to the carrier.
 get "$QUINN" /reports/budget-use
+
+# This stops the server and its database.
+kill $!
 ```
+
+## Running it on your own database
+
+Set `ADMIN_TOKEN` to a secret of at least 16 bytes, and give the server your database's address:
+
+    DATABASE_URL=postgres://app@localhost/excursions tmp/main
+
+It creates its own tables, and several copies can share one database. It listens on 127.0.0.1:8080, unless you set `HOST` or `PORT`, and `HOSTS` lists the names that it answers to. Before you replace an earlier build, read "Upgrading" below. NOTES.md lists the rules that must always hold, and the smaller ones that this page leaves out.
 
 ## How time is counted
 
@@ -129,16 +155,22 @@ A name, a reference or a reason that's nothing but white space gets 400 with its
 | `GET /reports/budget-use` | Staff | `?product_id`. Ranks each product's custodians by excursion time, and then by unknown time. With no filter it's each product's report in turn, in order of id |
 | `GET /healthz` | Anyone | 200, or 503 within 10 seconds of the database becoming unreachable. It's 200 again within 10 seconds of its return |
 
+## Upgrading
+
+When you upgrade from a build that had no corrections, stop every old copy. One that's still running gets 500 for any write that adds a reading or changes a leg or a figure, and stores nothing, so send that again to a new copy. The timelines that it shows can still be wrong, since it counts readings that are voided or from before their leg. It won't start again once the tables have changed.
+
+An upgrade assesses nothing again. So if an old copy was left running before the database began to refuse its writes, it may have stored wrong figures for any shipment that it wrote to and that has a voided or set-aside reading. No other shipment is affected. The figures stay wrong until the shipment is next assessed, as after a new reading or a correction. `POST /shipments/:id/adopt-limits` assesses one again, by its product's current limits, and marks any decision if the figures change.
+
 ## What's proved, and what's only tested
 
 The proofs are about the functions that work out the figures and apply the rules. What the server does around them is only tested:
 
-- loading the right readings, legs, limits and latest decision, with no reading twice
-- knowing which readings are voided, which legs have readings, and which readings a caller may see
-- assessing a shipment again after each change, counting each correction, and setting `readings_refused` when an upload doesn't fit
-- saving the results, and writing the replies and the report
+- It has to load the right readings, legs, limits and latest decision, with no reading twice.
+- It has to know which readings are voided, which legs have readings, and which readings a caller may see.
+- It has to assess a shipment again after each change, count each correction, and set `readings_refused` when an upload doesn't fit.
+- It has to save the results, and write the replies and the report.
 
-**Proved** of the totals and the timelines (src/timeline.stet, src/exposure.stet, src/extremes.stet, src/promises.stet, src/privacy.stet). In this list, a reading is one that counts, so it's neither set aside nor voided.
+**These are proved** of the totals and the timelines, in src/timeline.stet, src/exposure.stet, src/extremes.stet, src/promises.stet and src/privacy.stet. In this list, a reading is one that counts, so it's neither set aside nor voided.
 
 - The totals, and each leg's share, count exactly the seconds that "How time is counted" describes. The shares add up to the totals, and the verdict follows that section's rule.
 - The order of the readings and their repeats make no difference to the totals, the shares or the verdict.
@@ -149,7 +181,7 @@ The proofs are about the functions that work out the figures and apply the rules
 - An excursion's temperatures are the lowest and the highest of the out-of-range readings that cause it, among those that the caller may see. If there are none, both are null.
 - A leg's totals and timeline reveal no temperature that the caller may not see. Of other readings, they reveal at most the time and whether it was in range. Even that is only for those taken during the leg, and the nearest on each side if it's within the longest gap.
 
-**Proved** of the assessment and the rules for review (src/setting_aside.stet, src/standing.stet):
+**These are proved** of the assessment and the rules for review, in src/setting_aside.stet and src/standing.stet:
 
 - Any change to the assessment marks a decision for review, and no later change clears the mark.
 - A decision is accepted if it names the current revision and the latest decision, and refused otherwise. A stale revision is reported first.
@@ -159,14 +191,14 @@ The proofs are about the functions that work out the figures and apply the rules
 - The same readings in another order never mark a decision.
 - A rise in `corrections` raises the revision by one and marks a decision, whatever happens to the other figures.
 
-**Proved** of any accepted correction to custody (src/journey.stet):
+**These are proved** of any accepted correction to custody, in src/journey.stet:
 
 - Each leg that has readings is still there, with the same custodian.
-- The first leg is still first, each leg lasts at least a second, there are at most 100, and something has changed.
+- The first leg is still first, each leg lasts at least a second, there are at most 100, and something has changed. The last three are checked on every correction, which is refused if it breaks one.
 
 Which corrections are accepted, and that each has the effect given under "Corrections", are only tested.
 
-**Checked by the database on every write** (src/database.stet):
+**The database checks these** on every write, and the top of src/database.stet names each of its rules:
 
 - Readings, decisions, corrections and the readings that those list are never changed or deleted.
 - Each shipment has legs that follow one another up to its delivery. A leg that has readings can't be removed or change custodian.
@@ -177,20 +209,22 @@ Which corrections are accepted, and that each has the effect given under "Correc
 
 The database doesn't check that the totals or the out-of-range counts are the ones that the readings give, or that the legs and the voided readings are as the corrections say.
 
-**Only tested:**
+**These are only tested:**
 
-- That what's stored and shown agrees with the readings. src/agreement.tests takes random mixes of uploads, handovers, deliveries, new limits, decisions and corrections through the server, with the real quotas and with small ones. After each step it compares the totals, shares, timelines (the shipment's, and each leg's as staff and its custodian see it), decisions, corrections, review marks and report with a plain model's (src/model.tests). It also races thirteen pairs of changes, each in a few orders.
-- That a journey has the same figures whether its custody or its readings are recorded first, which src/agreement.tests tries on random journeys, and that only quality staff can lower them by recording custody.
-- That a corrected journey has the figures and the report of one that was recorded that way from the outset, which src/agreement.tests tries on random corrections.
-- That an upload which races the loss of its leg gets 404, or else the correction is refused (src/journey.tests, and across two real servers in test/largest.py).
-- That each refusal for want of room sets `readings_refused`, even in a race or through a fault (src/quotas.tests), and that quality staff who race never replace a decision unseen (src/decisions.tests).
-- That a database from an earlier build opens with the same figures and marks, and with any blank text that it has (src/upgrade.tests).
-- That an old copy stores no wrong figure. src/old_copies.tests sends random writes as one would, and slow/old_copies.py, which is run by hand, uses the real builds. It also shows that a build with corrections keeps working through the upgrade.
-- That no reply tells a custodian more of another's readings than rule 6 in NOTES.md allows. src/secrets.tests compares what they're sent by each route, for three pairs of uploads. It doesn't cover how long a reply takes, or the quota (NOTES.md).
-- That nothing is saved with a token after it has ended. src/revoking.tests tries each route that writes, with a slow body and in a race.
-- That no list ignores a filter, which src/lists.tests tries on every route.
-- That the whole report is each product's in turn, at any page size (src/reports.tests), and takes at most three times as long as those do on 24,000 shipments (test/whole_report.py, which needs psql).
-- That `/healthz` follows a database that refuses connections, drops them or goes silent (src/health.tests).
-- Which text is refused, and that the rest is kept as sent (src/texts.tests).
-- Sign-in, who may use each route and what each role may change, the report's ranking, retries and crashes.
-- The largest allowed shipment and a full leg, which test/largest.py uploads, corrects and gets the timelines of through two copies of the built server.
+- What's stored and shown agrees with the readings. src/agreement.tests takes random mixes of uploads, handovers, deliveries, new limits, decisions and corrections through the server, with the real quotas and with small ones. After each step it compares the totals, shares, timelines (the shipment's, and each leg's as staff and its custodian see it), decisions, corrections, review marks and report with a plain model's (src/model.tests). It also races thirteen pairs of changes, each in a few orders.
+- A journey has the same figures whether its custody or its readings are recorded first, which src/agreement.tests tries on random journeys. Only quality staff can lower them by recording custody.
+- A corrected journey has the figures and the report of one that was recorded that way from the outset, which src/agreement.tests tries on random corrections.
+- An upload that races the loss of its leg gets 404, or else the correction is refused (src/journey.tests, and across two real servers in test/largest.py).
+- Each refusal for want of room sets `readings_refused`, even in a race or through a fault (src/quotas.tests). Quality staff who race never replace a decision unseen (src/decisions.tests).
+- A database from an earlier build opens with the same figures and marks, and with any blank text that it has (src/upgrade.tests).
+- An old copy stores no wrong figure. src/old_copies.tests sends random writes as one would, and slow/old_copies.py, which is run by hand, uses the real builds. It also shows that a build with corrections keeps working through the upgrade.
+- No reply tells a custodian more of another's readings than rule 6 in NOTES.md allows. src/secrets.tests compares what they're sent by each route, for three pairs of uploads. It doesn't cover how long a reply takes, or that rule's exception for the quota.
+- Nothing is saved with a token after it has ended. src/revoking.tests tries each route that writes, with a slow body and in a race.
+- No list ignores a filter, which src/lists.tests tries on every route.
+- The whole report is each product's in turn, at any page size (src/reports.tests). It takes at most three times as long as those do on 24,000 shipments (test/whole_report.py, which needs psql).
+- `/healthz` follows a database that refuses connections, drops them or goes silent (src/health.tests).
+- Text is refused as "Routes" describes, and otherwise kept as sent (src/texts.tests).
+- Callers have to sign in, and each role can use only its own routes, and change only what they allow. The report ranks custodians as described. A write that's retried after a fault or a crash is saved once.
+- The server copes with the largest allowed shipment and a full leg, which test/largest.py uploads, corrects and gets the timelines of through two copies of the built server.
+
+To run the proofs and then the tests, use `stet prove --thorough` and `stet test --thorough --scripts`.
