@@ -27,7 +27,7 @@
 - In the report, custodians with the same excursion time and unknown time share a rank, and the ranks that they'd have taken are skipped, as in 1, 2, 2, 4.
 - Handovers are recorded in order, each after the start of the leg that it ends, and none after delivery. The 403 for lowering a figure comes after every other refusal of a handover or a delivery. Any staff may record a delivery that drops unknown time.
 - A correction is checked against the revision alone, which a handover or a delivery that changes no figure doesn't raise. So it can be saved on legs that its author didn't see, and `legs_before` then shows them.
-- A correction's 400s come before its 409s, and name the first that's bad of `at`, `custodian_id`, `leg_id` and `readings`. The exception is a leg that has been removed since the revision that the correction names, which gets 409 `stale_revision`.
+- A correction's 400s come before its 409s. The exception is a leg that has been removed since the revision that the correction names, which gets 409 `stale_revision`. Once its body has been read, its fields are checked in the order `at`, `custodian_id`, `leg_id` and `readings`.
 - A journey in transit has no end, so `insert_leg` may name any time after its start, up to now. The new leg may have the same custodian as the one before it.
 - A reading that's named twice in one `void` or `restore` counts once, and an empty list gets 409 `nothing_to_correct`.
 - `GET /legs` is in order of id, so an inserted leg is listed after those that were recorded before it.

@@ -36,8 +36,10 @@
 // - set_aside_raises_the_revision, correction_raises_the_revision
 // - refusal_stays_and_raises_the_revision: `readings_refused`, which is also never cleared
 //
-// Quality staff decide on the current figures, and a later revision marks the decision:
+// Only quality staff decide or correct:
 // - only_quality_decides, only_quality_corrects
+//
+// A decision is on the current figures, and a later revision marks it:
 // - decision_is_on_current_figures, decision_is_on_current_set_aside
 // - decision_is_on_current_refusal, decision_is_on_current_corrections
 // - standing_follows_decisions: `decision` and `needs_review` agree with the latest decision
